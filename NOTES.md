@@ -1,0 +1,16 @@
+# Notes
+
+## Open questions
+- **What does the game send?** The spec gives no protocol, so this package invents one, Comet Rally, on Ethernet, IPv4 and UDP.
+- **Does a player whose address clashes with nobody's get an alias too?** Here, yes. A bridge can't know that a silent device doesn't own an address, so every remote player gets one from a pool that the home has set aside.
+- **Does "only declared address fields and checksums" cover the IP header?** Here it covers the game's message. To keep tunnel headers tiny, the Ethernet, IP and UDP headers are made afresh in each home, so their TTL, id, type of service and options don't cross.
+- **When does an announcement's lifetime start?** Here, when the host's own bridge hears it. Time in the tunnel counts against it.
+
+## Rules that always hold
+1. A remote player has one alias in my home, and it never changes.
+2. Nobody else in my home has that address, whether remote or local.
+3. A broadcast that came through a tunnel never goes into one again.
+4. I'm never shown a match whose announcement has expired.
+5. My messages arrive as I sent them, apart from their declared address fields and checksums.
+6. My search is answered at once, with no wait for another home.
+7. No frame or packet, however damaged, crashes my bridge.
