@@ -1,0 +1,178 @@
+// Reads and writes the Ethernet frames of a home network: UDP over IPv4, and ARP.
+//
+// A frame starts at its destination's hardware address, and has no frame check sequence, as on a
+// TAP device.
+
+pub module
+
+must not panic
+
+import addr
+
+// An IPv4 address, with its first part in the highest byte.
+pub type Ip = distinct u32
+
+// A hardware address, with its first part in the highest of the six bytes.
+pub type Mac = u64 where it < 1 << 48
+
+pub data Station { mac: Mac, ip: Ip }
+
+pub const everyone: Station = Station { mac: 0xffff_ffff_ffff, ip: Ip(0xffff_ffff) }
+
+pub data Datagram { from: Station, to: Station, from_port: u16, to_port: u16, payload: [u8] }
+  where payload.size <= max_payload_size
+
+// A frame is `unsupported` if it's of another protocol, a fragment, or larger than Ethernet allows.
+pub type Frame = udp(Datagram) | unsupported | damaged
+
+pub const max_size = 1514
+pub const max_payload_size = max_size - payload_at
+
+// Where the payload starts in a frame that `wrap_udp` completes.
+pub const payload_at = 42
+
+// Ethernet pads a shorter frame with zeros.
+const min_size = 60
+
+const ip_at = 14
+const udp_at = 34
+const ipv4_type: u16 = 0x0800
+const udp_protocol: u8 = 17
+
+pub type Buffer = [u8; max_size]
+pub type FrameSize = Int where min_size <= it <= max_size
+pub type PayloadSize = Int where 0 <= it <= max_payload_size
+
+pub fn Ip.parse(text: Str) -> Ip? {
+  :v4(bits) = try addr.parse(text) else return none
+  Ip(bits)
+}
+
+pub Ip is Shown {
+  fn text(self) -> Text { "{addr.Addr.v4(u32(self))}" }
+}
+
+pub inline fn parse(frame: [u8]) -> Frame {
+  if frame.size < ip_at { return :damaged }
+  match frame.load_be16(12) {
+    frames.ipv4_type => parse_ipv4(frame[ip_at..], from: load_mac(frame, 6), to: load_mac(frame, 0))
+    else => :unsupported
+  }
+}
+
+inline fn parse_ipv4(packet: [u8], from: Mac, to: Mac) -> Frame {
+  if packet.size < 20 or packet[0] >> 4 != 4 { return :damaged }
+  is_fragment = packet.load_be16(6) & 0x3fff != 0
+  if packet[9] != udp_protocol or is_fragment { return :unsupported }
+
+  header_size = Int(packet[0] & 15) * 4
+  total_size = Int(packet.load_be16(2))
+  if header_size < 20 or not header_size + 8 <= total_size <= packet.size { return :damaged }
+  if checksum(word_sum(packet[..header_size])) != 0 { return :damaged }
+
+  udp = packet[header_size..total_size]
+  if udp.load_be16(4) != udp.size { return :damaged }
+  if udp.size - 8 > max_payload_size { return :unsupported }
+  has_checksum = udp.load_be16(6) != 0
+  if has_checksum and udp_checksum(packet[12..20], udp) != 0 { return :damaged }
+
+  :udp(Datagram {
+    from: Station { mac: from, ip: Ip(packet.load_be32(12)) },
+    to: Station { mac: to, ip: Ip(packet.load_be32(16)) },
+    from_port: udp.load_be16(0),
+    to_port: udp.load_be16(2),
+    payload: udp[8..],
+  })
+}
+
+// Builds a frame around the payload that's already at `payload_at`, and returns the frame's size.
+// The port is both the sender's and the receiver's.
+pub fn wrap_udp(
+  edit buffer: Buffer,
+  from: Station,
+  to: Station,
+  port: u16,
+  size: PayloadSize,
+) -> FrameSize {
+  write_ethernet(edit buffer, from.mac, to.mac, ipv4_type)
+
+  // The header has no options and no id, forbids fragmenting, and allows 64 hops.
+  buffer.store_be32(ip_at, 0x4500_0000 + u32(28 + size))
+  buffer.store_be32(ip_at + 4, 0x0000_4000)
+  buffer.store_be32(ip_at + 8, 0x4011_0000)
+  buffer.store_be32(ip_at + 12, u32(from.ip))
+  buffer.store_be32(ip_at + 16, u32(to.ip))
+  buffer.store_be16(ip_at + 10, checksum(word_sum(buffer[ip_at..udp_at])))
+
+  end = payload_at + size
+  buffer.store_be32(udp_at, (u32(port) << 16) | u32(port))
+  buffer.store_be32(udp_at + 4, u32(8 + size) << 16)
+  sum = udp_checksum(buffer[ip_at + 12..udp_at], buffer[udp_at..end])
+  buffer.store_be16(udp_at + 6, if sum == 0 { 0xffff } else { sum })  // 0 would mean "none".
+
+  pad(edit buffer, end)
+}
+
+// Like `wrap_udp`, but returns a new frame.
+pub fn udp_frame(from: Station, to: Station, port: u16, payload: [u8]) -> List<u8> {
+  require payload.size <= max_payload_size
+
+  var buffer = [u8(0); max_size]
+  buffer[payload_at..payload_at + payload.size].copy_from(payload)
+  size = wrap_udp(edit buffer, from, to, port, payload.size)
+  copy buffer[..size]
+}
+
+fn write_ethernet(edit buffer: Buffer, from: Mac, to: Mac, ether_type: u16) {
+  store_mac(edit buffer, 0, to)
+  store_mac(edit buffer, 6, from)
+  buffer.store_be16(12, ether_type)
+}
+
+// A buffer is reused, so padding that wasn't cleared would leak part of an earlier frame.
+fn pad(edit buffer: Buffer, size: Size) -> FrameSize {
+  require size <= max_size
+
+  if size >= min_size { return size }
+  buffer[size..min_size].fill(0)
+  min_size
+}
+
+fn load_mac(bytes: [u8], at: Size) -> Mac {
+  require at + 6 <= bytes.size
+
+  u64(bytes.load_be16(at)) * 0x1_0000_0000 + u64(bytes.load_be32(at + 2))
+}
+
+fn store_mac(edit buffer: Buffer, at: Size, mac: Mac) {
+  require at + 6 <= max_size
+
+  buffer.store_be16(at, u16(mac >> 32))
+  buffer.store_be32(at + 2, u32.wrap(mac))
+}
+
+// `addresses` is the source and destination, as they are in the IP header.
+inline fn udp_checksum(addresses: [u8], udp: [u8]) -> u16 {
+  require udp.size >= 8
+
+  protocol_and_size = (u64(udp_protocol) << 8) + u64(udp.load_le16(4))
+  checksum(word_sum(addresses) +% protocol_and_size +% word_sum(udp))
+}
+
+// The Internet checksum comes out the same in either byte order and for words of any width (RFC
+// 1071), so this adds little-endian words of 32 bits, and `checksum` folds and swaps the total. No
+// IP packet is long enough for that total to wrap.
+inline fn word_sum(bytes: [u8]) -> u64 {
+  var sum = u64(0)
+  for word in 0..bytes.size / 4 { sum +%= u64(bytes.load_le32(word * 4)) }
+  if bytes.size % 4 >= 2 { sum +%= u64(bytes.load_le16(bytes.size / 4 * 4)) }
+  if bytes.size % 2 == 1 { sum +%= u64(bytes[bytes.size - 1]) }
+  sum
+}
+
+// This is 0 for bytes that include their own correct checksum.
+inline fn checksum(sum: u64) -> u16 {
+  // Adding a number to itself with its halves swapped leaves their sum, and its carry, on top.
+  half = u32((sum +% sum.rotate_left(32)) >> 32)
+  (~u16((half +% half.rotate_left(16)) >> 16)).swap_bytes()
+}

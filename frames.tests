@@ -1,0 +1,94 @@
+import codec
+
+const ann = Station { mac: 0x0010_5a00_000a, ip: Ip(0xc0a8_010a) }
+const bo = Station { mac: 0x0010_5a00_0014, ip: Ip(0xc0a8_0114) }
+
+// RFC 1071, one 16-bit word at a time.
+fn plain_checksum(bytes: [u8]) -> u16 {
+  var sum = 0
+  for at, byte in bytes {
+    sum += if at % 2 == 0 { Int(byte) * 256 } else { Int(byte) }
+  }
+
+  while sum > 0xffff { sum = sum % 0x1_0000 + sum / 0x1_0000 }
+  u16(0xffff - sum)
+}
+
+fn mend_ip_checksum(edit frame: [u8]) {
+  frame.store_be16(24, 0)
+  frame.store_be16(24, plain_checksum(frame[14..14 + Int(frame[14] & 15) * 4]))
+}
+
+expect Ip.parse("192.168.1.10") == ann.ip and "{ann.ip}" == "192.168.1.10"
+expect Ip.parse("::1") is none and Ip.parse("192.168.1") is none
+
+test "a UDP frame, byte for byte" {
+  expect codec.hex(udp_frame(ann, bo, 4747, "hello"))
+    == "00105a00001400105a00000a0800"
+      + "45000021000040004011b75dc0a8010ac0a80114"
+      + "128b128b000d137d68656c6c6f"
+      + "00".repeat(13)
+}
+
+test "the checksum matches a plain version" (bytes: List<u8>) {
+  expect checksum(word_sum(bytes)) == plain_checksum(bytes)
+}
+
+test "payloads of every size have good checksums, and read back" {
+  for size in 0..=max_payload_size {
+    payload = List.filled_by(size, at => u8.wrap(255 - at * size))
+    frame = udp_frame(ann, bo, 9, payload)
+    expect plain_checksum(frame[14..34]) == 0
+    expect plain_checksum(concat([[0, 17], frame[38..40], frame[26..42 + size]])) == 0
+    expect parse(frame) == :udp(Datagram { from: ann, to: bo, from_port: 9, to_port: 9, payload })
+  }
+}
+
+test "a UDP checksum is never written as 0, which means that there's none" {
+  for word in 0..=0xffff {
+    expect udp_frame(ann, bo, 9, u16(word).be_bytes()).load_be16(40) != 0
+  }
+}
+
+test "a frame with IP options and no UDP checksum is accepted" {
+  plain = udp_frame(ann, bo, 9, "hello")
+  var frame = concat([plain[..34], [1, 1, 1, 0], plain[34..]])
+  frame[14] = 0x46
+  frame[17] += 4
+  frame.store_be16(44, 0)
+  mend_ip_checksum(edit frame)
+  expect parse(frame) is :udp(datagram) and datagram.payload == "hello".bytes
+}
+
+test "a frame that's cut short or has a flipped bit is refused" {
+  frame = udp_frame(ann, bo, 9, "long enough to need no padding")
+  for size in 0..frame.size { expect parse(frame[..size]) is :damaged }
+  for bit in 14 * 8..frame.size * 8 {
+    var flipped = copy frame
+    flipped[bit / 8] ^= u8(1) << (bit % 8)
+    expect parse(flipped) is :damaged | :unsupported
+  }
+}
+
+test "fragments, TCP and other kinds of frame are unsupported" {
+  (at, byte) = each((20, u8(0x20)), (21, u8(1)), (23, u8(6)), (12, u8(0x86)))
+  var frame = udp_frame(ann, bo, 9, "hello")
+  frame[at] = byte
+  mend_ip_checksum(edit frame)
+  expect parse(frame) is :unsupported
+}
+
+test "a jumbo frame is unsupported" {
+  var frame = udp_frame(ann, bo, 9, List.filled(max_payload_size, u8(0))) + [0]
+  frame[17] += 1
+  frame[39] += 1
+  frame.store_be16(40, 0)
+  mend_ip_checksum(edit frame)
+  expect parse(frame) is :unsupported
+}
+
+test "padding holds nothing of an earlier frame" {
+  var buffer = [u8(0xee); max_size]
+  size = wrap_udp(edit buffer, ann, bo, 9, 1)
+  expect buffer[..size] == udp_frame(ann, bo, 9, [0xee])
+}
