@@ -22,8 +22,11 @@ pub const everyone: Station = Station { mac: 0xffff_ffff_ffff, ip: Ip(0xffff_fff
 pub data Datagram { from: Station, to: Station, from_port: u16, to_port: u16, payload: [u8] }
   where payload.size <= max_payload_size
 
+// `asker` wants to know which hardware address `wanted` has.
+pub data ArpRequest { asker: Station, wanted: Ip }
+
 // A frame is `unsupported` if it's of another protocol, a fragment, or larger than Ethernet allows.
-pub type Frame = udp(Datagram) | unsupported | damaged
+pub type Frame = udp(Datagram) | arp_request(ArpRequest) | unsupported | damaged
 
 pub const max_size = 1514
 pub const max_payload_size = max_size - payload_at
@@ -37,7 +40,13 @@ const min_size = 60
 const ip_at = 14
 const udp_at = 34
 const ipv4_type: u16 = 0x0800
+const arp_type: u16 = 0x0806
 const udp_protocol: u8 = 17
+
+// An ARP packet starts by naming Ethernet and IPv4, their address sizes, and then its operation.
+const arp_request_start: u64 = 0x0001_0800_0604_0001
+const arp_reply_start: u64 = 0x0001_0800_0604_0002
+const arp_end = 42
 
 pub type Buffer = [u8; max_size]
 pub type FrameSize = Int where min_size <= it <= max_size
@@ -56,6 +65,7 @@ pub inline fn parse(frame: [u8]) -> Frame {
   if frame.size < ip_at { return :damaged }
   match frame.load_be16(12) {
     frames.ipv4_type => parse_ipv4(frame[ip_at..], from: load_mac(frame, 6), to: load_mac(frame, 0))
+    frames.arp_type => parse_arp(frame)
     else => :unsupported
   }
 }
@@ -83,6 +93,24 @@ inline fn parse_ipv4(packet: [u8], from: Mac, to: Mac) -> Frame {
     to_port: udp.load_be16(2),
     payload: udp[8..],
   })
+}
+
+fn parse_arp(frame: [u8]) -> Frame {
+  if frame.size < arp_end { return :damaged }
+  if frame.load_be64(14) != arp_request_start { return :unsupported }
+  asker = Station { mac: load_mac(frame, 22), ip: Ip(frame.load_be32(28)) }
+  :arp_request(ArpRequest { asker, wanted: Ip(frame.load_be32(38)) })
+}
+
+// Writes the frame that tells `asker` where `owner` is, and returns its size.
+pub fn write_arp_reply(edit buffer: Buffer, owner: Station, asker: Station) -> FrameSize {
+  write_ethernet(edit buffer, owner.mac, asker.mac, arp_type)
+  buffer.store_be64(14, arp_reply_start)
+  store_mac(edit buffer, 22, owner.mac)
+  buffer.store_be32(28, u32(owner.ip))
+  store_mac(edit buffer, 32, asker.mac)
+  buffer.store_be32(38, u32(asker.ip))
+  pad(edit buffer, arp_end)
 }
 
 // Builds a frame around the payload that's already at `payload_at`, and returns the frame's size.

@@ -92,3 +92,17 @@ test "padding holds nothing of an earlier frame" {
   size = wrap_udp(edit buffer, ann, bo, 9, 1)
   expect buffer[..size] == udp_frame(ann, bo, 9, [0xee])
 }
+
+test "an ARP request and its reply, byte for byte" {
+  hex = "ffffffffffff00105a00000a0806000108000604000100105a00000ac0a8010a000000000000c0a80114"
+  request = codec.from_hex(hex) else panic("that's hex")
+  expect parse(request) == :arp_request(ArpRequest { asker: ann, wanted: bo.ip })
+  expect parse(request[..41]) is :damaged
+
+  var buffer = [u8(0xee); max_size]
+  size = write_arp_reply(edit buffer, owner: bo, asker: ann)
+  expect codec.hex(buffer[..42])
+    == "00105a00000a00105a0000140806000108000604000200105a000014c0a8011400105a00000ac0a8010a"
+  expect buffer[42..size] == [u8(0); 18]
+  expect parse(buffer[..size]) is :unsupported
+}
