@@ -23,6 +23,9 @@ import ./frames { Ip }
 
 pub const udp_port: u16 = 4747
 
+// An address field that holds 0.0.0.0 names nobody.
+pub const nobody: u32 = 0
+
 const checksum_size = 4
 const header_size = 5
 const seat_size = 12

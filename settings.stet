@@ -1,0 +1,69 @@
+// How a bridge is set up for its home.
+
+part of lanbridge
+
+import addr
+
+pub data Settings {
+  // Each home has its own id, and all the homes have to agree on them.
+  home: HomeId,
+
+  // The homes that this one has a tunnel to. A bridge never passes one peer's packets to another.
+  peers: List<HomeId>,
+
+  // The home's own addresses, such as "192.168.1.0/24".
+  network: Text,
+
+  // The pool of aliases for remote players. Keep it out of the range that the router hands out.
+  first_alias: Text,
+  last_alias: Text,
+
+  // What `Bridge.remote_players` returned before a restart, so that everyone keeps their alias.
+  remote_players: List<Player> = [],
+}
+
+pub type BadSettings = network | alias_pool | peer(HomeId) | remote_player(Player)
+
+pub BadSettings is Shown {
+  fn text(self) -> Text {
+    match self {
+      :network => "the network has to be IPv4, as 192.168.1.0/24 is, and no larger than a /8"
+      :alias_pool => "the aliases have to be a range of host addresses inside the network"
+      :peer(home) => "peer {home} is this home, or is listed twice"
+      :remote_player(player) => "{player} is local, is listed twice or doesn't fit in the pool"
+    }
+  }
+}
+
+fn Settings.parsed_network(self) -> Network {
+  net = addr.parse_net(@network) else fail BadSettings.network
+  (:v4(base), :v4(broadcast)) = (net.first, net.last()) else fail BadSettings.network
+  if Int(broadcast) - base >= 1 << 24 { fail BadSettings.network }
+
+  first_alias = u32(Ip.parse(@first_alias) else fail BadSettings.alias_pool)
+  last_alias = u32(Ip.parse(@last_alias) else fail BadSettings.alias_pool)
+  if not base < first_alias <= last_alias < broadcast { fail BadSettings.alias_pool }
+  Network { base, first_alias, last_alias, broadcast }
+}
+
+fn Settings.address_book(self) -> AddressBook {
+  var book = AddressBook(@home, @parsed_network())
+  for player in @remote_players {
+    // To skip a bad entry would move everyone after it to another alias.
+    is_new = player.home != @home and book.address_of(player) is none
+    if not is_new or book.admit(player) is none { fail BadSettings.remote_player(player) }
+  }
+
+  book
+}
+
+// Says for each home id whether it's a peer's.
+fn Settings.peer_table(self) -> [Bool; 256] {
+  var is_peer = [false; 256]
+  for peer in @peers {
+    if peer == @home or is_peer[peer] { fail BadSettings.peer(peer) }
+    is_peer[peer] = true
+  }
+
+  is_peer
+}

@@ -1,0 +1,73 @@
+// Three homes that all use 192.168.1.0/24, and a way to pass packets between them by hand.
+
+import lanbridge { Bridge, HomeId, Outcome, Route, Settings }
+import ../frames { Ip, Station }
+import ../game
+
+pub fn ip(host: u8) -> Ip { Ip(0xc0a8_0100 + u32(host)) }
+pub fn machine(host: u8) -> Station { Station { mac: 0x0010_5a00_0000 + u64(host), ip: ip(host) } }
+pub fn alias(host: u8) -> Station { Station { mac: 0x0243_52a8_0100 + u64(host), ip: ip(host) } }
+
+pub fn frame(from: Station, to: Station, message: [u8]) -> List<u8> {
+  frames.udp_frame(from, to, game.udp_port, message)
+}
+
+pub fn broadcast(from: Station, message: [u8]) -> List<u8> { frame(from, frames.everyone, message) }
+
+// The homes are 0, 1 and 2. Their aliases start at .200, .210 and .220.
+pub fn settings(home: HomeId) -> Settings {
+  Settings {
+    home,
+    peers: [u8(0), 1, 2].filter(peer => peer != home),
+    network: "192.168.1.0/24",
+    first_alias: "{ip(200 + 10 * home)}",
+    last_alias: "{ip(209 + 10 * home)}",
+  }
+}
+
+// All that a bridge did in one call.
+pub data Sent {
+  outcome: Outcome = :ignored,
+  frames: List<List<u8>> = [],
+  packets: List<Packet> = [],
+}
+
+pub data Packet { from: HomeId, to: HomeId, bytes: List<u8> }
+
+fn Sent.add(edit self, from: HomeId, route: Route, bytes: [u8]) {
+  match route {
+    :lan => @frames.push(bytes)
+    :home(to) => @packets.push(Packet { from, to, bytes })
+  }
+}
+
+pub fn delivered(frame: [u8]) -> Sent { Sent { outcome: :delivered, frames: [frame] } }
+
+pub data Homes { bridges: List<Bridge> }
+
+pub fn Homes.new() -> Homes {
+  Homes { bridges: [u8(0), 1, 2].map(home => Bridge(settings(home))) }
+}
+
+pub fn Homes.restart(edit self, changed: Settings) { @bridges[changed.home] = Bridge(changed) }
+
+pub fn Homes.hear(edit self, home: HomeId, frame: [u8]) -> Sent {
+  var sent = Sent {}
+  outcome = @bridges[home].from_lan(frame, (route, bytes) => sent.add(home, route, bytes))
+  Sent { ..sent, outcome }
+}
+
+pub fn Homes.receive(edit self, packet: Packet) -> Sent {
+  var sent = Sent {}
+  outcome = @bridges[packet.to].from_tunnel(packet.from, packet.bytes, (route, bytes) => {
+    sent.add(packet.to, route, bytes)
+  })
+
+  Sent { ..sent, outcome }
+}
+
+// Has one home hear a frame, and returns what the others do with the packets that it sends.
+pub fn Homes.carry(edit self, home: HomeId, frame: [u8]) -> List<Sent> {
+  sent = @hear(home, frame)
+  sent.packets.map(packet => @receive(packet))
+}
