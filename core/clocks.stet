@@ -1,0 +1,80 @@
+// Dates an announcement by its receiver's clock, so that homes needn't agree on the time.
+//
+// If a lifetime started when a packet arrived, a late or repeated packet would bring a dead match
+// back. So each bridge sends its peers readings of its clock. A peer adds the time that has passed
+// since one arrived, and stamps its announcements with the sum. The reading took time to get there,
+// so a stamp can be early but never late, and so can the expiry that's counted from it.
+
+must not panic
+
+// Milliseconds since a bridge started. The 48 bits last for 8,900 years.
+pub type Millis = Int where 0 <= it <= last_millisecond
+
+const last_millisecond = (1 << 48) - 1
+
+// Times can only be compared if they have the same epoch, which changes when a bridge restarts.
+pub data Reading { epoch: u16, time: Millis }
+
+pub type OwnClock { started: MonotonicTime, pub readonly now: Reading }
+
+pub fn OwnClock.new(epoch: u16, started: MonotonicTime) -> OwnClock {
+  OwnClock { started, now: Reading { epoch, time: 0 } }
+}
+
+// Callers that take turns at a bridge may bring their times out of order. The clock doesn't follow
+// them back, since that would revive what had expired.
+pub fn OwnClock.advance(edit self, now: MonotonicTime) {
+  claim @now.time >= old @now.time
+  claim @now.time >= min((now - @started).ms(), last_millisecond)
+
+  @now.time = (now - @started).ms().clamp(@now.time, last_millisecond)
+}
+
+// Returns the time on a peer's stamp, unless it came from some other clock.
+pub fn OwnClock.check_stamp(edit self, stamp: Reading) -> Millis? {
+  claim (result is not none) == (stamp.epoch == old @now.epoch and stamp.time <= @now.time)
+  claim @now.time == old @now.time
+
+  if stamp.epoch != @now.epoch { return none }
+  if stamp.time <= @now.time { return stamp.time }
+
+  // The peer is ahead, so this machine has slept, or has restarted with the same epoch. Only a new
+  // epoch will make the peer go back.
+  @now.epoch +%= 1
+  none
+}
+
+// What a bridge knows of a peer's clock: a reading, and when it arrived by the bridge's own.
+pub data PeerClock { reading: Reading, arrived: Millis }
+
+// The least that the peer's clock can be showing. It allows for that clock to be 0.1% slower, and
+// for the millisecond that rounding may have added here.
+pub fn PeerClock.stamp(self, now: Millis) -> Reading {
+  passed = max(now - @arrived - 1, 0) * 999 / 1000
+  Reading { ..@reading, time: min(@reading.time + passed, last_millisecond) }
+}
+
+// Keeps whichever reading was delayed less. So within an epoch, stamps never go back, and a
+// receiver can tell which of two announcements is the newer.
+pub fn better_clock(known: PeerClock?, heard: PeerClock) -> PeerClock {
+  kept = known else return heard
+  expected = kept.stamp(heard.arrived)
+  is_late = expected.epoch == heard.reading.epoch and expected.time >= heard.reading.time
+  if is_late { kept } else { heard }
+}
+
+type Micros = Int where 0 <= it <= 1000 * last_millisecond
+
+// Say that a reading arrived here at `arrived`, and that at `now` the peer's clock, which is at
+// most 0.1% slower, shows `peer_now`. Then the stamp isn't ahead of that.
+pub proof fn a_stamp_is_never_late(
+  reading: Reading,
+  arrived: Micros,
+  now: Micros,
+  peer_now: Micros,
+) {
+  require arrived <= now
+  require 1000 * (peer_now - 1000 * reading.time) >= 999 * (now - arrived)
+
+  claim 1000 * PeerClock { reading, arrived: arrived / 1000 }.stamp(now / 1000).time <= peer_now
+}

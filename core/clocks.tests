@@ -1,0 +1,39 @@
+fn reading(time: Millis) -> Reading { Reading { epoch: 7, time } }
+
+fn clock_at(time: Duration) -> OwnClock {
+  var clock = OwnClock(7, MonotonicTime.distant_past())
+  clock.advance(clock.started + time)
+  clock
+}
+
+test "a clock counts milliseconds, and never goes back" {
+  var clock = clock_at(2500900us)
+  clock.advance(clock.started + 1s)
+  expect clock.now == reading(2500)
+}
+
+test "a stamp counts only if it's from this epoch" {
+  var clock = clock_at(5s)
+  expect clock.check_stamp(Reading { epoch: 6, time: 4000 }) is none
+  expect clock.check_stamp(reading(4000)) == 4000
+  expect clock.check_stamp(reading(5000)) == 5000
+}
+
+test "a stamp from the future starts a new epoch, which sets its sender back" {
+  var clock = clock_at(5s)
+  ahead = PeerClock { reading: reading(5001), arrived: 0 }
+  expect clock.check_stamp(ahead.stamp(0)) is none
+  mended = better_clock(ahead, PeerClock { reading: clock.now, arrived: 0 })
+  expect clock.check_stamp(mended.stamp(0)) == 5000
+}
+
+test "a stamp loses a millisecond each second, and one for rounding" {
+  expect PeerClock { reading: reading(500), arrived: 30 }.stamp(10_031) == reading(10_490)
+}
+
+test "a reading that was held up doesn't replace a better one" {
+  known = PeerClock { reading: reading(500), arrived: 0 }
+  prompt = PeerClock { reading: reading(2500), arrived: 2000 }
+  expect better_clock(none, known) == known and better_clock(known, prompt) == prompt
+  expect better_clock(known, PeerClock { reading: reading(1500), arrived: 2000 }) == known
+}
