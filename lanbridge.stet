@@ -5,7 +5,7 @@
 
 pub module
 
-part settings
+part settings, discovery
 
 must not panic
 
@@ -27,7 +27,8 @@ pub const max_packet_size = tunnel.max_header_size + frames.max_payload_size
 pub type Outcome =
   | tunneled        // It was sent on to one or more other homes.
   | delivered       // It was put on this home's network.
-  | answered(Size)  // The bridge answered it, with this many frames.
+  | answered(Size)  // The bridge answered it, with this many frames or packets.
+  | noted           // It told the bridge of a peer's clock, or of a match that's over.
   | ignored         // It isn't the game's, it stays inside this home, or a bridge made it.
   | dropped(Problem)
 
@@ -37,20 +38,31 @@ pub type Problem =
   | sender_in_pool(Ip)      // A real machine has an address that's set aside for aliases.
   | unknown_player(Player)  // This home's network has no place for such a machine.
   | pool_full(Player)       // There's no alias left for a new player.
-  | not_a_peer(HomeId)
+  | not_a_peer(HomeId)      // There's no tunnel to that home.
+  | unknown_clock           // An announcement couldn't be dated. That's usual once after a start.
+  | outdated                // A newer announcement from that host has overtaken it.
+  | misrouted               // That kind of message doesn't travel that way.
 
 pub type Bridge {
   peers: List<HomeId>,
   is_peer: [Bool; 256],
   book: AddressBook,
   local_macs: Map<HostNumber, Mac> = Map(),
+  clock: clocks.OwnClock,
+  peer_clocks: Map<HomeId, PeerClock> = Map(),
+  listings: Map<Ip, Listing> = Map(),  // The key is the host's alias, so the pool limits the size.
 
   // Every outgoing frame and packet is built here.
   buffer: frames.Buffer = [0; frames.max_size],
 }
 
-pub fn Bridge.new(settings: Settings) -> Bridge fails BadSettings {
-  Bridge { peers: settings.peers, is_peer: settings.peer_table(), book: settings.address_book() }
+pub fn Bridge.new(settings: Settings, now: MonotonicTime) -> Bridge fails BadSettings {
+  Bridge {
+    peers: settings.peers,
+    is_peer: settings.peer_table(),
+    book: settings.address_book(),
+    clock: clocks.OwnClock(settings.run_id, now),
+  }
 }
 
 // The address that a player has in this home, which is an alias if they're remote.
@@ -60,7 +72,13 @@ pub fn Bridge.address_of(self, player: Player) -> Ip? { @book.address_of(player)
 pub fn Bridge.remote_players(self) -> [Player] { @book.remote_players }
 
 // Handles a frame from this home's network. The bytes that `send` gets are only lent to it.
-pub fn Bridge.from_lan(edit self, frame: [u8], send: fn(Route, [u8])) -> Outcome {
+pub fn Bridge.from_lan(
+  edit self,
+  frame: [u8],
+  now: MonotonicTime,
+  send: fn(Route, [u8]),
+) -> Outcome {
+  @clock.advance(now)
   if is_from_a_bridge(frame) { return :ignored }
   match frames.parse(frame) {
     :udp(datagram) => @hear_datagram(datagram, send) catch problem { :dropped(problem) }
@@ -71,10 +89,25 @@ pub fn Bridge.from_lan(edit self, frame: [u8], send: fn(Route, [u8])) -> Outcome
 }
 
 // Handles a packet from another home's bridge. The caller vouches for which home sent it.
-pub fn Bridge.from_tunnel(edit self, home: HomeId, packet: [u8], send: fn(Route, [u8])) -> Outcome {
+pub fn Bridge.from_tunnel(
+  edit self,
+  home: HomeId,
+  packet: [u8],
+  now: MonotonicTime,
+  send: fn(Route, [u8]),
+) -> Outcome {
+  @clock.advance(now)
   if not @is_peer[home] { return :dropped(:not_a_peer(home)) }
   match tunnel.parse(packet) {
     :relayed(relayed) => @deliver(home, relayed, send) catch problem { :dropped(problem) }
+    :announcement(announcement) => {
+      @receive_announcement(home, announcement, send) catch problem { :dropped(problem) }
+    }
+    :clock_wanted => {
+      send_clock(home, @clock.now, send)
+      :answered(1)
+    }
+    :clock(reading) => @note_clock(home, reading)
     :damaged => :dropped(:damaged)
   }
 }
@@ -110,6 +143,7 @@ fn Bridge.tunnel_to_player(
   message: Message,
   send: fn(Route, [u8]),
 ) -> Outcome {
+  if message.kind is :announce { fail Problem.misrouted }
   if not @is_peer[to.home] { fail Problem.not_a_peer(to.home) }
   start = tunnel.write_relayed_header(edit @buffer, from, to.host)
   end = start + message.bytes.size
@@ -125,6 +159,7 @@ fn Bridge.tunnel_broadcast(
   send: fn(Route, [u8]),
 ) -> Outcome {
   if @peers.is_empty() { return :ignored }
+  if message.kind is :announce { return @tunnel_announcement(from, message, send) }
   start = tunnel.write_relayed_header(edit @buffer, from, none)
   end = start + message.bytes.size
   write_for_tunnel(@book, message, edit @buffer[start..end])
@@ -158,6 +193,9 @@ fn Bridge.deliver(
   send: fn(Route, [u8]),
 ) -> Outcome {
   message = game.parse(relayed.message) else fail Problem.damaged
+
+  // An announcement with no stamp could be of any age.
+  if message.kind is :announce { fail Problem.misrouted }
   to = if relayed.to is some(host) { @local_station(host) } else { frames.everyone }
   alias = admit(edit @book, Player { home, host: relayed.from })
   size = message.bytes.size

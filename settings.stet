@@ -18,6 +18,10 @@ pub data Settings {
   first_alias: Text,
   last_alias: Text,
 
+  // A fresh random number for each start. It lets the bridge refuse announcements that were dated
+  // by its clock before a restart.
+  run_id: u16,
+
   // What `Bridge.remote_players` returned before a restart, so that everyone keeps their alias.
   remote_players: List<Player> = [],
 }

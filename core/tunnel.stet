@@ -2,6 +2,9 @@
 //
 //   FROM TO message           a game message for one player
 //   FROM 0 message            a broadcast
+//   0 0                       a request for a reading of the receiver's clock
+//   0 1 READING               a reading of the sender's clock: 2 bytes of epoch, and 6 of time
+//   0 2 READING FROM message  an announcement, stamped with when it was made by the receiver's clock
 //
 // FROM and TO are host numbers, in the sending and the receiving home. One below 255 takes a byte,
 // and any other is the byte 255 and three more. So between /24 networks, two bytes stand for a
@@ -15,19 +18,33 @@ must not panic
 
 import ../frames { Buffer }
 import ./addresses { HostNumber, Player }
+import ./clocks { Reading }
 
 const long_host: u8 = 255
 
-pub const max_header_size = 8
+const clock_code: u8 = 1
+const announcement_code: u8 = 2
+const reading_end = 10
+
+pub const clock_request: [u8; 2] = [0, 0]
+pub const max_header_size = reading_end + 4
 
 pub type HeaderSize = Int where 0 <= it <= max_header_size
 
 // `to` is none for a broadcast.
 pub data Relayed { from: HostNumber, to: HostNumber?, message: [u8] }
 
-pub type Packet = relayed(Relayed) | damaged
+pub data Announcement { from: HostNumber, stamp: Reading, message: [u8] }
+
+pub type Packet =
+  | relayed(Relayed)
+  | announcement(Announcement)
+  | clock_wanted
+  | clock(Reading)
+  | damaged
 
 pub inline fn parse(packet: [u8]) -> Packet {
+  if packet is [0, ..] { return parse_timed(packet) }
   (from, after_from) = read_host(packet) else return :damaged
   if after_from is [0, ..] {
     return :relayed(Relayed { from, to: none, message: after_from[1..] })
@@ -35,6 +52,20 @@ pub inline fn parse(packet: [u8]) -> Packet {
 
   (to, message) = read_host(after_from) else return :damaged
   :relayed(Relayed { from, to, message })
+}
+
+fn parse_timed(packet: [u8]) -> Packet {
+  if packet == clock_request { return :clock_wanted }
+  if packet.size < reading_end { return :damaged }
+  reading = Reading {
+    epoch: packet.load_be16(2),
+    time: Int(packet.load_be64(2) & 0xffff_ffff_ffff),
+  }
+
+  if packet[1] == clock_code and packet.size == reading_end { return :clock(reading) }
+  if packet[1] != announcement_code { return :damaged }
+  (from, message) = read_host(packet[reading_end..]) else return :damaged
+  :announcement(Announcement { from, stamp: reading, message })
 }
 
 // Returns the host number at the start of the bytes, and what follows it.
@@ -48,6 +79,27 @@ inline fn read_host(bytes: [u8]) -> (HostNumber, [u8])? {
 pub fn write_relayed_header(edit buffer: Buffer, from: HostNumber, to: HostNumber?) -> HeaderSize {
   from_size = write_host(edit buffer, from)
   from_size + write_host(edit buffer[from_size..], to else 0)
+}
+
+// The header isn't complete until `stamp_announcement` is called, once for each receiver.
+pub fn write_announcement_header(edit buffer: Buffer, from: HostNumber) -> HeaderSize {
+  buffer.store_be16(0, announcement_code)
+  reading_end + write_host(edit buffer[reading_end..], from)
+}
+
+pub fn stamp_announcement(edit buffer: Buffer, stamp: Reading) { write_reading(edit buffer, stamp) }
+
+pub fn clock_packet(reading: Reading) -> [u8; reading_end] {
+  var packet = [u8(0); reading_end]
+  packet[1] = clock_code
+  write_reading(edit packet, reading)
+  packet
+}
+
+fn write_reading(edit packet: [u8], reading: Reading) {
+  require packet.size >= reading_end
+
+  packet.store_be64(2, (u64(reading.epoch) << 48) + u64(reading.time))
 }
 
 inline fn write_host(edit out: [u8], host: u32) -> Int {

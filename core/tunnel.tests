@@ -21,3 +21,32 @@ test "a header that's cut short or names host 0 is damaged" {
   for size in 0..header.size { expect parse(header[..size]) is :damaged }
   expect parse([255, 0, 0, 0, 7]) is :damaged and parse([7, 255, 0, 0, 0]) is :damaged
 }
+
+fn announcement(from: HostNumber, stamp: Reading, message: [u8]) -> List<u8> {
+  var buffer = [u8(0xee); frames.max_size]
+  size = write_announcement_header(edit buffer, from)
+  stamp_announcement(edit buffer, stamp)
+  concat([buffer[..size], message])
+}
+
+test "timed packets, byte for byte" {
+  reading = Reading { epoch: 0x0708, time: 0x0102 }
+  expect parse([0, 0]) is :clock_wanted
+  expect clock_packet(reading) == [0, 1, 7, 8, 0, 0, 0, 0, 1, 2]
+  expect announcement(10, reading, [99]) == [0, 2, 7, 8, 0, 0, 0, 0, 1, 2, 10, 99]
+}
+
+test "timed packets read back" (from: HostNumber, stamp: Reading, message: List<u8>) {
+  clock = clock_packet(stamp)
+  packet = announcement(from, stamp, message)
+  expect parse(clock) == :clock(stamp)
+  expect parse(packet) == :announcement(Announcement { from, stamp, message })
+}
+
+test "a timed packet of the wrong size or an unknown type is damaged" {
+  reading = Reading { epoch: 1, time: 1 }
+  header = announcement(300, reading, [])
+  for size in 0..header.size { expect parse(header[..size]) is :damaged }
+  expect parse(concat([clock_packet(reading), [0]])) is :damaged
+  expect parse(concat([[0, 3], header[2..]])) is :damaged
+}

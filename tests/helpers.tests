@@ -22,6 +22,7 @@ pub fn settings(home: HomeId) -> Settings {
     network: "192.168.1.0/24",
     first_alias: "{ip(200 + 10 * home)}",
     last_alias: "{ip(209 + 10 * home)}",
+    run_id: 1000,
   }
 }
 
@@ -43,23 +44,29 @@ fn Sent.add(edit self, from: HomeId, route: Route, bytes: [u8]) {
 
 pub fn delivered(frame: [u8]) -> Sent { Sent { outcome: :delivered, frames: [frame] } }
 
-pub data Homes { bridges: List<Bridge> }
+pub fn start() -> MonotonicTime { MonotonicTime.distant_past() + 24h }
 
+pub data Homes { bridges: List<Bridge>, now: MonotonicTime }
+
+// The bridges started an hour apart, so their clocks disagree.
 pub fn Homes.new() -> Homes {
-  Homes { bridges: [u8(0), 1, 2].map(home => Bridge(settings(home))) }
+  bridges = [u8(0), 1, 2].map(home => Bridge(settings(home), start() - 1h * Int(home)))
+  Homes { bridges, now: start() }
 }
 
-pub fn Homes.restart(edit self, changed: Settings) { @bridges[changed.home] = Bridge(changed) }
+pub fn Homes.restart(edit self, changed: Settings) {
+  @bridges[changed.home] = Bridge(changed, @now)
+}
 
 pub fn Homes.hear(edit self, home: HomeId, frame: [u8]) -> Sent {
   var sent = Sent {}
-  outcome = @bridges[home].from_lan(frame, (route, bytes) => sent.add(home, route, bytes))
+  outcome = @bridges[home].from_lan(frame, @now, (route, bytes) => sent.add(home, route, bytes))
   Sent { ..sent, outcome }
 }
 
 pub fn Homes.receive(edit self, packet: Packet) -> Sent {
   var sent = Sent {}
-  outcome = @bridges[packet.to].from_tunnel(packet.from, packet.bytes, (route, bytes) => {
+  outcome = @bridges[packet.to].from_tunnel(packet.from, packet.bytes, @now, (route, bytes) => {
     sent.add(packet.to, route, bytes)
   })
 

@@ -2,7 +2,9 @@ import codec
 import lanbridge { Bridge, Player, Problem, Settings }
 import ../frames { Ip, Station }
 import ../game
-import ./helpers { Homes, Packet, Sent, alias, broadcast, delivered, frame, ip, machine, settings }
+import ./helpers {
+  Homes, Packet, Sent, alias, broadcast, delivered, frame, ip, machine, settings, start,
+}
 
 // Each home has a player at .10, and has heard from the other two.
 fn acquainted() -> Homes {
@@ -155,19 +157,19 @@ test "a home on a /8 plays with one on a /24" {
 test "bad settings are refused" {
   good = settings(0)
   for network in ["", "192.168.1.7/24", "fd00::/64", "192.0.0.0/7"] {
-    expect Bridge(Settings { ..good, network }) fails :network
+    expect Bridge(Settings { ..good, network }, start()) fails :network
   }
 
   for first_alias in ["", "192.168.1.0", "192.168.1.210", "10.0.0.1"] {
-    expect Bridge(Settings { ..good, first_alias }) fails :alias_pool
+    expect Bridge(Settings { ..good, first_alias }, start()) fails :alias_pool
   }
 
-  expect Bridge(Settings { ..good, last_alias: "192.168.1.255" }) fails :alias_pool
-  expect Bridge(Settings { ..good, peers: [1, 0] }) fails :peer(0)
-  expect Bridge(Settings { ..good, peers: [1, 1] }) fails :peer(1)
+  expect Bridge(Settings { ..good, last_alias: "192.168.1.255" }, start()) fails :alias_pool
+  expect Bridge(Settings { ..good, peers: [1, 0] }, start()) fails :peer(0)
+  expect Bridge(Settings { ..good, peers: [1, 1] }, start()) fails :peer(1)
 
   too_many = List.filled_by(11, n => Player { home: 1, host: u32(n + 1) })
   for remote_players in [too_many, [too_many[0], too_many[0]], [Player { home: 0, host: 1 }]] {
-    expect Bridge(Settings { ..good, remote_players }) fails :remote_player(_)
+    expect Bridge(Settings { ..good, remote_players }, start()) fails :remote_player(_)
   }
 }

@@ -1,0 +1,95 @@
+// How players find matches in other homes.
+
+part of lanbridge
+
+import ./core/clocks { Millis, PeerClock }
+
+// A remote host's latest announcement, with its addresses already rewritten for this home.
+data Listing { announced: Millis, lifetime_seconds: u8, version: u8, message: List<u8> }
+  where message.size <= frames.max_payload_size
+
+fn Listing.is_fresh(self, now: Millis) -> Bool { now - @announced < 1000 * Int(@lifetime_seconds) }
+
+// If the stamps tie, there's no telling which came last, so the one that ends sooner wins.
+fn Listing.replaces(self, other: Listing) -> Bool {
+  if @announced != other.announced { return @announced > other.announced }
+  @lifetime_seconds <= other.lifetime_seconds
+}
+
+fn Bridge.tunnel_announcement(
+  edit self,
+  from: HostNumber,
+  message: Message,
+  send: fn(Route, [u8]),
+) -> Outcome {
+  start = tunnel.write_announcement_header(edit @buffer, from)
+  end = start + message.bytes.size
+  write_for_tunnel(@book, message, edit @buffer[start..end])
+
+  var outcome = Outcome.dropped(:unknown_clock)
+  for peer in @peers {
+    if @peer_clocks.get(peer) is some(clock) {
+      tunnel.stamp_announcement(edit @buffer, clock.stamp(@clock.now.time))
+      send_packet(peer, @buffer[..end], send)
+      outcome = :tunneled
+    } else {
+      send_packet(peer, tunnel.clock_request, send)
+    }
+  }
+
+  outcome
+}
+
+fn Bridge.receive_announcement(
+  edit self,
+  home: HomeId,
+  announcement: tunnel.Announcement,
+  send: fn(Route, [u8]),
+) -> Outcome {
+  message = game.parse(announcement.message) else fail Problem.damaged
+  if message.kind is not :announce { fail Problem.misrouted }
+
+  // A reading in reply to each announcement keeps the peer's estimate close, with no timer.
+  stamped = @clock.check_stamp(announcement.stamp)
+  send_clock(home, @clock.now, send)
+  announced = stamped else fail Problem.unknown_clock
+
+  host = admit(edit @book, Player { home, host: announcement.from })
+  var rewritten = List.filled(message.bytes.size, u8(0))
+  write_for_home(edit @book, message, edit rewritten)
+  listing = Listing {
+    announced,
+    lifetime_seconds: message.lifetime_seconds(),
+    version: message.version(),
+    message: rewritten,
+  }
+
+  // An expired listing is kept too, or an older one that came late could undo a withdrawal.
+  if @listings.get(host) is some(known) and not listing.replaces(known) { fail Problem.outdated }
+  @listings[host] = listing
+  if not listing.is_fresh(@clock.now.time) { return :noted }
+  advertise(edit @buffer, host, frames.everyone, listing, send)
+  :delivered
+}
+
+fn Bridge.note_clock(edit self, home: HomeId, reading: clocks.Reading) -> Outcome {
+  heard = PeerClock { reading, arrived: @clock.now.time }
+  @peer_clocks[home] = clocks.better_clock(@peer_clocks.get(home), heard)
+  :noted
+}
+
+fn send_clock(home: HomeId, reading: clocks.Reading, send: fn(Route, [u8])) {
+  send_packet(home, tunnel.clock_packet(reading), send)
+}
+
+fn advertise(
+  edit buffer: frames.Buffer,
+  host: Ip,
+  to: Station,
+  listing: Listing,
+  send: fn(Route, [u8]),
+) {
+  size = listing.message.size
+  buffer[frames.payload_at..frames.payload_at + size].copy_from(listing.message)
+  send_payload(edit buffer, host, to, size, send)
+}

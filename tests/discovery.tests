@@ -1,0 +1,91 @@
+// Ann hosts a match at .10 in home 1, where home 0 knows her as .200.
+
+import lanbridge { Settings }
+import ../frames
+import ../game
+import ./helpers { Homes, Packet, Sent, alias, broadcast, delivered, frame, ip, machine, settings }
+
+// Returns the packet for home 0, which hasn't arrived yet.
+fn announce(edit homes: Homes, title: Str, lifetime_seconds: u8 = 9) -> Packet {
+  homes.hear(1, broadcast(machine(10), game.announce(ip(10), title, lifetime_seconds))).packets[0]
+}
+
+// Delivers a packet and its reply, and returns the rest of what its receiver did.
+fn exchange(edit homes: Homes, packet: Packet) -> Sent {
+  sent = homes.receive(packet)
+  for reply in sent.packets { expect homes.receive(reply) == Sent { outcome: :noted } }
+  Sent { ..sent, packets: [] }
+}
+
+fn publish(edit homes: Homes, title: Str, lifetime_seconds: u8 = 9) -> Sent {
+  packet = announce(edit homes, title, lifetime_seconds)
+  exchange(edit homes, packet)
+}
+
+// Home 1 has read home 0's clock.
+fn in_step() -> Homes {
+  var homes = Homes()
+  expect publish(edit homes, "first") == Sent { outcome: :answered(1) }
+  homes
+}
+
+fn heard(title: Str) -> Sent {
+  delivered(broadcast(alias(200), game.announce(ip(200), title)))
+}
+
+test "the first announcement fetches the peer's clock, and the next one crosses" {
+  var homes = Homes()
+  sent = homes.hear(1, broadcast(machine(10), game.announce(ip(10), "Io")))
+  expect sent.outcome == :dropped(:unknown_clock)
+  _ = exchange(edit homes, sent.packets[0])
+  homes.now += 1s
+  expect publish(edit homes, "Io") == heard("Io")
+}
+
+test "time in the tunnel counts against an announcement" {
+  var homes = in_step()
+  packet = announce(edit homes, "Io")
+  homes.now += 8999ms
+  expect exchange(edit homes, packet) == heard("Io")
+  homes.now += 1ms
+  expect exchange(edit homes, packet) == Sent { outcome: :noted }
+}
+
+test "a late announcement can't undo a withdrawal, even one from the same instant" {
+  var homes = in_step()
+  late = announce(edit homes, "Io")
+  homes.now += each(0s, 1s)
+  expect publish(edit homes, "Io", 0) == Sent { outcome: :noted }
+  expect exchange(edit homes, late) == Sent { outcome: :dropped(:outdated) }
+}
+
+test "a bridge that restarts refuses old stamps, and is soon back in step" {
+  var homes = in_step()
+  homes.now += 1m
+  homes.restart(Settings { ..settings(0), run_id: each(1000, 77) })
+  expect publish(edit homes, "Io") == Sent { outcome: :dropped(:unknown_clock) }
+  homes.now += 1s
+  expect publish(edit homes, "Io") == heard("Io")
+}
+
+test "an announcement from before a restart isn't taken for a new one" {
+  var homes = in_step()
+  packet = announce(edit homes, "Io")
+  homes.now += 1h
+  homes.restart(Settings { ..settings(0), run_id: 77 })
+  expect exchange(edit homes, packet) == Sent { outcome: :dropped(:unknown_clock) }
+}
+
+test "an announcement only crosses with a stamp, and nothing else does" {
+  var homes = in_step()
+  misrouted = Sent { outcome: :dropped(:misrouted) }
+  stamped = announce(edit homes, "Io")
+  _ = exchange(edit homes, stamped)
+  expect homes.hear(0, frame(machine(5), alias(200), game.announce(ip(5), "Io"))) == misrouted
+  for bytes in [
+    concat([[10, 0], stamped.bytes[11..]]),
+    concat([stamped.bytes[..11], game.message(:chat, "hi")]),
+  ] {
+    expect homes.receive(Packet { ..stamped, bytes }) == misrouted
+  }
+}
