@@ -1,4 +1,7 @@
 // How players find matches in other homes.
+//
+// The game gives up on a search long before a tunnel could bring an answer. So searches never
+// cross. Announcements do, and each bridge answers its own home's searches from those it has heard.
 
 part of lanbridge
 
@@ -14,6 +17,27 @@ fn Listing.is_fresh(self, now: Millis) -> Bool { now - @announced < 1000 * Int(@
 fn Listing.replaces(self, other: Listing) -> Bool {
   if @announced != other.announced { return @announced > other.announced }
   @lifetime_seconds <= other.lifetime_seconds
+}
+
+// A search that's sent to an alias is for that host alone.
+fn Bridge.answer_search(
+  edit self,
+  searcher: Station,
+  asked: Ip,
+  version: u8,
+  send: fn(Route, [u8]),
+) -> Outcome {
+  is_for_all = @book.network.is_broadcast(asked)
+  var answers: Size = 0
+  for host, listing in @listings {
+    is_wanted = listing.version == version and (is_for_all or host == asked)
+    if is_wanted and listing.is_fresh(@clock.now.time) {
+      advertise(edit @buffer, host, searcher, listing, send)
+      answers += 1
+    }
+  }
+
+  :answered(answers)
 }
 
 fn Bridge.tunnel_announcement(

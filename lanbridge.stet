@@ -130,6 +130,7 @@ fn Bridge.hear_datagram(edit self, datagram: Datagram, send: fn(Route, [u8])) ->
   message = game.parse(payload) else fail Problem.damaged
   @local_macs[sender] = from.mac
 
+  if message.kind is :search { return @answer_search(from, to.ip, message.version(), send) }
   match recipient {
     some(player) => @tunnel_to_player(sender, player, message, send)
     none => @tunnel_broadcast(sender, message, send)
@@ -194,8 +195,8 @@ fn Bridge.deliver(
 ) -> Outcome {
   message = game.parse(relayed.message) else fail Problem.damaged
 
-  // An announcement with no stamp could be of any age.
-  if message.kind is :announce { fail Problem.misrouted }
+  // An announcement with no stamp could be of any age, and no bridge tunnels a search.
+  if message.kind is :announce | :search { fail Problem.misrouted }
   to = if relayed.to is some(host) { @local_station(host) } else { frames.everyone }
   alias = admit(edit @book, Player { home, host: relayed.from })
   size = message.bytes.size

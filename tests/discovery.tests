@@ -89,3 +89,73 @@ test "an announcement only crosses with a stamp, and nothing else does" {
     expect homes.receive(Packet { ..stamped, bytes }) == misrouted
   }
 }
+
+fn search(edit homes: Homes) -> Sent { homes.hear(0, broadcast(machine(5), game.search())) }
+
+fn answer(host: u8, title: Str, lifetime_seconds: u8 = 9) -> List<u8> {
+  frame(alias(host), machine(5), game.announce(ip(host), title, lifetime_seconds))
+}
+
+fn answered(answers: List<List<u8>>) -> Sent {
+  Sent { outcome: :answered(answers.size), frames: answers }
+}
+
+test "a search is answered in the same call, until the moment that the announcement expires" {
+  var homes = in_step()
+  lifetime = each(u8(1), u8(255))
+  expect search(edit homes) == answered([])
+  _ = publish(edit homes, "Io", lifetime)
+  homes.now += 1s * Int(lifetime) - 1us
+  expect search(edit homes) == answered([answer(200, "Io", lifetime)])
+  homes.now += 1us
+  expect search(edit homes) == answered([])
+}
+
+test "an expired match stays expired, whatever time the caller brings" {
+  var homes = in_step()
+  _ = publish(edit homes, "Io")
+  fresh = homes.now
+  for time in [fresh + 9s, fresh, MonotonicTime.distant_past(), MonotonicTime.distant_future()] {
+    homes.now = time
+    expect search(edit homes) == answered([])
+  }
+}
+
+test "neither a repeated packet nor an echoed answer prolongs a match" {
+  var homes = in_step()
+  packet = announce(edit homes, "Io")
+  _ = exchange(edit homes, packet)
+  homes.now += 8s
+  _ = exchange(edit homes, packet)
+  echo = search(edit homes).frames[0]
+  expect homes.hear(0, echo) == Sent { outcome: :ignored }
+  homes.now += 1s
+  expect search(edit homes) == answered([])
+}
+
+test "a host's latest announcement is the answer, and a withdrawal ends it" {
+  var homes = in_step()
+  _ = publish(edit homes, "Io")
+  homes.now += 1s
+  _ = publish(edit homes, "Titan", 20)
+  expect search(edit homes) == answered([answer(200, "Titan", 20)])
+  _ = publish(edit homes, "Titan", 0)
+  expect search(edit homes) == answered([])
+}
+
+test "a search finds each match of its own version, or just that of the host it's sent to" {
+  var homes = in_step()
+  for (host, version) in [(u8(10), u8(1)), (u8(11), u8(2)), (u8(12), u8(1))] {
+    _ = homes.carry(1, broadcast(machine(host), game.announce(ip(host), "Io", version: version)))
+  }
+
+  expect search(edit homes) == answered([answer(200, "Io"), answer(202, "Io")])
+  expect homes.hear(0, frame(machine(5), alias(202), game.search()))
+    == answered([answer(202, "Io")])
+}
+
+test "a search that comes through a tunnel is dropped" {
+  var homes = Homes()
+  expect homes.receive(Packet { from: 1, to: 0, bytes: concat([[10, 0], game.search()]) })
+    == Sent { outcome: :dropped(:misrouted) }
+}
