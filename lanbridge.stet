@@ -10,6 +10,7 @@ part settings, discovery
 must not panic
 
 import ./core/addresses { AddressBook, Network }
+import ./core/throttle { Throttle }
 import ./core/tunnel
 import ./frames { ArpRequest, Datagram, Ip, Mac, Station }
 import ./game { Message }
@@ -29,6 +30,7 @@ pub type Outcome =
   | delivered       // It was put on this home's network.
   | answered(Size)  // The bridge answered it, with this many frames or packets.
   | noted           // It told the bridge of a peer's clock, or of a match that's over.
+  | throttled       // It was a broadcast that came too soon after others like it.
   | ignored         // It isn't the game's, it stays inside this home, or a bridge made it.
   | dropped(Problem)
 
@@ -48,6 +50,7 @@ pub type Bridge {
   is_peer: [Bool; 256],
   book: AddressBook,
   local_macs: Map<HostNumber, Mac> = Map(),
+  throttle: Throttle,
   clock: clocks.OwnClock,
   peer_clocks: Map<HomeId, PeerClock> = Map(),
   listings: Map<Ip, Listing> = Map(),  // The key is the host's alias, so the pool limits the size.
@@ -61,6 +64,7 @@ pub fn Bridge.new(settings: Settings, now: MonotonicTime) -> Bridge fails BadSet
     peers: settings.peers,
     is_peer: settings.peer_table(),
     book: settings.address_book(),
+    throttle: Throttle(settings.repeat_interval, settings.broadcasts_per_second),
     clock: clocks.OwnClock(settings.run_id, now),
   }
 }
@@ -81,7 +85,7 @@ pub fn Bridge.from_lan(
   @clock.advance(now)
   if is_from_a_bridge(frame) { return :ignored }
   match frames.parse(frame) {
-    :udp(datagram) => @hear_datagram(datagram, send) catch problem { :dropped(problem) }
+    :udp(datagram) => @hear_datagram(datagram, now, send) catch problem { :dropped(problem) }
     :arp_request(request) => @answer_arp(request, send)
     :unsupported => :ignored
     :damaged => :dropped(:damaged)
@@ -114,7 +118,12 @@ pub fn Bridge.from_tunnel(
 
 // From the home's network to the tunnels
 
-fn Bridge.hear_datagram(edit self, datagram: Datagram, send: fn(Route, [u8])) -> Outcome {
+fn Bridge.hear_datagram(
+  edit self,
+  datagram: Datagram,
+  now: MonotonicTime,
+  send: fn(Route, [u8]),
+) -> Outcome {
   Datagram { from, to, from_port, to_port, payload } = datagram
   if from_port != game.udp_port or to_port != game.udp_port { return :ignored }
 
@@ -133,7 +142,7 @@ fn Bridge.hear_datagram(edit self, datagram: Datagram, send: fn(Route, [u8])) ->
   if message.kind is :search { return @answer_search(from, to.ip, message.version(), send) }
   match recipient {
     some(player) => @tunnel_to_player(sender, player, message, send)
-    none => @tunnel_broadcast(sender, message, send)
+    none => @tunnel_broadcast(sender, message, now, send)
   }
 }
 
@@ -157,9 +166,11 @@ fn Bridge.tunnel_broadcast(
   edit self,
   from: HostNumber,
   message: Message,
+  now: MonotonicTime,
   send: fn(Route, [u8]),
 ) -> Outcome {
   if @peers.is_empty() { return :ignored }
+  if not @throttle.lets_through(from, message, now) { return :throttled }
   if message.kind is :announce { return @tunnel_announcement(from, message, send) }
   start = tunnel.write_relayed_header(edit @buffer, from, none)
   end = start + message.bytes.size

@@ -24,6 +24,12 @@ pub data Settings {
 
   // What `Bridge.remote_players` returned before a restart, so that everyone keeps their alias.
   remote_players: List<Player> = [],
+
+  // A broadcast that repeats its sender's last one of that kind crosses only this often.
+  repeat_interval: Duration = 2s,
+
+  // How many broadcasts of one kind a machine may send across in a burst, and then each second.
+  broadcasts_per_second: u16 = 10,
 }
 
 pub type BadSettings = network | alias_pool | peer(HomeId) | remote_player(Player)
