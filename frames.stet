@@ -124,19 +124,30 @@ pub fn wrap_udp(
 ) -> FrameSize {
   write_ethernet(edit buffer, from.mac, to.mac, ipv4_type)
 
-  // The header has no options and no id, forbids fragmenting, and allows 64 hops.
-  buffer.store_be32(ip_at, 0x4500_0000 + u32(28 + size))
-  buffer.store_be32(ip_at + 4, 0x0000_4000)
-  buffer.store_be32(ip_at + 8, 0x4011_0000)
+  // The headers are summed as numbers, since reading back what was just stored stalls the
+  // processor.
+  addresses = u64(u32(from.ip)) + u64(u32(to.ip))
+
+  // The IP header has no options and no id, forbids fragmenting, and allows 64 hops.
+  version_and_size = 0x4500_0000 + u32(28 + size)
+  flags: u32 = 0x4000
+  hops_and_protocol: u32 = 0x4011_0000
+  ip_sum = checksum(swapped(addresses + version_and_size + flags + hops_and_protocol))
+  buffer.store_be32(ip_at, version_and_size)
+  buffer.store_be32(ip_at + 4, flags)
+  buffer.store_be32(ip_at + 8, hops_and_protocol + ip_sum)
   buffer.store_be32(ip_at + 12, u32(from.ip))
   buffer.store_be32(ip_at + 16, u32(to.ip))
-  buffer.store_be16(ip_at + 10, checksum(word_sum(buffer[ip_at..udp_at])))
 
+  // The port is in the UDP header twice, and the size is both there and in the pseudo-header.
   end = payload_at + size
-  buffer.store_be32(udp_at, (u32(port) << 16) | u32(port))
-  buffer.store_be32(udp_at + 4, u32(8 + size) << 16)
-  sum = udp_checksum(buffer[ip_at + 12..udp_at], buffer[udp_at..end])
-  buffer.store_be16(udp_at + 6, if sum == 0 { 0xffff } else { sum })  // 0 would mean "none".
+  udp_size = u16(8 + size)
+  headers = addresses + udp_protocol + 2 * (u64(port) + udp_size)
+  udp_sum = checksum(swapped(headers) +% word_sum(buffer[payload_at..end]))
+  buffer.store_be16(udp_at, port)
+  buffer.store_be16(udp_at + 2, port)
+  buffer.store_be16(udp_at + 4, udp_size)
+  buffer.store_be16(udp_at + 6, if udp_sum == 0 { 0xffff } else { udp_sum })  // 0 means "none".
 
   pad(edit buffer, end)
 }
@@ -196,6 +207,14 @@ inline fn word_sum(bytes: [u8]) -> u64 {
   if bytes.size % 4 >= 2 { sum +%= u64(bytes.load_le16(bytes.size / 4 * 4)) }
   if bytes.size % 2 == 1 { sum +%= u64(bytes[bytes.size - 1]) }
   sum
+}
+
+// Turns a sum of big-endian words into one of little-endian words. Once a sum is folded, a shift by
+// a byte is the same as a swap.
+inline fn swapped(sum: u64) -> u64 {
+  require sum < 1 << 56
+
+  sum << 8
 }
 
 // This is 0 for bytes that include their own correct checksum.
