@@ -86,7 +86,9 @@ fn main() -> u8 {
   }
 
   repeats = timing.inputs(announcements)
-  searches = timing.inputs(broadcasts(players, _ => game.search()))
+
+  // The timer tries every input, and a search from each player would take quadratic time.
+  searches = timing.inputs(broadcasts(1, _ => game.search()))
   report = timing.run((edit bench) => {
     for load in loads {
       bench.time("{load.name}, out", load.heard, frame => hear(edit one, frame, now))
