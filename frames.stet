@@ -104,6 +104,8 @@ fn parse_arp(frame: [u8]) -> Frame {
 
 // Writes the frame that tells `asker` where `owner` is, and returns its size.
 pub fn write_arp_reply(edit buffer: Buffer, owner: Station, asker: Station) -> FrameSize {
+  claim buffer.load_be32(6) == owner.mac >> 16
+
   write_ethernet(edit buffer, owner.mac, asker.mac, arp_type)
   buffer.store_be64(14, arp_reply_start)
   store_mac(edit buffer, 22, owner.mac)
@@ -122,6 +124,8 @@ pub fn wrap_udp(
   port: u16,
   size: PayloadSize,
 ) -> FrameSize {
+  claim buffer.load_be32(6) == from.mac >> 16
+
   write_ethernet(edit buffer, from.mac, to.mac, ipv4_type)
 
   // The headers are summed as numbers, since reading back what was just stored stalls the
@@ -186,8 +190,8 @@ fn load_mac(bytes: [u8], at: Size) -> Mac {
 fn store_mac(edit buffer: Buffer, at: Size, mac: Mac) {
   require at + 6 <= max_size
 
-  buffer.store_be16(at, u16(mac >> 32))
-  buffer.store_be32(at + 2, u32.wrap(mac))
+  buffer.store_be32(at, u32(mac >> 16))
+  buffer.store_be16(at + 4, u16.wrap(mac))
 }
 
 // `addresses` is the source and destination, as they are in the IP header.

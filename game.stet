@@ -64,6 +64,10 @@ fn is_whole(kind: Kind, size: Size) -> Bool {
 
 // Returns none if the message is damaged.
 pub inline fn parse(bytes: [u8]) -> Message? {
+  claim if result is some(found) {
+    found.bytes == bytes and found.kind.code == if bytes[4] <= 7 { bytes[4] } else { 0 }
+  }
+
   if not header_size <= bytes.size <= frames.max_payload_size { return none }
   kind = Kind.all.get(bytes[checksum_size]) else Kind.other
   if not is_whole(kind, bytes.size) or bytes.load_le32(0) != checksum(bytes) { return none }
@@ -87,15 +91,31 @@ pub fn Message.lifetime_seconds(self) -> u8 {
 pub inline fn Message.rewrite<E>(self, edit out: [u8], convert: fn(u32) -> u32 fails E) fails E {
   require out.size == @bytes.size
 
+  claim every at in 0..out.size { out[at] == @bytes[at] or may_change(@kind, at) }
+  claim if @kind is :other | :search | :state | :chat { out == @bytes }
+
   out.copy_from(@bytes)
   fields = address_fields(@kind, @bytes.size)
   if fields.count == 0 { return }
   for field in 0..Int(fields.count) {
+    invariant every i in 0..out.size { out[i] == @bytes[i] or may_change(@kind, i) }
+
     at = fields.first + field * fields.stride
     out.store_be32(at, convert(@bytes.load_be32(at)))
   }
 
   out.store_le32(0, checksum(out))
+}
+
+// Whether a byte is in the checksum or an address, by the layout at the top of this file.
+spec fn may_change(kind: Kind, at: Int) -> Bool {
+  at < 4 or match kind {
+    :announce => 7 <= at < 11
+    :join => 5 <= at < 13
+    :roster => at >= 6 and (at - 6) % 12 < 4
+    :presence => 5 <= at < 9
+    :other | :search | :state | :chat => false
+  }
 }
 
 // The addresses in the message, in order.

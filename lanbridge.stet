@@ -82,6 +82,14 @@ pub fn Bridge.from_lan(
   now: MonotonicTime,
   send: fn(Route, [u8]),
 ) -> Outcome {
+  // What a bridge has put on a network never goes any further.
+  claim before send_frame(made, _) { is_from_a_bridge(made) } except [send]
+  claim if is_from_a_bridge(frame) { send_packet never called and send_frame never called } except [
+    send,
+  ]
+
+  claim before advertise(listing: shown) { is_alive(shown, (old self).clock, now) } except [send]
+
   @clock.advance(now)
   if is_from_a_bridge(frame) { return :ignored }
   match frames.parse(frame) {
@@ -100,6 +108,15 @@ pub fn Bridge.from_tunnel(
   now: MonotonicTime,
   send: fn(Route, [u8]),
 ) -> Outcome {
+  // Nothing goes back into a tunnel but a reading of the clock, for the packet's sender.
+  claim before send_packet(to, reply, _) {
+    to == home and tunnel.parse(reply) is :clock(_)
+  } except [send]
+
+  claim before send_frame(made, _) { is_from_a_bridge(made) } except [send]
+
+  claim before advertise(listing: shown) { is_alive(shown, (old self).clock, now) } except [send]
+
   @clock.advance(now)
   if not @is_peer[home] { return :dropped(:not_a_peer(home)) }
   match tunnel.parse(packet) {

@@ -33,11 +33,12 @@ fn cross(
   frame: [u8],
   now: MonotonicTime,
 ) -> List<u8> {
+  far_id: HomeId = if near_id == 1 { 2 } else { 1 }
   var packet = List<u8>()
   _ = near.from_lan(frame, now, (_, bytes) => packet.extend(bytes))
   outcome = far.from_tunnel(near_id, packet, now, (route, bytes) => {
     if route is :home(_) {
-      _ = near.from_tunnel(3 - near_id, bytes, now, (_, _) => {})
+      _ = near.from_tunnel(far_id, bytes, now, (_, _) => {})
     }
   })
 

@@ -10,12 +10,12 @@ must not panic
 // Milliseconds since a bridge started. The 48 bits last for 8,900 years.
 pub type Millis = Int where 0 <= it <= last_millisecond
 
-const last_millisecond = (1 << 48) - 1
+pub const last_millisecond = (1 << 48) - 1
 
 // Times can only be compared if they have the same epoch, which changes when a bridge restarts.
 pub data Reading { epoch: u16, time: Millis }
 
-pub type OwnClock { started: MonotonicTime, pub readonly now: Reading }
+pub type OwnClock { pub readonly started: MonotonicTime, pub readonly now: Reading }
 
 pub fn OwnClock.new(epoch: u16, started: MonotonicTime) -> OwnClock {
   OwnClock { started, now: Reading { epoch, time: 0 } }
@@ -24,7 +24,7 @@ pub fn OwnClock.new(epoch: u16, started: MonotonicTime) -> OwnClock {
 // Callers that take turns at a bridge may bring their times out of order. The clock doesn't follow
 // them back, since that would revive what had expired.
 pub fn OwnClock.advance(edit self, now: MonotonicTime) {
-  claim @now.time >= old @now.time
+  claim @started == old @started and @now.time >= old @now.time
   claim @now.time >= min((now - @started).ms(), last_millisecond)
 
   @now.time = (now - @started).ms().clamp(@now.time, last_millisecond)
