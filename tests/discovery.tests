@@ -159,3 +159,30 @@ test "a search that comes through a tunnel is dropped" {
   expect homes.receive(Packet { from: 1, to: 0, bytes: concat([[10, 0], game.search()]) })
     == Sent { outcome: :dropped(:misrouted) }
 }
+
+test "a live match stays listed for an hour, though every other packet is lost" {
+  var homes = in_step(), tunneled = 0
+  announcement = broadcast(machine(10), game.announce(ip(10), "Io"))
+  for _ in 0..3600 {
+    if homes.hear(1, announcement).packets.first() is some(packet) {
+      if tunneled % 2 == 0 { _ = exchange(edit homes, packet) }
+      tunneled += 1
+    }
+
+    homes.now += 1s
+    expect search(edit homes) == answered([answer(200, "Io")])
+  }
+
+  expect tunneled == 1800
+}
+
+test "the largest announcement crosses from the largest network" {
+  var homes = Homes()
+  homes.restart(Settings { ..settings(1), network: "192.0.0.0/8" })
+  title = "x".repeat(1461)
+  _ = publish(edit homes, title)
+  packet = announce(edit homes, title)
+  expect packet.bytes.size == lanbridge.max_packet_size
+  _ = exchange(edit homes, packet)
+  expect search(edit homes) == answered([answer(200, title)])
+}

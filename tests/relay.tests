@@ -173,3 +173,40 @@ test "bad settings are refused" {
     expect Bridge(Settings { ..good, remote_players }, start()) fails :remote_player(_)
   }
 }
+
+test "a message that names an impossible player is dropped whole" {
+  var homes = acquainted()
+  for (field, problem) in [
+    (Ip(0x0100_0000), Problem.damaged),
+    (Ip(0x0000_00c8), Problem.unknown_player(Player { home: 0, host: 200 })),
+    (Ip(0x0000_0100), Problem.unknown_player(Player { home: 0, host: 256 })),
+  ] {
+    bytes = concat([[10, 10], game.join(Ip(0x0100_000a), field, "Bo")])
+    expect homes.receive(Packet { from: 1, to: 0, bytes }) == Sent { outcome: :dropped(problem) }
+  }
+}
+
+test "all 256 homes can have a player at the same address" {
+  ids = List.filled_by(256, id => u8(id))
+  wide = Settings {
+    ..settings(0),
+    network: "192.168.0.0/16",
+    first_alias: "192.168.2.0",
+    last_alias: "192.168.2.254",
+  }
+
+  bridges = ids.map(home => {
+    Bridge(Settings { ..wide, home, peers: ids.filter(peer => peer != home) }, start())
+  })
+
+  var homes = Homes { bridges, now: start() }
+  for home in ids {
+    arrivals = homes.carry(home, broadcast(machine(10), game.presence(ip(10), "hello")))
+    expect arrivals.count(sent => sent.outcome is :delivered) == 255
+  }
+
+  for bridge in homes.bridges {
+    expect Set.of(ids.filter_map(home => bridge.address_of(Player { home, host: 256 + 10 }))).size
+      == 256
+  }
+}
