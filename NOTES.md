@@ -14,3 +14,14 @@
 5. My messages arrive as I sent them, apart from their declared address fields and checksums.
 6. My search is answered at once, with no wait for another home.
 7. No frame or packet, however damaged, crashes my bridge.
+
+## Other rules
+- An alias is never reused. Once the pool is full, any message that's from a new player, or names one, is dropped.
+- A message is dropped if it names an address that's neither 0.0.0.0, a possible local machine's nor an alias in use.
+- Only the game's unfragmented UDP crosses. A message of an unknown kind crosses unchanged.
+- A search never crosses, and an announcement crosses only as a broadcast. Each host has one match, which its newest announcement describes.
+- After a bridge starts, the first announcement to or from it is spent on comparing clocks, and the host's next one gets through.
+- A match can vanish early, by about a tunnel's round trip, if its host stops announcing it.
+- Searches, and messages for one player, are never throttled. A throttled broadcast is dropped, and not sent later.
+- A repeated announcement is held back for at most a third of its lifetime.
+- Frames for a local machine that hasn't sent a game message across yet go to the Ethernet broadcast address.
