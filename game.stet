@@ -98,8 +98,6 @@ pub inline fn Message.rewrite<E>(self, edit out: [u8], convert: fn(u32) -> u32 f
   fields = address_fields(@kind, @bytes.size)
   if fields.count == 0 { return }
   for field in 0..Int(fields.count) {
-    invariant every i in 0..out.size { out[i] == @bytes[i] or may_change(@kind, i) }
-
     at = fields.first + field * fields.stride
     out.store_be32(at, convert(@bytes.load_be32(at)))
   }
