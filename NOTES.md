@@ -24,4 +24,5 @@
 - A match can vanish early, by about a tunnel's round trip, if its host stops announcing it.
 - Searches, and messages for one player, are never throttled. A throttled broadcast is dropped, and not sent later.
 - A repeated announcement is held back for at most a third of its lifetime.
-- Frames for a local machine that hasn't sent a game message across yet go to the Ethernet broadcast address.
+- Frames for a local address go to the machine that last sent a game message from it, as a broadcast or to an alias. Until one has, they go to the Ethernet broadcast address.
+- A packet from a home that isn't a peer is dropped, whatever it holds, and nothing is sent to such a home.

@@ -3,7 +3,9 @@
 import lanbridge { Settings }
 import ../frames
 import ../game
-import ./helpers { Homes, Packet, Sent, alias, broadcast, delivered, frame, ip, machine, settings }
+import ./helpers {
+  Homes, Packet, Sent, alias, broadcast, delivered, frame, ip, machine, settings, start,
+}
 
 // Returns the packet for home 0, which hasn't arrived yet.
 fn announce(edit homes: Homes, title: Str, lifetime_seconds: u8 = 9) -> Packet {
@@ -49,6 +51,44 @@ test "time in the tunnel counts against an announcement" {
   expect exchange(edit homes, packet) == heard("Io")
   homes.now += 1ms
   expect exchange(edit homes, packet) == Sent { outcome: :noted }
+}
+
+// This is the worst case that stamps allow for: the tunnel takes no time, the reading is exact, it
+// arrives anywhere in one of home 1's milliseconds, and home 0's clock is 0.1% slower.
+test "a match never outlives its announcement, even by a slow clock" {
+  arrived = start() + each(0us, 1us, 500us, 999us)
+  passed = each(0us, 1us, 999us, 1ms, 1001us, 999_001us, 1s, 1_000_001us, 1h)
+  var homes = Homes()
+  reading = homes.receive(Packet { from: 1, to: 0, bytes: [0, 0] }).packets[0]
+  homes.now = arrived
+  expect homes.receive(reading) == Sent { outcome: :noted }
+  homes.now = arrived + passed
+  packet = announce(edit homes, "Io")
+
+  homes.now = start() + passed - passed / 1000
+  expect homes.receive(packet).outcome is :delivered
+  homes.now += 9s
+  expect search(edit homes) == answered([])
+}
+
+test "a home that isn't a peer can't list a match, set a clock or read one" {
+  var homes = in_step()
+  stranger = each(u8(0), u8(7), u8(255))
+  stamped = announce(edit homes, "Io").bytes
+  for bytes in [stamped, concat([[0, 1], stamped[2..10]]), concat([[0, 0]])] {
+    expect homes.receive(Packet { from: stranger, to: 0, bytes })
+      == Sent { outcome: :dropped(:not_a_peer(stranger)) }
+  }
+
+  expect homes.bridges[0].remote_players().is_empty() and search(edit homes) == answered([])
+}
+
+test "a damaged announcement lists nothing" {
+  var homes = in_step()
+  packet = announce(edit homes, "Io")
+  expect homes.receive(Packet { ..packet, bytes: packet.bytes + [0] })
+    == Sent { outcome: :dropped(:damaged) }
+  expect search(edit homes) == answered([])
 }
 
 test "a late announcement can't undo a withdrawal, even one from the same instant" {
@@ -102,7 +142,7 @@ fn answered(answers: List<List<u8>>) -> Sent {
 
 test "a search is answered in the same call, until the moment that the announcement expires" {
   var homes = in_step()
-  lifetime = each(u8(1), u8(255))
+  lifetime = u8(each(1..=255))
   expect search(edit homes) == answered([])
   _ = publish(edit homes, "Io", lifetime)
   homes.now += 1s * Int(lifetime) - 1us

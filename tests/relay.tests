@@ -33,6 +33,23 @@ test "two players who have the same address can talk" {
     == [delivered(frame(alias(200), machine(10), game.join(ip(200), ip(10), "Bo")))]
 }
 
+test "a machine that takes over an address gets its messages, once it has spoken" {
+  var homes = acquainted()
+  successor = Station { mac: 0x0010_5a00_0777, ip: ip(10) }
+  _ = homes.hear(
+    0,
+    each(
+      frame(successor, alias(200), state()),
+      broadcast(successor, game.search()),
+      broadcast(successor, game.announce(ip(10), "Io")),
+      broadcast(successor, game.presence(ip(10), "hello")),  // This one is throttled.
+    ),
+  )
+
+  expect homes.carry(1, frame(machine(10), alias(210), state()))
+    == [delivered(frame(alias(200), successor, state()))]
+}
+
 test "a roster names the players of three homes as its reader knows them" {
   var homes = acquainted()
   sent = game.roster(3, [(ip(10), "Ann"), (ip(200), "Bo"), (Ip(0), ""), (ip(201), "Cy")])
@@ -63,6 +80,10 @@ test "local games and other programs stay at home" {
   other_port.store_be16(each(34, 36), 53)
   other_port.store_be16(40, 0)
   expect homes.hear(0, other_port) == Sent { outcome: :ignored }
+
+  var ipv6 = broadcast(machine(10), state())
+  ipv6.store_be16(12, 0x86dd)
+  expect homes.hear(0, ipv6) == Sent { outcome: :ignored }
 }
 
 test "ARP is answered for aliases that are in use, and for nothing else" {
@@ -87,6 +108,8 @@ test "a frame with an address that makes no sense here is dropped, with the reas
       Problem.unknown_address(stranger.ip),
     ),
     (broadcast(machine(10), "not a message"), Problem.damaged),
+    (broadcast(machine(10), "tiny"), Problem.damaged),
+    (copy broadcast(machine(10), state())[..50], Problem.damaged),
   ] {
     expect homes.hear(0, heard) == Sent { outcome: :dropped(problem) }
   }
@@ -100,6 +123,7 @@ test "a bad packet is dropped, with the reason, and its sender gets no alias" {
     (1, concat([[10, 200], state()]), Problem.unknown_player(Player { home: 0, host: 200 })),
     (1, concat([[10, 10], state(), "!"]), Problem.damaged),
     (1, List<u8>(), Problem.damaged),
+    (1, concat([[10, 10], game.message(:state, [u8(7); 1468])]), Problem.damaged),
   ] {
     expect homes.receive(Packet { from: u8(from), to: 0, bytes })
       == Sent { outcome: :dropped(problem) }
@@ -164,7 +188,10 @@ test "bad settings are refused" {
     expect Bridge(Settings { ..good, first_alias }, start()) fails :alias_pool
   }
 
-  expect Bridge(Settings { ..good, last_alias: "192.168.1.255" }, start()) fails :alias_pool
+  for last_alias in ["", "192.168.1.255"] {
+    expect Bridge(Settings { ..good, last_alias }, start()) fails :alias_pool
+  }
+
   expect Bridge(Settings { ..good, peers: [1, 0] }, start()) fails :peer(0)
   expect Bridge(Settings { ..good, peers: [1, 1] }, start()) fails :peer(1)
 
