@@ -58,8 +58,25 @@ pub type Bridge {
   // Every outgoing frame and packet is built here.
   buffer: frames.Buffer = [0; frames.max_size],
 }
+  claim every home: HomeId { @is_peer[home] == @peers.has(home) }
+  claim not @peers.has(@book.home)
+  claim every pub method { @peers == old @peers and @book.extends(old @book) }
+
+  // No call changes anybody's address.
+  claim every pub method {
+    every anyone: Player {
+      if (old self).address_of(anyone) is some(ip) { @address_of(anyone) == ip }
+    }
+  }
 
 pub fn Bridge.new(settings: Settings, now: MonotonicTime) -> Bridge fails BadSettings {
+  claim if succeeds {
+    result.peers == settings.peers and result.book.home == settings.home
+  }
+
+  claim if succeeds { result.book.network == settings.parsed_network() }
+  claim if succeeds { result.remote_players() == settings.remote_players }
+
   Bridge {
     peers: settings.peers,
     is_peer: settings.peer_table(),
@@ -90,6 +107,9 @@ pub fn Bridge.from_lan(
 
   claim before advertise(listing: shown) { is_alive(shown, (old self).clock, now) } except [send]
 
+  // Nothing is sent to a home that isn't a peer.
+  claim before send_packet(to, _, _) { (old @peers).has(to) } except [send]
+
   @clock.advance(now)
   if is_from_a_bridge(frame) { return :ignored }
   match frames.parse(frame) {
@@ -116,6 +136,15 @@ pub fn Bridge.from_tunnel(
   claim before send_frame(made, _) { is_from_a_bridge(made) } except [send]
 
   claim before advertise(listing: shown) { is_alive(shown, (old self).clock, now) } except [send]
+
+  // A home that isn't a peer gets no answer, and changes nothing. Only time passes.
+  claim if not (old @peers).has(home) {
+    result == :dropped(:not_a_peer(home))
+      and send_packet never called
+      and send_frame never called
+      and identical(self, Bridge { ..old self, clock: @clock })
+      and @clock.now.epoch == old @clock.now.epoch
+  } except [send]
 
   @clock.advance(now)
   if not @is_peer[home] { return :dropped(:not_a_peer(home)) }

@@ -57,8 +57,15 @@ fn Settings.parsed_network(self) -> Network {
 }
 
 fn Settings.address_book(self) -> AddressBook {
+  claim if succeeds { result.network == @parsed_network() }
+  claim if succeeds {
+    result.home == @home and result.remote_players == @remote_players
+  }
+
   var book = AddressBook(@home, @parsed_network())
-  for player in @remote_players {
+  for at, player in @remote_players {
+    invariant book.home == @home and book.remote_players == @remote_players[..at]
+
     // To skip a bad entry would move everyone after it to another alias.
     is_new = player.home != @home and book.address_of(player) is none
     if not is_new or book.admit(player) is none { fail BadSettings.remote_player(player) }
@@ -69,8 +76,14 @@ fn Settings.address_book(self) -> AddressBook {
 
 // Says for each home id whether it's a peer's.
 fn Settings.peer_table(self) -> [Bool; 256] {
+  claim if succeeds {
+    not @peers.has(@home) and every home: HomeId { result[home] == @peers.has(home) }
+  }
+
   var is_peer = [false; 256]
-  for peer in @peers {
+  for at, peer in @peers {
+    invariant not is_peer[@home] and every home: HomeId { is_peer[home] == @peers[..at].has(home) }
+
     if peer == @home or is_peer[peer] { fail BadSettings.peer(peer) }
     is_peer[peer] = true
   }

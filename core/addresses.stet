@@ -71,6 +71,13 @@ pub fn AddressBook.player_at(self, ip: Ip) -> Player? {
   Player { home: @home, host }
 }
 
+// Whether this book differs from an earlier one only by having more remote players.
+pub spec fn AddressBook.extends(self, earlier: AddressBook) -> Bool {
+  @home == earlier.home
+    and @network == earlier.network
+    and earlier.remote_players.is_prefix_of(@remote_players)
+}
+
 // Like `address_of`, but first gives a new remote player an alias, if the pool has one left.
 pub fn AddressBook.admit(edit self, player: Player) -> Ip? {
   claim result == @address_of(player)
@@ -79,6 +86,7 @@ pub fn AddressBook.admit(edit self, player: Player) -> Ip? {
   }
 
   // Nobody's address ever changes.
+  claim @extends(old self)
   claim every anyone: Player {
     if (old self).address_of(anyone) is some(ip) { @address_of(anyone) == ip }
   }
@@ -91,6 +99,13 @@ pub fn AddressBook.admit(edit self, player: Player) -> Ip? {
   @slots[player] = slot
   @remote_players.push(player)
   Ip(@network.first_alias + slot)
+}
+
+// This holds across a restart too, if the new book starts with the old one's players.
+pub proof fn addresses_are_stable(earlier: AddressBook, later: AddressBook, player: Player) {
+  require later.extends(earlier)
+
+  claim if earlier.address_of(player) is some(ip) { later.address_of(player) == ip }
 }
 
 pub proof fn no_address_is_shared(book: AddressBook, one: Player, other: Player) {
