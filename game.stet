@@ -16,6 +16,8 @@
 
 pub module
 
+part game_layout
+
 must not panic
 
 import crc
@@ -57,6 +59,7 @@ table address_fields(kind: Kind, size: frames.PayloadSize) -> AddressFields {
 // A message whose checksum and size have been checked.
 pub type Message { pub readonly kind: Kind, pub readonly bytes: [u8] }
   where header_size <= bytes.size <= frames.max_payload_size and is_whole(kind, bytes.size)
+  claim is_sound(@bytes) and @kind.code == if @bytes[4] <= 7 { @bytes[4] } else { 0 }
 
 fn is_whole(kind: Kind, size: Size) -> Bool {
   size >= kind.min_size and (kind is not :roster or size % seat_size == kind.min_size)
@@ -64,6 +67,7 @@ fn is_whole(kind: Kind, size: Size) -> Bool {
 
 // Returns none if the message is damaged.
 pub inline fn parse(bytes: [u8]) -> Message? {
+  claim (result is not none) == is_sound(bytes)
   claim if result is some(found) {
     found.bytes == bytes and found.kind.code == if bytes[4] <= 7 { bytes[4] } else { 0 }
   }
@@ -91,35 +95,74 @@ pub fn Message.lifetime_seconds(self) -> u8 {
 pub inline fn Message.rewrite<E>(self, edit out: [u8], convert: fn(u32) -> u32 fails E) fails E {
   require out.size == @bytes.size
 
-  claim every at in 0..out.size { out[at] == @bytes[at] or may_change(@kind, at) }
+  claim every at in 0..out.size { out[at] == @bytes[at] or may_change(@bytes[4], at) }
   claim if @kind is :other | :search | :state | :chat { out == @bytes }
+  claim if succeeds { is_sound(out) }
 
   out.copy_from(@bytes)
-  fields = address_fields(@kind, @bytes.size)
-  if fields.count == 0 { return }
-  for field in 0..Int(fields.count) {
-    at = fields.first + field * fields.stride
-    out.store_be32(at, convert(@bytes.load_be32(at)))
+  count = @address_count()
+  if count == 0 { return }
+  for field in 0..count {
+    invariant every at in 0..out.size { out[at] == @bytes[at] or may_change(@bytes[4], at) }
+    invariant out[4] == @bytes[4]
+
+    @put_address(edit out, field, convert(@address(field)))
   }
 
-  out.store_le32(0, checksum(out))
-}
-
-// Whether a byte is in the checksum or an address, by the layout at the top of this file.
-spec fn may_change(kind: Kind, at: Int) -> Bool {
-  at < 4 or match kind {
-    :announce => 7 <= at < 11
-    :join => 5 <= at < 13
-    :roster => at >= 6 and (at - 6) % 12 < 4
-    :presence => 5 <= at < 9
-    :other | :search | :state | :chat => false
-  }
+  seal(edit out)
 }
 
 // The addresses in the message, in order.
 pub fn Message.addresses(self) -> List<Ip> {
+  List.filled_by(@address_count(), field => Ip(@address(field)))
+}
+
+inline fn Message.address_count(self) -> Size {
+  claim result == count_addresses(@bytes)
+
+  Int(address_fields(@kind, @bytes.size).count)
+}
+
+inline fn Message.address_at(self, field: Int) -> Int {
+  require 0 <= field < @address_count()
+
+  claim result == address_offset(@bytes[4], field) and 5 <= result <= @bytes.size - 4
+  claim every at in result..result + 4 { may_change(@bytes[4], at) }
+
   fields = address_fields(@kind, @bytes.size)
-  List.filled_by(fields.count, field => Ip(@bytes.load_be32(fields.first + field * fields.stride)))
+  fields.first + field * fields.stride
+}
+
+inline fn Message.address(self, field: Int) -> u32 {
+  require 0 <= field < @address_count()
+
+  claim result == address_in(@bytes, field)
+
+  @bytes.load_be32(@address_at(field))
+}
+
+// Sets one address in a copy of the message.
+inline fn Message.put_address(self, edit out: [u8], field: Int, address: u32) {
+  require 0 <= field < @address_count(), out.size == @bytes.size
+  proved require out[4] == @bytes[4]
+
+  claim out[4] == @bytes[4] and address_in(out, field) == address
+  claim every earlier in 0..field { address_in(out, earlier) == address_in(old out, earlier) }
+  claim every at in 0..out.size { out[at] == (old out)[at] or may_change(@bytes[4], at) }
+
+  out.store_be32(@address_at(field), address)
+}
+
+// Mends a message's checksum.
+inline fn seal(edit bytes: [u8]) {
+  require bytes.size >= checksum_size
+
+  claim has_good_checksum(bytes) and bytes[4..] == (old bytes)[4..]
+  claim every field in 0..count_addresses(bytes) {
+    address_in(bytes, field) == address_in(old bytes, field)
+  }
+
+  bytes.store_le32(0, checksum(bytes))
 }
 
 fn checksum(message: [u8]) -> u32 {
@@ -132,7 +175,7 @@ fn checksum(message: [u8]) -> u32 {
 
 pub fn message(kind: Kind, body: [u8]) -> List<u8> {
   var bytes = concat([[0, 0, 0, 0, kind.code], body])
-  bytes.store_le32(0, checksum(bytes))
+  seal(edit bytes)
   bytes
 }
 

@@ -5,7 +5,7 @@
 
 pub module
 
-part settings, discovery
+part settings, discovery, rules
 
 must not panic
 
@@ -229,7 +229,16 @@ fn Bridge.tunnel_broadcast(
 fn write_for_tunnel(book: AddressBook, message: Message, edit out: [u8]) {
   require out.size == message.bytes.size
 
+  claim if succeeds { is_translation(book, at_home: message.bytes, in_tunnel: out) }
+
+  spec var done = 0
   message.rewrite(edit out, address => {
+    invariant every n in 0..done {
+      stands_for(book, game.address_in(out, n), game.address_in(message.bytes, n))
+    }
+
+    prove address == game.address_in(message.bytes, done)
+    spec done += 1
     if address == game.nobody { return game.nobody }
     tunnel.field_of(book.player_at(Ip(address)) else fail Problem.unknown_address(Ip(address)))
   })
@@ -272,13 +281,42 @@ fn Bridge.local_station(self, host: HostNumber) -> Station {
 fn write_for_home(edit book: AddressBook, message: Message, edit out: [u8]) {
   require out.size == message.bytes.size
 
+  claim book.extends(old book)
+  claim if succeeds { is_translation(book, at_home: out, in_tunnel: message.bytes) }
+
+  spec var done = 0
   message.rewrite(edit out, field => {
-    if field == game.nobody { return game.nobody }
-    u32(admit(edit book, tunnel.player_in(field) else fail Problem.damaged))
+    invariant book.extends(old book)
+    invariant every n in 0..done {
+      stands_for(book, game.address_in(message.bytes, n), game.address_in(out, n))
+    }
+
+    prove field == game.address_in(message.bytes, done)
+    spec done += 1
+    address_for(edit book, field)
   })
 }
 
+inline fn address_for(edit book: AddressBook, field: u32) -> u32 {
+  claim book.extends(old book)
+  claim if succeeds { stands_for(book, field, result) }
+  claim every other: u32 {
+    every address: u32 {
+      if stands_for(old book, other, address) { stands_for(book, other, address) }
+    }
+  }
+
+  if field == game.nobody { return game.nobody }
+  u32(admit(edit book, tunnel.player_in(field) else fail Problem.damaged))
+}
+
 fn admit(edit book: AddressBook, player: Player) -> Ip {
+  claim if succeeds { book.address_of(player) == result }
+  claim book.extends(old book)
+  claim every anyone: Player {
+    if (old book).address_of(anyone) is some(ip) { book.address_of(anyone) == ip }
+  }
+
   if book.admit(player) is some(ip) { return ip }
   fail if player.home == book.home {
     Problem.unknown_player(player)
