@@ -5,6 +5,8 @@
 
 pub module
 
+part frames_layout
+
 must not panic
 
 import addr
@@ -62,6 +64,17 @@ pub Ip is Shown {
 }
 
 pub inline fn parse(frame: [u8]) -> Frame {
+  claim if result is :udp(datagram) { is_udp(frame) and datagram.payload == payload_of(frame) }
+
+  claim if result is :udp(datagram) {
+    datagram.from == source_of(frame) and datagram.to == destination_of(frame)
+  }
+
+  claim if result is :udp(datagram) {
+    datagram.from_port == frame.load_be16(udp_start(frame))
+      and datagram.to_port == frame.load_be16(udp_start(frame) + 2)
+  }
+
   if frame.size < ip_at { return :damaged }
   match frame.load_be16(12) {
     frames.ipv4_type => parse_ipv4(frame[ip_at..], from: load_mac(frame, 6), to: load_mac(frame, 0))
@@ -105,6 +118,7 @@ fn parse_arp(frame: [u8]) -> Frame {
 // Writes the frame that tells `asker` where `owner` is, and returns its size.
 pub fn write_arp_reply(edit buffer: Buffer, owner: Station, asker: Station) -> FrameSize {
   claim buffer.load_be32(6) == owner.mac >> 16
+  claim is_arp_reply(buffer[..result], owner, asker)
 
   write_ethernet(edit buffer, owner.mac, asker.mac, arp_type)
   buffer.store_be64(14, arp_reply_start)
@@ -125,6 +139,9 @@ pub fn wrap_udp(
   size: PayloadSize,
 ) -> FrameSize {
   claim buffer.load_be32(6) == from.mac >> 16
+  claim is_on_port(buffer[..result], port)
+  claim source_of(buffer[..result]) == from and destination_of(buffer[..result]) == to
+  claim payload_of(buffer[..result]) == (old buffer)[payload_at..payload_at + size]
 
   write_ethernet(edit buffer, from.mac, to.mac, ipv4_type)
 
