@@ -61,6 +61,10 @@ fn Bridge.tunnel_announcement(
 
   var outcome = Outcome.dropped(:unknown_clock)
   for peer in @peers {
+    invariant tunnel.parse(@buffer[..end]) is :announcement(written)
+      and written.from == from
+      and is_translation(@book, message.bytes, written.message)
+
     if @peer_clocks.get(peer) is some(clock) {
       tunnel.stamp_announcement(edit @buffer, clock.stamp(@clock.now.time))
       send_packet(peer, @buffer[..end], send)

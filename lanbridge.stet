@@ -107,6 +107,11 @@ pub fn Bridge.from_lan(
 
   claim before advertise(listing: shown) { is_alive(shown, (old self).clock, now) } except [send]
 
+  // A packet either asks for the time, or holds this frame's message.
+  claim before send_packet(to, packet, _) {
+    packet == tunnel.clock_request or carries(old @book, frame, to, packet)
+  } except [send]
+
   // Nothing is sent to a home that isn't a peer.
   claim before send_packet(to, _, _) { (old @peers).has(to) } except [send]
 
@@ -136,6 +141,9 @@ pub fn Bridge.from_tunnel(
   claim before send_frame(made, _) { is_from_a_bridge(made) } except [send]
 
   claim before advertise(listing: shown) { is_alive(shown, (old self).clock, now) } except [send]
+
+  // A frame holds this packet's message.
+  claim every send_frame(made, _) returned _ { delivers(self, home, packet, made) } except [send]
 
   // A home that isn't a peer gets no answer, and changes nothing. Only time passes.
   claim if not (old @peers).has(home) {

@@ -87,7 +87,18 @@ pub fn write_announcement_header(edit buffer: Buffer, from: HostNumber) -> Heade
   reading_end + write_host(edit buffer[reading_end..], from)
 }
 
-pub fn stamp_announcement(edit buffer: Buffer, stamp: Reading) { write_reading(edit buffer, stamp) }
+pub fn stamp_announcement(edit buffer: Buffer, stamp: Reading) {
+  claim every size in 0..=frames.max_size {
+    if parse((old buffer)[..size]) is :announcement(unstamped) {
+      parse(buffer[..size]) is :announcement(stamped)
+        and stamped.stamp == stamp
+        and stamped.from == unstamped.from
+        and stamped.message == unstamped.message
+    }
+  }
+
+  write_reading(edit buffer, stamp)
+}
 
 pub fn clock_packet(reading: Reading) -> [u8; reading_end] {
   var packet = [u8(0); reading_end]
