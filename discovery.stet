@@ -8,18 +8,14 @@ part of lanbridge
 import ./core/clocks { Millis, PeerClock }
 
 // A remote host's latest announcement, with its addresses already rewritten for this home.
-data Listing { announced: Millis, lifetime_seconds: u8, version: u8, message: List<u8> }
+type Listing { announced: Millis, lifetime_seconds: u8, version: u8, message: List<u8> }
   where message.size <= frames.max_payload_size
+  claim game.is_announcement(@message)
+  claim @lifetime_seconds == game.lifetime_in(@message) and @version == game.version_in(@message)
 
 // A clock that has run out stands still, so by then nothing may count as fresh.
 fn Listing.is_fresh(self, now: Millis) -> Bool {
   now - @announced < 1000 * Int(@lifetime_seconds) and now < clocks.last_millisecond
-}
-
-// Whether a listing's lifetime is still running, at the exact time that the caller gave.
-spec fn is_alive(listing: Listing, clock: clocks.OwnClock, now: MonotonicTime) -> Bool {
-  (now - clock.started).micros()
-    < 1000 * listing.announced + 1_000_000 * Int(listing.lifetime_seconds)
 }
 
 // If the stamps tie, there's no telling which came last, so the one that ends sooner wins.

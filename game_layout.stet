@@ -21,6 +21,11 @@ spec fn has_good_checksum(bytes: [u8]) -> Bool {
   bytes.size >= 4 and bytes.load_le32(0) == crc.crc32_of(0, bytes[4..])
 }
 
+internal spec fn is_search(bytes: [u8]) -> Bool { bytes.get(4) == 1 }
+internal spec fn is_announcement(bytes: [u8]) -> Bool { bytes.get(4) == 2 }
+internal spec fn version_in(bytes: [u8]) -> u8 { bytes.get(5) else 0 }
+internal spec fn lifetime_in(bytes: [u8]) -> u8 { bytes.get(6) else 0 }
+
 // Whether a byte is in the checksum or an address, in a message whose kind has this code.
 spec fn may_change(code: u8, at: Int) -> Bool {
   at < 4 or match code {

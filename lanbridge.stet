@@ -62,6 +62,9 @@ pub type Bridge {
   claim not @peers.has(@book.home)
   claim every pub method { @peers == old @peers and @book.extends(old @book) }
 
+  claim every pub method { @clock.started == old @clock.started }
+  claim every pub method except [from_tunnel] { identical(@listings, old @listings) }
+
   // No call changes anybody's address.
   claim every pub method {
     every anyone: Player {
@@ -76,6 +79,7 @@ pub fn Bridge.new(settings: Settings, now: MonotonicTime) -> Bridge fails BadSet
 
   claim if succeeds { result.book.network == settings.parsed_network() }
   claim if succeeds { result.remote_players() == settings.remote_players }
+  claim if succeeds { result.listings.is_empty() }
 
   Bridge {
     peers: settings.peers,
@@ -105,7 +109,10 @@ pub fn Bridge.from_lan(
     send,
   ]
 
-  claim before advertise(listing: shown) { is_alive(shown, (old self).clock, now) } except [send]
+  // A frame is an ARP reply, or a stored announcement that hasn't expired.
+  claim before send_frame(made, _) {
+    answers_arp(old @book, frame, made) or shows_live_match(old self, made, now)
+  } except [send]
 
   // A packet either asks for the time, or holds this frame's message.
   claim before send_packet(to, packet, _) {
@@ -140,7 +147,21 @@ pub fn Bridge.from_tunnel(
 
   claim before send_frame(made, _) { is_from_a_bridge(made) } except [send]
 
-  claim before advertise(listing: shown) { is_alive(shown, (old self).clock, now) } except [send]
+  // An announcement is only passed on if it's stamped, and hasn't expired.
+  claim before send_frame(made, _) {
+    if game.is_announcement(frames.payload_of(made)) {
+      is_live_announcement(old @clock, packet, now)
+    }
+  } except [send]
+
+  // All that's ever stored is the packet's own announcement and stamp, and never over a newer one.
+  claim every host: Ip {
+    @listings.get(host) == (old @listings).get(host) or has_listed(self, home, packet, host)
+  }
+
+  claim every host, known in old @listings {
+    @listings.get(host) is some(listing) and is_no_older(listing, known)
+  }
 
   // A frame holds this packet's message.
   claim every send_frame(made, _) returned _ { delivers(self, home, packet, made) } except [send]

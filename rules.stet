@@ -104,3 +104,48 @@ pub proof fn messages_arrive_as_sent(
 spec fn is_one_player(here: Bridge, one: Ip, there: Bridge, other: Ip) -> Bool {
   here.book.player_at(one) is some(player) and there.address_of(player) == other
 }
+
+// Whether `reply` answers an ARP request, and that's for an alias that's in use.
+spec fn answers_arp(book: AddressBook, frame: [u8], reply: [u8]) -> Bool {
+  frames.parse(frame) is :arp_request(request)
+    and book.player_at(request.wanted) is some(player)
+    and player.home != book.home
+    and frames.is_arp_reply(reply, alias_station(request.wanted), request.asker)
+}
+
+// Whether an announcement's lifetime is still running, at the exact time that the caller gave.
+spec fn is_alive(message: [u8], stamp: Millis, clock: clocks.OwnClock, now: MonotonicTime) -> Bool {
+  (now - clock.started).micros() < 1000 * stamp + 1_000_000 * game.lifetime_in(message)
+}
+
+// Whether a packet is an announcement that's stamped by this clock, and is still alive.
+spec fn is_live_announcement(clock: clocks.OwnClock, packet: [u8], now: MonotonicTime) -> Bool {
+  tunnel.parse(packet) is :announcement(announcement)
+    and announcement.stamp.epoch == clock.now.epoch
+    and is_alive(announcement.message, announcement.stamp.time, clock, now)
+}
+
+// Whether the listing for the alias `host` is the announcement in a packet from `home`.
+spec fn has_listed(bridge: Bridge, home: HomeId, packet: [u8], host: Ip) -> Bool {
+  tunnel.parse(packet) is :announcement(announcement)
+    and bridge.book.player_at(host) == Player { home, host: announcement.from }
+    and bridge.listings.get(host) is some(listing)
+    and is_translation(bridge.book, listing.message, announcement.message)
+    and listing.announced == announcement.stamp.time
+    and announcement.stamp.epoch == bridge.clock.now.epoch
+    and announcement.stamp.time <= bridge.clock.now.time
+}
+
+// Whether a listing has a later stamp than another, or the same stamp and no more life.
+spec fn is_no_older(listing: Listing, other: Listing) -> Bool {
+  listing.announced > other.announced
+    or (listing.announced == other.announced
+      and game.lifetime_in(listing.message) <= game.lifetime_in(other.message))
+}
+
+// Whether a frame holds the listing of the alias that it's from, and that's still alive.
+spec fn shows_live_match(bridge: Bridge, frame: [u8], now: MonotonicTime) -> Bool {
+  bridge.listings.get(frames.source_of(frame).ip) is some(listing)
+    and frames.payload_of(frame) == listing.message
+    and is_alive(listing.message, listing.announced, bridge.clock, now)
+}
