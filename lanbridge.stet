@@ -63,7 +63,9 @@ pub type Bridge {
   claim every pub method { @peers == old @peers and @book.extends(old @book) }
 
   claim every pub method { @clock.started == old @clock.started }
-  claim every pub method except [from_tunnel] { identical(@listings, old @listings) }
+  claim every pub method except [from_tunnel] {
+    identical(@listings, old @listings) and identical(@peer_clocks, old @peer_clocks)
+  }
 
   // No call changes anybody's address.
   claim every pub method {
@@ -79,7 +81,11 @@ pub fn Bridge.new(settings: Settings, now: MonotonicTime) -> Bridge fails BadSet
 
   claim if succeeds { result.book.network == settings.parsed_network() }
   claim if succeeds { result.remote_players() == settings.remote_players }
-  claim if succeeds { result.listings.is_empty() }
+  claim if succeeds { result.listings.is_empty() and result.peer_clocks.is_empty() }
+  claim if succeeds {
+    result.clock.started == now
+      and result.clock.now == clocks.Reading { epoch: settings.run_id, time: 0 }
+  }
 
   Bridge {
     peers: settings.peers,
@@ -118,6 +124,15 @@ pub fn Bridge.from_lan(
   claim before send_packet(to, packet, _) {
     packet == tunnel.clock_request or carries(old @book, frame, to, packet)
   } except [send]
+
+  // An announcement crosses with a stamp from its receiver's clock.
+  claim every send_packet(to, packet, _) returned _ {
+    if game.is_announcement(frames.payload_of(frame)) {
+      packet == tunnel.clock_request or is_stamped(self, to, packet)
+    }
+  } except [send]
+
+  claim keeps_time(@clock, old @clock, now)
 
   // Nothing is sent to a home that isn't a peer.
   claim before send_packet(to, _, _) { (old @peers).has(to) } except [send]
@@ -165,6 +180,18 @@ pub fn Bridge.from_tunnel(
 
   // A frame holds this packet's message.
   claim every send_frame(made, _) returned _ { delivers(self, home, packet, made) } except [send]
+
+  // A reading that's sent is the clock's own, and one that's kept is dated by its arrival.
+  claim every send_packet(_, reply, _) returned _ {
+    tunnel.parse(reply) == :clock(@clock.now)
+  } except [send]
+
+  claim every peer: HomeId {
+    @peer_clocks.get(peer) == (old @peer_clocks).get(peer)
+      or (peer == home and has_noted(self, home, packet))
+  }
+
+  claim keeps_time(@clock, old @clock, now)
 
   // A home that isn't a peer gets no answer, and changes nothing. Only time passes.
   claim if not (old @peers).has(home) {

@@ -149,3 +149,70 @@ spec fn shows_live_match(bridge: Bridge, frame: [u8], now: MonotonicTime) -> Boo
     and frames.payload_of(frame) == listing.message
     and is_alive(listing.message, listing.announced, bridge.clock, now)
 }
+
+// Whether a clock has moved on to `now`, and no further unless it was there already.
+spec fn keeps_time(clock: clocks.OwnClock, before: clocks.OwnClock, now: MonotonicTime) -> Bool {
+  clock.has_reached(now)
+    and clock.now.time >= before.now.time
+    and (clock.now.time == before.now.time or clock.has_not_passed(now))
+}
+
+// Whether a bridge knows a peer's clock by the reading in a packet, which has just arrived.
+spec fn has_noted(bridge: Bridge, peer: HomeId, packet: [u8]) -> Bool {
+  tunnel.parse(packet) is :clock(reading)
+    and bridge.peer_clocks.get(peer) == PeerClock { reading, arrived: bridge.clock.now.time }
+}
+
+// Whether a packet is an announcement that's stamped from what a bridge knows of a peer's clock.
+spec fn is_stamped(bridge: Bridge, peer: HomeId, packet: [u8]) -> Bool {
+  tunnel.parse(packet) is :announcement(announcement)
+    and bridge.peer_clocks.get(peer) is some(clock)
+    and announcement.stamp == clock.stamp(bridge.clock.now.time)
+}
+
+// A bridge as it was after a call, and the time that the call was given.
+spec data After { bridge: Bridge, now: MonotonicTime }
+
+// The story of one announcement, told in the words of the claims on `from_lan` and `from_tunnel`.
+// Any other calls may come between its steps. The two homes' times needn't agree. By `keeps_time`,
+// a clock hasn't passed a call's time unless some earlier call brought a later one.
+pub proof fn no_match_is_shown_late(
+  host_home: HomeId,
+  guest_home: HomeId,
+  replying: After,
+  reply: [u8],
+  noting: After,
+  heard: [u8],
+  stamping: After,
+  packet: [u8],
+  guest_time: MonotonicTime,
+  listing: Bridge,
+  showing: After,
+  shown: [u8],
+) {
+  spec alias = frames.source_of(shown).ip
+
+  // The guest's bridge sends a reading of its clock, which the host's bridge notes.
+  require replying.bridge.clock.has_not_passed(replying.now)
+  require tunnel.parse(reply) == :clock(replying.bridge.clock.now)
+  require noting.bridge.clock.has_reached(noting.now)
+    and has_noted(noting.bridge, guest_home, reply)
+
+  // Later, the host's bridge hears the announcement, and stamps it from that reading.
+  require noting.now <= stamping.now and stamping.bridge.clock.has_not_passed(stamping.now)
+  require stamping.bridge.clock.started == noting.bridge.clock.started
+  require stamping.bridge.peer_clocks.get(guest_home) == noting.bridge.peer_clocks.get(guest_home)
+  require carries(stamping.bridge.book, heard, guest_home, packet)
+  require is_stamped(stamping.bridge, guest_home, packet)
+
+  // At that moment it's `guest_time` in the guest's home, where time runs at most 0.1% slower.
+  require 1000 * (guest_time - replying.now).micros() >= 999 * (stamping.now - noting.now).micros()
+
+  // The guest's bridge, which hasn't restarted, lists the match, and later shows it.
+  require has_listed(listing, host_home, packet, alias)
+  require showing.bridge.clock.started == replying.bridge.clock.started
+  require showing.bridge.listings.get(alias) == listing.listings.get(alias)
+  require shows_live_match(showing.bridge, shown, showing.now)
+
+  claim (showing.now - guest_time).micros() < 1_000_000 * game.lifetime_in(frames.payload_of(heard))
+}

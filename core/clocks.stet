@@ -21,11 +21,20 @@ pub fn OwnClock.new(epoch: u16, started: MonotonicTime) -> OwnClock {
   OwnClock { started, now: Reading { epoch, time: 0 } }
 }
 
+// Whether the clock shows at least the whole milliseconds up to a time, or has run out.
+pub spec fn OwnClock.has_reached(self, time: MonotonicTime) -> Bool {
+  1000 * (@now.time + 1) > (time - @started).micros() or @now.time == last_millisecond
+}
+
+pub spec fn OwnClock.has_not_passed(self, time: MonotonicTime) -> Bool {
+  1000 * @now.time <= (time - @started).micros()
+}
+
 // Callers that take turns at a bridge may bring their times out of order. The clock doesn't follow
 // them back, since that would revive what had expired.
 pub fn OwnClock.advance(edit self, now: MonotonicTime) {
   claim @started == old @started and @now.time >= old @now.time
-  claim @now.time >= min((now - @started).ms(), last_millisecond)
+  claim @has_reached(now) and (@now.time == old @now.time or @has_not_passed(now))
 
   @now.time = (now - @started).ms().clamp(@now.time, last_millisecond)
 }
