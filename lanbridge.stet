@@ -67,6 +67,8 @@ pub type Bridge {
     identical(@listings, old @listings) and identical(@peer_clocks, old @peer_clocks)
   }
 
+  claim every pub method except [from_lan] { identical(@local_macs, old @local_macs) }
+
   // No call changes anybody's address.
   claim every pub method {
     every anyone: Player {
@@ -109,6 +111,8 @@ pub fn Bridge.from_lan(
   now: MonotonicTime,
   send: fn(Route, [u8]),
 ) -> Outcome {
+  spec is_search = is_from_a_player(old @book, frame) and game.is_search(frames.payload_of(frame))
+
   // What a bridge has put on a network never goes any further.
   claim before send_frame(made, _) { is_from_a_bridge(made) } except [send]
   claim if is_from_a_bridge(frame) { send_packet never called and send_frame never called } except [
@@ -133,6 +137,39 @@ pub fn Bridge.from_lan(
   } except [send]
 
   claim keeps_time(@clock, old @clock, now)
+
+  // A search is answered in this call, with one frame for each match that it asks for.
+  claim if is_search {
+    send_packet never called and result is :answered(count) and count == send_frame.calls.size
+  } except [send]
+
+  claim if is_search {
+    result is :answered(count)
+      and count
+        == @listings.entry_list().count(entry => is_asked_for(self, frame, entry.key, entry.value))
+  }
+
+  claim if is_search {
+    every host, listing in @listings {
+      if is_asked_for(self, frame, host, listing) {
+        any send_frame(made, _) returned _ {
+          frames.source_of(made).ip == host
+            and frames.destination_of(made) == frames.source_of(frame)
+        }
+      }
+    }
+  } except [send]
+
+  // Messages for an address go to the machine that last spoke from it.
+  claim every host: HostNumber {
+    @local_macs.get(host)
+      == if is_from_a_player(old @book, frame)
+          and @book.network.host_at(frames.source_of(frame).ip) == host {
+            frames.source_of(frame).mac
+          } else {
+            (old @local_macs).get(host)
+          }
+  }
 
   // Nothing is sent to a home that isn't a peer.
   claim before send_packet(to, _, _) { (old @peers).has(to) } except [send]

@@ -18,6 +18,26 @@ spec fn is_translation(book: AddressBook, at_home: [u8], in_tunnel: [u8]) -> Boo
   }
 }
 
+// Whether a frame is a sound message from a local machine, for an alias that's in use or for all.
+spec fn is_from_a_player(book: AddressBook, frame: [u8]) -> Bool {
+  to = frames.destination_of(frame).ip
+  frames.parse(frame) is :udp(_)
+    and not is_from_a_bridge(frame)
+    and frames.is_on_port(frame, game.udp_port)
+    and game.is_sound(frames.payload_of(frame))
+    and book.network.host_at(frames.source_of(frame).ip) is not none
+    and (book.network.is_broadcast(to) or book.remote_player_at(to) is not none)
+}
+
+// Whether a search is for a listing's version and its host, and the listing hasn't expired.
+spec fn is_asked_for(bridge: Bridge, search: [u8], host: Ip, listing: Listing) -> Bool {
+  to = frames.destination_of(search).ip
+  expiry = listing.announced + 1000 * game.lifetime_in(listing.message)
+  game.version_in(listing.message) == game.version_in(frames.payload_of(search))
+    and (to == host or bridge.book.network.is_broadcast(to))
+    and bridge.clock.now.time < min(expiry, clocks.last_millisecond)
+}
+
 // Whether a packet for `peer` holds a frame's message, and names its sender and its recipient.
 spec fn carries(book: AddressBook, frame: [u8], peer: HomeId, packet: [u8]) -> Bool {
   sender = book.player_at(frames.source_of(frame).ip)
