@@ -160,6 +160,17 @@ pub fn Bridge.from_lan(
     }
   } except [send]
 
+  // A sound message does cross, unless it's a broadcast that's throttled.
+  claim every peer in old @peers {
+    if should_cross(old @book, frame, peer) {
+      any send_packet(to, packet, _) returned _ {
+        to == peer
+          and (packet != tunnel.clock_request
+            or (not @peer_clocks.has(peer) and game.is_announcement(frames.payload_of(frame))))
+      } or (result is :throttled and @book.network.is_broadcast(frames.destination_of(frame).ip))
+    }
+  } except [send]
+
   // Messages for an address go to the machine that last spoke from it.
   claim every host: HostNumber {
     @local_macs.get(host)
@@ -199,6 +210,13 @@ pub fn Bridge.from_tunnel(
 
   claim before send_frame(made, _) { is_from_a_bridge(made) } except [send]
 
+  // A peer's sound message is delivered once, unless there's no alias left for someone in it.
+  claim send_frame.calls.size == if result is :delivered { 1 } else { 0 } except [send]
+  claim if (old @peers).has(home) and should_arrive(old @book, packet) {
+    result is :delivered
+      or (result is :dropped(:pool_full(player)) and is_turned_away(@book, player))
+  }
+
   // An announcement is only passed on if it's stamped, and hasn't expired.
   claim before send_frame(made, _) {
     if game.is_announcement(frames.payload_of(made)) {
@@ -217,6 +235,12 @@ pub fn Bridge.from_tunnel(
 
   // A frame holds this packet's message.
   claim every send_frame(made, _) returned _ { delivers(self, home, packet, made) } except [send]
+
+  // A peer's sound announcement is stored, unless it's overtaken or there's no alias left.
+  claim if (old @peers).has(home) and should_be_listed(old self, packet, @clock.now.time) {
+    is_up_to_date(self, home, packet)
+      or (result is :dropped(:pool_full(player)) and is_turned_away(@book, player))
+  }
 
   // A reading that's sent is the clock's own, and one that's kept is dated by its arrival.
   claim every send_packet(_, reply, _) returned _ {
@@ -323,6 +347,7 @@ fn write_for_tunnel(book: AddressBook, message: Message, edit out: [u8]) {
   require out.size == message.bytes.size
 
   claim if succeeds { is_translation(book, at_home: message.bytes, in_tunnel: out) }
+  claim if names_known_players(book, message.bytes) { succeeds }
 
   spec var done = 0
   message.rewrite(edit out, address => {
@@ -376,6 +401,9 @@ fn write_for_home(edit book: AddressBook, message: Message, edit out: [u8]) {
 
   claim book.extends(old book)
   claim if succeeds { is_translation(book, at_home: out, in_tunnel: message.bytes) }
+  claim if names_possible_players(old book, message.bytes) {
+    succeeds or (fails :pool_full(player) and is_turned_away(book, player))
+  }
 
   spec var done = 0
   message.rewrite(edit out, field => {

@@ -29,6 +29,72 @@ spec fn is_from_a_player(book: AddressBook, frame: [u8]) -> Bool {
     and (book.network.is_broadcast(to) or book.remote_player_at(to) is not none)
 }
 
+// Whether a frame is a message that's meant for a peer's home.
+spec fn should_cross(book: AddressBook, frame: [u8], peer: HomeId) -> Bool {
+  to = frames.destination_of(frame).ip
+  message = frames.payload_of(frame)
+  is_from_a_player(book, frame)
+    and not game.is_search(message)
+    and names_known_players(book, message)
+    and (book.network.is_broadcast(to)
+      or (book.player_at(to)?.home == peer and not game.is_announcement(message)))
+}
+
+spec fn names_known_players(book: AddressBook, message: [u8]) -> Bool {
+  every n in 0..game.count_addresses(message) {
+    address = game.address_in(message, n)
+    address == 0 or book.player_at(Ip(address)) is not none
+  }
+}
+
+// Whether a packet is a sound message that needs no stamp, for a possible local machine or for all.
+spec fn should_arrive(book: AddressBook, packet: [u8]) -> Bool {
+  tunnel.parse(packet) is :relayed(relayed)
+    and game.is_sound(relayed.message)
+    and not game.is_search(relayed.message)
+    and not game.is_announcement(relayed.message)
+    and names_possible_players(book, relayed.message)
+    and if relayed.to is some(host) { book.network.address_of(host) is not none } else { true }
+}
+
+// Whether a packet is a sound announcement, with a stamp of the bridge's epoch that's no later
+// than `time`.
+spec fn should_be_listed(bridge: Bridge, packet: [u8], time: Millis) -> Bool {
+  tunnel.parse(packet) is :announcement(announcement)
+    and game.is_sound(announcement.message)
+    and game.is_announcement(announcement.message)
+    and names_possible_players(bridge.book, announcement.message)
+    and announcement.stamp.epoch == bridge.clock.now.epoch
+    and announcement.stamp.time <= time
+}
+
+// Whether an announcement's host is listed with that one, a later one, or one that has the same
+// stamp and ends sooner.
+spec fn is_up_to_date(bridge: Bridge, home: HomeId, packet: [u8]) -> Bool {
+  tunnel.parse(packet) is :announcement(announcement)
+    and bridge.address_of(Player { home, host: announcement.from }) is some(host)
+    and bridge.listings.get(host) is some(listing)
+    and (has_listed(bridge, home, packet, host)
+      or listing.announced > announcement.stamp.time
+      or (listing.announced == announcement.stamp.time
+        and game.lifetime_in(listing.message) < game.lifetime_in(announcement.message)))
+}
+
+// Whether each address field of a message in a tunnel is empty, a remote player's, or one that a
+// machine in the book's home could have.
+spec fn names_possible_players(book: AddressBook, message: [u8]) -> Bool {
+  every n in 0..game.count_addresses(message) {
+    field = game.address_in(message, n)
+    field == 0
+      or (tunnel.player_in(field) is some(player)
+        and (player.home != book.home or book.network.address_of(player.host) is not none))
+  }
+}
+
+spec fn is_turned_away(book: AddressBook, player: Player) -> Bool {
+  book.address_of(player) is none and book.remote_players.size == book.network.pool_size()
+}
+
 // Whether a search is for a listing's version and its host, and the listing hasn't expired.
 spec fn is_asked_for(bridge: Bridge, search: [u8], host: Ip, listing: Listing) -> Bool {
   to = frames.destination_of(search).ip
