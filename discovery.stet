@@ -32,6 +32,14 @@ fn Bridge.answer_search(
   version: u8,
   send: fn(Route, [u8]),
 ) -> Outcome {
+  spec search = search_for(old self, asked, version)
+
+  claim result is :answered(count) and count == search.count_in(@listings)
+  claim result is :answered(count) and count == send_frame.calls.size except [send]
+  claim every host, listing in @listings {
+    if search.finds(host, listing) { has_answered(host, searcher) }
+  } except [send]
+
   is_for_all = @book.network.is_broadcast(asked)
   var answers: Size = 0
   for host, listing in @listings {
@@ -51,6 +59,17 @@ fn Bridge.tunnel_announcement(
   message: Message,
   send: fn(Route, [u8]),
 ) -> Outcome {
+  proved require game.is_announcement(message.bytes)
+
+  claim every send_packet(peer, packet, _) returned _ {
+    packet == tunnel.clock_request or is_stamped(self, peer, packet)
+  } except [send]
+
+  claim if names_known_players(old @book, message.bytes) { succeeds }
+  claim if succeeds {
+    every peer in @peers { has_offered(self, message.bytes, peer) }
+  } except [send]
+
   start = tunnel.write_announcement_header(edit @buffer, from)
   end = start + message.bytes.size
   write_for_tunnel(@book, message, edit @buffer[start..end])

@@ -170,6 +170,7 @@ pub fn wrap_udp(
   buffer.store_be16(udp_at + 4, udp_size)
   buffer.store_be16(udp_at + 6, if udp_sum == 0 { 0xffff } else { udp_sum })  // 0 means "none".
 
+  prove buffer[payload_at..] == (old buffer)[payload_at..]
   pad(edit buffer, end)
 }
 
@@ -184,6 +185,10 @@ pub fn udp_frame(from: Station, to: Station, port: u16, payload: [u8]) -> List<u
 }
 
 fn write_ethernet(edit buffer: Buffer, from: Mac, to: Mac, ether_type: u16) {
+  claim buffer.load_be32(0) == to >> 16 and buffer.load_be16(4) == to % 0x1_0000
+  claim buffer.load_be32(6) == from >> 16 and buffer.load_be16(10) == from % 0x1_0000
+  claim buffer.load_be16(12) == ether_type and buffer[ip_at..] == (old buffer)[ip_at..]
+
   store_mac(edit buffer, 0, to)
   store_mac(edit buffer, 6, from)
   buffer.store_be16(12, ether_type)
@@ -192,6 +197,8 @@ fn write_ethernet(edit buffer: Buffer, from: Mac, to: Mac, ether_type: u16) {
 // A buffer is reused, so padding that wasn't cleared would leak part of an earlier frame.
 fn pad(edit buffer: Buffer, size: Size) -> FrameSize {
   require size <= max_size
+
+  claim result >= size and buffer[..size] == (old buffer)[..size]
 
   if size >= min_size { return size }
   buffer[size..min_size].fill(0)

@@ -7,6 +7,7 @@ part of frames
 
 // Whether a frame holds one whole UDP datagram, over IPv4.
 internal spec fn is_udp(frame: [u8]) -> Bool {
+  opaque
   frame.size >= 42
     and frame.load_be16(12) == 0x0800
     and 0x45 <= frame[14] <= 0x4f
@@ -45,6 +46,7 @@ spec fn udp_start(frame: [u8]) -> Int { 14 + 4 * ((frame.get(14) else 0) % 16) }
 spec fn udp_end(frame: [u8]) -> Int { 14 + (frame.be16(16) else 0) }
 
 spec fn station_at(frame: [u8], mac_at: Int, address_at: Int) -> Station {
+  opaque
   Station {
     mac: u64(frame.be32(mac_at) else 0) * 0x1_0000 + (frame.be16(mac_at + 4) else 0),
     ip: Ip(frame.be32(address_at) else 0),

@@ -7,6 +7,7 @@ part of game
 
 // Whether the game would accept these bytes as a message.
 internal spec fn is_sound(bytes: [u8]) -> Bool {
+  opaque
   5 <= bytes.size <= 1472 and has_good_checksum(bytes) and match bytes[4] {
     1 => bytes.size >= 6
     2 => bytes.size >= 11
@@ -39,6 +40,7 @@ spec fn may_change(code: u8, at: Int) -> Bool {
 
 // Whether two messages are sound, and differ in nothing but their checksums and addresses.
 internal spec fn are_alike(one: [u8], other: [u8]) -> Bool {
+  opaque
   is_sound(one)
     and is_sound(other)
     and one.size == other.size

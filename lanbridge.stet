@@ -111,7 +111,11 @@ pub fn Bridge.from_lan(
   now: MonotonicTime,
   send: fn(Route, [u8]),
 ) -> Outcome {
-  spec is_search = is_from_a_player(old @book, frame) and game.is_search(frames.payload_of(frame))
+  spec message = frames.payload_of(frame)
+  spec from = frames.source_of(frame)
+  spec to = frames.destination_of(frame).ip
+  spec is_heard = is_from_a_player(old @book, frame)
+  spec is_search = is_heard and game.is_search(message)
 
   // What a bridge has put on a network never goes any further.
   claim before send_frame(made, _) { is_from_a_bridge(made) } except [send]
@@ -124,66 +128,47 @@ pub fn Bridge.from_lan(
     answers_arp(old @book, frame, made) or shows_live_match(old self, made, now)
   } except [send]
 
-  // A packet either asks for the time, or holds this frame's message.
-  claim before send_packet(to, packet, _) {
-    packet == tunnel.clock_request or carries(old @book, frame, to, packet)
+  // A packet is for a peer, and either asks for the time or holds this frame's message.
+  claim before send_packet(peer, _, _) { (old @peers).has(peer) } except [send]
+  claim before send_packet(peer, packet, _) {
+    packet == tunnel.clock_request or carries(old @book, frame, peer, packet)
   } except [send]
 
   // An announcement crosses with a stamp from its receiver's clock.
-  claim every send_packet(to, packet, _) returned _ {
-    if game.is_announcement(frames.payload_of(frame)) {
-      packet == tunnel.clock_request or is_stamped(self, to, packet)
-    }
-  } except [send]
-
-  claim keeps_time(@clock, old @clock, now)
-
-  // A search is answered in this call, with one frame for each match that it asks for.
-  claim if is_search {
-    send_packet never called and result is :answered(count) and count == send_frame.calls.size
-  } except [send]
-
-  claim if is_search {
-    result is :answered(count)
-      and count
-        == @listings.entry_list().count(entry => is_asked_for(self, frame, entry.key, entry.value))
-  }
-
-  claim if is_search {
-    every host, listing in @listings {
-      if is_asked_for(self, frame, host, listing) {
-        any send_frame(made, _) returned _ {
-          frames.source_of(made).ip == host
-            and frames.destination_of(made) == frames.source_of(frame)
-        }
-      }
+  claim every send_packet(peer, packet, _) returned _ {
+    if game.is_announcement(message) {
+      packet == tunnel.clock_request or is_stamped(self, peer, packet)
     }
   } except [send]
 
   // A sound message does cross, unless it's a broadcast that's throttled.
   claim every peer in old @peers {
     if should_cross(old @book, frame, peer) {
-      any send_packet(to, packet, _) returned _ {
-        to == peer
-          and (packet != tunnel.clock_request
-            or (not @peer_clocks.has(peer) and game.is_announcement(frames.payload_of(frame))))
-      } or (result is :throttled and @book.network.is_broadcast(frames.destination_of(frame).ip))
+      has_offered(self, message, peer) or (result is :throttled and @book.network.is_broadcast(to))
+    }
+  } except [send]
+
+  // A search is answered in this call, with one frame for each match that it asks for.
+  claim if is_search {
+    result is :answered(count)
+      and count == search_for(self, to, game.version_in(message)).count_in(@listings)
+      and count == send_frame.calls.size
+      and send_packet never called
+  } except [send]
+
+  claim every host, listing in @listings {
+    if is_search and search_for(self, to, game.version_in(message)).finds(host, listing) {
+      has_answered(host, from)
     }
   } except [send]
 
   // Messages for an address go to the machine that last spoke from it.
   claim every host: HostNumber {
-    @local_macs.get(host)
-      == if is_from_a_player(old @book, frame)
-          and @book.network.host_at(frames.source_of(frame).ip) == host {
-            frames.source_of(frame).mac
-          } else {
-            (old @local_macs).get(host)
-          }
+    has_spoken = is_heard and @book.network.host_at(from.ip) == host
+    @local_macs.get(host) == if has_spoken { from.mac } else { (old @local_macs).get(host) }
   }
 
-  // Nothing is sent to a home that isn't a peer.
-  claim before send_packet(to, _, _) { (old @peers).has(to) } except [send]
+  claim keeps_time(@clock, old @clock, now)
 
   @clock.advance(now)
   if is_from_a_bridge(frame) { return :ignored }
@@ -332,6 +317,17 @@ fn Bridge.tunnel_broadcast(
   now: MonotonicTime,
   send: fn(Route, [u8]),
 ) -> Outcome {
+  claim every send_packet(peer, packet, _) returned _ {
+    if game.is_announcement(message.bytes) {
+      packet == tunnel.clock_request or is_stamped(self, peer, packet)
+    }
+  } except [send]
+
+  claim if names_known_players(old @book, message.bytes) { succeeds }
+  claim if succeeds {
+    result is :throttled or every peer in @peers { has_offered(self, message.bytes, peer) }
+  } except [send]
+
   if @peers.is_empty() { return :ignored }
   if not @throttle.lets_through(from, message, now) { return :throttled }
   if message.kind is :announce { return @tunnel_announcement(from, message, send) }
@@ -413,8 +409,13 @@ fn write_for_home(edit book: AddressBook, message: Message, edit out: [u8]) {
     }
 
     prove field == game.address_in(message.bytes, done)
+    address = address_for(edit book, field)
+    prove every n in 0..done {
+      stands_for(book, game.address_in(message.bytes, n), game.address_in(out, n))
+    }
+
     spec done += 1
-    address_for(edit book, field)
+    address
   })
 }
 

@@ -41,6 +41,7 @@ spec fn should_cross(book: AddressBook, frame: [u8], peer: HomeId) -> Bool {
 }
 
 spec fn names_known_players(book: AddressBook, message: [u8]) -> Bool {
+  opaque
   every n in 0..game.count_addresses(message) {
     address = game.address_in(message, n)
     address == 0 or book.player_at(Ip(address)) is not none
@@ -83,6 +84,7 @@ spec fn is_up_to_date(bridge: Bridge, home: HomeId, packet: [u8]) -> Bool {
 // Whether each address field of a message in a tunnel is empty, a remote player's, or one that a
 // machine in the book's home could have.
 spec fn names_possible_players(book: AddressBook, message: [u8]) -> Bool {
+  opaque
   every n in 0..game.count_addresses(message) {
     field = game.address_in(message, n)
     field == 0
@@ -95,13 +97,39 @@ spec fn is_turned_away(book: AddressBook, player: Player) -> Bool {
   book.address_of(player) is none and book.remote_players.size == book.network.pool_size()
 }
 
-// Whether a search is for a listing's version and its host, and the listing hasn't expired.
-spec fn is_asked_for(bridge: Bridge, search: [u8], host: Ip, listing: Listing) -> Bool {
-  to = frames.destination_of(search).ip
+// What a search asks for, and when. `host` is none if it asks everyone.
+spec data Search { host: Ip?, version: u8, time: Millis }
+
+spec fn search_for(bridge: Bridge, to: Ip, version: u8) -> Search {
+  host = if bridge.book.network.is_broadcast(to) { none } else { to }
+  Search { host, version, time: bridge.clock.now.time }
+}
+
+spec fn Search.finds(self, host: Ip, listing: Listing) -> Bool {
   expiry = listing.announced + 1000 * game.lifetime_in(listing.message)
-  game.version_in(listing.message) == game.version_in(frames.payload_of(search))
-    and (to == host or bridge.book.network.is_broadcast(to))
-    and bridge.clock.now.time < min(expiry, clocks.last_millisecond)
+  game.version_in(listing.message) == @version
+    and (@host is none or @host == host)
+    and @time < min(expiry, clocks.last_millisecond)
+}
+
+spec fn Search.count_in(self, listings: Map<Ip, Listing>) -> Int {
+  listings.entry_list().count(entry => @finds(entry.key, entry.value))
+}
+
+// Whether this call has sent the searcher a frame from the alias `host`.
+spec fn has_answered(host: Ip, searcher: Station) -> Bool {
+  any send_frame(made, _) returned _ {
+    frames.source_of(made).ip == host and frames.destination_of(made) == searcher
+  }
+}
+
+// Whether this call has sent a peer a packet. A request for the time only counts if the message is
+// an announcement, and can't be stamped yet.
+spec fn has_offered(bridge: Bridge, message: [u8], peer: HomeId) -> Bool {
+  needs_clock = game.is_announcement(message) and not bridge.peer_clocks.has(peer)
+  any send_packet(to, packet, _) returned _ {
+    to == peer and (needs_clock or packet != tunnel.clock_request)
+  }
 }
 
 // Whether a packet for `peer` holds a frame's message, and names its sender and its recipient.
