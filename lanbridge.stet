@@ -458,6 +458,8 @@ fn alias_station(ip: Ip) -> Station {
 }
 
 fn is_from_a_bridge(frame: [u8]) -> Bool {
+  claim result == (frame.size >= 10 and frame[6] == 0x02 and frame[7] == 0x43 and frame[8] == 0x52)
+
   frame.be32(6) is some(source) and source >> 8 == bridge_mac_prefix
 }
 

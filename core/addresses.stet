@@ -21,6 +21,8 @@ pub data Network { base: u32, first_alias: u32, last_alias: u32, broadcast: u32 
   where base < first_alias <= last_alias < broadcast and broadcast - base < 1 << 24
 
 pub fn Network.is_broadcast(self, ip: Ip) -> Bool {
+  claim result == (u32(ip) == @broadcast or u32(ip) == 0xffff_ffff)
+
   u32(ip) == @broadcast or ip == frames.everyone.ip
 }
 
@@ -126,4 +128,25 @@ pub proof fn aliases_stay_in_the_pool(book: AddressBook, player: Player) {
   claim if book.address_of(player) is some(ip) {
     book.network.first_alias <= u32(ip) <= book.network.last_alias
   }
+}
+
+// A local player has their own address, which is never in the pool, and every machine outside the
+// pool can play.
+pub proof fn local_players_keep_their_addresses(book: AddressBook, host: HostNumber) {
+  spec network = book.network
+  spec own = network.base + host
+  spec is_usable = own < network.broadcast and not network.first_alias <= own <= network.last_alias
+
+  claim match book.address_of(Player { home: book.home, host }) {
+    some(ip) => is_usable and u32(ip) == own
+    none => not is_usable
+  }
+}
+
+// The whole pool can be used.
+pub proof fn a_full_pool_has_no_gaps(book: AddressBook, ip: Ip) {
+  require book.remote_players.size == book.network.pool_size()
+  require book.network.first_alias <= u32(ip) <= book.network.last_alias
+
+  claim book.player_at(ip) is not none
 }
