@@ -38,10 +38,34 @@ test "payloads of every size have good checksums, and read back" {
   for size in 0..=max_payload_size {
     payload = List.filled_by(size, at => u8.wrap(255 - at * size))
     frame = udp_frame(ann, bo, 9, payload)
-    expect plain_checksum(frame[14..34]) == 0
-    expect plain_checksum(concat([[0, 17], frame[38..40], frame[26..42 + size]])) == 0
+    expect has_good_checksums(frame, size)
     expect parse(frame) == :udp(Datagram { from: ann, to: bo, from_port: 9, to_port: 9, payload })
   }
+}
+
+fn has_good_checksums(frame: [u8], size: Size) -> Bool {
+  plain_checksum(frame[14..34]) == 0
+    and plain_checksum(concat([[0, 17], frame[38..40], frame[26..42 + size]])) == 0
+}
+
+type Payload = List<u8> where it.size <= max_payload_size
+
+test "any stations and port have good checksums" (
+  from: Station,
+  to: Station,
+  port: u16,
+  payload: Payload,
+) {
+  frame = udp_frame(from, to, port, payload)
+  expect has_good_checksums(frame, payload.size)
+  expect parse(frame) == :udp(Datagram { from, to, from_port: port, to_port: port, payload })
+}
+
+test "the checksums hold at the ends of every range" {
+  from = Station { ..ann, ip: Ip(each(0, 0x0a00_0001, 0x8000_0000, 0xffff_ffff)) }
+  to = Station { ..bo, ip: Ip(each(0, 0x0a00_0001, 0x8000_0000, 0xffff_ffff)) }
+  payload = List.filled(each(0, 1, max_payload_size), each(u8(0), u8(255)))
+  expect has_good_checksums(udp_frame(from, to, each(u16(0), u16(0xffff)), payload), payload.size)
 }
 
 test "a UDP checksum is never written as 0, which means that there's none" {
@@ -58,6 +82,43 @@ test "a frame with IP options and no UDP checksum is accepted" {
   frame.store_be16(44, 0)
   mend_ip_checksum(edit frame)
   expect parse(frame) is :udp(datagram) and datagram.payload == "hello".bytes
+}
+
+// Other network stacks don't write the header that `wrap_udp` does.
+test "any service, id, hop limit, options and trailer are accepted" (
+  service: u8,
+  id: u16,
+  hops: u8,
+  trailer: List<u8>,
+) {
+  plain = udp_frame(ann, bo, 9, "hello")
+  for words in 0..=10 {
+    var frame = concat([plain[..34], List.filled(4 * words, u8(1)), plain[34..47], trailer])
+    frame[14] = u8(0x45 + words)
+    frame[15] = service
+    frame.store_be16(16, u16(33 + 4 * words))
+    frame.store_be16(18, id)
+    frame[22] = hops
+    for flags in [u8(0), u8(0x40)] {
+      frame[20] = flags
+      mend_ip_checksum(edit frame)
+      expect parse(frame) == parse(plain)
+    }
+  }
+}
+
+test "a fragment is unsupported, whatever its offset" {
+  var frame = udp_frame(ann, bo, 9, "hello")
+  frame.store_be16(20, u16(1) << each(0..14))
+  mend_ip_checksum(edit frame)
+  expect parse(frame) is :unsupported
+}
+
+test "a UDP size that disagrees with the IP header is damaged, even with no checksum" {
+  var frame = udp_frame(ann, bo, 9, "hello")
+  frame.store_be16(38, u16(each(0, 7, 12, 14, 0xffff)))
+  frame.store_be16(40, 0)
+  expect parse(frame) is :damaged
 }
 
 test "a frame that's cut short or has a flipped bit is refused" {
@@ -98,6 +159,10 @@ test "an ARP request and its reply, byte for byte" {
   request = codec.from_hex(hex) else panic("that's hex")
   expect parse(request) == :arp_request(ArpRequest { asker: ann, wanted: bo.ip })
   expect parse(request[..41]) is :damaged
+
+  // Ethernet pads a request, and a repeater may put its own address on the frame.
+  repeated = concat([request[..6], [u8(7); 6], request[12..], [u8(0); 18]])
+  expect parse(repeated) == parse(request)
 
   var buffer = [u8(0xee); max_size]
   size = write_arp_reply(edit buffer, owner: bo, asker: ann)

@@ -178,6 +178,14 @@ test "a home on a /8 plays with one on a /24" {
     == [delivered(frame(bo, ann, game.join(bo.ip, ann.ip, "Bo")))]
 }
 
+test "a pool can be a single address, at either end of the network" {
+  host = each(u8(1), u8(254))
+  var homes = Homes()
+  homes.restart(Settings { ..settings(0), first_alias: "{ip(host)}", last_alias: "{ip(host)}" })
+  expect homes.carry(1, broadcast(machine(10), state()))[0]
+    == delivered(broadcast(alias(host), state()))
+}
+
 test "bad settings are refused" {
   good = settings(0)
   for network in ["", "192.168.1.7/24", "fd00::/64", "192.0.0.0/7"] {
