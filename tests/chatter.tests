@@ -1,6 +1,8 @@
 import lanbridge { Settings }
+import random
+import ../frames { Ip, Station }
 import ../game
-import ./helpers { Homes, Sent, alias, broadcast, frame, ip, machine, settings }
+import ./helpers { Homes, Packet, Sent, alias, broadcast, frame, ip, machine, settings }
 
 fn crosses(edit homes: Homes, host: u8, message: [u8]) -> Bool {
   sent = homes.hear(0, broadcast(machine(host), message))
@@ -57,5 +59,75 @@ test "searches, and messages for one player, are never throttled" {
   for _ in 0..50 {
     expect homes.hear(0, frame(machine(10), alias(200), chat("hi"))).outcome is :tunneled
     expect homes.hear(0, broadcast(machine(10), game.search())) == Sent { outcome: :answered(0) }
+  }
+}
+
+// A plain model of one machine's broadcasts of one kind. A broadcast costs 1,000 of `credit`, which
+// is earned for each whole millisecond of `age`.
+data Stream {
+  credit: Int,
+  age: Duration = 0s,
+  last_message: List<u8> = [],
+  since_last: Duration = 0s,
+}
+
+fn Stream.wait(edit self, time: Duration, rate: Int) {
+  @credit = min(@credit + ((@age + time).ms() - @age.ms()) * rate, 1000 * rate)
+  @age += time
+  @since_last += time
+}
+
+fn Stream.lets_through(edit self, message: [u8], repeat_interval: Duration) -> Bool {
+  is_running_out = message[4] == 2 and @since_last >= 1s * Int(message[6]) / 3
+  is_repeat = @last_message == message and @since_last < repeat_interval and not is_running_out
+  if is_repeat or @credit < 1000 { return false }
+  self = Stream { credit: @credit - 1000, age: @age, last_message: message }
+  true
+}
+
+test "throttling agrees with a plain model" (seed: u64) {
+  var rng = random.new(seed), homes = Homes(), model = Map<(Int, u8), Stream>(), epoch = 0
+  rate = [0, 1, 3, 20][rng.below(4)]
+  repeat_interval = [0s, 500ms, 2s, 1m][rng.below(4)]
+  homes.restart(Settings {
+    ..settings(0),
+    network: "192.168.0.0/16",
+    repeat_interval,
+    broadcasts_per_second: u16(rate),
+  })
+
+  for step in 0..1000 {
+    if step == 0 or rng.below(20) == 0 {
+      // A peer's reading changes nothing, unless the peer has restarted and lost its listings.
+      has_restarted = step == 0 or rng.below(2) == 0
+      if has_restarted { epoch += 1 }
+      bytes = concat([[0, 1], u16(epoch).be_bytes(), [u8(0); 6]])
+      expect homes.receive(Packet { from: 1, to: 0, bytes }) == Sent { outcome: :noted }
+      for (_, code), edit stream in model {
+        if has_restarted and code == 2 { stream.last_message.clear() }
+      }
+    }
+
+    time = [0s, 0s, 1us, 10ms, 50ms, 333_333us][rng.below(6)]
+    homes.now += time
+    for _, edit stream in model { stream.wait(time, rate) }
+
+    // The two machines' addresses end in the same byte.
+    host = rng.below(2)
+    sender = Station { mac: 1, ip: Ip(u32(0xc0a8_010a + 256 * host)) }
+    text = "{rng.below(4) / 3} and the same ending"
+    message = match rng.below(3) {
+      0 => game.announce(sender.ip, "Io", [u8(0), 1, 9, 9][rng.below(4)])
+      1 => game.presence(sender.ip, text)
+      else => chat(text)
+    }
+
+    edit stream = model.get_or_insert((host, message[4]), Stream { credit: 1000 * rate })
+    sent = homes.hear(0, broadcast(sender, message))
+    if stream.lets_through(message, repeat_interval) {
+      expect sent.outcome is :tunneled and sent.packets.map(packet => packet.to) == [1, 2]
+    } else {
+      expect sent == Sent { outcome: :throttled }
+    }
   }
 }
