@@ -65,6 +65,7 @@ fn Bridge.tunnel_announcement(
     packet == tunnel.clock_request or is_stamped(self, peer, packet)
   } except [send]
 
+  claim send_packet.calls.size <= @peers.size except [send]
   claim if names_known_players(old @book, message.bytes) { succeeds }
   claim if succeeds {
     every peer in @peers { has_offered(self, message.bytes, peer) }

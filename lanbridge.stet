@@ -141,12 +141,15 @@ pub fn Bridge.from_lan(
     }
   } except [send]
 
-  // A sound message does cross, unless it's a broadcast that's throttled.
+  // A sound message does cross, once, unless it's a broadcast that's throttled.
   claim every peer in old @peers {
     if should_cross(old @book, frame, peer) {
       has_offered(self, message, peer) or (result is :throttled and @book.network.is_broadcast(to))
     }
   } except [send]
+
+  claim send_packet.calls.size
+    <= if @book.network.is_broadcast(to) { @peers.size } else { 1 } except [send]
 
   // A search is answered in this call, with one frame for each match that it asks for.
   claim if is_search {
@@ -323,6 +326,7 @@ fn Bridge.tunnel_broadcast(
     }
   } except [send]
 
+  claim send_packet.calls.size <= @peers.size except [send]
   claim if names_known_players(old @book, message.bytes) { succeeds }
   claim if succeeds {
     result is :throttled or every peer in @peers { has_offered(self, message.bytes, peer) }
@@ -475,6 +479,7 @@ fn send_payload(
   send_frame(buffer[..frame_size], send)
 }
 
-// `send` is only called through these two, so that claims can name its calls.
+// `send` is only called through these two, so that claims can name its calls. A call that went
+// round them would escape every claim, so test/send_calls.sh looks for one.
 fn send_frame(frame: [u8], send: fn(Route, [u8])) { send(:lan, frame) }
 fn send_packet(home: HomeId, packet: [u8], send: fn(Route, [u8])) { send(:home(home), packet) }

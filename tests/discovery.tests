@@ -99,6 +99,27 @@ test "a late announcement can't undo a withdrawal, even one from the same instan
   expect exchange(edit homes, late) == Sent { outcome: :dropped(:outdated) }
 }
 
+test "a reading that comes late doesn't make a withdrawal look old" {
+  var homes = in_step()
+  late = homes.receive(Packet { from: 1, to: 0, bytes: [0, 0] }).packets[0]
+  homes.now += 5s
+  expect publish(edit homes, "Io") == heard("Io")
+  expect homes.receive(late) == Sent { outcome: :noted }
+  expect publish(edit homes, "Io", 0) == Sent { outcome: :noted }
+  expect search(edit homes) == answered([])
+}
+
+test "stamps keep up with the receiver's clock for a whole day" {
+  var homes = in_step()
+  for _ in 0..24 * 60 {
+    homes.now += 1m
+    expect publish(edit homes, "Io") == heard("Io")
+  }
+
+  homes.now += 8900ms
+  expect search(edit homes) == answered([answer(200, "Io")])
+}
+
 test "a bridge that restarts refuses old stamps, and is soon back in step" {
   var homes = in_step()
   homes.now += 1m
