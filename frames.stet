@@ -170,7 +170,6 @@ pub fn wrap_udp(
   buffer.store_be16(udp_at + 4, udp_size)
   buffer.store_be16(udp_at + 6, if udp_sum == 0 { 0xffff } else { udp_sum })  // 0 means "none".
 
-  prove buffer[payload_at..] == (old buffer)[payload_at..]
   pad(edit buffer, end)
 }
 

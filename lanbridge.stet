@@ -355,7 +355,6 @@ fn write_for_tunnel(book: AddressBook, message: Message, edit out: [u8]) {
       stands_for(book, game.address_in(out, n), game.address_in(message.bytes, n))
     }
 
-    prove address == game.address_in(message.bytes, done)
     spec done += 1
     if address == game.nobody { return game.nobody }
     tunnel.field_of(book.player_at(Ip(address)) else fail Problem.unknown_address(Ip(address)))

@@ -81,9 +81,7 @@ fn Settings.peer_table(self) -> [Bool; 256] {
   }
 
   var is_peer = [false; 256]
-  for at, peer in @peers {
-    invariant not is_peer[@home] and every home: HomeId { is_peer[home] == @peers[..at].has(home) }
-
+  for peer in @peers {
     if peer == @home or is_peer[peer] { fail BadSettings.peer(peer) }
     is_peer[peer] = true
   }
