@@ -61,8 +61,10 @@ pub type Bridge {
   claim every home: HomeId { @is_peer[home] == @peers.has(home) }
   claim not @peers.has(@book.home)
   claim every pub method { @peers == old @peers and @book.extends(old @book) }
-
   claim every pub method { @clock.started == old @clock.started }
+
+  // What the claims on `from_lan` and `from_tunnel` say of these fields is all that happens to
+  // them.
   claim every pub method except [from_tunnel] {
     identical(@listings, old @listings) and identical(@peer_clocks, old @peer_clocks)
   }
@@ -349,7 +351,7 @@ fn write_for_tunnel(book: AddressBook, message: Message, edit out: [u8]) {
   claim if succeeds { is_translation(book, at_home: message.bytes, in_tunnel: out) }
   claim if names_known_players(book, message.bytes) { succeeds }
 
-  spec var done = 0
+  spec var done = 0  // This counts the addresses that have been rewritten.
   message.rewrite(edit out, address => {
     invariant every n in 0..done {
       stands_for(book, game.address_in(out, n), game.address_in(message.bytes, n))
@@ -404,7 +406,7 @@ fn write_for_home(edit book: AddressBook, message: Message, edit out: [u8]) {
     succeeds or (fails :pool_full(player) and is_turned_away(book, player))
   }
 
-  spec var done = 0
+  spec var done = 0  // This counts the addresses that have been rewritten.
   message.rewrite(edit out, field => {
     invariant book.extends(old book)
     invariant every n in 0..done {

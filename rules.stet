@@ -3,6 +3,8 @@
 
 part of lanbridge
 
+// What a packet or a frame may hold
+
 // Whether an address field in a tunnel means the same as an address in the book's home.
 spec fn stands_for(book: AddressBook, field: u32, address: u32) -> Bool {
   opaque
@@ -15,120 +17,6 @@ spec fn is_translation(book: AddressBook, at_home: [u8], in_tunnel: [u8]) -> Boo
   opaque
   game.are_alike(at_home, in_tunnel) and every n in 0..game.count_addresses(at_home) {
     stands_for(book, game.address_in(in_tunnel, n), game.address_in(at_home, n))
-  }
-}
-
-// Whether a frame is a sound message from a local machine, for an alias that's in use or for all.
-spec fn is_from_a_player(book: AddressBook, frame: [u8]) -> Bool {
-  to = frames.destination_of(frame).ip
-  frames.parse(frame) is :udp(_)
-    and not is_from_a_bridge(frame)
-    and frames.is_on_port(frame, game.udp_port)
-    and game.is_sound(frames.payload_of(frame))
-    and book.network.host_at(frames.source_of(frame).ip) is not none
-    and (book.network.is_broadcast(to) or book.remote_player_at(to) is not none)
-}
-
-// Whether a frame is a message that's meant for a peer's home.
-spec fn should_cross(book: AddressBook, frame: [u8], peer: HomeId) -> Bool {
-  to = frames.destination_of(frame).ip
-  message = frames.payload_of(frame)
-  is_from_a_player(book, frame)
-    and not game.is_search(message)
-    and names_known_players(book, message)
-    and (book.network.is_broadcast(to)
-      or (book.player_at(to)?.home == peer and not game.is_announcement(message)))
-}
-
-spec fn names_known_players(book: AddressBook, message: [u8]) -> Bool {
-  opaque
-  every n in 0..game.count_addresses(message) {
-    address = game.address_in(message, n)
-    address == 0 or book.player_at(Ip(address)) is not none
-  }
-}
-
-// Whether a packet is a sound message that needs no stamp, for a possible local machine or for all.
-spec fn should_arrive(book: AddressBook, packet: [u8]) -> Bool {
-  tunnel.parse(packet) is :relayed(relayed)
-    and game.is_sound(relayed.message)
-    and not game.is_search(relayed.message)
-    and not game.is_announcement(relayed.message)
-    and names_possible_players(book, relayed.message)
-    and if relayed.to is some(host) { book.network.address_of(host) is not none } else { true }
-}
-
-// Whether a packet is a sound announcement, with a stamp of the bridge's epoch that's no later
-// than `time`.
-spec fn should_be_listed(bridge: Bridge, packet: [u8], time: Millis) -> Bool {
-  tunnel.parse(packet) is :announcement(announcement)
-    and game.is_sound(announcement.message)
-    and game.is_announcement(announcement.message)
-    and names_possible_players(bridge.book, announcement.message)
-    and announcement.stamp.epoch == bridge.clock.now.epoch
-    and announcement.stamp.time <= time
-}
-
-// Whether an announcement's host is listed with that one, a later one, or one that has the same
-// stamp and ends sooner.
-spec fn is_up_to_date(bridge: Bridge, home: HomeId, packet: [u8]) -> Bool {
-  tunnel.parse(packet) is :announcement(announcement)
-    and bridge.address_of(Player { home, host: announcement.from }) is some(host)
-    and bridge.listings.get(host) is some(listing)
-    and (has_listed(bridge, home, packet, host)
-      or listing.announced > announcement.stamp.time
-      or (listing.announced == announcement.stamp.time
-        and game.lifetime_in(listing.message) < game.lifetime_in(announcement.message)))
-}
-
-// Whether each address field of a message in a tunnel is empty, a remote player's, or one that a
-// machine in the book's home could have.
-spec fn names_possible_players(book: AddressBook, message: [u8]) -> Bool {
-  opaque
-  every n in 0..game.count_addresses(message) {
-    field = game.address_in(message, n)
-    field == 0
-      or (tunnel.player_in(field) is some(player)
-        and (player.home != book.home or book.network.address_of(player.host) is not none))
-  }
-}
-
-spec fn is_turned_away(book: AddressBook, player: Player) -> Bool {
-  book.address_of(player) is none and book.remote_players.size == book.network.pool_size()
-}
-
-// What a search asks for, and when. `host` is none if it asks everyone.
-spec data Search { host: Ip?, version: u8, time: Millis }
-
-spec fn search_for(bridge: Bridge, to: Ip, version: u8) -> Search {
-  host = if bridge.book.network.is_broadcast(to) { none } else { to }
-  Search { host, version, time: bridge.clock.now.time }
-}
-
-spec fn Search.finds(self, host: Ip, listing: Listing) -> Bool {
-  expiry = listing.announced + 1000 * game.lifetime_in(listing.message)
-  game.version_in(listing.message) == @version
-    and (@host is none or @host == host)
-    and @time < min(expiry, clocks.last_millisecond)
-}
-
-spec fn Search.count_in(self, listings: Map<Ip, Listing>) -> Int {
-  listings.entry_list().count(entry => @finds(entry.key, entry.value))
-}
-
-// Whether this call has sent the searcher a frame from the alias `host`.
-spec fn has_answered(host: Ip, searcher: Station) -> Bool {
-  any send_frame(made, _) returned _ {
-    frames.source_of(made).ip == host and frames.destination_of(made) == searcher
-  }
-}
-
-// Whether this call has sent a peer a packet. A request for the time only counts if the message is
-// an announcement, and can't be stamped yet.
-spec fn has_offered(bridge: Bridge, message: [u8], peer: HomeId) -> Bool {
-  needs_clock = game.is_announcement(message) and not bridge.peer_clocks.has(peer)
-  any send_packet(to, packet, _) returned _ {
-    to == peer and (needs_clock or packet != tunnel.clock_request)
   }
 }
 
@@ -183,6 +71,14 @@ spec fn delivers(bridge: Bridge, home: HomeId, packet: [u8], frame: [u8]) -> Boo
   }
 }
 
+// Whether `reply` answers an ARP request, and that's for an alias that's in use.
+spec fn answers_arp(book: AddressBook, frame: [u8], reply: [u8]) -> Bool {
+  frames.parse(frame) is :arp_request(request)
+    and book.player_at(request.wanted) is some(player)
+    and player.home != book.home
+    and frames.is_arp_reply(reply, alias_station(request.wanted), request.asker)
+}
+
 // Say that one bridge has heard a frame and sent a packet, from which another has made a frame.
 pub proof fn messages_arrive_as_sent(
   here: Bridge,
@@ -219,13 +115,125 @@ spec fn is_one_player(here: Bridge, one: Ip, there: Bridge, other: Ip) -> Bool {
   here.book.player_at(one) is some(player) and there.address_of(player) == other
 }
 
-// Whether `reply` answers an ARP request, and that's for an alias that's in use.
-spec fn answers_arp(book: AddressBook, frame: [u8], reply: [u8]) -> Bool {
-  frames.parse(frame) is :arp_request(request)
-    and book.player_at(request.wanted) is some(player)
-    and player.home != book.home
-    and frames.is_arp_reply(reply, alias_station(request.wanted), request.asker)
+// What has to get through
+
+// Whether a frame is a sound message from a local machine, for an alias that's in use or for all.
+spec fn is_from_a_player(book: AddressBook, frame: [u8]) -> Bool {
+  to = frames.destination_of(frame).ip
+  frames.parse(frame) is :udp(_)
+    and not is_from_a_bridge(frame)
+    and frames.is_on_port(frame, game.udp_port)
+    and game.is_sound(frames.payload_of(frame))
+    and book.network.host_at(frames.source_of(frame).ip) is not none
+    and (book.network.is_broadcast(to) or book.remote_player_at(to) is not none)
 }
+
+// Whether a frame is a message that's meant for a peer's home.
+spec fn should_cross(book: AddressBook, frame: [u8], peer: HomeId) -> Bool {
+  to = frames.destination_of(frame).ip
+  message = frames.payload_of(frame)
+  is_from_a_player(book, frame)
+    and not game.is_search(message)
+    and names_known_players(book, message)
+    and (book.network.is_broadcast(to)
+      or (book.player_at(to)?.home == peer and not game.is_announcement(message)))
+}
+
+spec fn names_known_players(book: AddressBook, message: [u8]) -> Bool {
+  opaque
+  every n in 0..game.count_addresses(message) {
+    address = game.address_in(message, n)
+    address == 0 or book.player_at(Ip(address)) is not none
+  }
+}
+
+// Whether this call has sent a peer a packet. A request for the time only counts if the message is
+// an announcement, and can't be stamped yet.
+spec fn has_offered(bridge: Bridge, message: [u8], peer: HomeId) -> Bool {
+  needs_clock = game.is_announcement(message) and not bridge.peer_clocks.has(peer)
+  any send_packet(to, packet, _) returned _ {
+    to == peer and (needs_clock or packet != tunnel.clock_request)
+  }
+}
+
+// Whether a packet is a sound message that needs no stamp, for a possible local machine or for all.
+spec fn should_arrive(book: AddressBook, packet: [u8]) -> Bool {
+  tunnel.parse(packet) is :relayed(relayed)
+    and game.is_sound(relayed.message)
+    and not game.is_search(relayed.message)
+    and not game.is_announcement(relayed.message)
+    and names_possible_players(book, relayed.message)
+    and if relayed.to is some(host) { book.network.address_of(host) is not none } else { true }
+}
+
+// Whether each address field of a message in a tunnel is empty, a remote player's, or one that a
+// machine in the book's home could have.
+spec fn names_possible_players(book: AddressBook, message: [u8]) -> Bool {
+  opaque
+  every n in 0..game.count_addresses(message) {
+    field = game.address_in(message, n)
+    field == 0
+      or (tunnel.player_in(field) is some(player)
+        and (player.home != book.home or book.network.address_of(player.host) is not none))
+  }
+}
+
+spec fn is_turned_away(book: AddressBook, player: Player) -> Bool {
+  book.address_of(player) is none and book.remote_players.size == book.network.pool_size()
+}
+
+// Whether a packet is a sound announcement, with a stamp of the bridge's epoch that's no later
+// than `time`.
+spec fn should_be_listed(bridge: Bridge, packet: [u8], time: Millis) -> Bool {
+  tunnel.parse(packet) is :announcement(announcement)
+    and game.is_sound(announcement.message)
+    and game.is_announcement(announcement.message)
+    and names_possible_players(bridge.book, announcement.message)
+    and announcement.stamp.epoch == bridge.clock.now.epoch
+    and announcement.stamp.time <= time
+}
+
+// Whether an announcement's host is listed with that one, a later one, or one that has the same
+// stamp and ends sooner.
+spec fn is_up_to_date(bridge: Bridge, home: HomeId, packet: [u8]) -> Bool {
+  tunnel.parse(packet) is :announcement(announcement)
+    and bridge.address_of(Player { home, host: announcement.from }) is some(host)
+    and bridge.listings.get(host) is some(listing)
+    and (has_listed(bridge, home, packet, host)
+      or listing.announced > announcement.stamp.time
+      or (listing.announced == announcement.stamp.time
+        and game.lifetime_in(listing.message) < game.lifetime_in(announcement.message)))
+}
+
+// Searches
+
+// What a search asks for, and when. `host` is none if it asks everyone.
+spec data Search { host: Ip?, version: u8, time: Millis }
+
+spec fn search_for(bridge: Bridge, to: Ip, version: u8) -> Search {
+  host = if bridge.book.network.is_broadcast(to) { none } else { to }
+  Search { host, version, time: bridge.clock.now.time }
+}
+
+spec fn Search.finds(self, host: Ip, listing: Listing) -> Bool {
+  expiry = listing.announced + 1000 * game.lifetime_in(listing.message)
+  game.version_in(listing.message) == @version
+    and (@host is none or @host == host)
+    and @time < min(expiry, clocks.last_millisecond)
+}
+
+spec fn Search.count_in(self, listings: Map<Ip, Listing>) -> Int {
+  listings.entry_list().count(entry => @finds(entry.key, entry.value))
+}
+
+// Whether this call has sent the searcher a frame from the alias `host`.
+spec fn has_answered(host: Ip, searcher: Station) -> Bool {
+  any send_frame(made, _) returned _ {
+    frames.source_of(made).ip == host and frames.destination_of(made) == searcher
+  }
+}
+
+// Expiry
 
 // Whether an announcement's lifetime is still running, at the exact time that the caller gave.
 spec fn is_alive(message: [u8], stamp: Millis, clock: clocks.OwnClock, now: MonotonicTime) -> Bool {
@@ -300,7 +308,7 @@ pub proof fn no_match_is_shown_late(
   stamping: After,
   packet: [u8],
   guest_time: MonotonicTime,
-  listing: Bridge,
+  storing: Bridge,
   showing: After,
   shown: [u8],
 ) {
@@ -316,17 +324,19 @@ pub proof fn no_match_is_shown_late(
   require noting.now <= stamping.now and stamping.bridge.clock.has_not_passed(stamping.now)
   require stamping.bridge.clock.started == noting.bridge.clock.started
   require stamping.bridge.peer_clocks.get(guest_home) == noting.bridge.peer_clocks.get(guest_home)
+  require game.is_announcement(frames.payload_of(heard))
   require carries(stamping.bridge.book, heard, guest_home, packet)
   require is_stamped(stamping.bridge, guest_home, packet)
 
   // At that moment it's `guest_time` in the guest's home, where time runs at most 0.1% slower.
   require 1000 * (guest_time - replying.now).micros() >= 999 * (stamping.now - noting.now).micros()
 
-  // The guest's bridge, which hasn't restarted, lists the match, and later shows it.
-  require has_listed(listing, host_home, packet, alias)
+  // The guest's bridge, which hasn't restarted, passes it on as it arrives or answers a search.
   require showing.bridge.clock.started == replying.bridge.clock.started
-  require showing.bridge.listings.get(alias) == listing.listings.get(alias)
-  require shows_live_match(showing.bridge, shown, showing.now)
+  require is_live_announcement(showing.bridge.clock, packet, showing.now)
+    or (has_listed(storing, host_home, packet, alias)
+      and showing.bridge.listings.get(alias) == storing.listings.get(alias)
+      and shows_live_match(showing.bridge, shown, showing.now))
 
   claim (showing.now - guest_time).micros() < 1_000_000 * game.lifetime_in(frames.payload_of(heard))
 }
