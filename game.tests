@@ -12,6 +12,8 @@ fn swapped(bytes: [u8]) -> List<u8> {
   out
 }
 
+expect udp_port == 4747
+
 test "an announcement, byte for byte" {
   bytes = announce(ann, "Io")
   expect codec.hex(bytes) == "b0d9ef89020109c0a8010a496f"
