@@ -57,13 +57,23 @@ fn main() {
 settings.stet has the other settings. The game's format is at the top of game.stet, and the tunnel's at the top of core/tunnel.stet.
 
 ## What's proved
-- In a bridge's address book, a player's address never changes, no two players share one, and every alias is in the pool. A newcomer gets one if any is left. That each frame gets the right addresses from the book is only tested.
-- Every frame that a bridge makes is marked as a bridge's, and a bridge that hears such a frame sends nothing. A packet from a tunnel causes no other packet but a clock reading for its sender. So a tunneled broadcast is never tunneled again.
-- A stored announcement is never sent once its lifetime has passed, counting from its stamp. The formula for a stamp never runs ahead of a receiver's clock that's at most 0.1% slower than the sender's. That the right stamp and lifetime are stored, and that no announcement gets through unstamped, is only tested.
-- Rewriting a message changes no byte outside its checksum and its declared address fields. Copying it into and out of frames and packets is only tested.
-- No frame, packet or setting can make a bridge panic, short of running out of memory.
+These are proved for any frame or packet, of the bytes that `from_lan` and `from_tunnel` send. The claims are at the top of those two functions, in words that rules.stet defines.
 
-The rest is only tested: that messages do arrive and searches are answered, checksums, ARP and throttling. tests/rough_network.tests checks the rules from end to end, with loss, delay, duplicates, echoes and restarts.
+- **Aliases.** No call changes a player's address, and no two players share one. Every alias is in the pool, and no local player is. A restart with the same settings and the saved `remote_players()` keeps every alias. That the pool is the one in the settings' text, and that only players who speak or are named use it up, is only tested.
+- **Messages arrive as they were sent.** A delivered message has its sender's size and bytes, apart from its CRC, which is right, and its declared addresses. Each of those, and the frame's source and destination, names the player that the sender meant. The frame goes to the machine that last spoke from that address. The IP and UDP checksums around it are only tested.
+- **Messages do arrive.** An undamaged message whose addresses make sense goes once to each peer that it's for, unless it's a broadcast that's throttled, or an announcement for a peer whose clock isn't known yet. If they make sense there too, and the pool isn't full, it's delivered once. For an announcement, what's proved is that it's stored, if its stamp is good and no newer one has come. That a good frame is recognized as UDP, and which broadcasts are throttled, is only tested.
+- **No echoes.** Every frame that a bridge makes is marked as a bridge's, and a bridge that hears such a frame sends nothing. A packet from a tunnel causes no other packet but a clock reading for its sender. So a tunneled broadcast is never tunneled again.
+- **Expiry.** A match is never shown once the lifetime in its announcement has passed, counting from when the host's bridge heard it. That holds however late or often packets arrive, given that:
+  - the receiver's clock is at most 0.1% slower than the sender's, so it mustn't stop while its machine sleeps;
+  - `now` is read after the frame or packet has arrived. If callers bring times out of order, the latest one so far counts;
+  - the stamp comes from a reading that the receiver made since it last started. A fresh `run_id` refuses older ones, except for about one restart in 65,536, where it matches by chance. Restarts are only tested.
+- **Searches.** A search is answered in the same call, with one frame for each stored match that it asks for and that hasn't expired. That a match stays listed for nearly all of its lifetime, which takes stamps that keep up, is only tested.
+- **Strangers.** Nothing is sent to a home that isn't a peer, and a packet from one changes nothing.
+- **No crashes.** No frame, packet or setting can make a bridge panic, short of running out of memory.
+
+The proofs see what goes through `send_frame` and `send_packet`, and test/send_calls.sh checks that nothing else calls `send`. They take a tunnel to deliver its packets intact, from the home that it says.
+
+Throttling is tested against a plain model. ARP is proved to be answered only for an alias that's in use, and that it's answered at all is tested, as are the tunnel's exact bytes. tests/rough_network.tests checks the rules from end to end, with loss, delay, duplicates, echoes and restarts.
 
 ## Speed
 On one core, a small frame takes about 60 ns in either direction, a full-sized one 165 ns, and each answer to a search 25 ns. To measure that with 16 players in each home:
