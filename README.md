@@ -16,6 +16,8 @@ import fans/lanbridge { Bridge, HomeId, Settings }
 import fans/lanbridge/frames { Ip, Station }
 import fans/lanbridge/game
 
+fn now() -> MonotonicTime { Clock.monotonic() }
+
 fn new_bridge(home: HomeId, peer: HomeId) -> Bridge {
   settings = Settings {
     home,
@@ -26,7 +28,7 @@ fn new_bridge(home: HomeId, peer: HomeId) -> Bridge {
     run_id: u16(Random.below(1 << 16)),
   }
 
-  Bridge(settings, Clock.monotonic())
+  Bridge(settings, now())
 }
 
 fn main() {
@@ -35,13 +37,13 @@ fn main() {
   frame = frames.udp_frame(ann, frames.everyone, game.udp_port, game.presence(ann.ip, "Ann"))
 
   var tunnel = List<List<u8>>()
-  outcome = here.from_lan(frame, Clock.monotonic(), (route, bytes) => {
+  outcome = here.from_lan(frame, now(), (route, bytes) => {
     if route is :home(2) { tunnel.push(bytes) }
   })
 
   Console.print("{outcome}")  // tunneled
   for packet in tunnel {
-    _ = there.from_tunnel(1, packet, Clock.monotonic(), (route, bytes) => {
+    _ = there.from_tunnel(1, packet, now(), (route, bytes) => {
       if route is :lan and frames.parse(bytes) is :udp(datagram) {
         Console.print("Ann is at {datagram.from.ip}")  // 192.168.1.200
       }
