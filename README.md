@@ -6,7 +6,7 @@ A Stet package that joins distant home networks into one apparent local network,
 - **Less chatter.** Repeated broadcasts and floods are throttled.
 - **Two-byte headers** stand for a frame's 42 between /24 networks, and at most 8 between larger ones. An announcement's header is 11 bytes, or at most 14.
 
-`stet run demo/main.stet` plays an evening in three simulated homes, and is a good program to start from.
+`stet run demo/main.stet` plays an evening in three simulated homes.
 
 ## Using it
 Add it with `stet add PATH fans/lanbridge`. Each home runs one `Bridge`, which does no input or output. You pass it what arrives, and it calls back with what to send.
@@ -15,8 +15,12 @@ Add it with `stet add PATH fans/lanbridge`. Each home runs one `Bridge`, which d
 import fans/lanbridge { Bridge, HomeId, Settings }
 import fans/lanbridge/frames { Ip, Station }
 import fans/lanbridge/game
+import unix { Process }
 
-fn now() -> MonotonicTime { Clock.monotonic() }
+// Unlike `Clock.monotonic()`, this clock runs while the machine sleeps, so matches still expire.
+fn now() -> MonotonicTime {
+  MonotonicTime.distant_past() + 1us * (Process.read_clock(:since_boot) / 1000)
+}
 
 fn new_bridge(home: HomeId, peer: HomeId) -> Bridge {
   settings = Settings {
@@ -66,7 +70,7 @@ These are proved for any frame or packet, of the bytes that `from_lan` and `from
 - **Messages do arrive.** An undamaged message whose addresses make sense goes once to each peer that it's for, unless it's a broadcast that's throttled, or an announcement for a peer whose clock isn't known yet. If they make sense there too, and the pool isn't full, it's delivered once. For an announcement, what's proved is that it's stored, if its stamp is good and no newer one has come. That a good frame is recognized as UDP, and which broadcasts are throttled, is only tested.
 - **No echoes.** Every frame that a bridge makes is marked as a bridge's, and a bridge that hears such a frame sends nothing. A packet from a tunnel causes no other packet but a clock reading for its sender. So a tunneled broadcast is never tunneled again.
 - **Expiry.** A match is never shown once the lifetime in its announcement has passed, counting from when the host's bridge heard it. That holds however late or often packets arrive, given that:
-  - the receiver's clock is at most 0.1% slower than the sender's, so it mustn't stop while its machine sleeps;
+  - the receiver's clock is at most 0.1% slower than the sender's, so it has to run while its machine sleeps, as the example's does;
   - `now` is read after the frame or packet has arrived. If callers bring times out of order, the latest one so far counts;
   - the stamp comes from a reading that the receiver made since it last started. A fresh `run_id` refuses older ones, except for about one restart in 65,536, where it matches by chance. Restarts are only tested.
 - **Searches.** A search is answered in the same call, with one frame for each stored match that it asks for and that hasn't expired. That a match stays listed for nearly all of its lifetime, which takes stamps that keep up, is only tested.

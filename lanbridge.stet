@@ -2,6 +2,9 @@
 //
 // Each home runs one Bridge. It does no input or output of its own: give it each frame from the
 // home's network and each packet from a tunnel, and it calls back with what to send.
+//
+// Take each `now` from a clock that runs while the machine sleeps, as README.md shows. With
+// `Clock.monotonic()`, a match that expired during a sleep would still be shown after it.
 
 pub module
 

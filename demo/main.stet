@@ -96,7 +96,7 @@ fn Evening.search(edit self, home: HomeId) {
 }
 
 fn main() {
-  var evening = Evening(Clock.monotonic())
+  var evening = Evening(MonotonicTime.distant_past())  // README.md shows how to read a real clock.
   everyone = frames.everyone.ip
 
   evening.wires.say("Ann hosts a match at {pc.ip}, and announces it three times")

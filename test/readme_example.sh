@@ -13,7 +13,7 @@ sed -n '/^```stet$/,/^```$/p' README.md \
 cat > $folder/main.tests << 'END'
 import lanbridge { Outcome }
 import system { FakeStdout }
-import unix { FakeProcess, Process }
+import unix { FakeProcess }
 
 with Process = FakeProcess.new(), Console = FakeStdout.new()
 
