@@ -237,6 +237,29 @@ test "a live match stays listed for an hour, though every other packet is lost" 
   expect tunneled == 1800
 }
 
+// Home 2's clock gains 3%, as one can while it's being corrected.
+test "one home's fast clock doesn't hide another home's match" {
+  var homes = in_step()
+  for second in 0..60 {
+    now = start() + 1s * second
+    homes.now = now + 30ms * second
+    for packet in homes.hear(2, broadcast(machine(10), game.announce(ip(10), "Titan"))).packets {
+      if packet.to != 0 { continue }
+      homes.now = now
+      reply = homes.receive(packet).packets[0]
+      homes.now = now + 30ms * second
+      _ = homes.receive(reply)
+    }
+
+    homes.now = now + 500ms
+    for packet in homes.hear(1, broadcast(machine(10), game.announce(ip(10), "Io"))).packets {
+      if packet.to == 0 { _ = exchange(edit homes, packet) }
+    }
+
+    expect search(edit homes).frames.has(answer(200, "Io"))
+  }
+}
+
 test "the largest announcement crosses from the largest network" {
   var homes = Homes()
   homes.restart(Settings { ..settings(1), network: "192.0.0.0/8" })
