@@ -177,6 +177,7 @@ pub fn Bridge.from_lan(
   }
 
   claim keeps_time(@clock, old @clock, now)
+  claim every peer: HomeId { @clock.epoch_for(peer) == (old @clock).epoch_for(peer) }
 
   @clock.advance(now)
   if is_from_a_bridge(frame) { return :ignored }
@@ -230,7 +231,7 @@ pub fn Bridge.from_tunnel(
   claim every send_frame(made, _) returned _ { delivers(self, home, packet, made) } except [send]
 
   // A peer's sound announcement is stored, unless it's overtaken or there's no alias left.
-  claim if (old @peers).has(home) and should_be_listed(old self, packet, @clock.now.time) {
+  claim if (old @peers).has(home) and should_be_listed(old self, home, packet, @clock.now.time) {
     is_up_to_date(self, home, packet)
       or (result is :dropped(:pool_full(player)) and is_turned_away(@book, player))
   }
@@ -246,6 +247,11 @@ pub fn Bridge.from_tunnel(
   }
 
   claim keeps_time(@clock, old @clock, now)
+
+  // Whatever one home sends, the other homes' stamps are as good as they were.
+  claim every other: HomeId {
+    other == home or @clock.epoch_for(other) == (old @clock).epoch_for(other)
+  }
 
   // A home that isn't a peer gets no answer, and changes nothing. Only time passes.
   claim if not (old @peers).has(home) {

@@ -182,14 +182,14 @@ spec fn is_turned_away(book: AddressBook, player: Player) -> Bool {
   book.address_of(player) is none and book.remote_players.size == book.network.pool_size()
 }
 
-// Whether a packet is a sound announcement, with a stamp of the bridge's epoch that's no later
+// Whether a packet is a sound announcement, with a stamp of its sender's epoch that's no later
 // than `time`.
-spec fn should_be_listed(bridge: Bridge, packet: [u8], time: Millis) -> Bool {
+spec fn should_be_listed(bridge: Bridge, home: HomeId, packet: [u8], time: Millis) -> Bool {
   tunnel.parse(packet) is :announcement(announcement)
     and game.is_sound(announcement.message)
     and game.is_announcement(announcement.message)
     and names_possible_players(bridge.book, announcement.message)
-    and announcement.stamp.epoch == bridge.clock.now.epoch
+    and announcement.stamp.epoch == bridge.clock.epoch_for(home)
     and announcement.stamp.time <= time
 }
 

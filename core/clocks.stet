@@ -7,6 +7,8 @@
 
 must not panic
 
+import ./addresses { HomeId }
+
 // Milliseconds since a bridge started. The 48 bits last for 8,900 years.
 pub type Millis = Int where 0 <= it <= last_millisecond
 
@@ -20,6 +22,9 @@ pub type OwnClock { pub readonly started: MonotonicTime, pub readonly now: Readi
 pub fn OwnClock.new(epoch: u16, started: MonotonicTime) -> OwnClock {
   OwnClock { started, now: Reading { epoch, time: 0 } }
 }
+
+// The epoch that a peer's stamps have to have.
+pub fn OwnClock.epoch_for(self, _peer: HomeId) -> u16 { @now.epoch }
 
 // Whether the clock shows at least the whole milliseconds up to a time, or has run out.
 pub spec fn OwnClock.has_reached(self, time: MonotonicTime) -> Bool {
