@@ -14,6 +14,7 @@
 5. My messages arrive as I sent them, apart from their declared address fields and checksums.
 6. My search is answered at once, with no wait for another home.
 7. No frame or packet, however damaged, crashes my bridge.
+8. One home's wrong clock never hides another home's matches from me.
 
 ## Other rules
 - An alias is never reused. Once the pool is full, any message that's from a new player, or names one, is dropped.
@@ -21,6 +22,7 @@
 - Only the game's unfragmented UDP crosses. A message of an unknown kind crosses unchanged.
 - A search never crosses, and an announcement crosses only as a broadcast. Each host has one match, which its newest announcement describes.
 - After a bridge starts, the first announcement to or from it is spent on comparing clocks, and the host's next one gets through.
+- If a home's clock runs more than 0.1% faster than mine, some or all of its announcements are refused.
 - A withdrawal can be lost or throttled, like any broadcast. The match is then shown until its last announcement expires.
 - A match can vanish early, by about a tunnel's round trip, if its host stops announcing it.
 - Searches, and messages for one player, are never throttled. A throttled broadcast is dropped, and not sent later.

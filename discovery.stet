@@ -44,7 +44,7 @@ fn Bridge.answer_search(
   var answers: Size = 0
   for host, listing in @listings {
     is_wanted = listing.version == version and (is_for_all or host == asked)
-    if is_wanted and listing.is_fresh(@clock.now.time) {
+    if is_wanted and listing.is_fresh(@clock.time) {
       advertise(edit @buffer, host, searcher, listing, send)
       answers += 1
     }
@@ -82,7 +82,7 @@ fn Bridge.tunnel_announcement(
       and is_translation(@book, message.bytes, written.message)
 
     if @peer_clocks.get(peer) is some(clock) {
-      tunnel.stamp_announcement(edit @buffer, clock.stamp(@clock.now.time))
+      tunnel.stamp_announcement(edit @buffer, clock.stamp(@clock.time))
       send_packet(peer, @buffer[..end], send)
       outcome = :tunneled
     } else {
@@ -103,8 +103,8 @@ fn Bridge.receive_announcement(
   if message.kind is not :announce { fail Problem.misrouted }
 
   // A reading in reply to each announcement keeps the peer's estimate close, with no timer.
-  stamped = @clock.check_stamp(announcement.stamp)
-  send_clock(home, @clock.now, send)
+  stamped = @clock.check_stamp(home, announcement.stamp)
+  send_clock(home, @clock.reading_for(home), send)
   announced = stamped else fail Problem.unknown_clock
 
   host = admit(edit @book, Player { home, host: announcement.from })
@@ -120,7 +120,7 @@ fn Bridge.receive_announcement(
   // An expired listing is kept too, or an older one that came late could undo a withdrawal.
   if @listings.get(host) is some(known) and not listing.replaces(known) { fail Problem.outdated }
   @listings[host] = listing
-  if not listing.is_fresh(@clock.now.time) { return :noted }
+  if not listing.is_fresh(@clock.time) { return :noted }
   advertise(edit @buffer, host, frames.everyone, listing, send)
   :delivered
 }
@@ -129,7 +129,7 @@ fn Bridge.note_clock(edit self, home: HomeId, reading: clocks.Reading) -> Outcom
   // A peer with a new epoch has missed or refused the announcements so far.
   if @peer_clocks.get(home)?.reading.epoch != reading.epoch { @throttle.forget_announcements() }
 
-  heard = PeerClock { reading, arrived: @clock.now.time }
+  heard = PeerClock { reading, arrived: @clock.time }
   @peer_clocks[home] = clocks.better_clock(@peer_clocks.get(home), heard)
   :noted
 }

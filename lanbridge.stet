@@ -90,8 +90,9 @@ pub fn Bridge.new(settings: Settings, now: MonotonicTime) -> Bridge fails BadSet
   claim if succeeds { result.remote_players() == settings.remote_players }
   claim if succeeds { result.listings.is_empty() and result.peer_clocks.is_empty() }
   claim if succeeds {
-    result.clock.started == now
-      and result.clock.now == clocks.Reading { epoch: settings.run_id, time: 0 }
+    result.clock.started == now and every peer: HomeId {
+      result.clock.reading_for(peer) == clocks.Reading { epoch: settings.run_id, time: 0 }
+    }
   }
 
   Bridge {
@@ -177,7 +178,7 @@ pub fn Bridge.from_lan(
   }
 
   claim keeps_time(@clock, old @clock, now)
-  claim every peer: HomeId { @clock.epoch_for(peer) == (old @clock).epoch_for(peer) }
+  claim @clock.epochs == old @clock.epochs
 
   @clock.advance(now)
   if is_from_a_bridge(frame) { return :ignored }
@@ -214,7 +215,7 @@ pub fn Bridge.from_tunnel(
   // An announcement is only passed on if it's stamped, and hasn't expired.
   claim before send_frame(made, _) {
     if game.is_announcement(frames.payload_of(made)) {
-      is_live_announcement(old @clock, packet, now)
+      is_live_announcement(old @clock, home, packet, now)
     }
   } except [send]
 
@@ -231,14 +232,14 @@ pub fn Bridge.from_tunnel(
   claim every send_frame(made, _) returned _ { delivers(self, home, packet, made) } except [send]
 
   // A peer's sound announcement is stored, unless it's overtaken or there's no alias left.
-  claim if (old @peers).has(home) and should_be_listed(old self, home, packet, @clock.now.time) {
+  claim if (old @peers).has(home) and should_be_listed(old self, home, packet, @clock.time) {
     is_up_to_date(self, home, packet)
       or (result is :dropped(:pool_full(player)) and is_turned_away(@book, player))
   }
 
   // A reading that's sent is the clock's own, and one that's kept is dated by its arrival.
   claim every send_packet(_, reply, _) returned _ {
-    tunnel.parse(reply) == :clock(@clock.now)
+    tunnel.parse(reply) == :clock(@clock.reading_for(home))
   } except [send]
 
   claim every peer: HomeId {
@@ -250,7 +251,7 @@ pub fn Bridge.from_tunnel(
 
   // Whatever one home sends, the other homes' stamps are as good as they were.
   claim every other: HomeId {
-    other == home or @clock.epoch_for(other) == (old @clock).epoch_for(other)
+    other == home or @clock.epochs[other] == (old @clock).epochs[other]
   }
 
   // A home that isn't a peer gets no answer, and changes nothing. Only time passes.
@@ -259,7 +260,7 @@ pub fn Bridge.from_tunnel(
       and send_packet never called
       and send_frame never called
       and identical(self, Bridge { ..old self, clock: @clock })
-      and @clock.now.epoch == old @clock.now.epoch
+      and @clock.epochs == old @clock.epochs
   } except [send]
 
   @clock.advance(now)
@@ -270,7 +271,7 @@ pub fn Bridge.from_tunnel(
       @receive_announcement(home, announcement, send) catch problem { :dropped(problem) }
     }
     :clock_wanted => {
-      send_clock(home, @clock.now, send)
+      send_clock(home, @clock.reading_for(home), send)
       :answered(1)
     }
     :clock(reading) => @note_clock(home, reading)

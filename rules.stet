@@ -189,7 +189,7 @@ spec fn should_be_listed(bridge: Bridge, home: HomeId, packet: [u8], time: Milli
     and game.is_sound(announcement.message)
     and game.is_announcement(announcement.message)
     and names_possible_players(bridge.book, announcement.message)
-    and announcement.stamp.epoch == bridge.clock.epoch_for(home)
+    and announcement.stamp.epoch == bridge.clock.epochs[home]
     and announcement.stamp.time <= time
 }
 
@@ -212,7 +212,7 @@ spec data Search { host: Ip?, version: u8, time: Millis }
 
 spec fn search_for(bridge: Bridge, to: Ip, version: u8) -> Search {
   host = if bridge.book.network.is_broadcast(to) { none } else { to }
-  Search { host, version, time: bridge.clock.now.time }
+  Search { host, version, time: bridge.clock.time }
 }
 
 spec fn Search.finds(self, host: Ip, listing: Listing) -> Bool {
@@ -240,10 +240,15 @@ spec fn is_alive(message: [u8], stamp: Millis, clock: clocks.OwnClock, now: Mono
   (now - clock.started).micros() < 1000 * stamp + 1_000_000 * game.lifetime_in(message)
 }
 
-// Whether a packet is an announcement that's stamped by this clock, and is still alive.
-spec fn is_live_announcement(clock: clocks.OwnClock, packet: [u8], now: MonotonicTime) -> Bool {
+// Whether a packet from `home` is an announcement that's stamped by this clock, and is still alive.
+spec fn is_live_announcement(
+  clock: clocks.OwnClock,
+  home: HomeId,
+  packet: [u8],
+  now: MonotonicTime,
+) -> Bool {
   tunnel.parse(packet) is :announcement(announcement)
-    and announcement.stamp.epoch == clock.now.epoch
+    and announcement.stamp.epoch == clock.epochs[home]
     and is_alive(announcement.message, announcement.stamp.time, clock, now)
 }
 
@@ -254,8 +259,8 @@ spec fn has_listed(bridge: Bridge, home: HomeId, packet: [u8], host: Ip) -> Bool
     and bridge.listings.get(host) is some(listing)
     and is_translation(bridge.book, listing.message, announcement.message)
     and listing.announced == announcement.stamp.time
-    and announcement.stamp.epoch == bridge.clock.now.epoch
-    and announcement.stamp.time <= bridge.clock.now.time
+    and announcement.stamp.epoch == bridge.clock.epochs[home]
+    and announcement.stamp.time <= bridge.clock.time
 }
 
 // Whether a listing has a later stamp than another, or the same stamp and no more life.
@@ -275,21 +280,21 @@ spec fn shows_live_match(bridge: Bridge, frame: [u8], now: MonotonicTime) -> Boo
 // Whether a clock has moved on to `now`, and no further unless it was there already.
 spec fn keeps_time(clock: clocks.OwnClock, before: clocks.OwnClock, now: MonotonicTime) -> Bool {
   clock.has_reached(now)
-    and clock.now.time >= before.now.time
-    and (clock.now.time == before.now.time or clock.has_not_passed(now))
+    and clock.time >= before.time
+    and (clock.time == before.time or clock.has_not_passed(now))
 }
 
 // Whether a bridge knows a peer's clock by the reading in a packet, which has just arrived.
 spec fn has_noted(bridge: Bridge, peer: HomeId, packet: [u8]) -> Bool {
   tunnel.parse(packet) is :clock(reading)
-    and bridge.peer_clocks.get(peer) == PeerClock { reading, arrived: bridge.clock.now.time }
+    and bridge.peer_clocks.get(peer) == PeerClock { reading, arrived: bridge.clock.time }
 }
 
 // Whether a packet is an announcement that's stamped from what a bridge knows of a peer's clock.
 spec fn is_stamped(bridge: Bridge, peer: HomeId, packet: [u8]) -> Bool {
   tunnel.parse(packet) is :announcement(announcement)
     and bridge.peer_clocks.get(peer) is some(clock)
-    and announcement.stamp == clock.stamp(bridge.clock.now.time)
+    and announcement.stamp == clock.stamp(bridge.clock.time)
 }
 
 // A bridge as it was after a call, and the time that the call was given.
@@ -316,7 +321,7 @@ pub proof fn no_match_is_shown_late(
 
   // The guest's bridge sends a reading of its clock, which the host's bridge notes.
   require replying.bridge.clock.has_not_passed(replying.now)
-  require tunnel.parse(reply) == :clock(replying.bridge.clock.now)
+  require tunnel.parse(reply) == :clock(replying.bridge.clock.reading_for(host_home))
   require noting.bridge.clock.has_reached(noting.now)
     and has_noted(noting.bridge, guest_home, reply)
 
@@ -333,7 +338,7 @@ pub proof fn no_match_is_shown_late(
 
   // The guest's bridge, which hasn't restarted, passes it on as it arrives or answers a search.
   require showing.bridge.clock.started == replying.bridge.clock.started
-  require is_live_announcement(showing.bridge.clock, packet, showing.now)
+  require is_live_announcement(showing.bridge.clock, host_home, packet, showing.now)
     or (has_listed(storing, host_home, packet, alias)
       and showing.bridge.listings.get(alias) == storing.listings.get(alias)
       and shows_live_match(showing.bridge, shown, showing.now))

@@ -17,44 +17,50 @@ pub const last_millisecond = (1 << 48) - 1
 // Times can only be compared if they have the same epoch, which changes when a bridge restarts.
 pub data Reading { epoch: u16, time: Millis }
 
-pub type OwnClock { pub readonly started: MonotonicTime, pub readonly now: Reading }
-
-pub fn OwnClock.new(epoch: u16, started: MonotonicTime) -> OwnClock {
-  OwnClock { started, now: Reading { epoch, time: 0 } }
+// Each peer has an epoch of its own, so that one with a wrong clock can't spoil the others' stamps.
+pub type OwnClock {
+  pub readonly started: MonotonicTime,
+  pub readonly time: Millis = 0,
+  pub readonly epochs: [u16; 256],
 }
 
-// The epoch that a peer's stamps have to have.
-pub fn OwnClock.epoch_for(self, _peer: HomeId) -> u16 { @now.epoch }
+pub fn OwnClock.new(epoch: u16, started: MonotonicTime) -> OwnClock {
+  OwnClock { started, epochs: [epoch; 256] }
+}
+
+pub fn OwnClock.reading_for(self, peer: HomeId) -> Reading {
+  Reading { epoch: @epochs[peer], time: @time }
+}
 
 // Whether the clock shows at least the whole milliseconds up to a time, or has run out.
 pub spec fn OwnClock.has_reached(self, time: MonotonicTime) -> Bool {
-  1000 * (@now.time + 1) > (time - @started).micros() or @now.time == last_millisecond
+  1000 * (@time + 1) > (time - @started).micros() or @time == last_millisecond
 }
 
 pub spec fn OwnClock.has_not_passed(self, time: MonotonicTime) -> Bool {
-  1000 * @now.time <= (time - @started).micros()
+  1000 * @time <= (time - @started).micros()
 }
 
 // Callers that take turns at a bridge may bring their times out of order. The clock doesn't follow
 // them back, since that would revive what had expired.
 pub fn OwnClock.advance(edit self, now: MonotonicTime) {
-  claim @started == old @started and @now.time >= old @now.time
-  claim @has_reached(now) and (@now.time == old @now.time or @has_not_passed(now))
+  claim @started == old @started and @time >= old @time
+  claim @has_reached(now) and (@time == old @time or @has_not_passed(now))
 
-  @now.time = (now - @started).ms().clamp(@now.time, last_millisecond)
+  @time = (now - @started).ms().clamp(@time, last_millisecond)
 }
 
 // Returns the time on a peer's stamp, unless it came from some other clock.
-pub fn OwnClock.check_stamp(edit self, stamp: Reading) -> Millis? {
-  claim (result is not none) == (stamp.epoch == old @now.epoch and stamp.time <= @now.time)
-  claim @now.time == old @now.time
+pub fn OwnClock.check_stamp(edit self, peer: HomeId, stamp: Reading) -> Millis? {
+  claim (result is not none) == (stamp.epoch == old @epochs[peer] and stamp.time <= @time)
+  claim @time == old @time
 
-  if stamp.epoch != @now.epoch { return none }
-  if stamp.time <= @now.time { return stamp.time }
+  if stamp.epoch != @epochs[peer] { return none }
+  if stamp.time <= @time { return stamp.time }
 
-  // The peer is ahead, so this machine has slept, or has restarted with the same epoch. Only a new
-  // epoch will make the peer go back.
-  @now.epoch +%= 1
+  // The peer is ahead, so its clock is too fast, or this bridge has restarted with the same epoch.
+  // Only a new epoch will make the peer go back.
+  @epochs[peer] +%= 1
   none
 }
 

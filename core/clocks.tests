@@ -9,22 +9,23 @@ fn clock_at(time: Duration) -> OwnClock {
 test "a clock counts milliseconds, and never goes back" {
   var clock = clock_at(2500900us)
   clock.advance(clock.started + 1s)
-  expect clock.now == reading(2500)
+  expect clock.reading_for(1) == reading(2500)
 }
 
 test "a stamp counts only if it's from this epoch" {
   var clock = clock_at(5s)
-  expect clock.check_stamp(Reading { epoch: 6, time: 4000 }) is none
-  expect clock.check_stamp(reading(4000)) == 4000
-  expect clock.check_stamp(reading(5000)) == 5000
+  expect clock.check_stamp(1, Reading { epoch: 6, time: 4000 }) is none
+  expect clock.check_stamp(1, reading(4000)) == 4000
+  expect clock.check_stamp(1, reading(5000)) == 5000
 }
 
-test "a stamp from the future starts a new epoch, which sets its sender back" {
+test "a stamp from the future starts a new epoch, which sets only its sender back" {
   var clock = clock_at(5s)
   ahead = PeerClock { reading: reading(5001), arrived: 0 }
-  expect clock.check_stamp(ahead.stamp(0)) is none
-  mended = better_clock(ahead, PeerClock { reading: clock.now, arrived: 0 })
-  expect clock.check_stamp(mended.stamp(0)) == 5000
+  expect clock.check_stamp(1, ahead.stamp(0)) is none
+  mended = better_clock(ahead, PeerClock { reading: clock.reading_for(1), arrived: 0 })
+  expect clock.check_stamp(1, mended.stamp(0)) == 5000
+  expect clock.check_stamp(2, reading(5000)) == 5000
 }
 
 test "a stamp loses a millisecond each second, and one for rounding" {
