@@ -53,6 +53,23 @@ test "a flood is held to the rate, and silences nothing else" {
   expect not crosses(edit homes, 10, chat("50"))
 }
 
+test "a broadcast that was dropped doesn't make the next one a repeat" {
+  var homes = Homes()
+  roster = broadcast(machine(10), game.roster(3, [(ip(10), "Ann"), (ip(200), "Bo")]))
+  expect homes.hear(0, roster) == Sent { outcome: :dropped(:unknown_address(ip(200))) }
+  _ = homes.carry(1, broadcast(machine(10), chat("hi")))
+  expect homes.hear(0, roster).outcome == :tunneled
+}
+
+test "broadcasts that are dropped don't use up their sender's allowance" {
+  var homes = Homes()
+  for n in 0..10 {
+    _ = homes.hear(0, broadcast(machine(10), game.presence(Ip(0x0a00_0001), "{n}")))
+  }
+
+  expect crosses(edit homes, 10, game.presence(ip(10), "Ann"))
+}
+
 test "searches, and messages for one player, are never throttled" {
   var homes = Homes()
   _ = homes.carry(1, broadcast(machine(10), chat("hi")))
