@@ -1,4 +1,4 @@
-import lanbridge { Settings }
+import lanbridge { Problem, Settings }
 import random
 import ../frames { Ip, Station }
 import ../game
@@ -137,6 +137,18 @@ test "throttling agrees with a plain model" (seed: u64) {
       0 => game.announce(sender.ip, "Io", [u8(0), 1, 9, 9][rng.below(4)])
       1 => game.presence(sender.ip, text)
       else => chat(text)
+    }
+
+    // What can't cross is dropped, and the model never hears of it.
+    if rng.below(5) == 0 {
+      stranger = Ip(0x0a00_0001)
+      (bad, problem) = match rng.below(3) {
+        0 => (game.announce(stranger, "Io", u8(rng.below(2))), Problem.unknown_address(stranger))
+        1 => (game.presence(stranger, text), Problem.unknown_address(stranger))
+        else => (message + [0], Problem.damaged)
+      }
+
+      expect homes.hear(0, broadcast(sender, bad)) == Sent { outcome: :dropped(problem) }
     }
 
     edit stream = model.get_or_insert((host, message[4]), Stream { credit: 1000 * rate })
