@@ -57,6 +57,7 @@ fn Bridge.tunnel_announcement(
   edit self,
   from: HostNumber,
   message: Message,
+  now: MonotonicTime,
   send: fn(Route, [u8]),
 ) -> Outcome {
   proved require game.is_announcement(message.bytes)
@@ -68,12 +69,13 @@ fn Bridge.tunnel_announcement(
   claim send_packet.calls.size <= @peers.size except [send]
   claim if names_known_players(old @book, message.bytes) { succeeds }
   claim if succeeds {
-    every peer in @peers { has_offered(self, message.bytes, peer) }
+    result is :throttled or every peer in @peers { has_offered(self, message.bytes, peer) }
   } except [send]
 
   start = tunnel.write_announcement_header(edit @buffer, from)
   end = start + message.bytes.size
   write_for_tunnel(@book, message, edit @buffer[start..end])
+  if not @throttle.lets_through(from, message, now) { return :throttled }
 
   var outcome = Outcome.dropped(:unknown_clock)
   for peer in @peers {

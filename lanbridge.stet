@@ -345,11 +345,11 @@ fn Bridge.tunnel_broadcast(
   } except [send]
 
   if @peers.is_empty() { return :ignored }
-  if not @throttle.lets_through(from, message, now) { return :throttled }
-  if message.kind is :announce { return @tunnel_announcement(from, message, send) }
+  if message.kind is :announce { return @tunnel_announcement(from, message, now, send) }
   start = tunnel.write_relayed_header(edit @buffer, from, none)
   end = start + message.bytes.size
   write_for_tunnel(@book, message, edit @buffer[start..end])
+  if not @throttle.lets_through(from, message, now) { return :throttled }
   for peer in @peers { send_packet(peer, @buffer[..end], send) }
   :tunneled
 }

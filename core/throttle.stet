@@ -21,8 +21,9 @@ pub fn Throttle.new(repeat_interval: Duration, per_second: u16) -> Throttle {
   Throttle { repeat_interval, limit: BucketLimit { n: per_second, per: 1s, burst: per_second } }
 }
 
-// Says whether a broadcast may cross, and counts it if so. Only the stream's latest message counts
-// as a repeat, since a return to an earlier one, as in "ready", "away", "ready", is news.
+// Says whether a broadcast may cross, and counts it if so. So ask only once nothing else can stop
+// it. Only the stream's latest message counts as a repeat, since a return to an earlier one, as in
+// "ready", "away", "ready", is news.
 pub fn Throttle.lets_through(
   edit self,
   sender: HostNumber,
