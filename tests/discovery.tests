@@ -204,6 +204,20 @@ test "a host's latest announcement is the answer, and a withdrawal ends it" {
   expect search(edit homes) == answered([])
 }
 
+test "a withdrawal ends a match, even if its host has no allowance left" {
+  var homes = Homes()
+  homes.restart(Settings { ..settings(1), broadcasts_per_second: 1 })
+  for _ in 0..2 {
+    homes.now += 1s
+    _ = publish(edit homes, "Io", 255)
+  }
+
+  homes.now += 500ms
+  expect search(edit homes) == answered([answer(200, "Io", 255)])
+  _ = homes.carry(1, broadcast(machine(10), game.announce(ip(10), "Io", 0)))
+  expect search(edit homes) == answered([])
+}
+
 test "a search finds each match of its own version, or just that of the host it's sent to" {
   var homes = in_step()
   for (host, version) in [(u8(10), u8(1)), (u8(11), u8(2)), (u8(12), u8(1))] {
