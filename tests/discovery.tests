@@ -1,6 +1,7 @@
 // Ann hosts a match at .10 in home 1, where home 0 knows her as .200.
 
 import lanbridge { Settings }
+import random
 import ../frames
 import ../game
 import ./helpers {
@@ -216,6 +217,32 @@ test "a withdrawal ends a match, even if its host has no allowance left" {
   expect search(edit homes) == answered([answer(200, "Io", 255)])
   _ = homes.carry(1, broadcast(machine(10), game.announce(ip(10), "Io", 0)))
   expect search(edit homes) == answered([])
+}
+
+test "with no loss, a match that's withdrawn is gone, whatever came before" (seed: u64) {
+  var rng = random.new(seed), homes = Homes()
+  homes.restart(Settings {
+    ..settings(1),
+    repeat_interval: [0s, 2s, 1m][rng.below(3)],
+    broadcasts_per_second: [u16(1), 2, 10][rng.below(3)],
+  })
+
+  for _ in 0..200 {
+    homes.now += [0s, 1ms, 10ms, 300ms][rng.below(4)]
+    lifetime = [u8(0), 1, 9, 255][rng.below(4)]
+    announcement = game.announce(ip(10), "{rng.below(2)}", lifetime)
+    for packet in homes.hear(1, broadcast(machine(10), announcement)).packets {
+      if packet.to == 0 { _ = exchange(edit homes, packet) }
+    }
+
+    if lifetime == 0 { expect search(edit homes) == answered([]) }
+
+    // This looks like a restart of home 2, so home 1 forgets what it has announced.
+    if rng.below(10) == 0 {
+      bytes = concat([[0, 1], u16(rng.below(1 << 16)).be_bytes(), [u8(0); 6]])
+      _ = homes.receive(Packet { from: 2, to: 1, bytes })
+    }
+  }
 }
 
 test "a search finds each match of its own version, or just that of the host it's sent to" {
