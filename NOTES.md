@@ -23,7 +23,7 @@
 - A search never crosses, and an announcement crosses only as a broadcast. Each host has one match, which its newest announcement describes.
 - After a bridge starts, the first announcement to or from it is spent on comparing clocks, and the host's next one gets through.
 - If a home's clock runs more than 0.1% faster than mine, some or all of its announcements are refused.
-- A withdrawal can be lost or throttled, like any broadcast. The match is then shown until its last announcement expires.
+- A withdrawal that ends a match is never throttled. If it's lost, or spent on comparing clocks, the match is shown until its last announcement expires.
 - A match can vanish early, by about a tunnel's round trip, if its host stops announcing it.
 - Searches, and messages for one player, are never throttled. A throttled broadcast is dropped, and not sent later.
 - A repeated announcement is held back for at most a third of its lifetime.

@@ -29,6 +29,7 @@ pub data Settings {
   repeat_interval: Duration = 2s,
 
   // How many broadcasts of one kind a machine may send across in a burst, and then each second.
+  // A withdrawal that ends a match crosses even if there's no allowance left.
   broadcasts_per_second: u16 = 10,
 }
 

@@ -9,7 +9,12 @@ import rate_limit { Bucket, BucketLimit }
 import ../game { Kind, Message }
 import ./addresses { HostNumber }
 
-type Stream { last_message: List<u8>, last_passed: MonotonicTime, allowance: Bucket }
+type Stream {
+  last_message: List<u8>,
+  last_passed: MonotonicTime,
+  allowance: Bucket,
+  has_open_match: Bool = false,  // An announcement has crossed, and no withdrawal since.
+}
 
 pub type Throttle {
   repeat_interval: Duration,
@@ -36,8 +41,14 @@ pub fn Throttle.lets_through(
   })
 
   if now - stream.last_passed < interval and stream.last_message == message.bytes { return false }
-  if stream.allowance.try_take(@limit, now) is not :allowed { return false }
 
+  // A match would outlive a withdrawal that was dropped. These can't flood a tunnel, since each
+  // follows an announcement that was within the allowance.
+  is_withdrawal = message.kind is :announce and message.lifetime_seconds() == 0
+  ends_a_match = is_withdrawal and stream.has_open_match
+  if stream.allowance.try_take(@limit, now) is not :allowed and not ends_a_match { return false }
+
+  stream.has_open_match = message.kind is :announce and not is_withdrawal
   stream.last_message.clear()
   stream.last_message.extend(message.bytes)
   stream.last_passed = now

@@ -53,6 +53,20 @@ test "a flood is held to the rate, and silences nothing else" {
   expect not crosses(edit homes, 10, chat("50"))
 }
 
+test "withdrawals can't be used to flood a tunnel" {
+  var homes = Homes()
+  for n in 0..50 {
+    expect crosses(edit homes, 10, game.announce(ip(10), "Io")) == (n < 5)
+    expect crosses(edit homes, 10, game.announce(ip(10), "Io", 0)) == (n < 5)
+  }
+
+  homes.now += 100ms
+  expect crosses(edit homes, 10, game.announce(ip(10), "Io"))
+  for n in 0..50 {
+    expect crosses(edit homes, 10, game.announce(ip(10), "Io", 0)) == (n == 0)
+  }
+}
+
 test "a broadcast that was dropped doesn't make the next one a repeat" {
   var homes = Homes()
   roster = broadcast(machine(10), game.roster(3, [(ip(10), "Ann"), (ip(200), "Bo")]))
@@ -86,6 +100,7 @@ data Stream {
   age: Duration = 0s,
   last_message: List<u8> = [],
   since_last: Duration = 0s,
+  last_lifetime: u8 = 0,
 }
 
 fn Stream.wait(edit self, time: Duration, rate: Int) {
@@ -97,8 +112,11 @@ fn Stream.wait(edit self, time: Duration, rate: Int) {
 fn Stream.lets_through(edit self, message: [u8], repeat_interval: Duration) -> Bool {
   is_running_out = message[4] == 2 and @since_last >= 1s * Int(message[6]) / 3
   is_repeat = @last_message == message and @since_last < repeat_interval and not is_running_out
-  if is_repeat or @credit < 1000 { return false }
-  self = Stream { credit: @credit - 1000, age: @age, last_message: message }
+  lifetime = if message[4] == 2 { message[6] } else { 0 }
+  is_free = @credit < 1000 and lifetime == 0 and @last_lifetime > 0
+  if is_repeat or (@credit < 1000 and not is_free) { return false }
+  credit = if is_free { @credit } else { @credit - 1000 }
+  self = Stream { credit, age: @age, last_message: message, last_lifetime: lifetime }
   true
 }
 
