@@ -25,6 +25,14 @@ fn publish(edit homes: Homes, title: Str, lifetime_seconds: u8 = 9) -> Sent {
   exchange(edit homes, packet)
 }
 
+// Like `publish`, but the announcement may be throttled.
+fn broadcast_announcement(edit homes: Homes, title: Str, lifetime_seconds: u8) {
+  announcement = game.announce(ip(10), title, lifetime_seconds)
+  for packet in homes.hear(1, broadcast(machine(10), announcement)).packets {
+    if packet.to == 0 { _ = exchange(edit homes, packet) }
+  }
+}
+
 // Home 1 has read home 0's clock.
 fn in_step() -> Homes {
   var homes = Homes()
@@ -119,6 +127,16 @@ test "stamps keep up with the receiver's clock for a whole day" {
 
   homes.now += 8900ms
   expect search(edit homes) == answered([answer(200, "Io")])
+}
+
+test "after hours with no match, a new one is listed by its second announcement, and stays listed" {
+  var homes = in_step()
+  homes.now += each(2h, 24h)
+  for tick in 0..50 {
+    if tick % 10 == 0 { broadcast_announcement(edit homes, "Io", 9) }
+    if tick >= 10 { expect search(edit homes) == answered([answer(200, "Io")]) }
+    homes.now += 100ms
+  }
 }
 
 test "a bridge that restarts refuses old stamps, and is soon back in step" {
@@ -230,11 +248,7 @@ test "with no loss, a match that's withdrawn is gone, whatever came before" (see
   for _ in 0..200 {
     homes.now += [0s, 1ms, 10ms, 300ms][rng.below(4)]
     lifetime = [u8(0), 1, 9, 255][rng.below(4)]
-    announcement = game.announce(ip(10), "{rng.below(2)}", lifetime)
-    for packet in homes.hear(1, broadcast(machine(10), announcement)).packets {
-      if packet.to == 0 { _ = exchange(edit homes, packet) }
-    }
-
+    broadcast_announcement(edit homes, "{rng.below(2)}", lifetime)
     if lifetime == 0 { expect search(edit homes) == answered([]) }
 
     // This looks like a restart of home 2, so home 1 forgets what it has announced.
@@ -293,10 +307,7 @@ test "one home's fast clock doesn't hide another home's match" {
     }
 
     homes.now = now + 500ms
-    for packet in homes.hear(1, broadcast(machine(10), game.announce(ip(10), "Io"))).packets {
-      if packet.to == 0 { _ = exchange(edit homes, packet) }
-    }
-
+    broadcast_announcement(edit homes, "Io", 9)
     expect search(edit homes).frames.has(answer(200, "Io"))
   }
 }
