@@ -139,6 +139,27 @@ test "after hours with no match, a new one is listed by its second announcement,
   }
 }
 
+// The host announces each second, so a lifetime of one second would leave gaps at home too.
+test "with no loss, a match stays listed from its second announcement on" (seed: u64) {
+  var rng = random.new(seed), homes = Homes()
+  homes.restart(Settings { ..settings(1), repeat_interval: [0s, 2s, 1m][rng.below(3)] })
+  for _ in 0..5 {
+    lifetime = [u8(2), 3, 4, 9, 30][rng.below(5)]
+
+    // The silence before each match costs its first stamp up to twice the lifetime.
+    homes.now += 1m + 1s * rng.below(2000 * Int(lifetime))
+    for second in 0..2 * Int(lifetime) {
+      broadcast_announcement(edit homes, "Io", lifetime)
+      homes.now += 999ms
+      if second > 0 {
+        expect search(edit homes) == answered([answer(200, "Io", lifetime)])
+      }
+
+      homes.now += 1ms
+    }
+  }
+}
+
 test "a bridge that restarts refuses old stamps, and is soon back in step" {
   var homes = in_step()
   homes.now += 1m
