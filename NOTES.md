@@ -21,10 +21,10 @@
 - A message is dropped if it names an address that's neither 0.0.0.0, a possible local machine's nor an alias in use.
 - Only the game's unfragmented UDP crosses. A message of an unknown kind crosses unchanged.
 - A search never crosses, and an announcement crosses only as a broadcast. Each host has one match, which its newest announcement describes.
-- After a bridge starts, the first announcement to or from it is spent on comparing clocks, and the host's next one gets through.
+- After a bridge starts, the first announcement to or from it is spent on comparing clocks, and the host's next one gets through. So may the first after a long silence, which loses a second of its life for each 17 minutes since its home last sent one.
 - If a home's clock runs more than 0.1% faster than mine, some or all of its announcements are refused.
 - A withdrawal that ends a match is never throttled. If it's lost, or spent on comparing clocks, the match is shown until its last announcement expires.
-- A match can vanish early, by about a tunnel's round trip, if its host stops announcing it.
+- If a host stops announcing, its match can vanish early: by the tunnel's delay, and by the time since its last announcement that wasn't throttled.
 - Searches, and messages for one player, are never throttled. A throttled broadcast is dropped, and not sent later.
 - A repeated announcement is held back for at most a third of its lifetime.
 - Frames for a local address go to the machine that last sent a game message from it, as a broadcast or to an alias. Until one has, they go to the Ethernet broadcast address.

@@ -128,10 +128,8 @@ fn Bridge.receive_announcement(
 }
 
 fn Bridge.note_clock(edit self, home: HomeId, reading: clocks.Reading) -> Outcome {
-  // A peer with a new epoch has missed or refused the announcements so far.
-  if @peer_clocks.get(home)?.reading.epoch != reading.epoch { @throttle.forget_announcements() }
-
   heard = PeerClock { reading, arrived: @clock.time }
+  if clocks.was_out_of_step(@peer_clocks.get(home), heard) { @throttle.forget_announcements() }
   @peer_clocks[home] = clocks.better_clock(@peer_clocks.get(home), heard)
   :noted
 }

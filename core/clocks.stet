@@ -83,6 +83,17 @@ pub fn better_clock(known: PeerClock?, heard: PeerClock) -> PeerClock {
   if is_late { kept } else { heard }
 }
 
+// Stamps may be this many milliseconds early before announcements are sent again. It's well under
+// the shortest lifetime, and drift alone takes four minutes to reach it.
+const tolerated_lag = 250
+
+// Whether a reading shows that the peer will have refused the stamps so far, or found them old.
+// That's so after a restart, and after a long silence, since a stamp loses a millisecond a second.
+pub fn was_out_of_step(known: PeerClock?, heard: PeerClock) -> Bool {
+  expected = (known else return true).stamp(heard.arrived)
+  expected.epoch != heard.reading.epoch or heard.reading.time - expected.time > tolerated_lag
+}
+
 type Micros = Int where 0 <= it <= 1000 * last_millisecond
 
 // Say that a reading arrived here at `arrived`, and that at `now` the peer's clock, which is at
