@@ -58,16 +58,16 @@ fn main() {
 
 - Either call can send to `:lan` or to a `:home`, so a real callback handles both, as the demo's does. The `Outcome` says what was done, or why the input was dropped.
 - Homes that play together each need a tunnel to all the others. It may lose, repeat and reorder packets, but has to carry up to `max_packet_size` bytes intact and tell you which home sent them. The bridge neither encrypts nor authenticates, and a hostile peer could use up its aliases.
-- To keep aliases through a restart, save `bridge.remote_players()` whenever it grows, and pass it back in `Settings`.
+- To keep aliases through a restart, save `bridge.remote_players()` whenever a call makes it grow, before you send that call's frames, and pass it back in `Settings`.
 
 settings.stet has the other settings. The game's format is at the top of game.stet, and the tunnel's at the top of core/tunnel.stet.
 
 ## What's proved
 These are proved for any frame or packet, of the bytes that `from_lan` and `from_tunnel` send. The claims are at the top of those two functions, in words that rules.stet defines.
 
-- **Aliases.** No call changes a player's address, and no two players share one. Every alias is in the pool, and no local player is. A restart with the same settings and the saved `remote_players()` keeps every alias. That the pool is the one in the settings' text, and that only players who speak or are named use it up, is only tested.
+- **Aliases.** No call changes a player's address, and no two players share one. Every alias is in the pool, and no local player is. A restart with the same settings and the saved `remote_players()` keeps every alias. That such a restart is accepted, that the pool is the one in the settings' text, and that only players who speak or are named use it up, is only tested.
 - **Messages arrive as they were sent.** A delivered message has its sender's size and bytes, apart from its CRC, which is right, and its declared addresses. Each of those, and the frame's source and destination, names the player that the sender meant. The frame goes to the machine that last spoke from that address. The IP and UDP checksums around it are only tested.
-- **Messages do arrive.** An undamaged message whose addresses make sense goes once to each peer that it's for, unless it's a broadcast that's throttled, or an announcement for a peer whose clock isn't known yet. If they make sense there too, and the pool isn't full, it's delivered once. For an announcement, what's proved is that it's stored, if its stamp is good and no newer one has come. That a good frame is recognized as UDP, and which broadcasts are throttled, is only tested.
+- **Messages do arrive.** An undamaged message whose addresses make sense goes once to each peer that it's for, unless it's a search, a broadcast that's throttled, or an announcement that's for one player or for a peer whose clock isn't known yet. If they make sense there too, and the pool isn't full, it's delivered once. For an announcement, what's proved is that it's stored, if its stamp is good and no newer one has come, and that no other home can spoil its stamp. That a good frame is recognized as UDP, and which broadcasts are throttled, is only tested.
 - **No echoes.** Every frame that a bridge makes is marked as a bridge's, and a bridge that hears such a frame sends nothing. A packet from a tunnel causes no other packet but a clock reading for its sender. So a tunneled broadcast is never tunneled again.
 - **Expiry.** A match is never shown once the lifetime in its announcement has passed, counting from when the host's bridge heard it. That holds however late or often packets arrive, given that:
   - the receiver's clock is at most 0.1% slower than the sender's, so it has to run while its machine sleeps, as the example's does;
@@ -79,7 +79,7 @@ These are proved for any frame or packet, of the bytes that `from_lan` and `from
 
 The proofs see what goes through `send_frame` and `send_packet`, and test/send_calls.sh checks that nothing else calls `send`. They take a tunnel to deliver its packets intact, from the home that it says.
 
-Throttling is tested against a plain model. ARP is proved to be answered only for an alias that's in use, and that it's answered at all is tested, as are the tunnel's exact bytes. tests/rough_network.tests checks the rules from end to end, with loss, delay, duplicates, echoes and restarts.
+Throttling is only tested, against a plain model, and that includes letting a withdrawal through. ARP is proved to be answered only for an alias that's in use, and that it's answered at all is tested, as are the tunnel's exact bytes. tests/rough_network.tests checks the rules from end to end, with loss, delay, duplicates, echoes and restarts.
 
 ## Speed
 On one core, a small frame takes about 60 ns in either direction, a full-sized one 165 ns, and each answer to a search 25 ns. To measure that with 16 players in each home:
