@@ -26,6 +26,16 @@ pub fn settings(home: HomeId) -> Settings {
   }
 }
 
+// For home 1 or 2, whose only peer is the other. Both have the aliases .200 to .250.
+pub fn pair_settings(home: HomeId) -> Settings {
+  Settings {
+    ..settings(home),
+    peers: [3 - home],
+    first_alias: "{ip(200)}",
+    last_alias: "{ip(250)}",
+  }
+}
+
 // All that a bridge did in one call.
 pub data Sent {
   outcome: Outcome = :ignored,
@@ -52,6 +62,12 @@ pub data Homes { bridges: List<Bridge>, now: MonotonicTime }
 pub fn Homes.new() -> Homes {
   bridges = [u8(0), 1, 2].map(home => Bridge(settings(home), start() - 1h * Int(home)))
   Homes { bridges, now: start() }
+}
+
+pub fn Homes.pair() -> Homes {
+  var homes = Homes()
+  for home in [u8(1), 2] { homes.restart(pair_settings(home)) }
+  homes
 }
 
 pub fn Homes.restart(edit self, changed: Settings) {

@@ -1,0 +1,127 @@
+// Real machines inside home 2's pool. Ann (.10), Bob (.11) and Cy (.12) are in home 1.
+
+import lanbridge { Player, Settings }
+import ../frames { Ip, Station }
+import ../game
+import ./helpers { Homes, Sent, alias, broadcast, delivered, frame, ip, machine, pair_settings }
+
+const ann: u8 = 10
+const bob: u8 = 11
+const cy: u8 = 12
+
+fn player(host: u8) -> Player { Player { home: 1, host } }
+
+fn ethernet(from: Station, ether_type: u16, packet: [u8]) -> List<u8> {
+  concat([[u8(255); 6], from.mac.be_bytes()[2..], ether_type.be_bytes(), packet])
+}
+
+fn arp(operation: u8, from: Station, to: Station) -> List<u8> {
+  var packet: List<u8> = [0, 1, 8, 0, 6, 4, 0, operation]
+  for station in [from, to] {
+    packet.extend(station.mac.be_bytes()[2..])
+    packet.put_be32(u32(station.ip))
+  }
+
+  ethernet(from, 0x0806, packet)
+}
+
+fn arp_request(from: Station, wanted: u8) -> List<u8> {
+  arp(1, from, Station { mac: 0, ip: ip(wanted) })
+}
+
+fn arp_probe(wanted: u8) -> List<u8> { arp_request(Station { ..machine(7), ip: Ip(0) }, wanted) }
+fn arp_reply(from: Station, to: Station) -> List<u8> { arp(2, from, to) }
+
+// Changes one byte of a frame's IP header, and mends that header's checksum.
+fn with_header_byte(take heard: List<u8>, at: Size, byte: u8) -> List<u8> {
+  heard[14 + at] = byte
+  heard.store_be16(24, 0)
+  var sum = 0
+  for word in 0..2 * Int(heard[14] & 15) { sum += heard.load_be16(14 + 2 * word) }
+  heard.store_be16(24, u16(0xffff - sum % 0xffff))
+  heard
+}
+
+fn mdns(from: Station, to: Station = frames.everyone) -> List<u8> {
+  frames.udp_frame(from, to, 5353, "is anybody showing a film?")
+}
+
+fn tcp(from: Station) -> List<u8> { with_header_byte(mdns(from, machine(1)), 9, 6) }
+
+fn with_flipped_bit(take heard: List<u8>, at: Size) -> List<u8> {
+  heard[at] ^= 1
+  heard
+}
+
+// Has a player in home 1 broadcast a message, and returns what home 2 does with it.
+fn say(edit homes: Homes, host: u8, message: [u8]) -> Sent {
+  homes.carry(1, broadcast(machine(host), message))[0]
+}
+
+fn greet(edit homes: Homes, host: u8) -> Sent {
+  say(edit homes, host, game.presence(ip(host), "hello"))
+}
+
+fn greeting_from(host: u8) -> Sent {
+  delivered(broadcast(alias(host), game.presence(ip(host), "hello")))
+}
+
+fn clash(host: u8) -> Sent { Sent { outcome: :dropped(:sender_in_pool(ip(host))) } }
+fn turned_away(host: u8) -> Sent { Sent { outcome: :dropped(:pool_full(player(host))) } }
+
+fn arp_answer(owner: u8, asker: Station) -> Sent {
+  var reply = [u8(0); frames.max_size]
+  size = frames.write_arp_reply(edit reply, alias(owner), asker)
+  Sent { outcome: :answered(1), frames: [reply[..size]] }
+}
+
+test "a friend isn't given the television's address" {
+  var homes = Homes.pair()
+  television = machine(200)
+  heard = each(
+    arp_request(television, 1),
+    arp_reply(television, machine(1)),
+    tcp(television),
+    mdns(television),
+    broadcast(television, game.presence(ip(200), "TV")),
+  )
+
+  sent = homes.hear(2, heard)
+  expect greet(edit homes, ann) == greeting_from(201)
+  expect sent == clash(200)
+  expect homes.hear(2, arp_request(machine(1), 200)) == Sent { outcome: :ignored }
+  expect homes.hear(2, arp_request(machine(1), 201)) == arp_answer(201, machine(1))
+}
+
+test "an address isn't occupied by a question about it, a damaged header or a bridge" {
+  var homes = Homes.pair()
+  for heard in [arp_request(machine(1), 200), arp_probe(200), arp_request(alias(200), 1)] {
+    expect homes.hear(2, heard) == Sent { outcome: :ignored }
+  }
+
+  expect homes.hear(2, with_flipped_bit(mdns(machine(200)), 24))
+    == Sent { outcome: :dropped(:damaged) }
+  expect greet(edit homes, ann) == greeting_from(200)
+}
+
+test "a player who's only named passes over the television too, and then the pool is full" {
+  var homes = Homes.pair()
+  homes.restart(Settings { ..pair_settings(2), last_alias: "{ip(202)}" })
+  _ = homes.hear(2, mdns(machine(201)))
+  expect say(edit homes, ann, game.roster(3, [(ip(ann), "Ann"), (ip(bob), "Bob")]))
+    == delivered(broadcast(alias(200), game.roster(3, [(ip(200), "Ann"), (ip(202), "Bob")])))
+  expect greet(edit homes, cy) == turned_away(cy)
+}
+
+test "a player keeps an alias at which the television turns up, and plays on" {
+  var homes = Homes.pair()
+  chat = game.message(:chat, "still here")
+  state = game.message(:state, "full speed")
+  _ = greet(edit homes, ann)
+  expect homes.hear(2, mdns(machine(200))) == clash(200)
+  expect say(edit homes, ann, chat) == delivered(broadcast(alias(200), chat))
+  expect homes.carry(2, frame(machine(10), alias(200), state))
+    == [delivered(frame(alias(200), machine(ann), state))]
+  expect homes.hear(2, arp_probe(200)).outcome == :answered(1)
+  expect greet(edit homes, bob) == greeting_from(201)
+}
