@@ -1,6 +1,7 @@
 // Real machines inside home 2's pool. Ann (.10), Bob (.11) and Cy (.12) are in home 1.
 
 import lanbridge { Player, Settings }
+import random { Rng }
 import ../frames { Ip, Station }
 import ../game
 import ./helpers { Homes, Sent, alias, broadcast, delivered, frame, ip, machine, pair_settings }
@@ -124,4 +125,105 @@ test "a player keeps an alias at which the television turns up, and plays on" {
     == [delivered(frame(alias(200), machine(ann), state))]
   expect homes.hear(2, arp_probe(200)).outcome == :answered(1)
   expect greet(edit homes, bob) == greeting_from(201)
+}
+
+// A frame that shows that a machine is using its address.
+fn sign_of_life(edit rng: Rng, from: Station) -> List<u8> {
+  to = [frames.everyone, machine(1), alias(200), alias(207)][rng.below(4)]
+  match rng.below(12) {
+    0 => arp_request(from, 1)
+    1 => arp_reply(from, to)
+    2 => mdns(from, to)
+    3 => frame(from, to, game.presence(from.ip, "TV"))
+    4 => frame(from, to, game.search())
+    5 => frame(from, to, "not a message")
+    6 => with_header_byte(mdns(from), 9, u8(rng.below(256)))      // It's of any protocol.
+    7 => with_header_byte(mdns(from), 6, u8(rng.below(64)))       // It's a fragment.
+    8 => with_header_byte(tcp(from), 0, u8(0x46 + rng.below(8)))  // It has options.
+    9 => with_header_byte(tcp(from) + [u8(0); 0x2300], 2, 0x23)   // It's a jumbo frame.
+    10 => with_flipped_bit(mdns(from), 34 + rng.below(20))        // Only its IP header is sound.
+    else => copy mdns(from)[..34 + rng.below(20)]
+  }
+}
+
+// A frame that has a machine's address in it, and yet doesn't show that the machine is there.
+fn hearsay(edit rng: Rng, about: Station) -> List<u8> {
+  posing = Station { ..about, mac: alias(u8(rng.below(256))).mac }
+  match rng.below(10) {
+    0 => arp_reply(machine(1), about)
+    1 => mdns(machine(1), about)
+    2 => frame(machine(5), about, game.message(:state, "full speed"))
+    3 => sign_of_life(edit rng, posing)
+    4 => ethernet(machine(2), 0x0806, arp_reply(posing, machine(1))[14..])  // A repeater sent it.
+    5 => with_flipped_bit([mdns(about), tcp(about)][rng.below(2)], 12 + rng.below(22))
+    6 => with_flipped_bit(arp_reply(about, machine(1)), 12 + rng.below(10))
+    7 => with_header_byte(tcp(about), 0, [u8(0x44), 0x65][rng.below(2)])
+    8 => with_header_byte(tcp(about), 3, u8(rng.below(20)))  // It's smaller than its own header.
+    else => copy [tcp(about), arp_request(about, 1)][rng.below(2)][..rng.below(34)]
+  }
+}
+
+// A plain model of a pool from .200 to .207. Players and addresses are given by their last byte.
+data Pool { aliases: Map<u8, u8> = Map(), occupied: Set<u8> = Set() }
+
+fn Pool.is_alias(self, host: u8) -> Bool { @aliases.values().has(host) }
+
+fn Pool.admit(edit self, host: u8) -> u8? {
+  if not @aliases.has(host) {
+    all = List.filled_by(8, n => u8(200 + n))
+    @aliases[host] = try all.first_where(free => not @is_alias(free) and not @occupied.has(free))
+  }
+
+  @aliases.get(host)
+}
+
+// What becomes of a player's roster, which names one player.
+fn Pool.roster(edit self, speaker: u8, named: u8) -> Sent {
+  from = @admit(speaker) else return turned_away(speaker)
+  seat = @admit(named) else return turned_away(named)
+  delivered(broadcast(alias(from), game.roster(3, [(ip(seat), "racer")])))
+}
+
+test "aliases agree with a plain model, through clashes and restarts" (seed: u64) {
+  var rng = random.new(seed), homes = Homes.pair(), pool = Pool {}
+  small = Settings { ..pair_settings(2), last_alias: "{ip(207)}" }
+  homes.restart(small)
+  for _ in 0..100 {
+    homes.now += 2s
+    host = u8(199 + rng.below(10))
+    is_in_pool = 200 <= host <= 207
+    match rng.below(8) {
+      0 => {
+        sent = homes.hear(2, sign_of_life(edit rng, machine(host)))
+        expect (sent == clash(host)) == is_in_pool
+        pool.occupied.add(host)
+      }
+      1 => {
+        wanted = u8(199 + rng.below(10))
+        unanswered = if is_in_pool { clash(host) } else { Sent { outcome: :ignored } }
+        expect homes.hear(2, arp_request(machine(host), wanted))
+          == if pool.is_alias(wanted) { arp_answer(wanted, machine(host)) } else { unanswered }
+        pool.occupied.add(host)
+      }
+      2 | 3 => {
+        speaker = u8(10 + rng.below(3))
+        named = u8(10 + rng.below(8))
+        expect say(edit homes, speaker, game.roster(3, [(ip(named), "racer")]))
+          == pool.roster(speaker, named)
+      }
+      4 => {
+        homes.restart(Settings { ..small, remote_players: homes.bridges[2].remote_players() })
+        highest = pool.aliases.values().max() else 0
+        pool.occupied.retain(passed => passed < highest)
+      }
+      else => {
+        sent = homes.hear(2, hearsay(edit rng, machine(host)))
+        expect sent.outcome is not :dropped(:sender_in_pool(_))
+      }
+    }
+
+    for known, given in pool.aliases {
+      expect homes.bridges[2].address_of(player(known)) == ip(given)
+    }
+  }
 }
