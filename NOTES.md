@@ -7,13 +7,12 @@
 - **When does an announcement's lifetime start?** Here, when the host's own bridge hears it. Time in the tunnel counts against it.
 - **Does the game keep a match on its list after a search?** Here it's taken not to. An answer has the announcement's whole lifetime, however little is left, and a withdrawal isn't put on the guests' network. If the game does keep it, withdrawals should be passed on, and the lifetime rewritten, which the spec forbids.
 - **Should an alias ever be given back?** Here, never, and a player is a home and an address, so one whose address changes takes another. A pool can fill over months, or from one hostile packet, and then even a roster that names a newcomer is dropped. The alternative is to reuse an alias after a long silence.
-- **What if a real machine turns up inside the pool?** Here its messages are dropped as `sender_in_pool`, but its address is still given out, and the bridge answers ARP for it. The alternative is to skip such addresses, and save them for a restart.
 - **Is an announcement's header worth more bytes?** Here, no. A counter would order two that have the same stamp, and a wider `run_id` would close the one-in-65,536 gap in expiry that README.md gives.
 - **Should a throttled or lost broadcast be sent later?** Here, no, since a bridge has no timer. So the last of a burst of changes can be lost, and so can a chat line that's said twice within `repeat_interval`.
 
 ## Rules that always hold
-1. A remote player has one alias in my home, and it never changes.
-2. Nobody else in my home has that address, whether remote or local.
+1. A remote player has one alias in my home, and it never changes, through clashes and restarts.
+2. No other player in my home has that address, and nobody is given one that my bridge has heard a real machine use since it started.
 3. A broadcast that came through a tunnel never goes into one again.
 4. I'm never shown a match whose announcement has expired.
 5. My messages arrive as I sent them, apart from their declared address fields and checksums.
@@ -22,6 +21,9 @@
 8. One home's wrong clock never hides another home's matches from me.
 
 ## Other rules
+- A newcomer, whether speaking or only named, gets the lowest pool address that's neither an alias nor occupied.
+- A pool address is occupied once it's heard as the sender of an ARP request or reply, or the source of an IPv4 packet whose header is sound, even if the rest is damaged or missing. A frame doesn't count if a bridge's hardware address is its source or its ARP sender.
+- An occupied address below some alias has been passed over, and is never given out. A restart forgets the others, even if they made the pool full.
 - An alias is never reused. Once the pool is full, any message that's from a new player, or names one, is dropped. A message that's dropped may still take aliases for its sender and the players it names.
 - A message is dropped if it names an address that's neither 0.0.0.0, a possible local machine's nor an alias in use.
 - Only the game's unfragmented UDP crosses. A message of an unknown kind crosses unchanged.

@@ -27,7 +27,7 @@ fn new_bridge(home: HomeId, peer: HomeId) -> Bridge {
     home,
     peers: [peer],
     network: "192.168.1.0/24",
-    first_alias: "192.168.1.200",  // No real machine may use .200 to .250.
+    first_alias: "192.168.1.200",  // No real machine should use .200 to .250.
     last_alias: "192.168.1.250",
     run_id: u16(Random.below(1 << 16)),
   }
@@ -58,7 +58,9 @@ fn main() {
 
 - Either call can send to `:lan` or to a `:home`, so a real callback handles both, as the demo's does. The `Outcome` says what was done, or why the input was dropped.
 - Homes that play together each need a tunnel to all the others. It may lose, repeat and reorder packets, but has to carry up to `max_packet_size` bytes intact and tell you which home sent them. The bridge neither encrypts nor authenticates, and a hostile peer could use up its aliases.
-- To keep aliases through a restart, save `bridge.remote_players()` whenever a call makes it grow, before you send that call's frames, and pass it back in `Settings`.
+- Give `from_lan` all the frames that you hear, and not only the game's. That's how a bridge finds real machines in its pool, and passes over their addresses. Such a frame is `dropped(sender_in_pool(address))`, so that you can warn the user, unless it's an ARP request for an alias, which is answered as usual.
+- A machine that has been silent can't be known, so keep the pool out of the router's range all the same. If its address is an alias by the time it's heard, the player keeps it, and the bridge goes on answering ARP for it.
+- To keep aliases through a restart, save `bridge.remote_players()` and `bridge.passed_over()` together whenever a call makes the first grow, before you send that call's frames, and pass both back in `Settings`. A list of players from before `passed_over` existed gives the same aliases by itself, but a program that goes on saving only that list will move them.
 
 settings.stet has the other settings. The game's format is at the top of game.stet, and the tunnel's at the top of core/tunnel.stet.
 

@@ -115,6 +115,39 @@ fn parse_arp(frame: [u8]) -> Frame {
   :arp_request(ArpRequest { asker, wanted: Ip(frame.load_be32(38)) })
 }
 
+// Who sent an ARP request or reply, or an IPv4 packet of any protocol, if their address is from
+// `first` to `last`. That's tested first, so that other frames don't pay for a checksum.
+internal inline fn sender_between(frame: [u8], first: u32, last: u32) -> Station? {
+  if frame.size < udp_at { return none }
+  match frame.load_be16(12) {
+    frames.ipv4_type => {
+      address = frame.load_be32(ip_at + 12)
+      if not first <= address <= last or not has_sound_header(frame[ip_at..]) { return none }
+      Station { mac: load_mac(frame, 6), ip: Ip(address) }
+    }
+    frames.arp_type => {
+      address = frame.load_be32(28)
+      if not first <= address <= last or frame.size < arp_end { return none }
+      if frame.load_be64(14) is not frames.arp_request_start | frames.arp_reply_start {
+        return none
+      }
+
+      Station { mac: load_mac(frame, 22), ip: Ip(address) }
+    }
+    else => none
+  }
+}
+
+// These are the tests in RFC 1812, 5.2.2. What follows the header may be damaged or missing.
+fn has_sound_header(packet: [u8]) -> Bool {
+  require packet.size >= 20
+
+  header_size = Int(packet[0] & 15) * 4
+  packet[0] >> 4 == 4
+    and 20 <= header_size <= min(packet.size, Int(packet.load_be16(2)))
+    and checksum(word_sum(packet[..header_size])) == 0
+}
+
 // Writes the frame that tells `asker` where `owner` is, and returns its size.
 pub fn write_arp_reply(edit buffer: Buffer, owner: Station, asker: Station) -> FrameSize {
   claim buffer.load_be32(6) == owner.mac >> 16

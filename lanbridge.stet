@@ -110,6 +110,10 @@ pub fn Bridge.address_of(self, player: Player) -> Ip? { @book.address_of(player)
 // Everyone who has an alias, in the order of their aliases. The list only ever grows.
 pub fn Bridge.remote_players(self) -> [Player] { @book.remote_players }
 
+// The addresses that were skipped when aliases were given out, since real machines had them. This
+// only changes when `remote_players` grows, so save the two together.
+pub fn Bridge.passed_over(self) -> List<Ip> { @book.passed_over() }
+
 // Handles a frame from this home's network. The bytes that `send` gets are only lent to it.
 pub fn Bridge.from_lan(
   edit self,
@@ -182,6 +186,7 @@ pub fn Bridge.from_lan(
 
   @clock.advance(now)
   if is_from_a_bridge(frame) { return :ignored }
+  if sender_in_pool(@book.network, frame) is some(ip) { return @hear_from_pool(ip, frame, send) }
   match frames.parse(frame) {
     :udp(datagram) => @hear_datagram(datagram, now, send) catch problem { :dropped(problem) }
     :arp_request(request) => @answer_arp(request, send)
@@ -281,6 +286,23 @@ pub fn Bridge.from_tunnel(
 
 // From the home's network to the tunnels
 
+// The address in the pool that a real machine sent this frame from. A repeater may put its own
+// hardware address on a bridge's ARP reply, but the one inside still shows who made it.
+inline fn sender_in_pool(network: Network, frame: [u8]) -> Ip? {
+  sender = try frames.sender_between(frame, network.first_alias, network.last_alias)
+  if sender.mac >> 24 == bridge_mac_prefix { none } else { sender.ip }
+}
+
+fn Bridge.hear_from_pool(edit self, sender: Ip, frame: [u8], send: fn(Route, [u8])) -> Outcome {
+  @book.occupy(sender)
+  if frames.parse(frame) is :arp_request(request)
+      and @answer_arp(request, send) is :answered(count) {
+    return :answered(count)
+  }
+
+  :dropped(:sender_in_pool(sender))
+}
+
 fn Bridge.hear_datagram(
   edit self,
   datagram: Datagram,
@@ -297,7 +319,6 @@ fn Bridge.hear_datagram(
     if not network.is_broadcast(to.ip) { return :ignored }
   }
 
-  if network.is_in_pool(from.ip) { fail Problem.sender_in_pool(from.ip) }
   sender = network.host_at(from.ip) else fail Problem.unknown_address(from.ip)
   message = game.parse(payload) else fail Problem.damaged
   @local_macs[sender] = from.mac

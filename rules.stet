@@ -179,7 +179,7 @@ spec fn names_possible_players(book: AddressBook, message: [u8]) -> Bool {
 }
 
 spec fn is_turned_away(book: AddressBook, player: Player) -> Bool {
-  book.address_of(player) is none and book.remote_players.size == book.network.pool_size()
+  book.address_of(player) is none and book.is_full()
 }
 
 // Whether a packet is a sound announcement, with a stamp of its sender's epoch that's no later

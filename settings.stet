@@ -22,8 +22,10 @@ pub data Settings {
   // by its clock before a restart.
   run_id: u16,
 
-  // What `Bridge.remote_players` returned before a restart, so that everyone keeps their alias.
+  // What `Bridge.remote_players` and `Bridge.passed_over` returned before a restart. It takes both
+  // for everyone to keep their alias.
   remote_players: List<Player> = [],
+  passed_over: List<Ip> = [],
 
   // A broadcast that repeats its sender's last one of that kind crosses only this often.
   repeat_interval: Duration = 2s,
@@ -64,6 +66,7 @@ fn Settings.address_book(self) -> AddressBook {
   }
 
   var book = AddressBook(@home, @parsed_network())
+  for ip in @passed_over { book.occupy(ip) }
   for at, player in @remote_players {
     invariant book.home == @home and book.remote_players == @remote_players[..at]
 

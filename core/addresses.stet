@@ -1,7 +1,8 @@
 // Says which address each player has in one home.
 //
-// A local player has their own. A remote player gets the next alias from a pool that the home has
-// set aside, and keeps it for good: a running game may still remember any alias that it has seen.
+// A local player has their own. A remote player gets the lowest free address in a pool that the
+// home has set aside, and keeps it for good: a running game may still remember any alias that it
+// has seen.
 
 must not panic
 
@@ -41,19 +42,34 @@ pub fn Network.address_of(self, host: HostNumber) -> Ip? {
   if @is_in_pool(ip) { none } else { ip }
 }
 
-// A remote player's slot is their position in `remote_players`, and that of their alias in the
-// pool.
+// A slot is the position of an address in the pool.
 pub type AddressBook {
   pub readonly home: HomeId,
   pub readonly network: Network,
   pub readonly remote_players: List<Player> = [],
+
+  // Where real machines have been heard, apart from addresses that were aliases by then.
+  pub readonly occupied: Set<Ip> = Set(),
+
   slots: Map<Player, u32> = Map(),
+  holders: List<Holder> = [],  // Who has each slot, up to the next one to try for a newcomer.
 }
-  claim @remote_players.size <= @network.pool_size()
-  claim every slot, player in @remote_players {
-    player.home != @home and @slots.get(player) is some(found) and found == slot
+  claim @holders.size <= @network.pool_size()
+  claim every slot, holder in @holders {
+    (holder is :machine) == @occupied.has(Ip(u32(@network.first_alias + slot)))
   }
-  claim every player, slot in @slots { @remote_players.get(slot) == player }
+  claim every slot, holder in @holders {
+    if holder is :player(player) { @slots.get(player) is some(found) and found == slot }
+  }
+  claim every player, slot in @slots {
+    @holders.get(slot) == Holder.player(player) and @remote_players.has(player)
+  }
+  claim every player in @remote_players { player.home != @home and @slots.has(player) }
+  claim every at, player in @remote_players {
+    every earlier in 0..at { @slots[@remote_players[earlier]] < @slots[player] }
+  }
+
+type Holder = player(Player) | machine
 
 pub fn AddressBook.new(home: HomeId, network: Network) -> AddressBook {
   AddressBook { home, network }
@@ -65,7 +81,8 @@ pub fn AddressBook.address_of(self, player: Player) -> Ip? {
 }
 
 pub fn AddressBook.remote_player_at(self, ip: Ip) -> Player? {
-  @remote_players.get(Int(u32(ip)) - @network.first_alias)
+  :player(player) = try @holders.get(Int(u32(ip)) - @network.first_alias) else return none
+  player
 }
 
 pub fn AddressBook.player_at(self, ip: Ip) -> Player? {
@@ -73,19 +90,32 @@ pub fn AddressBook.player_at(self, ip: Ip) -> Player? {
   Player { home: @home, host }
 }
 
-// Whether this book differs from an earlier one only by having more remote players.
+// The occupied addresses that are below some alias. Only a new alias can add to them.
+pub fn AddressBook.passed_over(self) -> List<Ip> {
+  newest = @remote_players.last() else return []
+  highest_alias = @network.first_alias + @slots[newest]
+  @occupied.keys().filter(ip => u32(ip) < highest_alias)
+}
+
+// Keeps an address from being given out. If it's an alias already, its player keeps it.
+pub fn AddressBook.occupy(edit self, ip: Ip) {
+  if @remote_player_at(ip) is none { @occupied.add(ip) }
+}
+
+pub spec fn AddressBook.is_full(self) -> Bool { @holders.size == @network.pool_size() }
+
+// Whether this book has all the aliases of an earlier one.
 pub spec fn AddressBook.extends(self, earlier: AddressBook) -> Bool {
   @home == earlier.home
     and @network == earlier.network
     and earlier.remote_players.is_prefix_of(@remote_players)
+    and earlier.holders.is_prefix_of(@holders)
 }
 
 // Like `address_of`, but first gives a new remote player an alias, if the pool has one left.
 pub fn AddressBook.admit(edit self, player: Player) -> Ip? {
   claim result == @address_of(player)
-  claim if player.home != @home and old @remote_players.size < @network.pool_size() {
-    result is not none
-  }
+  claim if player.home != @home and result is none { @is_full() }
 
   // Nobody's address ever changes.
   claim @extends(old self)
@@ -95,15 +125,23 @@ pub fn AddressBook.admit(edit self, player: Player) -> Ip? {
 
   known = @address_of(player)
   if known is not none or player.home == @home { return known }
-  if @remote_players.size >= @network.pool_size() { return none }
 
-  slot = u32(@remote_players.size)
+  slot = try @skip_to_free_slot()
   @slots[player] = slot
+  @holders.push(:player(player))
   @remote_players.push(player)
   Ip(@network.first_alias + slot)
 }
 
-// This holds across a restart too, if the new book starts with the old one's players.
+fn AddressBook.skip_to_free_slot(edit self) -> u32? {
+  for slot in @holders.size..@network.pool_size() {
+    if not @occupied.has(Ip(@network.first_alias + u32(slot))) { return u32(slot) }
+    @holders.push(:machine)
+  }
+
+  none
+}
+
 pub proof fn addresses_are_stable(earlier: AddressBook, later: AddressBook, player: Player) {
   require later.extends(earlier)
 
@@ -143,10 +181,10 @@ pub proof fn local_players_keep_their_addresses(book: AddressBook, host: HostNum
   }
 }
 
-// The whole pool can be used.
+// All of the pool that isn't occupied can be used.
 pub proof fn a_full_pool_has_no_gaps(book: AddressBook, ip: Ip) {
-  require book.remote_players.size == book.network.pool_size()
+  require book.is_full()
   require book.network.first_alias <= u32(ip) <= book.network.last_alias
 
-  claim book.player_at(ip) is not none
+  claim book.player_at(ip) is not none or book.occupied.has(ip)
 }

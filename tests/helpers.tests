@@ -74,6 +74,16 @@ pub fn Homes.restart(edit self, changed: Settings) {
   @bridges[changed.home] = Bridge(changed, @now)
 }
 
+// Restarts a bridge from what README.md says to save.
+pub fn Homes.save_and_restart(edit self, changed: Settings) {
+  bridge = @bridges[changed.home]
+  @restart(Settings {
+    ..changed,
+    remote_players: bridge.remote_players(),
+    passed_over: bridge.passed_over(),
+  })
+}
+
 pub fn Homes.hear(edit self, home: HomeId, frame: [u8]) -> Sent {
   var sent = Sent {}
   outcome = @bridges[home].from_lan(frame, @now, (route, bytes) => sent.add(home, route, bytes))

@@ -127,6 +127,34 @@ test "a player keeps an alias at which the television turns up, and plays on" {
   expect greet(edit homes, bob) == greeting_from(201)
 }
 
+test "an address that was passed over isn't given out after a restart" {
+  var homes = Homes.pair()
+  _ = homes.hear(2, arp_request(machine(200), 1))
+  _ = greet(edit homes, ann)
+  for _ in 0..each(1, 2) { homes.save_and_restart(pair_settings(2)) }
+  homes.now += 2s
+  expect greet(edit homes, bob) == greeting_from(202)
+  expect greet(edit homes, ann) == greeting_from(201)
+  expect homes.hear(2, arp_request(machine(1), 200)) == Sent { outcome: :ignored }
+}
+
+test "a list of players that was saved by itself gives the aliases in order" {
+  var homes = Homes.pair()
+  homes.restart(Settings { ..pair_settings(2), remote_players: [player(ann), player(bob)] })
+  expect greet(edit homes, bob) == greeting_from(201)
+  expect greet(edit homes, ann) == greeting_from(200)
+}
+
+test "saved players who don't fit beside what was passed over are refused" {
+  var homes = Homes.pair()
+  expect homes.restart(Settings {
+    ..pair_settings(2),
+    last_alias: "{ip(201)}",
+    remote_players: [player(ann), player(bob)],
+    passed_over: [ip(200)],
+  }) fails :remote_player(Player { host: 11, .. })
+}
+
 // A frame that shows that a machine is using its address.
 fn sign_of_life(edit rng: Rng, from: Station) -> List<u8> {
   to = [frames.everyone, machine(1), alias(200), alias(207)][rng.below(4)]
@@ -212,7 +240,7 @@ test "aliases agree with a plain model, through clashes and restarts" (seed: u64
           == pool.roster(speaker, named)
       }
       4 => {
-        homes.restart(Settings { ..small, remote_players: homes.bridges[2].remote_players() })
+        homes.save_and_restart(small)
         highest = pool.aliases.values().max() else 0
         pool.occupied.retain(passed => passed < highest)
       }

@@ -144,10 +144,7 @@ test "the rules hold on a rough network" {
   for step in 0..5000 {
     home = u8(world.rng.below(3))
     match world.rng.below(300) {
-      0 => {
-        remote_players = copy world.homes.bridges[home].remote_players()
-        world.homes.restart(Settings { ..settings(home), run_id: u16(2000 + step), remote_players })
-      }
+      0 => world.homes.save_and_restart(Settings { ..settings(home), run_id: u16(2000 + step) })
       1..=30 => world.homes.now += 1us * world.rng.below(300_000)
       31..=60 => world.search(home)
       61..=100 => world.speak(home)
