@@ -67,7 +67,8 @@ settings.stet has the other settings. The game's format is at the top of game.st
 ## What's proved
 These are proved for any frame or packet, of the bytes that `from_lan` and `from_tunnel` send. The claims are at the top of those two functions, in words that rules.stet defines.
 
-- **Aliases.** No call changes a player's address, and no two players share one. Every alias is in the pool, and no local player is. A restart with the same settings and the saved `remote_players()` keeps every alias. That such a restart is accepted, that the pool is the one in the settings' text, and that only players who speak or are named use it up, is only tested.
+- **Aliases.** No call changes a player's address, and no two players share one. Every alias is in the pool, and no local player is. A restart with the same settings and the saved `remote_players()` and `passed_over()` keeps every alias. That such a restart is accepted, that the pool is the one in the settings' text, and that only players who speak or are named use it up, is only tested.
+- **Real machines.** Nobody is given an address at which the bridge has heard a real machine since it started, or that it passed over before such a restart. No other pool address is skipped. That machine's frame is reported as `sender_in_pool`, unless it's an ARP request for an alias. The checksum that tells a sound IP header, and that no other frame is so reported, are only tested.
 - **Messages arrive as they were sent.** A delivered message has its sender's size and bytes, apart from its CRC, which is right, and its declared addresses. Each of those, and the frame's source and destination, names the player that the sender meant. The frame goes to the machine that last spoke from that address. The IP and UDP checksums around it are only tested.
 - **Messages do arrive.** An undamaged message whose addresses make sense goes once to each peer that it's for, unless it's a search, a broadcast that's throttled, or an announcement that's for one player or for a peer whose clock isn't known yet. If they make sense there too, and the pool isn't full, it's delivered once. For an announcement, what's proved is that it's stored, if its stamp is good and no newer one has come, and that no other home can spoil its stamp. That a good frame is recognized as UDP, and which broadcasts are throttled, is only tested.
 - **No echoes.** Every frame that a bridge makes is marked as a bridge's, and a bridge that hears such a frame sends nothing. A packet from a tunnel causes no other packet but a clock reading for its sender. So a tunneled broadcast is never tunneled again.

@@ -118,6 +118,15 @@ fn parse_arp(frame: [u8]) -> Frame {
 // Who sent an ARP request or reply, or an IPv4 packet of any protocol, if their address is from
 // `first` to `last`. That's tested first, so that other frames don't pay for a checksum.
 internal inline fn sender_between(frame: [u8], first: u32, last: u32) -> Station? {
+  claim result
+    == if sender_of(frame) is some(sender) and first <= u32(sender.ip) <= last {
+      sender
+    } else {
+      none
+    }
+
+  claim if result is some(sender) and is_udp(frame) { sender == source_of(frame) }
+
   if frame.size < udp_at { return none }
   match frame.load_be16(12) {
     frames.ipv4_type => {

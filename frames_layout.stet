@@ -42,6 +42,22 @@ internal spec fn is_arp_reply(frame: [u8], owner: Station, asker: Station) -> Bo
     and station_at(frame, mac_at: 32, address_at: 38) == asker
 }
 
+// Who sent a frame, if it's an ARP request or reply, or IPv4 with a sound header.
+internal spec fn sender_of(frame: [u8]) -> Station? {
+  opaque
+  is_arp = frame.size >= 42
+    and frame.load_be16(12) == 0x0806
+    and 0x0001_0800_0604_0001 <= frame.load_be64(14) <= 0x0001_0800_0604_0002
+  if is_arp { return station_at(frame, mac_at: 22, address_at: 28) }
+
+  is_ipv4 = frame.size >= 34
+    and frame.load_be16(12) == 0x0800
+    and 0x45 <= frame[14] <= 0x4f
+    and udp_start(frame) <= min(frame.size, udp_end(frame))
+    and checksum(word_sum(frame[14..udp_start(frame)])) == 0
+  if is_ipv4 { source_of(frame) } else { none }
+}
+
 spec fn udp_start(frame: [u8]) -> Int { 14 + 4 * ((frame.get(14) else 0) % 16) }
 spec fn udp_end(frame: [u8]) -> Int { 14 + (frame.be16(16) else 0) }
 

@@ -72,7 +72,9 @@ pub type Bridge {
     identical(@listings, old @listings) and identical(@peer_clocks, old @peer_clocks)
   }
 
-  claim every pub method except [from_lan] { identical(@local_macs, old @local_macs) }
+  claim every pub method except [from_lan] {
+    identical(@local_macs, old @local_macs) and identical(@book.occupied, old @book.occupied)
+  }
 
   // No call changes anybody's address.
   claim every pub method {
@@ -88,6 +90,10 @@ pub fn Bridge.new(settings: Settings, now: MonotonicTime) -> Bridge fails BadSet
 
   claim if succeeds { result.book.network == settings.parsed_network() }
   claim if succeeds { result.remote_players() == settings.remote_players }
+  claim if succeeds {
+    every ip: Ip { result.book.occupied.has(ip) == settings.passed_over.has(ip) }
+  }
+
   claim if succeeds { result.listings.is_empty() and result.peer_clocks.is_empty() }
   claim if succeeds {
     result.clock.started == now and every peer: HomeId {
@@ -174,6 +180,23 @@ pub fn Bridge.from_lan(
       has_answered(host, from)
     }
   } except [send]
+
+  // A pool address is occupied once a real machine is heard there, unless it's already an alias.
+  claim every ip: Ip {
+    is_taken = shows_machine_at(@book.network, frame, ip) and (old @book).player_at(ip) is none
+    @book.occupied.has(ip) == (is_taken or (old @book).occupied.has(ip))
+  }
+
+  // The caller is told of such a machine, unless it asked by ARP for an alias.
+  claim every ip: Ip {
+    if shows_machine_at(@book.network, frame, ip) {
+      if asks_for_alias(old @book, frame) {
+        result == :answered(1)
+      } else {
+        result == :dropped(:sender_in_pool(ip))
+      }
+    }
+  }
 
   // Messages for an address go to the machine that last spoke from it.
   claim every host: HostNumber {

@@ -115,6 +115,41 @@ spec fn is_one_player(here: Bridge, one: Ip, there: Bridge, other: Ip) -> Bool {
   here.book.player_at(one) is some(player) and there.address_of(player) == other
 }
 
+// Real machines in the pool
+
+// Whether a frame that no bridge made comes from this address, and that's in the pool.
+spec fn shows_machine_at(network: Network, frame: [u8], ip: Ip) -> Bool {
+  frames.sender_of(frame) is some(sender)
+    and sender.ip == ip
+    and network.first_alias <= u32(ip) <= network.last_alias
+    and not is_from_a_bridge(frame)
+    and not 0x0243_5200_0000 <= sender.mac <= 0x0243_52ff_ffff
+}
+
+spec fn asks_for_alias(book: AddressBook, frame: [u8]) -> Bool {
+  frames.parse(frame) is :arp_request(request) and book.remote_player_at(request.wanted) is not none
+}
+
+// Say that a bridge has restarted with the same home and pool, from what README.md says to save.
+pub proof fn a_restart_keeps_every_alias(
+  before: Bridge,
+  settings: Settings,
+  now: MonotonicTime,
+  after: Bridge,
+) {
+  require settings.remote_players == before.remote_players()
+  require settings.passed_over == before.passed_over()
+  require identical(Bridge(settings, now), after) catch _ { false }
+  require after.book.home == before.book.home and after.book.network == before.book.network
+
+  claim every player: Player { after.address_of(player) == before.address_of(player) }
+  claim every ip: Ip {
+    after.book.occupied.has(ip) == before.book.has_passed_over(ip)
+  }
+
+  addresses.a_restored_book_is_the_same(before.book, after.book)
+}
+
 // What has to get through
 
 // Whether a frame is a sound message from a local machine, for an alias that's in use or for all.

@@ -65,6 +65,10 @@ fn Settings.address_book(self) -> AddressBook {
     result.home == @home and result.remote_players == @remote_players
   }
 
+  claim if succeeds {
+    every ip: Ip { result.occupied.has(ip) == @passed_over.has(ip) }
+  }
+
   var book = AddressBook(@home, @parsed_network())
   for ip in @passed_over { book.occupy(ip) }
   for at, player in @remote_players {

@@ -92,9 +92,17 @@ pub fn AddressBook.player_at(self, ip: Ip) -> Player? {
 
 // The occupied addresses that are below some alias. Only a new alias can add to them.
 pub fn AddressBook.passed_over(self) -> List<Ip> {
+  claim every ip: Ip { result.has(ip) == @has_passed_over(ip) }
+
   newest = @remote_players.last() else return []
   highest_alias = @network.first_alias + @slots[newest]
   @occupied.keys().filter(ip => u32(ip) < highest_alias)
+}
+
+pub spec fn AddressBook.has_passed_over(self, ip: Ip) -> Bool {
+  @occupied.has(ip) and any player in @remote_players {
+    @address_of(player) is some(alias) and u32(ip) < u32(alias)
+  }
 }
 
 // Keeps an address from being given out. If it's an alias already, its player keeps it.
@@ -146,6 +154,61 @@ pub proof fn addresses_are_stable(earlier: AddressBook, later: AddressBook, play
   require later.extends(earlier)
 
   claim if earlier.address_of(player) is some(ip) { later.address_of(player) == ip }
+}
+
+// So whoever has an address had it before any machine was heard there.
+pub proof fn no_alias_is_occupied(book: AddressBook, player: Player) {
+  require player.home != book.home
+
+  claim if book.address_of(player) is some(alias) { not book.occupied.has(alias) }
+}
+
+// No free address is below an alias, so each newcomer got the lowest.
+pub proof fn only_occupied_addresses_are_skipped(book: AddressBook, player: Player, ip: Ip) {
+  require player.home != book.home
+  require book.address_of(player) is some(alias)
+    and book.network.first_alias <= u32(ip) < u32(alias)
+
+  claim book.player_at(ip) is not none or book.occupied.has(ip)
+}
+
+// Whether a new book has been given an old one's players, and the addresses that it passed over.
+pub spec fn AddressBook.restores(self, saved: AddressBook) -> Bool {
+  @home == saved.home
+    and @network == saved.network
+    and @remote_players == saved.remote_players
+    and every ip: Ip { @occupied.has(ip) == saved.has_passed_over(ip) }
+}
+
+pub proof fn a_restored_book_is_the_same(saved: AddressBook, restored: AddressBook) {
+  require restored.restores(saved)
+
+  claim every player: Player { restored.address_of(player) == saved.address_of(player) }
+
+  first_slots_agree(saved, restored, saved.remote_players.size)
+}
+
+// If a player had a lower slot in one book, an earlier player would have that slot in the other.
+proof fn first_slots_agree(saved: AddressBook, restored: AddressBook, count: Int) {
+  spec players = saved.remote_players
+
+  require restored.restores(saved), 0 <= count <= players.size
+
+  claim every at in 0..count { restored.slots[players[at]] == saved.slots[players[at]] }
+
+  if count > 0 {
+    first_slots_agree(saved, restored, count - 1)
+
+    before = saved.slots[players[count - 1]]
+    after = restored.slots[players[count - 1]]
+    prove before <= saved.slots[players[players.size - 1]]
+    prove not saved.has_passed_over(Ip(saved.network.first_alias + after))
+    prove not restored.occupied.has(Ip(saved.network.first_alias + before))
+    prove if after < before { saved.holders[after] is :player(_) }
+    prove after >= before
+    prove if before < after { restored.holders[before] is :player(_) }
+    prove after == before
+  }
 }
 
 pub proof fn no_address_is_shared(book: AddressBook, one: Player, other: Player) {
