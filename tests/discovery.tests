@@ -244,6 +244,57 @@ test "a host's latest announcement is the answer, and a withdrawal ends it" {
   expect search(edit homes) == answered([])
 }
 
+fn withdrawn(title: Str) -> Sent {
+  delivered(broadcast(alias(200), game.announce(ip(200), title, 0)))
+}
+
+test "guests hear a withdrawal, and it goes no further" {
+  var homes = in_step()
+  homes.now += 1s
+  _ = publish(edit homes, "Io", 60)
+  homes.now += 4s
+  sent = publish(edit homes, "Io", 0)
+  expect sent == withdrawn("Io")
+  expect homes.hear(0, sent.frames[0]) == Sent { outcome: :ignored }
+  expect search(edit homes) == answered([])
+}
+
+test "guests hear a withdrawal of a match that was never listed, however late it comes" {
+  var homes = in_step()
+  withdrawal = announce(edit homes, "Io", 0)
+  homes.now += each(0s, 1h)
+  expect exchange(edit homes, withdrawal) == withdrawn("Io")
+  expect search(edit homes) == answered([])
+}
+
+test "guests don't hear a withdrawal that a new announcement has overtaken" {
+  var homes = in_step()
+  homes.now += 1s
+  _ = publish(edit homes, "Io", 60)
+  homes.now += 4s
+  late = announce(edit homes, "Io", 0)
+  homes.now += 2s
+  _ = publish(edit homes, "Io", 60)
+  homes.now += 1s
+  expect exchange(edit homes, late) == Sent { outcome: :dropped(:outdated) }
+  expect search(edit homes) == answered([answer(200, "Io", 60)])
+}
+
+test "guests don't hear a withdrawal that can't be dated" {
+  var homes = in_step()
+  homes.now += 1m
+  homes.restart(Settings { ..settings(0), run_id: each(1000, 77) })
+  expect publish(edit homes, "Io", 0) == Sent { outcome: :dropped(:unknown_clock) }
+}
+
+test "guests don't hear an announcement that expired in the tunnel" {
+  var homes = in_step()
+  late = announce(edit homes, "Io", 2)
+  homes.now += 3s
+  expect exchange(edit homes, late) == Sent { outcome: :noted }
+  expect search(edit homes) == answered([])
+}
+
 test "a withdrawal ends a match, even if its host has no allowance left" {
   var homes = Homes()
   homes.restart(Settings { ..settings(1), broadcasts_per_second: 1 })
