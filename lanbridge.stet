@@ -265,6 +265,12 @@ pub fn Bridge.from_tunnel(
       or (result is :dropped(:pool_full(player)) and is_turned_away(@book, player))
   }
 
+  // Guests hear of it too, unless it's overtaken, or it's for a match that has since expired.
+  claim if (old @peers).has(home) and should_be_listed(old self, home, packet, @clock.time) {
+    (result is :delivered) == is_news(old self, home, packet, @clock.time)
+      or (result is :dropped(:pool_full(player)) and is_turned_away(@book, player))
+  }
+
   // A reading that's sent is the clock's own, and one that's kept is dated by its arrival.
   claim every send_packet(_, reply, _) returned _ {
     tunnel.parse(reply) == :clock(@clock.reading_for(home))
