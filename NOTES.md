@@ -5,7 +5,6 @@
 - **Does a player whose address clashes with nobody's get an alias too?** Here, yes. A bridge can't know that a silent device doesn't own an address, so every remote player gets one from a pool that the home has set aside.
 - **Does "only declared address fields and checksums" cover the IP header?** Here it covers the game's message. To keep tunnel headers tiny, the Ethernet, IP and UDP headers are made afresh in each home, so their TTL, id, type of service and options don't cross.
 - **When does an announcement's lifetime start?** Here, when the host's own bridge hears it. Time in the tunnel counts against it.
-- **Does the game keep a match on its list after a search?** Here it's taken not to. An answer has the announcement's whole lifetime, however little is left, and a withdrawal isn't put on the guests' network. If the game does keep it, withdrawals should be passed on, and the lifetime rewritten, which the spec forbids.
 - **Should an alias ever be given back?** Here, never, and a player is a home and an address, so one whose address changes takes another. A pool can fill over months, or from one hostile packet, and then even a roster that names a newcomer is dropped. The alternative is to reuse an alias after a long silence.
 - **Is an announcement's header worth more bytes?** Here, no. A counter would order two that have the same stamp, and a wider `run_id` would close the one-in-65,536 gap in expiry that README.md gives.
 - **Should a throttled or lost broadcast be sent later?** Here, no, since a bridge has no timer. So the last of a burst of changes can be lost, and so can a chat line that's said twice within `repeat_interval`.
@@ -13,8 +12,8 @@
 ## Rules that always hold
 1. A remote player has one alias in my home, and it never changes, through clashes and restarts.
 2. No other player in my home has that address, and nobody is given one that my bridge has heard a real machine use since it started.
-3. A broadcast that came through a tunnel never goes into one again.
-4. I'm never shown a match whose announcement has expired.
+3. A broadcast that came through a tunnel, even a withdrawal, never goes into one again.
+4. I'm never shown a match whose announcement has expired, and my search is never answered with a withdrawal.
 5. My messages arrive as I sent them, apart from their declared address fields and checksums.
 6. My search is answered at once, with no wait for another home.
 7. No frame or packet, however damaged, crashes my bridge.
@@ -31,6 +30,7 @@
 - Of two announcements within a few milliseconds, the one that ends sooner may win. So a match that's withdrawn and reopened at once can be hidden until its next repeat crosses.
 - After a bridge starts, the first announcement to or from it is spent on comparing clocks, and the host's next one gets through. So may the first after a long silence, which loses a second of its life for each 17 minutes since its home last sent one.
 - If a home's clock runs more than 0.1% faster than mine, some or all of its announcements are refused.
+- Each withdrawal that's accepted is broadcast once from its host's alias, as `delivered`, however late it is and whether or not the match was listed. One that's `outdated` or can't be dated isn't. If the tunnel repeats the packet, the broadcast is repeated, as for any other message.
 - A withdrawal that ends a match is never throttled. If it's lost, or spent on comparing clocks, the match is shown until its last announcement expires.
 - If a host stops announcing, its match can vanish early: by the tunnel's delay, and by the time since its last announcement that wasn't throttled.
 - Searches, and messages for one player, are never throttled. A throttled broadcast is dropped, and not sent later. All unknown kinds count as one kind.

@@ -3,6 +3,7 @@ A Stet package that joins distant home networks into one apparent local network,
 
 - **Aliases.** Each remote player appears at an address of their own, even if everyone is at 192.168.1.10. The addresses inside game messages are rewritten to match, and the bridge answers ARP for them.
 - **Instant searches.** A search is answered at home, from announcements that haven't expired. Time in a tunnel counts against an announcement, and the homes' clocks needn't agree.
+- **Withdrawals.** When a host closes a match, the other homes' games hear it. A game keeps a match on its list until then, or until its lifetime passes. The bridge never rewrites a lifetime, however little of it is left, so a game's own list can outlast the bridge's.
 - **Less chatter.** Repeated broadcasts and floods are throttled.
 - **Two-byte headers** stand for a frame's 42 between /24 networks, and at most 8 between larger ones. An announcement's header is 11 bytes, or at most 14.
 
@@ -70,9 +71,9 @@ These are proved for any frame or packet, of the bytes that `from_lan` and `from
 - **Aliases.** No call changes a player's address, and no two players share one. Every alias is in the pool, and no local player is. A restart with the same settings and the saved `remote_players()` and `passed_over()` keeps every alias. That such a restart is accepted, that the pool is the one in the settings' text, and that only players who speak or are named use it up, is only tested.
 - **Real machines.** Nobody is given an address at which the bridge has heard a real machine since it started, or that it passed over before such a restart. No other pool address is skipped. That machine's frame is reported as `sender_in_pool`, unless it's an ARP request for an alias. The checksum that tells a sound IP header, and that no other frame is so reported, are only tested.
 - **Messages arrive as they were sent.** A delivered message has its sender's size and bytes, apart from its CRC, which is right, and its declared addresses. Each of those, and the frame's source and destination, names the player that the sender meant. The frame goes to the machine that last spoke from that address. The IP and UDP checksums around it are only tested.
-- **Messages do arrive.** An undamaged message whose addresses make sense goes once to each peer that it's for, unless it's a search, a broadcast that's throttled, or an announcement that's for one player or for a peer whose clock isn't known yet. If they make sense there too, and the pool isn't full, it's delivered once. For an announcement, what's proved is that it's stored, if its stamp is good and no newer one has come, and that no other home can spoil its stamp. That a good frame is recognized as UDP, and which broadcasts are throttled, is only tested.
+- **Messages do arrive.** An undamaged message whose addresses make sense goes once to each peer that it's for, unless it's a search, a broadcast that's throttled, or an announcement that's for one player or for a peer whose clock isn't known yet. If they make sense there too, and the pool isn't full, it's delivered once. For an announcement, what's proved is that it's stored, if its stamp is good and no newer one has come, that it's then broadcast once if it's a withdrawal or hasn't expired, that no other is, and that no other home can spoil its stamp. That a good frame is recognized as UDP, and which broadcasts are throttled, is only tested.
 - **No echoes.** Every frame that a bridge makes is marked as a bridge's, and a bridge that hears such a frame sends nothing. A packet from a tunnel causes no other packet but a clock reading for its sender. So a tunneled broadcast is never tunneled again.
-- **Expiry.** A match is never shown once the lifetime in its announcement has passed, counting from when the host's bridge heard it. That holds however late or often packets arrive, given that:
+- **Expiry.** A match is never shown once the lifetime in its announcement has passed, counting from when the host's bridge heard it. A withdrawal is only passed on as one, and never answers a search. That holds however late or often packets arrive, given that:
   - the receiver's clock is at most 0.1% slower than the sender's, so it has to run while its machine sleeps, as the example's does;
   - `now` is read after the frame or packet has arrived. If callers bring times out of order, the latest one so far counts;
   - the stamp comes from a reading that the receiver made since it last started. A fresh `run_id` refuses older ones, except for about one restart in 65,536, where it matches by chance. Restarts are only tested.

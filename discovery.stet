@@ -122,7 +122,10 @@ fn Bridge.receive_announcement(
   // An expired listing is kept too, or an older one that came late could undo a withdrawal.
   if @listings.get(host) is some(known) and not listing.replaces(known) { fail Problem.outdated }
   @listings[host] = listing
-  if not listing.is_fresh(@clock.time) { return :noted }
+
+  // The game keeps a list of its own, so it has to hear a withdrawal, however late that comes.
+  is_withdrawal = listing.lifetime_seconds == 0
+  if not is_withdrawal and not listing.is_fresh(@clock.time) { return :noted }
   advertise(edit @buffer, host, frames.everyone, listing, send)
   :delivered
 }

@@ -32,7 +32,7 @@ pub type Outcome =
   | tunneled        // It was sent on to one or more other homes.
   | delivered       // It was put on this home's network.
   | answered(Size)  // The bridge answered it, with this many frames or packets.
-  | noted           // It told the bridge of a peer's clock, or of a match that's over.
+  | noted           // It told the bridge of a peer's clock, or of a match that has expired.
   | throttled       // It was a broadcast that came too soon after others like it.
   | ignored         // It isn't the game's, it stays inside this home, or a bridge made it.
   | dropped(Problem)
@@ -240,10 +240,18 @@ pub fn Bridge.from_tunnel(
       or (result is :dropped(:pool_full(player)) and is_turned_away(@book, player))
   }
 
-  // An announcement is only passed on if it's stamped, and hasn't expired.
+  // An announcement is only passed on if it hasn't expired, or is a withdrawal.
   claim before send_frame(made, _) {
-    if game.is_announcement(frames.payload_of(made)) {
+    message = frames.payload_of(made)
+    if game.is_announcement(message) and game.lifetime_in(message) != 0 {
       is_live_announcement(old @clock, home, packet, now)
+    }
+  } except [send]
+
+  // Either way, its stamp is good, and it's now its host's listing.
+  claim every send_frame(made, _) returned _ {
+    if game.is_announcement(frames.payload_of(made)) {
+      has_listed(self, home, packet, frames.source_of(made).ip)
     }
   } except [send]
 
@@ -267,7 +275,7 @@ pub fn Bridge.from_tunnel(
 
   // Guests hear of it too, unless it's overtaken, or it's for a match that has since expired.
   claim if (old @peers).has(home) and should_be_listed(old self, home, packet, @clock.time) {
-    (result is :delivered) == is_news(old self, home, packet, @clock.time)
+    (result is :delivered) == is_news(self, old @listings, home, packet)
       or (result is :dropped(:pool_full(player)) and is_turned_away(@book, player))
   }
 

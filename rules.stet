@@ -240,18 +240,18 @@ spec fn is_up_to_date(bridge: Bridge, home: HomeId, packet: [u8]) -> Bool {
         and game.lifetime_in(listing.message) < game.lifetime_in(announcement.message)))
 }
 
-// Whether an announcement withdraws a match or tells of one that's still open at `time`, and its
-// host isn't listed with a later one, or one that has the same stamp and ends sooner.
-spec fn is_news(bridge: Bridge, home: HomeId, packet: [u8], time: Millis) -> Bool {
+// Whether an announcement withdraws a match or tells of one that's still open, and its host wasn't
+// `listed` with a later one, or one that has the same stamp and ends sooner.
+spec fn is_news(bridge: Bridge, listed: Map<Ip, Listing>, home: HomeId, packet: [u8]) -> Bool {
   :announcement(announcement) = tunnel.parse(packet) else return false
   stamp = announcement.stamp.time
   lifetime = game.lifetime_in(announcement.message)
   is_overtaken = bridge.address_of(Player { home, host: announcement.from }) is some(host)
-    and bridge.listings.get(host) is some(known)
+    and listed.get(host) is some(known)
     and (known.announced > stamp
       or (known.announced == stamp and game.lifetime_in(known.message) < lifetime))
   not is_overtaken
-    and (lifetime == 0 or time < min(stamp + 1000 * lifetime, clocks.last_millisecond))
+    and (lifetime == 0 or bridge.clock.time < min(stamp + 1000 * lifetime, clocks.last_millisecond))
 }
 
 // Searches

@@ -104,7 +104,7 @@ test "a late announcement can't undo a withdrawal, even one from the same instan
   var homes = in_step()
   late = announce(edit homes, "Io")
   homes.now += each(0s, 1s)
-  expect publish(edit homes, "Io", 0) == Sent { outcome: :noted }
+  expect publish(edit homes, "Io", 0) == withdrawn("Io")
   expect exchange(edit homes, late) == Sent { outcome: :dropped(:outdated) }
 }
 
@@ -114,7 +114,7 @@ test "a reading that comes late doesn't make a withdrawal look old" {
   homes.now += 5s
   expect publish(edit homes, "Io") == heard("Io")
   expect homes.receive(late) == Sent { outcome: :noted }
-  expect publish(edit homes, "Io", 0) == Sent { outcome: :noted }
+  expect publish(edit homes, "Io", 0) == withdrawn("Io")
   expect search(edit homes) == answered([])
 }
 

@@ -66,7 +66,11 @@ fn World.check_frame(edit self, home: HomeId, made: [u8], searcher: Station?) {
   }
 
   expect message.bytes[4..] == expected[4..]
-  if message.kind is :announce { expect @homes.now < said.time + 1s * Int(said.message[6]) }
+  if message.kind is :announce {
+    lifetime = 1s * Int(said.message[6])
+    if lifetime == 0s { expect searcher is none } else { expect @homes.now < said.time + lifetime }
+  }
+
   expect @homes.hear(home, made) == Sent { outcome: :ignored }
 }
 
