@@ -1,13 +1,7 @@
 # Notes
 
 ## Open questions
-- **What does the game send?** The spec gives no protocol, so this package invents one, Comet Rally, on Ethernet, IPv4 and UDP.
-- **Does a player whose address clashes with nobody's get an alias too?** Here, yes. A bridge can't know that a silent device doesn't own an address, so every remote player gets one from a pool that the home has set aside.
-- **Does "only declared address fields and checksums" cover the IP header?** Here it covers the game's message. To keep tunnel headers tiny, the Ethernet, IP and UDP headers are made afresh in each home, so their TTL, id, type of service and options don't cross.
-- **When does an announcement's lifetime start?** Here, when the host's own bridge hears it. Time in the tunnel counts against it.
-- **Should an alias ever be given back?** Here, never, and a player is a home and an address, so one whose address changes takes another. A pool can fill over months, or from one hostile packet, and then even a roster that names a newcomer is dropped. The alternative is to reuse an alias after a long silence.
-- **Is an announcement's header worth more bytes?** Here, no. A counter would order two that have the same stamp, and a wider `run_id` would close the one-in-65,536 gap in expiry that README.md gives.
-- **Should a throttled or lost broadcast be sent later?** Here, no, since a bridge has no timer. So the last of a burst of changes can be lost, and so can a chat line that's said twice within `repeat_interval`.
+- **Is a withdrawal that the tunnel repeats still one withdrawal?** Here each copy is accepted and broadcast, as any other message's is, until a newer announcement makes it `outdated`. The alternative is to drop one that has the stamp of the withdrawal that's stored.
 
 ## Rules that always hold
 1. A remote player has one alias in my home, and it never changes, through clashes and restarts.
@@ -20,20 +14,24 @@
 8. One home's wrong clock never hides another home's matches from me.
 
 ## Other rules
+- Every remote player gets an alias, even one whose address clashes with nobody's.
+- Rule 5 is about the game's message. The Ethernet, IP and UDP headers are made afresh in each home, so their TTL, id, type of service and options don't cross.
 - A newcomer, whether speaking or only named, gets the lowest pool address that's neither an alias nor occupied.
 - A pool address is occupied once it's heard as the sender of an ARP request or reply, or the source of an IPv4 packet whose header is sound, even if the rest is damaged or missing. A frame doesn't count if a bridge's hardware address is its source or its ARP sender.
 - An occupied address below some alias has been passed over, and is never given out. A restart forgets the others, even if they made the pool full.
-- An alias is never reused. Once the pool is full, any message that's from a new player, or names one, is dropped. A message that's dropped may still take aliases for its sender and the players it names.
+- An alias is never given back, and a player is a home and an address, so one whose address changes takes another. A pool can fill over months, or from one hostile packet. Once it's full, any message that's from a new player, or names one, is dropped. A message that's dropped may still take aliases for its sender and the players it names.
 - A message is dropped if it names an address that's neither 0.0.0.0, a possible local machine's nor an alias in use.
 - Only the game's unfragmented UDP crosses. A message of an unknown kind crosses unchanged.
 - A search never crosses, and an announcement crosses only as a broadcast. Each host has one match, which its newest announcement describes.
-- Of two announcements within a few milliseconds, the one that ends sooner may win. So a match that's withdrawn and reopened at once can be hidden until its next repeat crosses.
+- An announcement's lifetime starts when its host's own bridge hears it.
+- An announcement's header gets no more bytes, for a counter or a wider `run_id`. Of two announcements within a few milliseconds, the one that ends sooner may win. So a match that's withdrawn and reopened at once can be hidden until its next repeat crosses.
 - After a bridge starts, the first announcement to or from it is spent on comparing clocks, and the host's next one gets through. So may the first after a long silence, which loses a second of its life for each 17 minutes since its home last sent one.
 - If a home's clock runs more than 0.1% faster than mine, some or all of its announcements are refused.
-- Each withdrawal that's accepted is broadcast once from its host's alias, as `delivered`, however late it is and whether or not the match was listed. One that's `outdated` or can't be dated isn't. If the tunnel repeats the packet, the broadcast is repeated, as for any other message.
+- Each withdrawal that's accepted is broadcast once from its host's alias, as `delivered`, however late it is and whether or not the match was listed. One that's `outdated` or can't be dated isn't.
 - A withdrawal that ends a match is never throttled. If it's lost, or spent on comparing clocks, the match is shown until its last announcement expires.
 - If a host stops announcing, its match can vanish early: by the tunnel's delay, and by the time since its last announcement that wasn't throttled.
-- Searches, and messages for one player, are never throttled. A throttled broadcast is dropped, and not sent later. All unknown kinds count as one kind.
+- Searches, and messages for one player, are never throttled. All unknown kinds count as one kind.
+- A throttled or lost broadcast is never sent later. So the last of a burst of changes can be lost, and so can a chat line that's said twice within `repeat_interval`.
 - A repeated announcement is held back for at most a third of its lifetime.
 - Frames for a local address go to the machine that last sent a game message from it, as a broadcast or to an alias. Until one has, they go to the Ethernet broadcast address.
 - A packet from a home that isn't a peer is dropped, whatever it holds, and nothing is sent to such a home.
