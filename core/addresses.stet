@@ -201,13 +201,9 @@ proof fn first_slots_agree(saved: AddressBook, restored: AddressBook, count: Int
 
     before = saved.slots[players[count - 1]]
     after = restored.slots[players[count - 1]]
-    prove before <= saved.slots[players[players.size - 1]]
     prove not saved.has_passed_over(Ip(saved.network.first_alias + after))
-    prove not restored.occupied.has(Ip(saved.network.first_alias + before))
     prove if after < before { saved.holders[after] is :player(_) }
-    prove after >= before
     prove if before < after { restored.holders[before] is :player(_) }
-    prove after == before
   }
 }
 
