@@ -61,22 +61,23 @@ fn main() {
 - Homes that play together each need a tunnel to all the others. It may lose, repeat and reorder packets, but has to carry up to `max_packet_size` bytes intact and tell you which home sent them. The bridge neither encrypts nor authenticates, and a hostile peer could use up its aliases.
 - Give `from_lan` all the frames that you hear, and not only the game's. That's how a bridge finds real machines in its pool, and passes over their addresses. Such a frame is `dropped(sender_in_pool(address))`, so that you can warn the user, unless it's an ARP request for an alias, which is answered as usual.
 - A machine that has been silent can't be known, so keep the pool out of the router's range all the same. If its address is an alias by the time it's heard, the player keeps it, and the bridge goes on answering ARP for it.
-- To keep aliases through a restart, save `bridge.remote_players()` and `bridge.passed_over()` together whenever a call makes the first grow, before you send that call's frames, and pass both back in `Settings`. A list of players from before `passed_over` existed gives the same aliases by itself, but a program that goes on saving only that list will move them.
+- To keep aliases through a restart, save `bridge.remote_players()` and `bridge.passed_over()` together whenever a call makes the first grow, before you send that call's frames, and pass both back in `Settings`. A list of players from before `passed_over` existed gives the same aliases by itself, but a program that goes on saving only that list will move them once an address has been passed over.
 
 settings.stet has the other settings. The game's format is at the top of game.stet, and the tunnel's at the top of core/tunnel.stet.
 
 ## What's proved
 These are proved for any frame or packet, of the bytes that `from_lan` and `from_tunnel` send. The claims are at the top of those two functions, in words that rules.stet defines.
 
-- **Aliases.** No call changes a player's address, and no two players share one. Every alias is in the pool, and no local player is. A restart with the same settings and the saved `remote_players()` and `passed_over()` keeps every alias. That such a restart is accepted, that the pool is the one in the settings' text, and that only players who speak or are named use it up, is only tested.
+- **Aliases.** No call changes a player's address, and no two players share one. Every alias is in the pool, and no local player is. A restart with the same settings and the saved `remote_players()` and `passed_over()` keeps every alias. That such a restart is accepted, that it's enough to save when the list of players grows, that the pool is the one in the settings' text, and that only players who speak or are named use it up, is only tested.
 - **Real machines.** Nobody is given an address at which the bridge has heard a real machine since it started, or that it passed over before such a restart. No other pool address is skipped. That machine's frame is reported as `sender_in_pool`, unless it's an ARP request for an alias. The checksum that tells a sound IP header, and that no other frame is so reported, are only tested.
 - **Messages arrive as they were sent.** A delivered message has its sender's size and bytes, apart from its CRC, which is right, and its declared addresses. Each of those, and the frame's source and destination, names the player that the sender meant. The frame goes to the machine that last spoke from that address. The IP and UDP checksums around it are only tested.
-- **Messages do arrive.** An undamaged message whose addresses make sense goes once to each peer that it's for, unless it's a search, a broadcast that's throttled, or an announcement that's for one player or for a peer whose clock isn't known yet. If they make sense there too, and the pool isn't full, it's delivered once. For an announcement, what's proved is that it's stored, if its stamp is good and no newer one has come, that it's then broadcast once if it's a withdrawal or hasn't expired, that no other is, and that no other home can spoil its stamp. That a good frame is recognized as UDP, and which broadcasts are throttled, is only tested.
+- **Messages do arrive.** An undamaged message whose addresses make sense goes once to each peer that it's for, unless it's a search, a broadcast that's throttled, or an announcement that's for one player or for a peer whose clock isn't known yet. If they make sense there too, and the pool isn't full, it's delivered once. For an announcement, what's proved is that it's stored, if its stamp is good and no newer one has come, that it's then broadcast once unless it has expired, and that no other home can spoil its stamp. That a good frame is recognized as UDP, and which broadcasts are throttled, is only tested.
 - **No echoes.** Every frame that a bridge makes is marked as a bridge's, and a bridge that hears such a frame sends nothing. A packet from a tunnel causes no other packet but a clock reading for its sender. So a tunneled broadcast is never tunneled again.
-- **Expiry.** A match is never shown once the lifetime in its announcement has passed, counting from when the host's bridge heard it. A withdrawal is only passed on as one, and never answers a search. That holds however late or often packets arrive, given that:
+- **Expiry.** A match is never shown once the lifetime in its announcement has passed, counting from when the host's bridge heard it. That holds however late or often packets arrive, given that:
   - the receiver's clock is at most 0.1% slower than the sender's, so it has to run while its machine sleeps, as the example's does;
   - `now` is read after the frame or packet has arrived. If callers bring times out of order, the latest one so far counts;
   - the stamp comes from a reading that the receiver made since it last started. A fresh `run_id` refuses older ones, except for about one restart in 65,536, where it matches by chance. Restarts are only tested.
+- **Withdrawals.** One that's stored is broadcast once, with its lifetime still 0, however late it comes. One that's outdated or can't be dated makes no frame, and none ever answers a search.
 - **Searches.** A search is answered in the same call, with one frame for each stored match that it asks for and that hasn't expired. That a match stays listed for nearly all of its lifetime, which takes stamps that keep up, is only tested.
 - **Strangers.** Nothing is sent to a home that isn't a peer, and a packet from one changes nothing.
 - **No crashes.** No frame, packet or setting can make a bridge panic, short of running out of memory.

@@ -214,8 +214,8 @@ fn Pool.roster(edit self, speaker: u8, named: u8) -> Sent {
 
 test "aliases agree with a plain model, through clashes and restarts" (seed: u64) {
   var rng = random.new(seed), homes = Homes.pair(), pool = Pool {}
-  small = Settings { ..pair_settings(2), last_alias: "{ip(207)}" }
-  homes.restart(small)
+  var saved = Settings { ..pair_settings(2), last_alias: "{ip(207)}" }
+  homes.restart(saved)
   for _ in 0..100 {
     homes.now += 2s
     host = u8(199 + rng.below(10))
@@ -240,7 +240,7 @@ test "aliases agree with a plain model, through clashes and restarts" (seed: u64
           == pool.roster(speaker, named)
       }
       4 => {
-        homes.save_and_restart(small)
+        homes.restart(saved)
         highest = pool.aliases.values().max() else 0
         pool.occupied.retain(passed => passed < highest)
       }
@@ -250,8 +250,13 @@ test "aliases agree with a plain model, through clashes and restarts" (seed: u64
       }
     }
 
-    for known, given in pool.aliases {
-      expect homes.bridges[2].address_of(player(known)) == ip(given)
+    bridge = homes.bridges[2]
+    for known, given in pool.aliases { expect bridge.address_of(player(known)) == ip(given) }
+
+    // This saves no more often than README.md says to.
+    if bridge.remote_players().size > saved.remote_players.size {
+      saved.remote_players = bridge.remote_players()
+      saved.passed_over = bridge.passed_over()
     }
   }
 }
