@@ -8,7 +8,7 @@
 
 pub module
 
-part settings, discovery, rules
+part settings, peers, discovery, rules
 
 must not panic
 
@@ -63,7 +63,8 @@ pub type Bridge {
 }
   claim every home: HomeId { @is_peer[home] == @peers.has(home) }
   claim not @peers.has(@book.home)
-  claim every pub method { @peers == old @peers and @book.extends(old @book) }
+  claim every pub method except [add_peer] { @peers == old @peers }
+  claim every pub method { @book.extends(old @book) }
   claim every pub method { @clock.started == old @clock.started }
 
   // What the claims on `from_lan` and `from_tunnel` say of these fields is all that happens to

@@ -55,6 +55,12 @@ pub fn Throttle.lets_through(
   true
 }
 
+// Lets each machine's next broadcast of each kind through, even if it's a repeat, so long as it has
+// the allowance.
+pub fn Throttle.forget_repeats(edit self) {
+  for _, edit stream in @streams { stream.last_message.clear() }
+}
+
 // Lets each host's next announcement through, even if it's a repeat.
 pub fn Throttle.forget_announcements(edit self) {
   for (_, kind), edit stream in @streams {

@@ -131,6 +131,7 @@ test "throttling agrees with a plain model" (seed: u64) {
     broadcasts_per_second: u16(rate),
   })
 
+  var peers: List<u8> = [1, 2]
   for step in 0..1000 {
     if step == 0 or rng.below(20) == 0 {
       // A peer's reading changes nothing, unless the peer has restarted and lost its listings.
@@ -141,6 +142,13 @@ test "throttling agrees with a plain model" (seed: u64) {
       for (_, code), edit stream in model {
         if has_restarted and code == 2 { stream.last_message.clear() }
       }
+    }
+
+    // A new peer makes nothing a repeat, and earns nobody any allowance.
+    if rng.below(100) == 0 {
+      peers.push(u8(peers.size + 1))
+      _ = homes.add_peer(0, u8(peers.size))
+      for _, edit stream in model { stream.last_message.clear() }
     }
 
     time = [0s, 0s, 1us, 10ms, 50ms, 333_333us][rng.below(6)]
@@ -172,7 +180,7 @@ test "throttling agrees with a plain model" (seed: u64) {
     edit stream = model.get_or_insert((host, message[4]), Stream { credit: 1000 * rate })
     sent = homes.hear(0, broadcast(sender, message))
     if stream.lets_through(message, repeat_interval) {
-      expect sent.outcome is :tunneled and sent.packets.map(packet => packet.to) == [1, 2]
+      expect sent.outcome is :tunneled and sent.packets.map(packet => packet.to) == peers
     } else {
       expect sent == Sent { outcome: :throttled }
     }

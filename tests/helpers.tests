@@ -36,6 +36,11 @@ pub fn pair_settings(home: HomeId) -> Settings {
   }
 }
 
+// For home 1, 2 or 3, whose peers are the other two. All have the aliases .200 to .250.
+pub fn trio_settings(home: HomeId) -> Settings {
+  Settings { ..pair_settings(1), home, peers: [u8(1), 2, 3].filter(peer => peer != home) }
+}
+
 // All that a bridge did in one call.
 pub data Sent {
   outcome: Outcome = :ignored,
@@ -68,6 +73,12 @@ pub fn Homes.pair() -> Homes {
   var homes = Homes()
   for home in [u8(1), 2] { homes.restart(pair_settings(home)) }
   homes
+}
+
+// Home 0 takes no part.
+pub fn Homes.trio() -> Homes {
+  bridges = [u8(0), 1, 2, 3].map(home => Bridge(trio_settings(home), start() - 1h * Int(home)))
+  Homes { bridges, now: start() }
 }
 
 pub fn Homes.restart(edit self, changed: Settings) {
@@ -103,4 +114,21 @@ pub fn Homes.receive(edit self, packet: Packet) -> Sent {
 pub fn Homes.carry(edit self, home: HomeId, frame: [u8]) -> List<Sent> {
   sent = @hear(home, frame)
   sent.packets.map(packet => @receive(packet))
+}
+
+// Has a home add a peer, and returns the packets that it sends, which haven't arrived yet.
+pub fn Homes.add_peer(edit self, home: HomeId, peer: HomeId) -> List<Packet> {
+  var sent = Sent {}
+  @bridges[home].add_peer(peer, @now, (route, bytes) => sent.add(home, route, bytes))
+  expect sent.frames.is_empty()
+  sent.packets
+}
+
+// Delivers packets and their replies, and returns the rest of what each packet's receiver did.
+pub fn Homes.exchange(edit self, packets: [Packet]) -> List<Sent> {
+  packets.map(packet => {
+    sent = @receive(packet)
+    for reply in sent.packets { _ = @receive(reply) }
+    Sent { ..sent, packets: [] }
+  })
 }

@@ -1,0 +1,50 @@
+// How homes join a bridge that's running.
+
+part of lanbridge
+
+// Why a home couldn't be added.
+pub type BadPeer = this_home | already_a_peer(HomeId)
+
+pub BadPeer is Shown {
+  fn text(self) -> Text {
+    match self {
+      :this_home => "a home can't be its own peer"
+      :already_a_peer(home) => "home {home} is already a peer"
+    }
+  }
+}
+
+// The peers in the order that they were added, starting with those in the settings.
+pub fn Bridge.peers(self) -> [HomeId] { @peers }
+
+// Lets a home join, and starts comparing clocks with it. It has to add this home too.
+pub fn Bridge.add_peer(edit self, home: HomeId, now: MonotonicTime, send: fn(Route, [u8]))
+    fails BadPeer {
+  claim (fails :this_home) == (home == @book.home)
+  claim (fails :already_a_peer(_)) == (old @peers).has(home)
+  claim if fails { identical(self, old self) and send_packet never called } except [send]
+  claim if succeeds {
+    @peers == old @peers + [home] and keeps_time(@clock, old @clock, now)
+  }
+
+  // The new peer gets a reading of the clock and a request for its own, and that's all that's sent.
+  claim send_frame never called except [send]
+  claim if succeeds {
+    send_packet.calls.size == 2
+      and (any send_packet(to, packet, _) returned _ {
+        to == home and tunnel.parse(packet) == :clock(@clock.reading_for(home))
+      })
+      and (any send_packet(to, packet, _) returned _ {
+        to == home and packet == tunnel.clock_request
+      })
+  } except [send]
+
+  if home == @book.home { fail BadPeer.this_home }
+  if @is_peer[home] { fail BadPeer.already_a_peer(home) }
+  @peers.push(home)
+  @is_peer[home] = true
+  @throttle.forget_repeats()
+  @clock.advance(now)
+  send_clock(home, @clock.reading_for(home), send)
+  send_packet(home, tunnel.clock_request, send)
+}
