@@ -63,13 +63,18 @@ pub type Bridge {
 }
   claim every home: HomeId { @is_peer[home] == @peers.has(home) }
   claim not @peers.has(@book.home)
-  claim every pub method except [add_peer] { @peers == old @peers }
+
+  // Only a peer's matches are listed, so no search finds those of a home that has left.
+  claim every host, _ in @listings {
+    @book.remote_player_at(host) is some(player) and @is_peer[player.home]
+  }
+
+  claim every pub method except [add_peer, remove_peer] { @peers == old @peers }
   claim every pub method { @book.extends(old @book) }
   claim every pub method { @clock.started == old @clock.started }
 
-  // What the claims on `from_lan` and `from_tunnel` say of these fields is all that happens to
-  // them.
-  claim every pub method except [from_tunnel] {
+  // What these methods' own claims say of these fields is all that happens to them.
+  claim every pub method except [from_tunnel, remove_peer] {
     identical(@listings, old @listings) and identical(@peer_clocks, old @peer_clocks)
   }
 

@@ -1,15 +1,16 @@
-// How homes join a bridge that's running.
+// How homes join and leave a bridge that's running.
 
 part of lanbridge
 
-// Why a home couldn't be added.
-pub type BadPeer = this_home | already_a_peer(HomeId)
+// Why a home couldn't be added or removed.
+pub type BadPeer = this_home | already_a_peer(HomeId) | not_a_peer(HomeId)
 
 pub BadPeer is Shown {
   fn text(self) -> Text {
     match self {
       :this_home => "a home can't be its own peer"
       :already_a_peer(home) => "home {home} is already a peer"
+      :not_a_peer(home) => "home {home} isn't a peer"
     }
   }
 }
@@ -47,4 +48,31 @@ pub fn Bridge.add_peer(edit self, home: HomeId, now: MonotonicTime, send: fn(Rou
   @clock.advance(now)
   send_clock(home, @clock.reading_for(home), send)
   send_packet(home, tunnel.clock_request, send)
+}
+
+// Sends a home away, without telling it or making up withdrawals. Its players keep their aliases.
+pub fn Bridge.remove_peer(edit self, home: HomeId) fails BadPeer {
+  claim fails == not (old @peers).has(home)
+  claim if fails { identical(self, old self) }
+  claim @peers == (old @peers).filter(peer => peer != home)
+
+  // That home's matches and its clock are forgotten, and nothing else changes.
+  claim every host: Ip {
+    has_left = @book.remote_player_at(host)?.home == home
+    @listings.get(host) == if has_left { none } else { (old @listings).get(host) }
+  }
+
+  claim if succeeds { not @peer_clocks.has(home) }
+  claim every other: HomeId {
+    other == home or @peer_clocks.get(other) == (old @peer_clocks).get(other)
+  }
+
+  claim identical(@book, old @book) and identical(@throttle, old @throttle)
+  claim identical(@clock, old @clock)
+
+  if not @is_peer[home] { fail BadPeer.not_a_peer(home) }
+  @peers.retain(peer => peer != home)
+  @is_peer[home] = false
+  @listings.retain((host, _) => @book.remote_player_at(host)?.home != home)
+  _ = @peer_clocks.swap_remove(home)
 }

@@ -14,6 +14,24 @@ pub fn frame(from: Station, to: Station, message: [u8]) -> List<u8> {
 
 pub fn broadcast(from: Station, message: [u8]) -> List<u8> { frame(from, frames.everyone, message) }
 
+pub fn ethernet(from: Station, ether_type: u16, packet: [u8]) -> List<u8> {
+  concat([[u8(255); 6], from.mac.be_bytes()[2..], ether_type.be_bytes(), packet])
+}
+
+pub fn arp(operation: u8, from: Station, to: Station) -> List<u8> {
+  var packet: List<u8> = [0, 1, 8, 0, 6, 4, 0, operation]
+  for station in [from, to] {
+    packet.extend(station.mac.be_bytes()[2..])
+    packet.put_be32(u32(station.ip))
+  }
+
+  ethernet(from, 0x0806, packet)
+}
+
+pub fn arp_request(from: Station, wanted: u8) -> List<u8> {
+  arp(1, from, Station { mac: 0, ip: ip(wanted) })
+}
+
 // The homes are 0, 1 and 2. Their aliases start at .200, .210 and .220.
 pub fn settings(home: HomeId) -> Settings {
   Settings {

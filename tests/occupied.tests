@@ -4,31 +4,16 @@ import lanbridge { Player, Settings }
 import random { Rng }
 import ../frames { Ip, Station }
 import ../game
-import ./helpers { Homes, Sent, alias, broadcast, delivered, frame, ip, machine, pair_settings }
+import ./helpers {
+  Homes, Sent, alias, arp, arp_request, broadcast, delivered, ethernet, frame, ip, machine,
+  pair_settings,
+}
 
 const ann: u8 = 10
 const bob: u8 = 11
 const cy: u8 = 12
 
 fn player(host: u8) -> Player { Player { home: 1, host } }
-
-fn ethernet(from: Station, ether_type: u16, packet: [u8]) -> List<u8> {
-  concat([[u8(255); 6], from.mac.be_bytes()[2..], ether_type.be_bytes(), packet])
-}
-
-fn arp(operation: u8, from: Station, to: Station) -> List<u8> {
-  var packet: List<u8> = [0, 1, 8, 0, 6, 4, 0, operation]
-  for station in [from, to] {
-    packet.extend(station.mac.be_bytes()[2..])
-    packet.put_be32(u32(station.ip))
-  }
-
-  ethernet(from, 0x0806, packet)
-}
-
-fn arp_request(from: Station, wanted: u8) -> List<u8> {
-  arp(1, from, Station { mac: 0, ip: ip(wanted) })
-}
 
 fn arp_probe(wanted: u8) -> List<u8> { arp_request(Station { ..machine(7), ip: Ip(0) }, wanted) }
 fn arp_reply(from: Station, to: Station) -> List<u8> { arp(2, from, to) }

@@ -1,10 +1,11 @@
-// Homes that join during the evening. I'm .10 in home 2, Ann is .10 in home 1, and Dee is .10 in
-// home 3.
+// Homes that join and leave during the evening. I'm .10 in home 2, Ann is .10 in home 1, and Dee is
+// .10 in home 3.
 
 import lanbridge { BadPeer, HomeId, Outcome, Settings }
 import ../game
 import ./helpers {
-  Homes, Packet, Sent, alias, broadcast, delivered, ip, machine, start, trio_settings,
+  Homes, Packet, Sent, alias, arp_request, broadcast, delivered, frame, ip, machine, start,
+  trio_settings,
 }
 
 fn with_my_peers(peers: List<HomeId>) -> Homes {
@@ -58,7 +59,7 @@ test "a friend who turns up late is heard once her home is added" {
   expect say(edit homes, 3, chat()) == delivered(broadcast(alias(201), chat()))
 }
 
-test "adding this home or a peer is refused, and changes and sends nothing" {
+test "a change of peers that makes no sense is refused, and changes and sends nothing" {
   var homes = with_my_peers([1]), sent = 0
   _ = join(edit homes, 2, 3)
   expect reach(edit homes, presence()) == [1, 3]
@@ -66,6 +67,8 @@ test "adding this home or a peer is refused, and changes and sends nothing" {
   later = homes.now + 1h
   expect homes.bridges[2].add_peer(3, later, (_, _) => { sent += 1 }) fails :already_a_peer(3)
   expect homes.bridges[2].add_peer(2, later, (_, _) => { sent += 1 }) fails :this_home
+  expect homes.bridges[2].remove_peer(4) fails :not_a_peer(4)
+  expect homes.bridges[2].remove_peer(2) fails :not_a_peer(2)
   expect sent == 0 and homes.bridges[2].peers() == [1, 3]
   expect reach(edit homes, presence()) == []
 }
@@ -100,4 +103,48 @@ test "a newcomer needn't wait for a repeat that was being held back" {
   expect reach(edit homes, presence()) == [1, 3]
   homes.now += 100ms
   expect reach(edit homes, presence()) == []
+}
+
+// Ann (.200) and Dee (.201) announce matches at 1 s, and I remove home 1 at 5 s. Returns the homes,
+// and a copy of Ann's announcement.
+fn without_ann() -> (Homes, Packet) {
+  var homes = Homes.trio()
+  for home in [u8(1), 3] {
+    expect say(edit homes, home, announcement()).outcome == :answered(1)
+  }
+
+  homes.now = start() + 1s
+  earlier = post(edit homes, 1, announcement())
+  expect homes.exchange([earlier])[0].outcome == :delivered
+  expect say(edit homes, 3, announcement()).outcome == :delivered
+  homes.now = start() + 5s
+  homes.bridges[2].remove_peer(1)
+  (homes, earlier)
+}
+
+fn matches_at(hosts: [u8]) -> Sent {
+  frames = hosts.map(host => frame(alias(host), machine(10), announcement(host)))
+  Sent { outcome: :answered(hosts.size), frames }
+}
+
+test "nothing passes between me and a home that I've removed" {
+  var (homes, earlier) = without_ann()
+  state = game.message(:state, "full speed")
+  expect homes.bridges[2].peers() == [3]
+  expect search(edit homes) == matches_at([201])
+  expect homes.hear(2, frame(machine(10), alias(200), game.search())) == matches_at([])
+  expect homes.receive(Packet { from: 1, to: 2, bytes: concat([[10, 10], state]) }) == stranger(1)
+  expect homes.receive(Packet { from: 1, to: 2, bytes: [0, 0] }) == stranger(1)
+  expect homes.receive(earlier) == stranger(1)
+  expect homes.hear(2, frame(machine(10), alias(200), state)) == stranger(1)
+  expect reach(edit homes, chat()) == [3]
+}
+
+test "a removed home's player keeps her alias, and others can still name her" {
+  var (homes, _) = without_ann()
+  expect homes.hear(2, arp_request(machine(10), 200)).outcome == :answered(1)
+
+  _ = homes.carry(1, broadcast(machine(10), presence()))  // Ann is .200 in Dee's home too.
+  expect say(edit homes, 3, game.roster(3, [(ip(10), "Dee"), (ip(200), "Ann")]))
+    == delivered(broadcast(alias(201), game.roster(3, [(ip(201), "Dee"), (ip(200), "Ann")])))
 }
