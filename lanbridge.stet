@@ -82,6 +82,15 @@ pub type Bridge {
     identical(@local_macs, old @local_macs) and identical(@book.occupied, old @book.occupied)
   }
 
+  // A stamp that's been retired, as a home's are when it's added, never comes back into use.
+  claim every pub method {
+    every home: HomeId {
+      every stamp: clocks.Reading {
+        if (old @clock).has_retired(home, stamp) { @clock.has_retired(home, stamp) }
+      }
+    }
+  }
+
   // No call changes anybody's address.
   claim every pub method {
     every anyone: Player {
@@ -211,7 +220,7 @@ pub fn Bridge.from_lan(
   }
 
   claim keeps_time(@clock, old @clock, now)
-  claim @clock.epochs == old @clock.epochs
+  claim every peer: HomeId { @clock.has_same_epoch(old @clock, peer) }
 
   @clock.advance(now)
   if is_from_a_bridge(frame) { return :ignored }
@@ -285,6 +294,13 @@ pub fn Bridge.from_tunnel(
       or (result is :dropped(:pool_full(player)) and is_turned_away(@book, player))
   }
 
+  // An announcement from before its home was last added is never shown or stored.
+  claim if tunnel.parse(packet) is :announcement(announcement)
+      and (old @clock).has_retired(home, announcement.stamp) {
+    result is :dropped(:unknown_clock | :not_a_peer(_) | :damaged | :misrouted)
+      and identical(@listings, old @listings)
+  }
+
   // A reading that's sent is the clock's own, and one that's kept is dated by its arrival.
   claim every send_packet(_, reply, _) returned _ {
     tunnel.parse(reply) == :clock(@clock.reading_for(home))
@@ -298,9 +314,7 @@ pub fn Bridge.from_tunnel(
   claim keeps_time(@clock, old @clock, now)
 
   // Whatever one home sends, the other homes' stamps are as good as they were.
-  claim every other: HomeId {
-    other == home or @clock.epochs[other] == (old @clock).epochs[other]
-  }
+  claim every other: HomeId { other == home or @clock.has_same_epoch(old @clock, other) }
 
   // A home that isn't a peer gets no answer, and changes nothing. Only time passes.
   claim if not (old @peers).has(home) {
@@ -308,7 +322,7 @@ pub fn Bridge.from_tunnel(
       and send_packet never called
       and send_frame never called
       and identical(self, Bridge { ..old self, clock: @clock })
-      and @clock.epochs == old @clock.epochs
+      and @clock.has_same_epoch(old @clock, home)
   } except [send]
 
   @clock.advance(now)

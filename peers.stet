@@ -28,6 +28,16 @@ pub fn Bridge.add_peer(edit self, home: HomeId, now: MonotonicTime, send: fn(Rou
     @peers == old @peers + [home] and keeps_time(@clock, old @clock, now)
   }
 
+  // The stamps that it has made so far are retired, and other homes' are as good as they were.
+  claim every stamp: clocks.Reading {
+    is_from_this_instant = stamp.time == @clock.time and stamp.epoch == (old @clock).epochs[home]
+    if succeeds and (stamp.time < @clock.time or is_from_this_instant) {
+      @clock.has_retired(home, stamp)
+    }
+  }
+
+  claim every other: HomeId { other == home or @clock.has_same_epoch(old @clock, other) }
+
   // The new peer gets a reading of the clock and a request for its own, and that's all that's sent.
   claim send_frame never called except [send]
   claim if succeeds {
@@ -46,6 +56,7 @@ pub fn Bridge.add_peer(edit self, home: HomeId, now: MonotonicTime, send: fn(Rou
   @is_peer[home] = true
   @throttle.forget_repeats()
   @clock.advance(now)
+  @clock.start_epoch(home)
   send_clock(home, @clock.reading_for(home), send)
   send_packet(home, tunnel.clock_request, send)
 }

@@ -217,15 +217,15 @@ spec fn is_turned_away(book: AddressBook, player: Player) -> Bool {
   book.address_of(player) is none and book.is_full()
 }
 
-// Whether a packet is a sound announcement, with a stamp of its sender's epoch that's no later
-// than `time`.
+// Whether a packet is a sound announcement, with a stamp of its sender's epoch that's between the
+// start of that epoch and `time`.
 spec fn should_be_listed(bridge: Bridge, home: HomeId, packet: [u8], time: Millis) -> Bool {
   tunnel.parse(packet) is :announcement(announcement)
     and game.is_sound(announcement.message)
     and game.is_announcement(announcement.message)
     and names_possible_players(bridge.book, announcement.message)
     and announcement.stamp.epoch == bridge.clock.epochs[home]
-    and announcement.stamp.time <= time
+    and bridge.clock.earliest[home] <= announcement.stamp.time <= time
 }
 
 // Whether an announcement's host is listed with that one, a later one, or one that has the same

@@ -14,7 +14,8 @@ pub type Millis = Int where 0 <= it <= last_millisecond
 
 pub const last_millisecond = (1 << 48) - 1
 
-// Times can only be compared if they have the same epoch, which changes when a bridge restarts.
+// Times can only be compared if they have the same epoch, which changes when a bridge restarts or a
+// peer is added.
 pub data Reading { epoch: u16, time: Millis }
 
 // Each peer has an epoch of its own, so that one with a wrong clock can't spoil the others' stamps.
@@ -22,10 +23,25 @@ pub type OwnClock {
   pub readonly started: MonotonicTime,
   pub readonly time: Millis = 0,
   pub readonly epochs: [u16; 256],
+
+  // When each peer's epoch began. A peer can make its epochs come round again, so their numbers
+  // alone wouldn't keep an old stamp out.
+  pub readonly earliest: [Int; 256] = [0; 256],
+  first_epoch: u16,
 }
+  claim every peer: HomeId { @earliest[peer] <= @time + 1 }
+
+  // What's been retired is refused for good.
+  claim every pub method {
+    every peer: HomeId {
+      every stamp: Reading {
+        if (old self).has_retired(peer, stamp) { @has_retired(peer, stamp) }
+      }
+    }
+  }
 
 pub fn OwnClock.new(epoch: u16, started: MonotonicTime) -> OwnClock {
-  OwnClock { started, epochs: [epoch; 256] }
+  OwnClock { started, epochs: [epoch; 256], first_epoch: epoch }
 }
 
 pub fn OwnClock.reading_for(self, peer: HomeId) -> Reading {
@@ -52,16 +68,42 @@ pub fn OwnClock.advance(edit self, now: MonotonicTime) {
 
 // Returns the time on a peer's stamp, unless it came from some other clock.
 pub fn OwnClock.check_stamp(edit self, peer: HomeId, stamp: Reading) -> Millis? {
-  claim (result is not none) == (stamp.epoch == old @epochs[peer] and stamp.time <= @time)
+  claim (result is not none)
+    == (stamp.epoch == old @epochs[peer] and old @earliest[peer] <= stamp.time <= @time)
+  claim if (old self).has_retired(peer, stamp) { result is none }
   claim @time == old @time
 
-  if stamp.epoch != @epochs[peer] { return none }
+  if stamp.epoch != @epochs[peer] or stamp.time < @earliest[peer] { return none }
   if stamp.time <= @time { return stamp.time }
 
   // The peer is ahead, so its clock is too fast, or this bridge has restarted with the same epoch.
   // Only a new epoch will make the peer go back.
-  @epochs[peer] +%= 1
+  @start_epoch(peer)
   none
+}
+
+// Retires the stamps that a peer has made so far.
+pub fn OwnClock.start_epoch(edit self, peer: HomeId) {
+  claim every stamp: Reading {
+    if stamp.time < @time or stamp == (old self).reading_for(peer) { @has_retired(peer, stamp) }
+  }
+
+  @epochs[peer] +%= 1
+
+  // Only their epochs tell this millisecond's old stamps from its new ones. So if the numbers are
+  // starting again, they all have to go.
+  has_come_round = @epochs[peer] == @first_epoch
+  @earliest[peer] = max(@earliest[peer], if has_come_round { @time + 1 } else { @time })
+}
+
+pub spec fn OwnClock.has_retired(self, peer: HomeId, stamp: Reading) -> Bool {
+  is_from_an_earlier_epoch = stamp.epoch -% @first_epoch < @epochs[peer] -% @first_epoch
+  stamp.time < @earliest[peer] or (stamp.time == @earliest[peer] and is_from_an_earlier_epoch)
+}
+
+// Whether two clocks would accept the same stamps from a peer, at the same time.
+pub spec fn OwnClock.has_same_epoch(self, other: OwnClock, peer: HomeId) -> Bool {
+  @epochs[peer] == other.epochs[peer] and @earliest[peer] == other.earliest[peer]
 }
 
 // What a bridge knows of a peer's clock: a reading, and when it arrived by the bridge's own.

@@ -148,3 +148,78 @@ test "a removed home's player keeps her alias, and others can still name her" {
   expect say(edit homes, 3, game.roster(3, [(ip(10), "Dee"), (ip(200), "Ann")]))
     == delivered(broadcast(alias(201), game.roster(3, [(ip(201), "Dee"), (ip(200), "Ann")])))
 }
+
+fn undated() -> Sent { Sent { outcome: :dropped(:unknown_clock) } }
+
+test "a home can come back, but its earlier announcements can't" {
+  var (homes, earlier) = without_ann()
+  homes.now = start() + 5500ms
+  while_away = post(edit homes, 1, game.announce(ip(10), "Titan", each(60, 0)))
+  homes.now = start() + 6s
+  _ = join(edit homes, 2, 1)
+  expect homes.bridges[2].peers() == [3, 1]
+  for packet in [earlier, while_away, earlier] { expect homes.exchange([packet]) == [undated()] }
+  expect search(edit homes) == matches_at([201])
+
+  homes.now = start() + 7s
+  expect say(edit homes, 1, announcement()) == delivered(broadcast(alias(200), announcement(200)))
+  expect homes.exchange([earlier]) == [undated()]
+  expect search(edit homes) == matches_at([201, 200])
+}
+
+// There are 65,536 epochs. A stamp from the future starts a new one, and so does being added.
+test "an earlier announcement stays refused when its epoch comes round again" {
+  var homes = with_my_peers([])
+  homes.now += 1s
+  _ = join(edit homes, 2, 1)
+  earlier = post(edit homes, 1, announcement())
+  homes.now += each(0s, 5s)
+  is_hostile = each(true, false)
+  var epoch = u16(0)
+  for turn in 0..1 << 16 {
+    if is_hostile and turn > 0 {
+      bytes = concat([[0, 2], epoch.be_bytes(), [u8(255); 6], earlier.bytes[10..]])
+      epoch = homes.receive(Packet { ..earlier, bytes }).packets[0].bytes.load_be16(2)
+    } else {
+      homes.bridges[2].remove_peer(1)
+      epoch = homes.add_peer(2, 1)[0].bytes.load_be16(2)
+    }
+  }
+
+  expect epoch == earlier.bytes.load_be16(2)
+  expect homes.exchange([earlier]) == [undated()]
+  homes.now += 2s
+  expect say(edit homes, 1, announcement()).outcome == :delivered
+}
+
+test "a home that has restarted while it was away spends no announcement on comparing clocks" {
+  var homes = Homes.trio()
+  homes.bridges[2].remove_peer(1)
+  _ = join(edit homes, 2, 1)
+  homes.now += 1m
+  homes.bridges[2].remove_peer(1)
+  homes.restart(Settings { ..trio_settings(1), run_id: each(1000, 77) })
+  _ = join(edit homes, 2, 1)
+  expect say(edit homes, 1, announcement()).outcome == :delivered
+  expect homes.carry(2, broadcast(machine(10), announcement()))[1].outcome == :delivered
+}
+
+test "a guest who comes back is told of a match that was being held back as a repeat" {
+  var (homes, _) = without_ann()
+  _ = join(edit homes, 2, 1)
+  expect say(edit homes, 1, announcement()).outcome == :delivered
+  homes.bridges[2].remove_peer(1)
+  _ = join(edit homes, 2, 1)
+  homes.now += 100ms
+  expect say(edit homes, 1, announcement()).outcome == :delivered
+}
+
+test "another home's match and its packets on their way outlast a coming and going" {
+  var (homes, _) = without_ann()
+  on_the_way = [post(edit homes, 3, announcement()), post(edit homes, 3, chat())]
+  homes.now += 1s
+  _ = join(edit homes, 2, 1)
+  homes.bridges[2].remove_peer(1)
+  expect search(edit homes) == matches_at([201])
+  expect homes.exchange(on_the_way).map(sent => sent.outcome) == [:delivered, :delivered]
+}

@@ -1,6 +1,6 @@
 // Three homes play over tunnels that lose, repeat, delay and reorder packets, on networks that echo
-// every frame back to their bridge. Each frame that a bridge makes is checked against the rules, by
-// what the players really sent and when.
+// every frame back to their bridge. In some runs they also remove and add each other. Each frame
+// that a bridge makes is checked against the rules, by what the players really sent and when.
 
 import lanbridge { HomeId, Player, Settings }
 import random { Rng }
@@ -19,6 +19,11 @@ type World {
 
   // For each home, the address at which each player has appeared there.
   seen: List<Map<Player, Ip>> = [Map(), Map(), Map()],
+
+  // For each home, the peers that it has removed, and how much had been said when each was added.
+  removed: List<Set<HomeId>> = [Set(), Set(), Set()],
+  added_after: List<Map<HomeId, Size>> = [Map(), Map(), Map()],
+
   arrivals: Map<Kind, Int> = Map(),
   answers: Int = 0,
 }
@@ -48,10 +53,11 @@ fn World.check_address(edit self, home: HomeId, player: Player, address: Ip) {
 fn World.check_frame(edit self, home: HomeId, made: [u8], searcher: Station?) {
   :udp(datagram) = frames.parse(made) else panic("a bridge made a bad frame")
   message = game.parse(datagram.payload) else panic("a bridge made a bad message")
-  said = @said[message.bytes.last_items(8).to_int() else panic("nobody said that")]
+  position = message.bytes.last_items(8).to_int() else panic("nobody said that")
+  said = @said[position]
   @arrivals.increment(message.kind)
 
-  expect said.from.home != home
+  expect said.from.home != home and not @removed[home].has(said.from.home)
   @check_address(home, said.from, datagram.from.ip)
   if said.to is some(player) {
     expect player.home == home and datagram.to.ip == ip(u8(player.host))
@@ -67,6 +73,7 @@ fn World.check_frame(edit self, home: HomeId, made: [u8], searcher: Station?) {
 
   expect message.bytes[4..] == expected[4..]
   if message.kind is :announce {
+    expect position >= (@added_after[home].get(said.from.home) else 0)
     lifetime = 1s * Int(said.message[6])
     if lifetime == 0s { expect searcher is none } else { expect @homes.now < said.time + lifetime }
   }
@@ -76,6 +83,7 @@ fn World.check_frame(edit self, home: HomeId, made: [u8], searcher: Station?) {
 
 fn World.follow(edit self, home: HomeId, sent: Sent, searcher: Station? = none) {
   if sent.outcome is :dropped(problem) { expect problem is :unknown_clock | :outdated }
+  expect not sent.packets.any(packet => @removed[home].has(packet.to))
   @in_flight.extend(sent.packets)
   for made in sent.frames { @check_frame(home, made, searcher) }
 }
@@ -111,6 +119,11 @@ fn World.speak(edit self, home: HomeId) {
   })
 
   sent = @homes.hear(home, frame(machine(u8(from.host)), to, message))
+  if is_direct and @removed[home].has(listener.home) {
+    expect sent == Sent { outcome: :dropped(:not_a_peer(listener.home)) }
+    return
+  }
+
   if is_direct {
     expect sent.packets.map(packet => packet.to) == [listener.home]
   }
@@ -136,22 +149,48 @@ fn World.move_packet(edit self) {
     else => {}
   }
 
-  // Nothing but a reading of the clock goes back into a tunnel.
   sent = @homes.receive(packet)
+  if @removed[packet.to].has(packet.from) {
+    expect sent == Sent { outcome: :dropped(:not_a_peer(packet.from)) }
+    return
+  }
+
+  // Nothing but a reading of the clock goes back into a tunnel.
   expect sent.packets.all(reply => reply.to == packet.from and reply.bytes.starts_with([0, 1]))
   if packet.bytes[0] != 0 { expect sent.frames.size == 1 }
   @follow(packet.to, sent)
 }
 
+// Removes one of a home's peers, or adds it again. Most that are removed come straight back.
+fn World.change_peers(edit self, home: HomeId) {
+  peer = u8((home + 1 + @rng.below(2)) % 3)
+  if not @removed[home].has(peer) {
+    @homes.bridges[home].remove_peer(peer)
+    @removed[home].add(peer)
+    if @rng.below(3) == 0 { return }
+  }
+
+  @in_flight.extend(@homes.add_peer(home, peer))
+  _ = @removed[home].swap_remove(peer)
+  @added_after[home][peer] = @said.size
+}
+
+fn World.restart(edit self, home: HomeId, run_id: u16) {
+  peers = copy @homes.bridges[home].peers()
+  @homes.save_and_restart(Settings { ..settings(home), peers, run_id })
+}
+
 test "the rules hold on a rough network" {
   var world = World { rng: random.new(each(0..20)), homes: Homes() }
+  do_peers_change = each(false, true)
   for step in 0..5000 {
     home = u8(world.rng.below(3))
     match world.rng.below(300) {
-      0 => world.homes.save_and_restart(Settings { ..settings(home), run_id: u16(2000 + step) })
+      0 => world.restart(home, u16(2000 + step))
       1..=30 => world.homes.now += 1us * world.rng.below(300_000)
       31..=60 => world.search(home)
       61..=100 => world.speak(home)
+      101..=103 if do_peers_change => world.change_peers(home)
       else => world.move_packet()
     }
   }
