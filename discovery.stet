@@ -19,9 +19,9 @@ fn Listing.is_fresh(self, now: Millis) -> Bool {
 }
 
 // If the stamps tie, there's no telling which came last, so the one that ends sooner wins.
-fn Listing.replaces(self, other: Listing) -> Bool {
-  if @announced != other.announced { return @announced > other.announced }
-  @lifetime_seconds <= other.lifetime_seconds
+fn Listing.overtakes(self, announced: Millis, lifetime_seconds: u8) -> Bool {
+  if @announced != announced { return @announced > announced }
+  @lifetime_seconds < lifetime_seconds
 }
 
 // A search that's sent to an alias is for that host alone.
@@ -109,9 +109,17 @@ fn Bridge.receive_announcement(
   send_clock(home, @clock.reading_for(home), send)
   announced = stamped else fail Problem.unknown_clock
 
-  host = admit(edit @book, Player { home, host: announcement.from })
+  sender = Player { home, host: announcement.from }
+  newcomers = find_newcomers(@book, sender, message)
+  if @book.address_of(sender) is some(alias)
+      and @listings.get(alias) is some(known)
+      and known.overtakes(announced, message.lifetime_seconds()) {
+    fail Problem.outdated
+  }
+
+  admit_all(edit @book, newcomers)
   var rewritten = List.filled(message.bytes.size, u8(0))
-  write_for_home(edit @book, message, edit rewritten)
+  host = write_for_home(@book, sender, message, edit rewritten)
   listing = Listing {
     announced,
     lifetime_seconds: message.lifetime_seconds(),
@@ -120,7 +128,6 @@ fn Bridge.receive_announcement(
   }
 
   // An expired listing is kept too, or an older one that came late could undo a withdrawal.
-  if @listings.get(host) is some(known) and not listing.replaces(known) { fail Problem.outdated }
   @listings[host] = listing
 
   // The game keeps a list of its own, so it has to hear a withdrawal, however late that comes.

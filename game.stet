@@ -117,7 +117,7 @@ pub fn Message.addresses(self) -> List<Ip> {
   List.filled_by(@address_count(), field => Ip(@address(field)))
 }
 
-inline fn Message.address_count(self) -> Size {
+internal inline fn Message.address_count(self) -> Size {
   claim result == count_addresses(@bytes)
 
   Int(address_fields(@kind, @bytes.size).count)
@@ -133,7 +133,7 @@ inline fn Message.address_at(self, field: Int) -> Int {
   fields.first + field * fields.stride
 }
 
-inline fn Message.address(self, field: Int) -> u32 {
+internal inline fn Message.address(self, field: Int) -> u32 {
   require 0 <= field < @address_count()
 
   claim result == address_in(@bytes, field)

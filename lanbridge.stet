@@ -8,7 +8,7 @@
 
 pub module
 
-part settings, peers, discovery, rules
+part settings, peers, newcomers, discovery, rules
 
 must not panic
 
@@ -241,6 +241,9 @@ pub fn Bridge.from_tunnel(
   now: MonotonicTime,
   send: fn(Route, [u8]),
 ) -> Outcome {
+  spec newcomers = newcomers_in_packet(old @book, home, packet)
+  spec refusal = first_misfit(old @book, newcomers)
+
   // Nothing goes back into a tunnel but a reading of the clock, for the packet's sender.
   claim before send_packet(to, reply, _) {
     to == home and tunnel.parse(reply) is :clock(_)
@@ -248,11 +251,17 @@ pub fn Bridge.from_tunnel(
 
   claim before send_frame(made, _) { is_from_a_bridge(made) } except [send]
 
-  // A peer's sound message is delivered once, unless there's no alias left for someone in it.
+  // A message gets an alias for each of its newcomers, or else it's dropped and gets none.
+  claim if result is :dropped(_) {
+    identical(@book, old @book)
+  } else {
+    @book.remote_players == (old @book).remote_players + newcomers
+  }
+
+  // A peer's sound message is delivered once, unless someone in it doesn't fit.
   claim send_frame.calls.size == if result is :delivered { 1 } else { 0 } except [send]
   claim if (old @peers).has(home) and should_arrive(old @book, packet) {
-    result is :delivered
-      or (result is :dropped(:pool_full(player)) and is_turned_away(@book, player))
+    if refusal is some(problem) { result == :dropped(problem) } else { result is :delivered }
   }
 
   // An announcement is only passed on if it hasn't expired, or is a withdrawal.
@@ -282,16 +291,18 @@ pub fn Bridge.from_tunnel(
   // A frame holds this packet's message.
   claim every send_frame(made, _) returned _ { delivers(self, home, packet, made) } except [send]
 
-  // A peer's sound announcement is stored, unless it's overtaken or there's no alias left.
+  // A peer's sound announcement is stored, unless it's overtaken or someone in it doesn't fit.
   claim if (old @peers).has(home) and should_be_listed(old self, home, packet, @clock.time) {
-    is_up_to_date(self, home, packet)
-      or (result is :dropped(:pool_full(player)) and is_turned_away(@book, player))
+    if refusal is some(problem) {
+      result == :dropped(problem)
+    } else {
+      is_up_to_date(self, home, packet)
+    }
   }
 
   // Guests hear of it too, unless it's overtaken, or it's for a match that has since expired.
   claim if (old @peers).has(home) and should_be_listed(old self, home, packet, @clock.time) {
-    (result is :delivered) == is_news(self, old @listings, home, packet)
-      or (result is :dropped(:pool_full(player)) and is_turned_away(@book, player))
+    (result is :delivered) == (refusal is none and is_news(self, old @listings, home, packet))
   }
 
   // An announcement from before its home was last added is never shown or stored.
@@ -471,9 +482,16 @@ fn Bridge.deliver(
   // An announcement with no stamp could be of any age, and no bridge tunnels a search.
   if message.kind is :announce | :search { fail Problem.misrouted }
   to = if relayed.to is some(host) { @local_station(host) } else { frames.everyone }
-  alias = admit(edit @book, Player { home, host: relayed.from })
+  sender = Player { home, host: relayed.from }
   size = message.bytes.size
-  write_for_home(edit @book, message, edit @buffer[frames.payload_at..frames.payload_at + size])
+  edit out = @buffer[frames.payload_at..frames.payload_at + size]
+
+  // Nearly every message is between known players, so newcomers are only sought if that fails.
+  alias = write_for_home(@book, sender, message, edit out) catch _ {
+    admit_all(edit @book, find_newcomers(@book, sender, message))
+    write_for_home(@book, sender, message, edit out)
+  }
+
   send_payload(edit @buffer, alias, to, size, send)
   :delivered
 }
@@ -485,59 +503,28 @@ fn Bridge.local_station(self, host: HostNumber) -> Station {
   Station { mac: @local_macs.get(host) else frames.everyone.mac, ip }
 }
 
-fn write_for_home(edit book: AddressBook, message: Message, edit out: [u8]) {
+// Returns the sender's alias. It fails unless everyone in the message has an address already.
+fn write_for_home(book: AddressBook, sender: Player, message: Message, edit out: [u8]) -> Ip {
   require out.size == message.bytes.size
 
-  claim book.extends(old book)
+  claim if succeeds { book.address_of(sender) == result }
   claim if succeeds { is_translation(book, at_home: out, in_tunnel: message.bytes) }
-  claim if names_possible_players(old book, message.bytes) {
-    succeeds or (fails :pool_full(player) and is_turned_away(book, player))
-  }
+  claim succeeds == knows_everyone(book, sender, message.bytes)
 
+  alias = book.address_of(sender) else fail Problem.unknown_player(sender)
   spec var done = 0  // This counts the addresses that have been rewritten.
   message.rewrite(edit out, field => {
-    invariant book.extends(old book)
     invariant every n in 0..done {
       stands_for(book, game.address_in(message.bytes, n), game.address_in(out, n))
     }
 
-    prove field == game.address_in(message.bytes, done)
-    address = address_for(edit book, field)
-    prove every n in 0..done {
-      stands_for(book, game.address_in(message.bytes, n), game.address_in(out, n))
-    }
-
     spec done += 1
-    address
+    if field == game.nobody { return game.nobody }
+    player = tunnel.player_in(field) else fail Problem.damaged
+    u32(book.address_of(player) else fail Problem.unknown_player(player))
   })
-}
 
-inline fn address_for(edit book: AddressBook, field: u32) -> u32 {
-  claim book.extends(old book)
-  claim if succeeds { stands_for(book, field, result) }
-  claim every other: u32 {
-    every address: u32 {
-      if stands_for(old book, other, address) { stands_for(book, other, address) }
-    }
-  }
-
-  if field == game.nobody { return game.nobody }
-  u32(admit(edit book, tunnel.player_in(field) else fail Problem.damaged))
-}
-
-fn admit(edit book: AddressBook, player: Player) -> Ip {
-  claim if succeeds { book.address_of(player) == result }
-  claim book.extends(old book)
-  claim every anyone: Player {
-    if (old book).address_of(anyone) is some(ip) { book.address_of(anyone) == ip }
-  }
-
-  if book.admit(player) is some(ip) { return ip }
-  fail if player.home == book.home {
-    Problem.unknown_player(player)
-  } else {
-    Problem.pool_full(player)
-  }
+  alias
 }
 
 // Sending

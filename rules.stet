@@ -150,6 +150,51 @@ pub proof fn a_restart_keeps_every_alias(
   addresses.a_restored_book_is_the_same(before.book, after.book)
 }
 
+// Newcomers
+
+// Whether the sender of a message in a tunnel, and everyone that it names, has an address.
+spec fn knows_everyone(book: AddressBook, sender: Player, message: [u8]) -> Bool {
+  opaque
+  book.address_of(sender) is not none and every n in 0..game.count_addresses(message) {
+    field = game.address_in(message, n)
+    field == 0 or (tunnel.player_in(field) is some(player) and book.address_of(player) is not none)
+  }
+}
+
+// Those who have no address, among a message's sender and then its first `count` address fields.
+spec fn newcomers_among(book: AddressBook, sender: Player, message: [u8], count: Int) -> [Player] {
+  if count <= 0 {
+    return if book.address_of(sender) is none { [sender] } else { [] }
+  }
+
+  earlier = newcomers_among(book, sender, message, count - 1)
+  player = tunnel.player_in(game.address_in(message, count - 1)) else return earlier
+  if book.address_of(player) is none and not earlier.has(player) {
+    earlier + [player]
+  } else {
+    earlier
+  }
+}
+
+spec fn newcomers_in(book: AddressBook, sender: Player, message: [u8]) -> [Player] {
+  newcomers_among(book, sender, message, game.count_addresses(message))
+}
+
+spec fn newcomers_in_packet(book: AddressBook, home: HomeId, packet: [u8]) -> [Player] {
+  match tunnel.parse(packet) {
+    :relayed(relayed) => newcomers_in(book, Player { home, host: relayed.from }, relayed.message)
+    :announcement(announcement) => {
+      newcomers_in(book, Player { home, host: announcement.from }, announcement.message)
+    }
+    :clock_wanted | :clock(_) | :damaged => []
+  }
+}
+
+// Why a message's newcomers can't all have aliases, naming the first who doesn't fit.
+spec fn first_misfit(book: AddressBook, newcomers: [Player]) -> Problem? {
+  :pool_full(try newcomers.get(book.room))
+}
+
 // What has to get through
 
 // Whether a frame is a sound message from a local machine, for an alias that's in use or for all.
@@ -211,10 +256,6 @@ spec fn names_possible_players(book: AddressBook, message: [u8]) -> Bool {
       or (tunnel.player_in(field) is some(player)
         and (player.home != book.home or book.network.address_of(player.host) is not none))
   }
-}
-
-spec fn is_turned_away(book: AddressBook, player: Player) -> Bool {
-  book.address_of(player) is none and book.is_full()
 }
 
 // Whether a packet is a sound announcement, with a stamp of its sender's epoch that's between the

@@ -51,10 +51,14 @@ pub type AddressBook {
   // Where real machines have been heard, apart from addresses that were aliases by then.
   pub readonly occupied: Set<Ip> = Set(),
 
+  // How many more aliases can be given out. To count them for each message could take seconds.
+  pub readonly room: Size,
+
   slots: Map<Player, u32> = Map(),
   holders: List<Holder> = [],  // Who has each slot, up to the next one to try for a newcomer.
 }
   claim @holders.size <= @network.pool_size()
+  claim @room == count_unoccupied(@network, @occupied, from: @holders.size)
   claim every slot, holder in @holders {
     (holder is :machine) == @occupied.has(Ip(u32(@network.first_alias + slot)))
   }
@@ -71,8 +75,16 @@ pub type AddressBook {
 
 type Holder = player(Player) | machine
 
+spec fn count_unoccupied(network: Network, occupied: Set<Ip>, from: Int) -> Int {
+  claim result >= 0
+
+  if not 0 <= from < network.pool_size() { return 0 }
+  is_occupied = occupied.has(Ip(u32(network.first_alias + from)))
+  count_unoccupied(network, occupied, from + 1) + if is_occupied { 0 } else { 1 }
+}
+
 pub fn AddressBook.new(home: HomeId, network: Network) -> AddressBook {
-  AddressBook { home, network }
+  AddressBook { home, network, room: network.pool_size() }
 }
 
 pub fn AddressBook.address_of(self, player: Player) -> Ip? {
@@ -107,10 +119,10 @@ pub spec fn AddressBook.has_passed_over(self, ip: Ip) -> Bool {
 
 // Keeps an address from being given out. If it's an alias already, its player keeps it.
 pub fn AddressBook.occupy(edit self, ip: Ip) {
-  if @remote_player_at(ip) is none { @occupied.add(ip) }
+  if @remote_player_at(ip) is not none or @occupied.has(ip) { return }
+  @occupied.add(ip)
+  if @network.is_in_pool(ip) { @room -= 1 }
 }
-
-pub spec fn AddressBook.is_full(self) -> Bool { @holders.size == @network.pool_size() }
 
 // Whether this book has all the aliases of an earlier one.
 pub spec fn AddressBook.extends(self, earlier: AddressBook) -> Bool {
@@ -123,7 +135,7 @@ pub spec fn AddressBook.extends(self, earlier: AddressBook) -> Bool {
 // Like `address_of`, but first gives a new remote player an alias, if the pool has one left.
 pub fn AddressBook.admit(edit self, player: Player) -> Ip? {
   claim result == @address_of(player)
-  claim if player.home != @home and result is none { @is_full() }
+  claim if player.home != @home and result is none { @room == 0 }
 
   // Nobody's address ever changes.
   claim @extends(old self)
@@ -138,6 +150,7 @@ pub fn AddressBook.admit(edit self, player: Player) -> Ip? {
   @slots[player] = slot
   @holders.push(:player(player))
   @remote_players.push(player)
+  @room -= 1
   Ip(@network.first_alias + slot)
 }
 
@@ -242,7 +255,7 @@ pub proof fn local_players_keep_their_addresses(book: AddressBook, host: HostNum
 
 // All of the pool that isn't occupied can be used.
 pub proof fn a_full_pool_has_no_gaps(book: AddressBook, ip: Ip) {
-  require book.is_full()
+  require book.room == 0
   require book.network.first_alias <= u32(ip) <= book.network.last_alias
 
   claim book.player_at(ip) is not none or book.occupied.has(ip)

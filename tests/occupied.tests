@@ -190,10 +190,12 @@ fn Pool.admit(edit self, host: u8) -> u8? {
   @aliases.get(host)
 }
 
-// What becomes of a player's roster, which names one player.
+// What becomes of a player's roster, which names one player. If it's dropped, nothing changes.
 fn Pool.roster(edit self, speaker: u8, named: u8) -> Sent {
-  from = @admit(speaker) else return turned_away(speaker)
-  seat = @admit(named) else return turned_away(named)
+  var trial = copy self
+  from = trial.admit(speaker) else return turned_away(speaker)
+  seat = trial.admit(named) else return turned_away(named)
+  self = trial
   delivered(broadcast(alias(from), game.roster(3, [(ip(seat), "racer")])))
 }
 
@@ -236,6 +238,7 @@ test "aliases agree with a plain model, through clashes and restarts" (seed: u64
     }
 
     bridge = homes.bridges[2]
+    expect bridge.remote_players().size == pool.aliases.size
     for known, given in pool.aliases { expect bridge.address_of(player(known)) == ip(given) }
 
     // This saves no more often than README.md says to.

@@ -1,0 +1,83 @@
+// Who gets an alias in home 2. Ann (.10), Bob (.11) and Cy (.12) are in home 1, and Dee (.10) is in
+// home 3.
+
+import lanbridge { HomeId, Player, Problem, Settings }
+import ../frames { Ip }
+import ../game
+import ./helpers { Homes, Packet, Sent, alias, broadcast, delivered, ip, machine, trio_settings }
+
+const ann: Player = Player { home: 1, host: 10 }
+const bob: Player = Player { home: 1, host: 11 }
+const cy: Player = Player { home: 1, host: 12 }
+const dee: Player = Player { home: 3, host: 10 }
+
+// How a player is named in a tunnel.
+fn field(player: Player) -> Ip { Ip((u32(player.home) << 24) + player.host) }
+
+fn say(edit homes: Homes, speaker: Player, message: [u8]) -> Sent {
+  homes.receive(Packet {
+    from: speaker.home,
+    to: 2,
+    bytes: concat([[u8(speaker.host), 0], message]),
+  })
+}
+
+fn roster(seats: [Ip]) -> List<u8> { game.roster(3, seats.map(seat => (seat, "racer"))) }
+
+fn name(edit homes: Homes, speaker: Player, seats: [Player]) -> Sent {
+  say(edit homes, speaker, roster(seats.map(field)))
+}
+
+fn greet(edit homes: Homes, speaker: Player) -> Sent {
+  say(edit homes, speaker, game.presence(field(speaker), "hello"))
+}
+
+// Returns the packet of an announcement that's made now, and whose HOST field is `named`.
+fn announcement(edit homes: Homes, speaker: Player, named: Player) -> Packet {
+  reading = homes.receive(Packet { from: speaker.home, to: 2, bytes: [0, 0] }).packets[0].bytes[2..]
+  bytes = concat([[0, 2], reading, [u8(speaker.host)], game.announce(field(named), "Io")])
+  Packet { from: speaker.home, to: 2, bytes }
+}
+
+fn greeting_from(host: u8) -> Sent {
+  delivered(broadcast(alias(host), game.presence(ip(host), "hello")))
+}
+
+fn dropped(problem: Problem) -> Sent { Sent { outcome: :dropped(problem) } }
+
+test "a roster that doesn't fit in the pool takes none of it" {
+  var homes = Homes.trio()
+  homes.restart(Settings { ..trio_settings(2), last_alias: "{ip(202)}" })
+  last = Player { home: 1, host: 13 }
+  expect name(edit homes, ann, [ann, bob, cy, last]) == dropped(:pool_full(last))
+  expect homes.bridges[2].remote_players().is_empty()
+  expect greet(edit homes, dee) == greeting_from(200)
+}
+
+test "a roster of 60 names leaves all 51 aliases free" {
+  var homes = Homes.trio()
+  crowd = List.filled_by(60, n => Player { home: 1, host: u32(10 + n) })
+  expect name(edit homes, ann, crowd) == dropped(:pool_full(crowd[51]))
+  expect name(edit homes, dee, crowd[10..]).outcome == :delivered
+}
+
+test "a message that names an impossible player takes no alias, and the first fault is reported" {
+  var homes = Homes.trio()
+  homes.restart(Settings { ..trio_settings(2), last_alias: "{ip(201)}" })
+  in_pool = Player { home: 2, host: 200 }
+  (bad, problem) =
+    each((field(in_pool), Problem.unknown_player(in_pool)), (Ip(1 << 24), Problem.damaged))
+  expect say(edit homes, ann, roster([field(bob), bad, field(cy)])) == dropped(problem)
+  expect say(edit homes, ann, roster([field(bob), field(cy), bad])) == dropped(:pool_full(cy))
+  expect homes.bridges[2].remote_players().is_empty()
+}
+
+test "an outdated announcement takes no alias for the player that it names" {
+  var homes = Homes.trio()
+  late = announcement(edit homes, ann, bob)
+  homes.now += 1s
+  newer = announcement(edit homes, ann, ann)
+  expect homes.receive(newer).outcome == :delivered
+  expect homes.receive(late).outcome == :dropped(:outdated)
+  expect homes.bridges[2].remote_players() == [ann]
+}
