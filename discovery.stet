@@ -110,14 +110,14 @@ fn Bridge.receive_announcement(
   announced = stamped else fail Problem.unknown_clock
 
   sender = Player { home, host: announcement.from }
-  newcomers = find_newcomers(@book, sender, message)
+  newcomers = find_newcomers(@book, @share, sender, message)
   if @book.address_of(sender) is some(alias)
       and @listings.get(alias) is some(known)
       and known.overtakes(announced, message.lifetime_seconds()) {
     fail Problem.outdated
   }
 
-  admit_all(edit @book, newcomers)
+  admit_all(edit @book, newcomers, home)
   var rewritten = List.filled(message.bytes.size, u8(0))
   host = write_for_home(@book, sender, message, edit rewritten)
   listing = Listing {

@@ -43,6 +43,7 @@ pub type Problem =
   | sender_in_pool(Ip)      // A real machine has an address that's set aside for aliases.
   | unknown_player(Player)  // This home's network has no place for such a machine.
   | pool_full(Player)       // There's no alias left for a new player.
+  | over_share(Player)      // An alias for a new player would take the sending home past its share.
   | not_a_peer(HomeId)      // There's no tunnel to that home.
   | unknown_clock           // An announcement couldn't be dated. That's usual once after a start.
   | outdated                // A newer announcement from that host has overtaken it.
@@ -52,6 +53,7 @@ pub type Bridge {
   peers: List<HomeId>,
   is_peer: [Bool; 256],
   book: AddressBook,
+  share: Size?,
   local_macs: Map<HostNumber, Mac> = Map(),
   throttle: Throttle,
   clock: clocks.OwnClock,
@@ -71,7 +73,9 @@ pub type Bridge {
 
   claim every pub method except [add_peer, remove_peer] { @peers == old @peers }
   claim every pub method { @book.extends(old @book) }
-  claim every pub method { @clock.started == old @clock.started }
+  claim every pub method {
+    @clock.started == old @clock.started and @share == old @share
+  }
 
   // What these methods' own claims say of these fields is all that happens to them.
   claim every pub method except [from_tunnel, remove_peer] {
@@ -91,6 +95,17 @@ pub type Bridge {
     }
   }
 
+  // No call refunds a home, or takes it past its share.
+  claim every pub method {
+    every home: HomeId {
+      before = (old self).charge_of(home)
+      before <= @charge_of(home)
+        and if @share is some(share) { @charge_of(home) <= max(before, share) } else { true }
+    }
+  }
+
+  claim every pub method except [from_tunnel] { @book.remote_players == (old @book).remote_players }
+
   // No call changes anybody's address.
   claim every pub method {
     every anyone: Player {
@@ -100,7 +115,9 @@ pub type Bridge {
 
 pub fn Bridge.new(settings: Settings, now: MonotonicTime) -> Bridge fails BadSettings {
   claim if succeeds {
-    result.peers == settings.peers and result.book.home == settings.home
+    result.peers == settings.peers
+      and result.book.home == settings.home
+      and result.share == settings.share
   }
 
   claim if succeeds { result.book.network == settings.parsed_network() }
@@ -120,6 +137,7 @@ pub fn Bridge.new(settings: Settings, now: MonotonicTime) -> Bridge fails BadSet
     peers: settings.peers,
     is_peer: settings.peer_table(),
     book: settings.address_book(),
+    share: settings.share,
     throttle: Throttle(settings.repeat_interval, settings.broadcasts_per_second),
     clock: clocks.OwnClock(settings.run_id, now),
   }
@@ -134,6 +152,13 @@ pub fn Bridge.remote_players(self) -> [Player] { @book.remote_players }
 // The addresses that were skipped when aliases were given out, since real machines had them. This
 // only changes when `remote_players` grows, so save the two together.
 pub fn Bridge.passed_over(self) -> List<Ip> { @book.passed_over() }
+
+// How many aliases a home's packets have taken, whether or not it's still a peer.
+pub fn Bridge.charge_of(self, home: HomeId) -> Size {
+  claim result == @book.charged_to.count(payer => payer == home)
+
+  @book.charges[home]
+}
 
 // Handles a frame from this home's network. The bytes that `send` gets are only lent to it.
 pub fn Bridge.from_lan(
@@ -242,7 +267,7 @@ pub fn Bridge.from_tunnel(
   send: fn(Route, [u8]),
 ) -> Outcome {
   spec newcomers = newcomers_in_packet(old @book, home, packet)
-  spec refusal = first_misfit(old @book, newcomers)
+  spec refusal = first_misfit(old @book, old @share, home, newcomers)
 
   // Nothing goes back into a tunnel but a reading of the clock, for the packet's sender.
   claim before send_packet(to, reply, _) {
@@ -256,6 +281,11 @@ pub fn Bridge.from_tunnel(
     identical(@book, old @book)
   } else {
     @book.remote_players == (old @book).remote_players + newcomers
+  }
+
+  // They're all charged to the home that sent it.
+  claim every at in (old @book).charged_to.size..@book.charged_to.size {
+    @book.charged_to[at] == home
   }
 
   // A peer's sound message is delivered once, unless someone in it doesn't fit.
@@ -488,7 +518,7 @@ fn Bridge.deliver(
 
   // Nearly every message is between known players, so newcomers are only sought if that fails.
   alias = write_for_home(@book, sender, message, edit out) catch _ {
-    admit_all(edit @book, find_newcomers(@book, sender, message))
+    admit_all(edit @book, find_newcomers(@book, @share, sender, message), home)
     write_for_home(@book, sender, message, edit out)
   }
 

@@ -190,8 +190,19 @@ spec fn newcomers_in_packet(book: AddressBook, home: HomeId, packet: [u8]) -> [P
   }
 }
 
-// Why a message's newcomers can't all have aliases, naming the first who doesn't fit.
-spec fn first_misfit(book: AddressBook, newcomers: [Player]) -> Problem? {
+// Why the newcomers in a message from `home` can't all have aliases, naming the first who doesn't
+// fit.
+spec fn first_misfit(
+  book: AddressBook,
+  share: Size?,
+  home: HomeId,
+  newcomers: [Player],
+) -> Problem? {
+  if share is some(most) {
+    unspent = max(most - book.charges[home], 0)
+    if unspent < book.room { return :over_share(try newcomers.get(unspent)) }
+  }
+
   :pool_full(try newcomers.get(book.room))
 }
 

@@ -18,6 +18,9 @@ pub data Settings {
   first_alias: Text,
   last_alias: Text,
 
+  // The most aliases that any one home's packets can take, or none for no limit.
+  share: Size? = none,
+
   // A fresh random number for each start. It lets the bridge refuse announcements that were dated
   // by its clock before a restart.
   run_id: u16,
@@ -76,7 +79,9 @@ fn Settings.address_book(self) -> AddressBook {
 
     // To skip a bad entry would move everyone after it to another alias.
     is_new = player.home != @home and book.address_of(player) is none
-    if not is_new or book.admit(player) is none { fail BadSettings.remote_player(player) }
+    if not is_new or book.admit(player, player.home) is none {
+      fail BadSettings.remote_player(player)
+    }
   }
 
   book

@@ -48,6 +48,10 @@ pub type AddressBook {
   pub readonly network: Network,
   pub readonly remote_players: List<Player> = [],
 
+  // The home that's charged for each of those players, and how many each home is charged for.
+  pub readonly charged_to: List<HomeId> = [],
+  pub readonly charges: [Size; 256] = [0; 256],
+
   // Where real machines have been heard, apart from addresses that were aliases by then.
   pub readonly occupied: Set<Ip> = Set(),
 
@@ -57,6 +61,8 @@ pub type AddressBook {
   slots: Map<Player, u32> = Map(),
   holders: List<Holder> = [],  // Who has each slot, up to the next one to try for a newcomer.
 }
+  claim @charged_to.size == @remote_players.size
+  claim every home: HomeId { @charges[home] == @charged_to.count(payer => payer == home) }
   claim @holders.size <= @network.pool_size()
   claim @room == count_unoccupied(@network, @occupied, from: @holders.size)
   claim every slot, holder in @holders {
@@ -124,16 +130,18 @@ pub fn AddressBook.occupy(edit self, ip: Ip) {
   if @network.is_in_pool(ip) { @room -= 1 }
 }
 
-// Whether this book has all the aliases of an earlier one.
+// Whether this book has all the aliases and charges of an earlier one.
 pub spec fn AddressBook.extends(self, earlier: AddressBook) -> Bool {
   @home == earlier.home
     and @network == earlier.network
     and earlier.remote_players.is_prefix_of(@remote_players)
+    and earlier.charged_to.is_prefix_of(@charged_to)
     and earlier.holders.is_prefix_of(@holders)
 }
 
-// Like `address_of`, but first gives a new remote player an alias, if the pool has one left.
-pub fn AddressBook.admit(edit self, player: Player) -> Ip? {
+// Like `address_of`, but first gives a new remote player an alias, if the pool has one left, and
+// charges it to `payer`.
+pub fn AddressBook.admit(edit self, player: Player, payer: HomeId) -> Ip? {
   claim result == @address_of(player)
   claim if player.home != @home and result is none { @room == 0 }
 
@@ -150,6 +158,8 @@ pub fn AddressBook.admit(edit self, player: Player) -> Ip? {
   @slots[player] = slot
   @holders.push(:player(player))
   @remote_players.push(player)
+  @charged_to.push(payer)
+  @charges[payer] += 1
   @room -= 1
   Ip(@network.first_alias + slot)
 }

@@ -11,7 +11,7 @@ fn small_book() -> AddressBook {
 test "three players who share an address are told apart" {
   var book = small_book()
   for (home, ip) in [(u8(1), at(10)), (u8(2), at(200)), (u8(3), at(201)), (u8(2), at(200))] {
-    expect book.admit(Player { home, host: 10 }) == ip
+    expect book.admit(Player { home, host: 10 }, payer: 2) == ip
     expect book.player_at(ip) == Player { home, host: 10 }
   }
 }
@@ -19,11 +19,11 @@ test "three players who share an address are told apart" {
 test "a full pool turns a newcomer away, and keeps everyone else" {
   var book = small_book()
   for host in 1..=3 {
-    expect book.admit(Player { home: 2, host: u32(host) }) is not none
+    expect book.admit(Player { home: 2, host: u32(host) }, payer: 2) is not none
   }
 
-  expect book.admit(Player { home: 2, host: 4 }) is none
-  expect book.admit(Player { home: 2, host: 3 }) == at(202)
+  expect book.admit(Player { home: 2, host: 4 }, payer: 2) is none
+  expect book.admit(Player { home: 2, host: 3 }, payer: 2) == at(202)
 }
 
 test "nobody has an unused alias, an end of the network or an address outside it" {
@@ -32,7 +32,7 @@ test "nobody has an unused alias, an end of the network or an address outside it
 
 test "a local player can't be in the pool or outside the network" {
   var book = small_book()
-  expect book.admit(Player { home: 1, host: each(200, 202, 255, 0xff_ffff) }) is none
-  expect book.admit(Player { home: 1, host: 203 }) == at(203)
+  expect book.admit(Player { home: 1, host: each(200, 202, 255, 0xff_ffff) }, payer: 2) is none
+  expect book.admit(Player { home: 1, host: 203 }, payer: 2) == at(203)
   expect book.remote_players.is_empty()
 }

@@ -50,7 +50,7 @@ test "a roster that doesn't fit in the pool takes none of it" {
   homes.restart(Settings { ..trio_settings(2), last_alias: "{ip(202)}" })
   last = Player { home: 1, host: 13 }
   expect name(edit homes, ann, [ann, bob, cy, last]) == dropped(:pool_full(last))
-  expect homes.bridges[2].remote_players().is_empty()
+  expect homes.bridges[2].remote_players().is_empty() and homes.bridges[2].charge_of(1) == 0
   expect greet(edit homes, dee) == greeting_from(200)
 }
 
@@ -80,4 +80,62 @@ test "an outdated announcement takes no alias for the player that it names" {
   expect homes.receive(newer).outcome == :delivered
   expect homes.receive(late).outcome == :dropped(:outdated)
   expect homes.bridges[2].remote_players() == [ann]
+}
+
+fn with_share(share: Size) -> Settings { Settings { ..trio_settings(2), share } }
+
+fn charges(homes: Homes) -> (Size, Size) {
+  (homes.bridges[2].charge_of(1), homes.bridges[2].charge_of(3))
+}
+
+// My share is 2. Home 1 spends it on Ann and Dee, and home 3 on its .11 and .12.
+fn with_shares_spent() -> Homes {
+  var homes = Homes.trio()
+  homes.restart(with_share(2))
+  expect name(edit homes, ann, [ann, bob, cy]) == dropped(:over_share(cy))
+  expect homes.bridges[2].remote_players().is_empty()
+  expect name(edit homes, ann, [ann, dee, dee])
+    == delivered(broadcast(alias(200), roster([ip(200), ip(201), ip(201)])))
+  expect charges(homes) == (2, 0)
+  for host in [u8(10), 11, 12] {
+    expect greet(edit homes, Player { home: 3, host }) == greeting_from(191 + host)
+  }
+
+  homes
+}
+
+test "a home that has used its share brings nobody else in, and plays on" {
+  var homes = with_shares_spent()
+  chat = game.message(:chat, "hi")
+  fourth = Player { home: 3, host: 13 }
+  expect greet(edit homes, bob) == dropped(:over_share(bob))
+  expect greet(edit homes, fourth) == dropped(:over_share(fourth))
+  expect say(edit homes, ann, chat) == delivered(broadcast(alias(200), chat))
+  expect name(edit homes, ann, [Player { home: 3, host: 12 }, Player { home: 2, host: 10 }])
+    == delivered(broadcast(alias(200), roster([ip(203), ip(10)])))
+}
+
+test "leaving and joining refunds nothing" {
+  var homes = with_shares_spent()
+  homes.bridges[2].remove_peer(1)
+  expect charges(homes) == (2, 2)
+  _ = homes.add_peer(2, 1)
+  expect greet(edit homes, bob) == dropped(:over_share(bob))
+}
+
+test "with a share of 0, nobody new gets in, even by an announcement" {
+  var homes = Homes.trio()
+  homes.restart(Settings { ..with_share(0), remote_players: [ann] })
+  expect greet(edit homes, ann) == greeting_from(200)
+  expect greet(edit homes, dee) == dropped(:over_share(dee))
+  packet = announcement(edit homes, each(ann, bob), bob)
+  expect homes.receive(packet).outcome == :dropped(:over_share(bob))
+  expect homes.hear(2, broadcast(machine(10), game.search())).outcome == :answered(0)
+}
+
+test "a newcomer who fits neither the pool nor the share is told of the pool" {
+  var homes = Homes.trio()
+  (share, problem) = each((2, Problem.pool_full(cy)), (1, Problem.over_share(bob)))
+  homes.restart(Settings { ..with_share(share), last_alias: "{ip(201)}" })
+  expect name(edit homes, ann, [bob, cy]) == dropped(problem)
 }
