@@ -126,6 +126,12 @@ pub fn Bridge.new(settings: Settings, now: MonotonicTime) -> Bridge fails BadSet
     every ip: Ip { result.book.occupied.has(ip) == settings.passed_over.has(ip) }
   }
 
+  claim every at, player in settings.remote_players {
+    if succeeds {
+      result.charged_to().get(at) == (settings.charged_to.get(at) else player.home)
+    }
+  }
+
   claim if succeeds { result.listings.is_empty() and result.peer_clocks.is_empty() }
   claim if succeeds {
     result.clock.started == now and every peer: HomeId {
@@ -150,8 +156,11 @@ pub fn Bridge.address_of(self, player: Player) -> Ip? { @book.address_of(player)
 pub fn Bridge.remote_players(self) -> [Player] { @book.remote_players }
 
 // The addresses that were skipped when aliases were given out, since real machines had them. This
-// only changes when `remote_players` grows, so save the two together.
+// only changes when `remote_players` grows, so save them together.
 pub fn Bridge.passed_over(self) -> List<Ip> { @book.passed_over() }
+
+// The home that's charged for each of `remote_players`. Save this with them too.
+pub fn Bridge.charged_to(self) -> [HomeId] { @book.charged_to }
 
 // How many aliases a home's packets have taken, whether or not it's still a peer.
 pub fn Bridge.charge_of(self, home: HomeId) -> Size {

@@ -150,6 +150,21 @@ pub proof fn a_restart_keeps_every_alias(
   addresses.a_restored_book_is_the_same(before.book, after.book)
 }
 
+// The share may be different after it.
+pub proof fn a_restart_keeps_every_charge(
+  before: Bridge,
+  settings: Settings,
+  now: MonotonicTime,
+  after: Bridge,
+) {
+  require settings.remote_players == before.remote_players()
+  require settings.charged_to == before.charged_to()
+  require identical(Bridge(settings, now), after) catch _ { false }
+
+  claim after.charged_to() == before.charged_to()
+  claim every home: HomeId { after.charge_of(home) == before.charge_of(home) }
+}
+
 // Newcomers
 
 // Whether the sender of a message in a tunnel, and everyone that it names, has an address.

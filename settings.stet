@@ -30,6 +30,10 @@ pub data Settings {
   remote_players: List<Player> = [],
   passed_over: List<Ip> = [],
 
+  // What `Bridge.charged_to` returned with them. If it's empty, as in what older versions saved,
+  // each player is charged to their own home.
+  charged_to: List<HomeId> = [],
+
   // A broadcast that repeats its sender's last one of that kind crosses only this often.
   repeat_interval: Duration = 2s,
 
@@ -38,7 +42,7 @@ pub data Settings {
   broadcasts_per_second: u16 = 10,
 }
 
-pub type BadSettings = network | alias_pool | peer(HomeId) | remote_player(Player)
+pub type BadSettings = network | alias_pool | peer(HomeId) | remote_player(Player) | charges
 
 pub BadSettings is Shown {
   fn text(self) -> Text {
@@ -47,6 +51,7 @@ pub BadSettings is Shown {
       :alias_pool => "the aliases have to be a range of host addresses inside the network"
       :peer(home) => "peer {home} is this home, or is listed twice"
       :remote_player(player) => "{player} is local, is listed twice or doesn't fit in the pool"
+      :charges => "each saved player has to be charged to one home, and not to this one"
     }
   }
 }
@@ -72,19 +77,30 @@ fn Settings.address_book(self) -> AddressBook {
     every ip: Ip { result.occupied.has(ip) == @passed_over.has(ip) }
   }
 
+  claim if succeeds { result.charged_to == @payers() }
+
+  payers = @payers()
   var book = AddressBook(@home, @parsed_network())
   for ip in @passed_over { book.occupy(ip) }
   for at, player in @remote_players {
     invariant book.home == @home and book.remote_players == @remote_players[..at]
+    invariant book.charged_to == payers[..at]
 
     // To skip a bad entry would move everyone after it to another alias.
     is_new = player.home != @home and book.address_of(player) is none
-    if not is_new or book.admit(player, player.home) is none {
+    if not is_new or book.admit(player, payers[at]) is none {
       fail BadSettings.remote_player(player)
     }
   }
 
   book
+}
+
+// The home that's charged for each saved player.
+fn Settings.payers(self) -> List<HomeId> {
+  if @charged_to.is_empty() { return @remote_players.map(player => player.home) }
+  if @charged_to.size != @remote_players.size or @charged_to.has(@home) { fail BadSettings.charges }
+  @charged_to
 }
 
 // Says for each home id whether it's a peer's.

@@ -110,6 +110,7 @@ pub fn Homes.save_and_restart(edit self, changed: Settings) {
     ..changed,
     remote_players: bridge.remote_players(),
     passed_over: bridge.passed_over(),
+    charged_to: bridge.charged_to(),
   })
 }
 

@@ -2,6 +2,7 @@
 // home 3.
 
 import lanbridge { HomeId, Player, Problem, Settings }
+import random
 import ../frames { Ip }
 import ../game
 import ./helpers { Homes, Packet, Sent, alias, broadcast, delivered, ip, machine, trio_settings }
@@ -138,4 +139,133 @@ test "a newcomer who fits neither the pool nor the share is told of the pool" {
   (share, problem) = each((2, Problem.pool_full(cy)), (1, Problem.over_share(bob)))
   homes.restart(Settings { ..with_share(share), last_alias: "{ip(201)}" })
   expect name(edit homes, ann, [bob, cy]) == dropped(problem)
+}
+
+test "charges survive a restart, even with a share that's below them" {
+  var homes = with_shares_spent()
+  players = copy homes.bridges[2].remote_players()
+  homes.save_and_restart(with_share(1))
+  for at, player in players {
+    expect greet(edit homes, player) == greeting_from(u8(200 + at))
+  }
+
+  expect players.size == 4 and charges(homes) == (2, 2)
+  expect greet(edit homes, bob) == dropped(:over_share(bob))
+  homes.save_and_restart(with_share(3))
+  expect greet(edit homes, bob) == greeting_from(204)
+}
+
+test "players who were saved with no charges are charged to their own homes" {
+  var homes = Homes.trio()
+  homes.restart(Settings { ..with_share(2), remote_players: [ann, dee] })
+  expect charges(homes) == (1, 1)
+  expect greet(edit homes, dee) == greeting_from(201)
+  expect greet(edit homes, ann) == greeting_from(200)
+  expect greet(edit homes, bob) == greeting_from(202)
+  expect greet(edit homes, cy) == dropped(:over_share(cy))
+}
+
+test "saved charges that don't go with the saved players are refused" {
+  var homes = Homes.trio()
+  charged_to = each<List<HomeId>>([1], [1, 1, 3], [1, 2])
+  expect homes.restart(Settings {
+    ..with_share(2),
+    remote_players: [ann, dee],
+    charged_to,
+  }) fails :charges
+}
+
+// A plain model of a pool from .200 to .211, which gives each player their alias's last byte.
+data Ledger {
+  share: Size?,
+  aliases: Map<Player, u8> = Map(),
+  payers: List<HomeId> = [],
+  occupied: Set<u8> = Set(),
+}
+
+fn Ledger.charge_of(self, home: HomeId) -> Size { @payers.count(payer => payer == home) }
+
+// Gives out aliases one at a time, and keeps them only if everyone got one.
+fn Ledger.admit(edit self, speaker: Player, named: [Player]) -> Problem? {
+  var trial = copy self
+  for player in [speaker] + named {
+    if player.home == 2 and player.host == 200 { return :unknown_player(player) }
+    if player.home == 2 or trial.aliases.has(player) { continue }
+    taken = trial.aliases.values() + trial.occupied.keys()
+    pool = List.filled_by(12, n => u8(200 + n))
+    trial.aliases[player] =
+      pool.first_where(host => not taken.has(host)) else return :pool_full(player)
+    trial.payers.push(speaker.home)
+    if @share is some(most) and trial.charge_of(speaker.home) > most { return :over_share(player) }
+  }
+
+  self = trial
+  none
+}
+
+fn Ledger.host_of(self, player: Player) -> u8 {
+  if player.home == 2 { u8(player.host) } else { @aliases[player] }
+}
+
+// Home 4 is never a peer, and my own .200 can't be a player.
+fn anyone(edit rng: random.Rng) -> Player {
+  if rng.below(30) == 0 { return Player { home: 2, host: 200 } }
+  Player { home: u8(1 + rng.below(4)), host: u32(10 + rng.below(5)) }
+}
+
+test "shares agree with a plain model, through leaving, joining and restarts" (seed: u64) {
+  var rng = random.new(seed), homes = Homes.trio()
+  shares: List<Size?> = [none, 0, 2, 4, 7]
+  var ledger = Ledger { share: shares[rng.below(5)] }
+  var saved = Settings { ..trio_settings(2), last_alias: "{ip(211)}", share: ledger.share }
+  homes.restart(saved)
+  for _ in 0..60 {
+    homes.now += 1s
+    speaker = Player { home: [u8(1), 3][rng.below(2)], host: u32(10 + rng.below(5)) }
+    is_peer = homes.bridges[2].peers().has(speaker.home)
+    match rng.below(12) {
+      0 => {
+        ledger.share = shares[rng.below(5)]
+        homes.restart(Settings { ..saved, share: ledger.share })
+        highest = ledger.aliases.values().max() else 0
+        ledger.occupied.retain(passed => passed < highest)
+      }
+      1 => {
+        host = u8(200 + rng.below(12))
+        _ = homes.hear(2, broadcast(machine(host), game.search()))
+        ledger.occupied.add(host)
+      }
+      2 if is_peer => homes.bridges[2].remove_peer(speaker.home)
+      2..=4 if not is_peer => { _ = homes.add_peer(2, speaker.home) }
+      5 | 6 if is_peer => {
+        named = anyone(edit rng)
+        packet = announcement(edit homes, speaker, named)
+        problem = ledger.admit(speaker, [named])
+        expect homes.receive(packet).outcome == (problem.map(dropped) else delivered([])).outcome
+      }
+      else => {
+        named = List.filled_by(rng.below(5), _ => anyone(edit rng))
+        problem = if is_peer { ledger.admit(speaker, named) } else { :not_a_peer(speaker.home) }
+        expect name(edit homes, speaker, named) == match problem {
+          some(reason) => dropped(reason)
+          none => {
+            seats = named.map(player => ip(ledger.host_of(player)))
+            delivered(broadcast(alias(ledger.host_of(speaker)), roster(seats)))
+          }
+        }
+      }
+    }
+
+    bridge = homes.bridges[2]
+    expect bridge.remote_players() == ledger.aliases.keys()
+    for player, host in ledger.aliases { expect bridge.address_of(player) == ip(host) }
+    for home in [u8(1), 2, 3, 4] { expect bridge.charge_of(home) == ledger.charge_of(home) }
+
+    // This saves no more often than README.md says to.
+    if bridge.remote_players().size > saved.remote_players.size {
+      saved.remote_players = bridge.remote_players()
+      saved.passed_over = bridge.passed_over()
+      saved.charged_to = bridge.charged_to()
+    }
+  }
 }
