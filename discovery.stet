@@ -78,7 +78,8 @@ fn Bridge.tunnel_announcement(
   if not @throttle.lets_through(from, message, now) { return :throttled }
 
   var outcome = Outcome.dropped(:unknown_clock)
-  for peer in @peers {
+  for at, peer in @peers {
+    invariant every earlier in @peers[..at] { has_offered(self, message.bytes, earlier) }
     invariant tunnel.parse(@buffer[..end]) is :announcement(written)
       and written.from == from
       and is_translation(@book, message.bytes, written.message)
@@ -101,6 +102,8 @@ fn Bridge.receive_announcement(
   announcement: tunnel.Announcement,
   send: fn(Route, [u8]),
 ) -> Outcome {
+  proved require @is_peer[home]
+
   message = game.parse(announcement.message) else fail Problem.damaged
   if message.kind is not :announce { fail Problem.misrouted }
 
@@ -118,6 +121,7 @@ fn Bridge.receive_announcement(
   }
 
   admit_all(edit @book, newcomers, home)
+  proof newcomers_are_all_that_is_missing(old @book, @book, sender, message.bytes)
   var rewritten = List.filled(message.bytes.size, u8(0))
   host = write_for_home(@book, sender, message, edit rewritten)
   listing = Listing {
@@ -128,11 +132,17 @@ fn Bridge.receive_announcement(
   }
 
   // An expired listing is kept too, or an older one that came late could undo a withdrawal.
+  prove @book.remote_player_at(host) == sender and @book.player_at(host) == sender
+  prove is_translation(@book, listing.message, announcement.message)
+  prove announcement.stamp.epoch == @clock.epochs[home] and announced == announcement.stamp.time
   @listings[host] = listing
 
   // The game keeps a list of its own, so it has to hear a withdrawal, however late that comes.
   is_withdrawal = listing.lifetime_seconds == 0
   if not is_withdrawal and not listing.is_fresh(@clock.time) { return :noted }
+  prove listing.lifetime_seconds == game.lifetime_in(announcement.message)
+  prove is_withdrawal
+    or @clock.time < announcement.stamp.time + 1000 * game.lifetime_in(announcement.message)
   advertise(edit @buffer, host, frames.everyone, listing, send)
   :delivered
 }

@@ -293,9 +293,7 @@ pub fn Bridge.from_tunnel(
   }
 
   // They're all charged to the home that sent it.
-  claim every at in (old @book).charged_to.size..@book.charged_to.size {
-    @book.charged_to[at] == home
-  }
+  claim @book.is_charged_since(old @book, home)
 
   // A peer's sound message is delivered once, unless someone in it doesn't fit.
   claim send_frame.calls.size == if result is :delivered { 1 } else { 0 } except [send]
@@ -516,6 +514,8 @@ fn Bridge.deliver(
   relayed: tunnel.Relayed,
   send: fn(Route, [u8]),
 ) -> Outcome {
+  proved require @is_peer[home]
+
   message = game.parse(relayed.message) else fail Problem.damaged
 
   // An announcement with no stamp could be of any age, and no bridge tunnels a search.
@@ -528,9 +528,11 @@ fn Bridge.deliver(
   // Nearly every message is between known players, so newcomers are only sought if that fails.
   alias = write_for_home(@book, sender, message, edit out) catch _ {
     admit_all(edit @book, find_newcomers(@book, @share, sender, message), home)
+    proof newcomers_are_all_that_is_missing(old @book, @book, sender, message.bytes)
     write_for_home(@book, sender, message, edit out)
   }
 
+  prove not game.is_announcement(out)
   send_payload(edit @buffer, alias, to, size, send)
   :delivered
 }

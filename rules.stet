@@ -178,6 +178,21 @@ spec fn knows_everyone(book: AddressBook, sender: Player, message: [u8]) -> Bool
 
 // Those who have no address, among a message's sender and then its first `count` address fields.
 spec fn newcomers_among(book: AddressBook, sender: Player, message: [u8], count: Int) -> [Player] {
+  claim every at, player in result {
+    book.address_of(player) is none and not result[..at].has(player)
+  }
+
+  claim book.address_of(sender) is not none or result.has(sender)
+  claim every n in 0..count {
+    if tunnel.player_in(game.address_in(message, n)) is some(player) {
+      book.address_of(player) is not none or result.has(player)
+    }
+  }
+
+  claim if count <= game.count_addresses(message) and knows_everyone(book, sender, message) {
+    result.is_empty()
+  }
+
   if count <= 0 {
     return if book.address_of(sender) is none { [sender] } else { [] }
   }
@@ -276,12 +291,13 @@ spec fn should_arrive(book: AddressBook, packet: [u8]) -> Bool {
 // machine in the book's home could have.
 spec fn names_possible_players(book: AddressBook, message: [u8]) -> Bool {
   opaque
-  every n in 0..game.count_addresses(message) {
-    field = game.address_in(message, n)
-    field == 0
-      or (tunnel.player_in(field) is some(player)
-        and (player.home != book.home or book.network.address_of(player.host) is not none))
-  }
+  every n in 0..game.count_addresses(message) { is_possible(book, game.address_in(message, n)) }
+}
+
+spec fn is_possible(book: AddressBook, field: u32) -> Bool {
+  field == 0
+    or (tunnel.player_in(field) is some(player)
+      and (player.home != book.home or book.network.address_of(player.host) is not none))
 }
 
 // Whether a packet is a sound announcement, with a stamp of its sender's epoch that's between the

@@ -125,6 +125,13 @@ pub spec fn AddressBook.has_passed_over(self, ip: Ip) -> Bool {
 
 // Keeps an address from being given out. If it's an alias already, its player keeps it.
 pub fn AddressBook.occupy(edit self, ip: Ip) {
+  claim @remote_players == old @remote_players and @charged_to == old @charged_to
+  claim @holders == old @holders
+  claim every other: Ip {
+    @occupied.has(other)
+      == ((old @occupied).has(other) or (other == ip and @remote_player_at(ip) is none))
+  }
+
   if @remote_player_at(ip) is not none or @occupied.has(ip) { return }
   @occupied.add(ip)
   if @network.is_in_pool(ip) { @room -= 1 }
@@ -139,11 +146,31 @@ pub spec fn AddressBook.extends(self, earlier: AddressBook) -> Bool {
     and earlier.holders.is_prefix_of(@holders)
 }
 
+// Whether every alias that's been given out since an earlier book is charged to `payer`.
+pub spec fn AddressBook.is_charged_since(self, earlier: AddressBook, payer: HomeId) -> Bool {
+  added = @remote_players.size - earlier.remote_players.size
+  every home: HomeId {
+    @charges[home] == earlier.charges[home] + if home == payer { added } else { 0 }
+  }
+}
+
 // Like `address_of`, but first gives a new remote player an alias, if the pool has one left, and
 // charges it to `payer`.
 pub fn AddressBook.admit(edit self, player: Player, payer: HomeId) -> Ip? {
+  spec is_new = (old self).address_of(player) is none
+
   claim result == @address_of(player)
-  claim if player.home != @home and result is none { @room == 0 }
+  claim if player.home != @home { (result is none) == (is_new and old @room == 0) }
+  claim if is_new and result is not none {
+    @remote_players == old @remote_players + [player]
+      and @charged_to == old @charged_to + [payer]
+      and @room == old @room - 1
+  }
+
+  claim @is_charged_since(old self, payer) and identical(@occupied, old @occupied)
+  claim every other: Player {
+    other == player or @address_of(other) == (old self).address_of(other)
+  }
 
   // Nobody's address ever changes.
   claim @extends(old self)

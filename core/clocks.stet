@@ -98,7 +98,8 @@ pub fn OwnClock.start_epoch(edit self, peer: HomeId) {
 
 pub spec fn OwnClock.has_retired(self, peer: HomeId, stamp: Reading) -> Bool {
   is_from_an_earlier_epoch = stamp.epoch -% @first_epoch < @epochs[peer] -% @first_epoch
-  stamp.time < @earliest[peer] or (stamp.time == @earliest[peer] and is_from_an_earlier_epoch)
+  stamp.time < @earliest[peer]
+    or (stamp.time == @earliest[peer] <= @time and is_from_an_earlier_epoch)
 }
 
 // Whether two clocks would accept the same stamps from a peer, at the same time.
