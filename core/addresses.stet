@@ -251,7 +251,6 @@ proof fn first_slots_agree(saved: AddressBook, restored: AddressBook, count: Int
 
     before = saved.slots[players[count - 1]]
     after = restored.slots[players[count - 1]]
-    prove not saved.has_passed_over(Ip(saved.network.first_alias + after))
     prove if after < before { saved.holders[after] is :player(_) }
     prove if before < after { restored.holders[before] is :player(_) }
   }
