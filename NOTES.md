@@ -1,10 +1,10 @@
 # Notes
 
 ## Open questions
-- **Is it enough for rule 9 to go by an announcement's stamp?** That's all that tells an earlier announcement from a new one, in the tunnel's present format. So a home that forges a stamp for a time after its return is believed, as it would be if it announced the match afresh. So is a stamp from before my restart, about once in 65,536 restarts.
+- **Should extending the pool over one of my own players be refused?** The ticket lists the refusals, and this isn't one, so it's accepted. That address is passed over, as rule 2 demands, but the machine is then in the pool, as it would be after a restart with the new setting. So it can't play until it moves: its frames are `sender_in_pool`, and a message that's for it, or names it, is dropped.
 
 ## Rules that always hold
-1. A remote player has one alias in my home, and it never changes, through clashes and restarts, whoever joins or leaves.
+1. A remote player has one alias in my home, and it never changes, through clashes and restarts, whoever joins or leaves. Extending my pool never moves it, even after a restart with the new setting.
 2. No other player in my home has that address, and nobody is given one that my bridge has heard a real machine use since it started.
 3. A broadcast that came through a tunnel, even a withdrawal, never goes into one again.
 4. I'm never shown a match whose announcement has expired, and my search is never answered with a withdrawal.
@@ -13,16 +13,17 @@
 7. No frame or packet, however damaged, crashes my bridge.
 8. One home's wrong clock never hides another home's matches from me.
 9. Once I remove a home, nothing passes between us until I add it again, and even then I'm never shown its earlier announcements.
-10. Whatever a home sends, it never takes more of my aliases than its share, through leaving, joining and restarts.
+10. Whatever a home sends, it never takes more of my aliases than its share, through leaving, joining and restarts, however large my pool grows.
 11. Adding or removing one home never disturbs another's matches or messages.
 
 ## Other rules
 - Every remote player gets an alias, even one whose address clashes with nobody's.
 - Rule 5 is about the game's message. The Ethernet, IP and UDP headers are made afresh in each home, so their TTL, id, type of service and options don't cross.
 - A newcomer, whether speaking or only named, gets the lowest pool address that's neither an alias nor occupied.
-- A pool address is occupied once it's heard as the sender of an ARP request or reply, or the source of an IPv4 packet whose header is sound, even if the rest is damaged or missing. A frame doesn't count if a bridge's hardware address is its source or its ARP sender.
+- An address in the pool, or a host address above it, is occupied once it's heard as the sender of an ARP request or reply, or the source of an IPv4 packet whose header is sound, even if the rest is damaged or missing. A frame doesn't count if a bridge's hardware address is its source or its ARP sender. A machine above the pool plays as usual until the pool is extended over it.
 - An occupied address below some alias has been passed over, and is never given out. A restart forgets the others, even if they made the pool full.
-- An alias is never given back, and a player is a home and an address, so one whose address changes takes another. A pool can fill over months, or, if no share is set, from one hostile packet. Once it's full, any message that's from a new player, or names one, is dropped.
+- An alias is never given back, and a player is a home and an address, so one whose address changes takes another. A pool can fill over months, or, if no share is set, from one hostile packet. Once it's full, any message that's from a new player, or names one, is dropped, until the pool is extended.
+- A new last alias is refused if it isn't an IPv4 address, then if it isn't a host address of my network, and then if it isn't above the present one. The first of those is the reason given.
 - A message gets all the aliases that it needs, or none, and one that's dropped for any reason takes none. An announcement that expired in the tunnel is `noted`, not dropped, so it does take them.
 - A message's sender is considered first, and then those it names, each once. The first who doesn't fit gives the outcome: `pool_full` if no address is left for them, and otherwise `over_share`. An impossible address is reported in its turn, and `outdated` only if everyone fits.
 - Each alias is charged for good to the home whose packet brought the player in, wherever that player lives. If a restart lowers the share below a home's charge, everyone keeps their alias.
@@ -46,3 +47,4 @@
 - After a home is added, each local machine's next broadcast of each kind isn't held back as a repeat. It goes to every peer, if the allowance lets it.
 - A removed home's players keep their aliases. ARP for them is still answered, and other homes' messages may still name them.
 - Once a home is added again, its earlier announcements are `dropped(unknown_clock)`. Its other messages have no stamp, so one that's still in the tunnel by then is delivered.
+- An announcement's stamp alone says whether it was made before its home was added again. That has two limits. A home that forges a stamp for a time after its return is believed, as it would be if it announced the match afresh. So is a stamp from before my restart, about once in 65,536 restarts.
