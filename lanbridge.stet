@@ -8,7 +8,7 @@
 
 pub module
 
-part settings, peers, newcomers, discovery, rules
+part settings, peers, pool, newcomers, discovery, rules
 
 must not panic
 

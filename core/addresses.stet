@@ -137,6 +137,16 @@ pub fn AddressBook.occupy(edit self, ip: Ip) {
   if @network.is_in_pool(ip) { @room -= 1 }
 }
 
+// Makes the pool reach further up. Any of its new addresses that are occupied add no room.
+pub fn AddressBook.extend_pool(edit self, last_alias: u32) {
+  proved require @network.last_alias < last_alias < @network.broadcast
+
+  old_last = @network.last_alias
+  taken = @occupied.count(ip => old_last < u32(ip) <= last_alias)
+  @network = Network { ..@network, last_alias }
+  @room += Int(last_alias - old_last) - taken
+}
+
 // Whether this book has all the aliases and charges of an earlier one.
 pub spec fn AddressBook.extends(self, earlier: AddressBook) -> Bool {
   @home == earlier.home

@@ -1,0 +1,25 @@
+// How a running bridge's pool of aliases grows.
+
+part of lanbridge
+
+// Why the pool couldn't be extended.
+pub type BadLastAlias = not_an_address | not_a_host_address(Ip) | not_above_the_pool(Ip)
+
+pub BadLastAlias is Shown {
+  fn text(self) -> Text {
+    match self {
+      :not_an_address => "the last alias has to be an IPv4 address, as 192.168.1.250 is"
+      :not_a_host_address(ip) => "{ip} isn't a host address of this home's network"
+      :not_above_the_pool(ip) => "{ip} isn't above the present last alias"
+    }
+  }
+}
+
+// Makes the pool reach up to `last_alias`. Put that in the settings for the next start too.
+pub fn Bridge.extend_pool(edit self, last_alias: Str) fails BadLastAlias {
+  network = @book.network
+  ip = Ip.parse(last_alias) else fail BadLastAlias.not_an_address
+  if not network.base < u32(ip) < network.broadcast { fail BadLastAlias.not_a_host_address(ip) }
+  if u32(ip) <= network.last_alias { fail BadLastAlias.not_above_the_pool(ip) }
+  @book.extend_pool(u32(ip))
+}

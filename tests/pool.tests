@@ -1,0 +1,171 @@
+// Extending home 2's pool, which starts as .100 to .101. I'm .10 there. Ann (.10), Bob (.11) and Cy
+// (.12) are in home 1, and Dee (.10) is in home 3.
+
+import lanbridge { BadLastAlias, Player, Problem, Settings }
+import ../frames { Ip, Station }
+import ../game
+import ./helpers {
+  Homes, Sent, alias, arp_request, broadcast, delivered, frame, ip, machine, start, trio_settings,
+}
+
+const ann: Player = Player { home: 1, host: 10 }
+const bob: Player = Player { home: 1, host: 11 }
+const cy: Player = Player { home: 1, host: 12 }
+const dee: Player = Player { home: 3, host: 10 }
+
+fn pool_up_to(last: u8) -> Settings {
+  Settings { ..trio_settings(2), first_alias: "{ip(100)}", last_alias: "{ip(last)}" }
+}
+
+fn homes_with(mine: Settings = pool_up_to(101)) -> Homes {
+  var homes = Homes.trio()
+  homes.restart(mine)
+  homes
+}
+
+fn extend_to(edit homes: Homes, last: u8) { homes.bridges[2].extend_pool("{ip(last)}") }
+
+// Has a player broadcast a message, and returns what my bridge does with it. Any reply arrives too.
+fn say(edit homes: Homes, speaker: Player, message: [u8]) -> Sent {
+  sent = homes.hear(speaker.home, broadcast(machine(u8(speaker.host)), message))
+  homes.exchange(sent.packets.filter(packet => packet.to == 2))[0]
+}
+
+fn presence(host: u8) -> List<u8> { game.presence(ip(host), "hello") }
+
+fn greet(edit homes: Homes, speaker: Player) -> Sent {
+  homes.now += 3s
+  say(edit homes, speaker, presence(u8(speaker.host)))
+}
+
+fn greeting_from(host: u8) -> Sent { delivered(broadcast(alias(host), presence(host))) }
+fn dropped(problem: Problem) -> Sent { Sent { outcome: :dropped(problem) } }
+
+fn fill_pool(edit homes: Homes) {
+  expect greet(edit homes, ann) == greeting_from(100)
+  expect greet(edit homes, bob) == greeting_from(101)
+  expect greet(edit homes, cy) == dropped(:pool_full(cy))
+}
+
+// The pool was full, and has been extended to .103 for Cy and Dee.
+fn with_four_guests() -> Homes {
+  var homes = homes_with()
+  fill_pool(edit homes)
+  extend_to(edit homes, 103)
+  expect greet(edit homes, cy) == greeting_from(102)
+  expect greet(edit homes, dee) == greeting_from(103)
+  homes
+}
+
+test "a full pool that's extended takes newcomers, until it's full again" {
+  var homes = with_four_guests()
+  fifth = Player { home: 1, host: 13 }
+  chat = game.message(:chat, "hi")
+  expect greet(edit homes, fifth) == dropped(:pool_full(fifth))
+  expect say(edit homes, ann, chat) == delivered(broadcast(alias(100), chat))
+}
+
+test "an empty pool can be extended, and extended again" {
+  var homes = homes_with()
+  extend_to(edit homes, 102)
+  extend_to(edit homes, 110)
+  for at, player in [ann, bob, cy, dee] {
+    expect greet(edit homes, player) == greeting_from(u8(100 + at))
+  }
+
+  expect extend_to(edit homes, 105) fails :not_above_the_pool(_)
+}
+
+fn refusal_of(edit homes: Homes, last_alias: Str) -> BadLastAlias? {
+  homes.bridges[2].extend_pool(last_alias) catch reason { return reason }
+  none
+}
+
+test "a last alias that makes no sense is refused with the reason, and changes nothing" {
+  var homes = homes_with()
+  for host in [u8(101), 99] {
+    expect refusal_of(edit homes, "{ip(host)}") == :not_above_the_pool(ip(host))
+  }
+
+  for outside in [ip(255), Ip(0xc0a8_0205), ip(0), Ip(0xc0a8_0005), Ip(0xffff_ffff)] {
+    expect refusal_of(edit homes, "{outside}") == :not_a_host_address(outside)
+  }
+
+  for text in ["soon", "", ".110", "192.168.1.110/24", "192.168.1.256", "::ffff:192.168.1.110"] {
+    expect refusal_of(edit homes, text) == :not_an_address
+  }
+
+  fill_pool(edit homes)
+  extend_to(edit homes, 254)
+  expect greet(edit homes, cy) == greeting_from(102)
+}
+
+expect "{BadLastAlias.not_above_the_pool(ip(99))}"
+  == "192.168.1.99 isn't above the present last alias"
+
+test "matches, clocks and throttling go on as they were" {
+  var homes = homes_with()
+  announcement = game.announce(ip(10), "Io", 60)
+  my_presence = broadcast(machine(10), presence(10))
+  state = frame(machine(10), machine(102), game.message(:state, "full speed"))
+  expect say(edit homes, ann, announcement).outcome == :answered(1)  // This compares the clocks.
+  homes.now = start() + 1s
+  expect say(edit homes, ann, announcement).outcome == :delivered
+  homes.now = start() + 4900ms
+  expect homes.hear(2, my_presence).outcome == :tunneled
+  expect homes.hear(2, state) == Sent { outcome: :ignored }
+
+  homes.now = start() + 5s
+  extend_to(edit homes, 103)
+  homes.now = start() + 5100ms
+  answer = frame(alias(100), machine(10), game.announce(ip(100), "Io", 60))
+  expect homes.hear(2, my_presence) == Sent { outcome: :throttled }
+  expect homes.hear(2, state) == dropped(:unknown_address(ip(102)))
+  expect homes.hear(2, broadcast(machine(10), game.search()))
+    == Sent { outcome: :answered(1), frames: [answer] }
+  expect homes.hear(2, arp_request(machine(10), 100)).outcome == :answered(1)
+  expect homes.hear(2, arp_request(machine(10), 102)) == Sent { outcome: :ignored }
+  homes.now = start() + 6s
+  expect say(edit homes, ann, announcement).outcome == :delivered
+}
+
+test "a larger pool doesn't raise the share" {
+  var homes = homes_with(Settings { ..pool_up_to(101), share: 2 })
+  fill_pool(edit homes)
+  extend_to(edit homes, 103)
+  expect greet(edit homes, cy) == dropped(:over_share(cy))
+  expect greet(edit homes, dee) == greeting_from(102)
+  expect homes.bridges[2].charge_of(1) == 2 and homes.bridges[2].charge_of(3) == 1
+}
+
+test "a restart keeps every alias with the new setting, and is refused with the old one" {
+  var homes = with_four_guests()
+  homes.save_and_restart(pool_up_to(103))
+  for at, player in reverse [ann, bob, cy, dee] {
+    expect greet(edit homes, player) == greeting_from(u8(100 + at))
+  }
+
+  expect homes.bridges[2].charge_of(1) == 3
+  expect homes.save_and_restart(pool_up_to(101)) fails :remote_player(Player { home: 1, host: 12 })
+}
+
+// What my bridge does with a presence from an alias in 10.0.0.0/8.
+fn greeting_in_large_home(address: u32) -> Sent {
+  from = Station { mac: 0x0243_5200_0000 + u64(address & 0xff_ffff), ip: Ip(address) }
+  delivered(broadcast(from, game.presence(from.ip, "hello")))
+}
+
+test "a pool can be extended to the end of the largest network" {
+  var homes = homes_with(Settings {
+    ..trio_settings(2),
+    network: "10.0.0.0/8",
+    first_alias: "10.0.1.254",
+    last_alias: "10.0.1.255",
+  })
+
+  expect greet(edit homes, ann) == greeting_in_large_home(0x0a00_01fe)
+  expect greet(edit homes, bob) == greeting_in_large_home(0x0a00_01ff)
+  expect refusal_of(edit homes, "10.255.255.255") == :not_a_host_address(Ip(0x0aff_ffff))
+  homes.bridges[2].extend_pool("10.255.255.254")
+  expect greet(edit homes, cy) == greeting_in_large_home(0x0a00_0200)
+}
