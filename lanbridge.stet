@@ -258,7 +258,11 @@ pub fn Bridge.from_lan(
 
   @clock.advance(now)
   if is_from_a_bridge(frame) { return :ignored }
-  if sender_in_pool(@book.network, frame) is some(ip) { return @hear_from_pool(ip, frame, send) }
+  if sender_within_reach(@book.network, frame) is some(ip) {
+    @book.occupy(ip)
+    if @book.network.is_in_pool(ip) { return @hear_from_pool(ip, frame, send) }
+  }
+
   match frames.parse(frame) {
     :udp(datagram) => @hear_datagram(datagram, now, send) catch problem { :dropped(problem) }
     :arp_request(request) => @answer_arp(request, send)
@@ -391,15 +395,15 @@ pub fn Bridge.from_tunnel(
 
 // From the home's network to the tunnels
 
-// The address in the pool that a real machine sent this frame from. A repeater may put its own
-// hardware address on a bridge's ARP reply, but the one inside still shows who made it.
-inline fn sender_in_pool(network: Network, frame: [u8]) -> Ip? {
-  sender = try frames.sender_between(frame, network.first_alias, network.last_alias)
+// The address that a real machine sent this frame from, if the pool has it or could be extended to
+// it. A repeater may put its own hardware address on a bridge's ARP reply, but the one inside still
+// shows who made it.
+inline fn sender_within_reach(network: Network, frame: [u8]) -> Ip? {
+  sender = try frames.sender_between(frame, network.first_alias, network.broadcast - 1)
   if sender.mac >> 24 == bridge_mac_prefix { none } else { sender.ip }
 }
 
 fn Bridge.hear_from_pool(edit self, sender: Ip, frame: [u8], send: fn(Route, [u8])) -> Outcome {
-  @book.occupy(sender)
   if frames.parse(frame) is :arp_request(request)
       and @answer_arp(request, send) is :answered(count) {
     return :answered(count)

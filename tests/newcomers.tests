@@ -175,8 +175,9 @@ test "saved charges that don't go with the saved players are refused" {
   }) fails :charges
 }
 
-// A plain model of a pool from .200 to .211, which gives each player their alias's last byte.
+// A plain model of a pool from .200 to `last`, which gives each player their alias's last byte.
 data Ledger {
+  last: u8,
   share: Size?,
   aliases: Map<Player, u8> = Map(),
   payers: List<HomeId> = [],
@@ -192,7 +193,7 @@ fn Ledger.admit(edit self, speaker: Player, named: [Player]) -> Problem? {
     if player.home == 2 and player.host == 200 { return :unknown_player(player) }
     if player.home == 2 or trial.aliases.has(player) { continue }
     taken = trial.aliases.values() + trial.occupied.keys()
-    pool = List.filled_by(12, n => u8(200 + n))
+    pool = List.filled_by(@last - 199, n => u8(200 + n))
     trial.aliases[player] =
       pool.first_where(host => not taken.has(host)) else return :pool_full(player)
     trial.payers.push(speaker.home)
@@ -213,11 +214,13 @@ fn anyone(edit rng: random.Rng) -> Player {
   Player { home: u8(1 + rng.below(4)), host: u32(10 + rng.below(5)) }
 }
 
-test "shares agree with a plain model, through leaving, joining and restarts" (seed: u64) {
+test "shares agree with a plain model, through leaving, joining, extensions and restarts" (
+  seed: u64,
+) {
   var rng = random.new(seed), homes = Homes.trio()
   shares: List<Size?> = [none, 0, 2, 4, 7]
-  var ledger = Ledger { share: shares[rng.below(5)] }
-  var saved = Settings { ..trio_settings(2), last_alias: "{ip(211)}", share: ledger.share }
+  var ledger = Ledger { last: each(u8(211), u8(201)), share: shares[rng.below(5)] }
+  var saved = Settings { ..trio_settings(2), last_alias: "{ip(ledger.last)}", share: ledger.share }
   homes.restart(saved)
   for _ in 0..60 {
     homes.now += 1s
@@ -242,6 +245,11 @@ test "shares agree with a plain model, through leaving, joining and restarts" (s
         packet = announcement(edit homes, speaker, named)
         problem = ledger.admit(speaker, [named])
         expect homes.receive(packet).outcome == (problem.map(dropped) else delivered([])).outcome
+      }
+      7 if ledger.last < 211 => {
+        ledger.last = min(ledger.last + u8(1 + rng.below(4)), 211)
+        saved.last_alias = "{ip(ledger.last)}"
+        homes.bridges[2].extend_pool(saved.last_alias)
       }
       else => {
         named = List.filled_by(rng.below(5), _ => anyone(edit rng))

@@ -1,4 +1,4 @@
-// Real machines inside home 2's pool. Ann (.10), Bob (.11) and Cy (.12) are in home 1.
+// Real machines in or above home 2's pool. Ann (.10), Bob (.11) and Cy (.12) are in home 1.
 
 import lanbridge { Player, Settings }
 import random { Rng }
@@ -140,6 +140,58 @@ test "saved players who don't fit beside what was passed over are refused" {
   }) fails :remote_player(Player { host: 11, .. })
 }
 
+// My pool is .200 alone, and Ann has it.
+fn with_a_full_pool() -> Homes {
+  var homes = Homes.pair()
+  homes.restart(Settings { ..pair_settings(2), last_alias: "{ip(200)}" })
+  expect greet(edit homes, ann) == greeting_from(200)
+  homes
+}
+
+test "a television that was heard before the pool reached it is passed over, even after a restart" {
+  var homes = with_a_full_pool()
+  television = machine(201)
+  heard = each(arp_request(television, 1), arp_reply(television, machine(1)), tcp(television))
+  expect homes.hear(2, heard) == Sent { outcome: :ignored }
+  homes.bridges[2].extend_pool("{ip(201)}")
+  expect greet(edit homes, bob) == turned_away(bob)
+  expect homes.bridges[2].passed_over().is_empty()
+
+  homes.now += 2s
+  homes.bridges[2].extend_pool("{ip(202)}")
+  expect greet(edit homes, bob) == greeting_from(202)
+  expect homes.bridges[2].passed_over() == [ip(201)]
+
+  homes.now += 2s
+  homes.save_and_restart(Settings { ..pair_settings(2), last_alias: "{ip(202)}" })
+  expect greet(edit homes, bob) == greeting_from(202)
+  expect greet(edit homes, cy) == turned_away(cy)
+}
+
+test "a machine at the network's last address is remembered too" {
+  var homes = Homes.pair()
+  homes.restart(Settings { ..pair_settings(2), first_alias: "{ip(253)}", last_alias: "{ip(253)}" })
+  _ = homes.hear(2, mdns(machine(254)))
+  homes.bridges[2].extend_pool("{ip(254)}")
+  expect greet(edit homes, ann) == greeting_from(253)
+  expect greet(edit homes, bob) == turned_away(bob)
+}
+
+test "a local player plays until the pool is extended over them, and nobody gets their address" {
+  var homes = with_a_full_pool()
+  state = game.message(:state, "full speed")
+  mine = frame(machine(201), alias(200), state)
+  reply = frame(machine(ann), alias(200), state)  // That player is .200 in Ann's home.
+  expect homes.carry(2, mine) == [delivered(frame(alias(200), machine(ann), state))]
+  expect homes.carry(1, reply) == [delivered(frame(alias(200), machine(201), state))]
+
+  homes.bridges[2].extend_pool("{ip(202)}")
+  expect greet(edit homes, bob) == greeting_from(202)
+  expect homes.hear(2, mine) == clash(201)
+  expect homes.carry(1, reply)
+    == [Sent { outcome: :dropped(:unknown_player(Player { home: 2, host: 201 })) }]
+}
+
 // A frame that shows that a machine is using its address.
 fn sign_of_life(edit rng: Rng, from: Station) -> List<u8> {
   to = [frames.everyone, machine(1), alias(200), alias(207)][rng.below(4)]
@@ -176,14 +228,14 @@ fn hearsay(edit rng: Rng, about: Station) -> List<u8> {
   }
 }
 
-// A plain model of a pool from .200 to .207. Players and addresses are given by their last byte.
-data Pool { aliases: Map<u8, u8> = Map(), occupied: Set<u8> = Set() }
+// A plain model of a pool from .200 to `last`. Players and addresses are given by their last byte.
+data Pool { last: u8, aliases: Map<u8, u8> = Map(), occupied: Set<u8> = Set() }
 
 fn Pool.is_alias(self, host: u8) -> Bool { @aliases.values().has(host) }
 
 fn Pool.admit(edit self, host: u8) -> u8? {
   if not @aliases.has(host) {
-    all = List.filled_by(8, n => u8(200 + n))
+    all = List.filled_by(@last - 199, n => u8(200 + n))
     @aliases[host] = try all.first_where(free => not @is_alias(free) and not @occupied.has(free))
   }
 
@@ -199,15 +251,15 @@ fn Pool.roster(edit self, speaker: u8, named: u8) -> Sent {
   delivered(broadcast(alias(from), game.roster(3, [(ip(seat), "racer")])))
 }
 
-test "aliases agree with a plain model, through clashes and restarts" (seed: u64) {
-  var rng = random.new(seed), homes = Homes.pair(), pool = Pool {}
-  var saved = Settings { ..pair_settings(2), last_alias: "{ip(207)}" }
+test "aliases agree with a plain model, through clashes, extensions and restarts" (seed: u64) {
+  var rng = random.new(seed), homes = Homes.pair(), pool = Pool { last: each(u8(207), u8(200)) }
+  var saved = Settings { ..pair_settings(2), last_alias: "{ip(pool.last)}" }
   homes.restart(saved)
   for _ in 0..100 {
     homes.now += 2s
     host = u8(199 + rng.below(10))
-    is_in_pool = 200 <= host <= 207
-    match rng.below(8) {
+    is_in_pool = 200 <= host <= pool.last
+    match rng.below(9) {
       0 => {
         sent = homes.hear(2, sign_of_life(edit rng, machine(host)))
         expect (sent == clash(host)) == is_in_pool
@@ -230,6 +282,11 @@ test "aliases agree with a plain model, through clashes and restarts" (seed: u64
         homes.restart(saved)
         highest = pool.aliases.values().max() else 0
         pool.occupied.retain(passed => passed < highest)
+      }
+      5 if pool.last < 207 => {
+        pool.last = min(pool.last + u8(1 + rng.below(3)), 207)
+        saved.last_alias = "{ip(pool.last)}"
+        homes.bridges[2].extend_pool(saved.last_alias)
       }
       else => {
         sent = homes.hear(2, hearsay(edit rng, machine(host)))
