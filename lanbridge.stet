@@ -72,7 +72,7 @@ pub type Bridge {
   }
 
   claim every pub method except [add_peer, remove_peer] { @peers == old @peers }
-  claim every pub method { @book.extends(old @book) }
+  claim every pub method except [extend_pool] { @book.extends(old @book) }
   claim every pub method {
     @clock.started == old @clock.started and @share == old @share
   }
@@ -106,10 +106,13 @@ pub type Bridge {
 
   claim every pub method except [from_tunnel] { @book.remote_players == (old @book).remote_players }
 
-  // No call changes anybody's address.
+  // No call changes anybody's address, unless they're local and the pool is extended over it.
   claim every pub method {
     every anyone: Player {
-      if (old self).address_of(anyone) is some(ip) { @address_of(anyone) == ip }
+      if (old self).address_of(anyone) is some(ip) {
+        is_covered = anyone.home == @book.home and @book.network.is_in_pool(ip)
+        @address_of(anyone) == if is_covered { none } else { ip }
+      }
     }
   }
 
@@ -230,15 +233,19 @@ pub fn Bridge.from_lan(
     }
   } except [send]
 
-  // A pool address is occupied once a real machine is heard there, unless it's already an alias.
+  // An address in the pool or above it is occupied once a real machine is heard there, unless it's
+  // already an alias.
   claim every ip: Ip {
-    is_taken = shows_machine_at(@book.network, frame, ip) and (old @book).player_at(ip) is none
+    is_taken = shows_machine_at(frame, ip)
+      and @book.network.first_alias <= u32(ip) < @book.network.broadcast
+      and (old @book).remote_player_at(ip) is none
     @book.occupied.has(ip) == (is_taken or (old @book).occupied.has(ip))
   }
 
-  // The caller is told of such a machine, unless it asked by ARP for an alias.
+  // The caller is told of one that's in the pool, unless it asked by ARP for an alias.
   claim every ip: Ip {
-    if shows_machine_at(@book.network, frame, ip) {
+    if shows_machine_at(frame, ip)
+        and @book.network.first_alias <= u32(ip) <= @book.network.last_alias {
       if asks_for_alias(old @book, frame) {
         result == :answered(1)
       } else {
@@ -263,6 +270,7 @@ pub fn Bridge.from_lan(
     if @book.network.is_in_pool(ip) { return @hear_from_pool(ip, frame, send) }
   }
 
+  proof the_same_addresses_translate_alike(old @book, @book)
   match frames.parse(frame) {
     :udp(datagram) => @hear_datagram(datagram, now, send) catch problem { :dropped(problem) }
     :arp_request(request) => @answer_arp(request, send)

@@ -17,6 +17,31 @@ pub BadLastAlias is Shown {
 
 // Makes the pool reach up to `last_alias`. Put that in the settings for the next start too.
 pub fn Bridge.extend_pool(edit self, last_alias: Str) fails BadLastAlias {
+  spec before = (old @book).network
+
+  claim match Ip.parse(last_alias) {
+    none => fails :not_an_address
+    some(ip) => {
+      if u32(ip) <= before.base or u32(ip) >= before.broadcast {
+        fails reason and reason == :not_a_host_address(ip)
+      } else if u32(ip) <= before.last_alias {
+        fails reason and reason == :not_above_the_pool(ip)
+      } else {
+        succeeds and @book.is_widened(old @book, u32(ip))
+      }
+    }
+  }
+
+  claim if fails { identical(self, old self) }
+  claim identical(self, Bridge { ..old self, book: @book })
+
+  // No alias moves, nobody gets one yet, and no home's charge changes.
+  claim every player: Player {
+    player.home == @book.home or @address_of(player) == (old self).address_of(player)
+  }
+
+  claim every home: HomeId { @charge_of(home) == (old self).charge_of(home) }
+
   network = @book.network
   ip = Ip.parse(last_alias) else fail BadLastAlias.not_an_address
   if not network.base < u32(ip) < network.broadcast { fail BadLastAlias.not_a_host_address(ip) }

@@ -20,6 +20,16 @@ spec fn is_translation(book: AddressBook, at_home: [u8], in_tunnel: [u8]) -> Boo
   }
 }
 
+proof fn the_same_addresses_translate_alike(one: AddressBook, other: AddressBook) {
+  require every player: Player { one.address_of(player) == other.address_of(player) }
+
+  claim every at_home: [u8] {
+    every in_tunnel: [u8] {
+      is_translation(one, at_home, in_tunnel) == is_translation(other, at_home, in_tunnel)
+    }
+  }
+}
+
 // Whether a packet for `peer` holds a frame's message, and names its sender and its recipient.
 spec fn carries(book: AddressBook, frame: [u8], peer: HomeId, packet: [u8]) -> Bool {
   sender = book.player_at(frames.source_of(frame).ip)
@@ -115,13 +125,12 @@ spec fn is_one_player(here: Bridge, one: Ip, there: Bridge, other: Ip) -> Bool {
   here.book.player_at(one) is some(player) and there.address_of(player) == other
 }
 
-// Real machines in the pool
+// Real machines, and restarts
 
-// Whether a frame that no bridge made comes from this address, and that's in the pool.
-spec fn shows_machine_at(network: Network, frame: [u8], ip: Ip) -> Bool {
+// Whether a frame that no bridge made comes from this address.
+spec fn shows_machine_at(frame: [u8], ip: Ip) -> Bool {
   frames.sender_of(frame) is some(sender)
     and sender.ip == ip
-    and network.first_alias <= u32(ip) <= network.last_alias
     and not is_from_a_bridge(frame)
     and not 0x0243_5200_0000 <= sender.mac <= 0x0243_52ff_ffff
 }
@@ -130,7 +139,8 @@ spec fn asks_for_alias(book: AddressBook, frame: [u8]) -> Bool {
   frames.parse(frame) is :arp_request(request) and book.remote_player_at(request.wanted) is not none
 }
 
-// Say that a bridge has restarted with the same home and pool, from what README.md says to save.
+// Say that a bridge has restarted with the same home and first alias, from what README.md says to
+// save. The pool may have been extended, before that was saved or since.
 pub proof fn a_restart_keeps_every_alias(
   before: Bridge,
   settings: Settings,
@@ -140,14 +150,20 @@ pub proof fn a_restart_keeps_every_alias(
   require settings.remote_players == before.remote_players()
   require settings.passed_over == before.passed_over()
   require identical(Bridge(settings, now), after) catch _ { false }
-  require after.book.home == before.book.home and after.book.network == before.book.network
+  require after.book.home == before.book.home
+  require after.book.network.first_alias == before.book.network.first_alias
 
-  claim every player: Player { after.address_of(player) == before.address_of(player) }
+  claim every player: Player {
+    if player.home != before.book.home or after.book.network == before.book.network {
+      after.address_of(player) == before.address_of(player)
+    }
+  }
+
   claim every ip: Ip {
     after.book.occupied.has(ip) == before.book.has_passed_over(ip)
   }
 
-  addresses.a_restored_book_is_the_same(before.book, after.book)
+  addresses.a_restored_book_has_the_same_aliases(before.book, after.book)
 }
 
 // The share may be different after it.

@@ -141,10 +141,57 @@ pub fn AddressBook.occupy(edit self, ip: Ip) {
 pub fn AddressBook.extend_pool(edit self, last_alias: u32) {
   proved require @network.last_alias < last_alias < @network.broadcast
 
+  claim @is_widened(old self, last_alias)
+
   old_last = @network.last_alias
   taken = @occupied.count(ip => old_last < u32(ip) <= last_alias)
+  proof a_longer_pool_adds_its_free_addresses(@network, last_alias, @occupied, @holders.size)
   @network = Network { ..@network, last_alias }
   @room += Int(last_alias - old_last) - taken
+}
+
+// Whether this is an earlier book in all but its last alias, and the room that follows from that.
+pub spec fn AddressBook.is_widened(self, earlier: AddressBook, last_alias: u32) -> Bool {
+  @network.last_alias == last_alias
+    and @network.first_alias == earlier.network.first_alias
+    and @network.base == earlier.network.base
+    and @network.broadcast == earlier.network.broadcast
+    and @home == earlier.home
+    and @remote_players == earlier.remote_players
+    and @charged_to == earlier.charged_to
+    and @holders == earlier.holders
+    and identical(@slots, earlier.slots)
+    and identical(@occupied, earlier.occupied)
+}
+
+proof fn a_longer_pool_adds_its_free_addresses(
+  network: Network,
+  last_alias: u32,
+  occupied: Set<Ip>,
+  from: Int,
+) {
+  spec added = last_alias - network.last_alias
+  spec taken = occupied.count(ip => network.last_alias < u32(ip) <= last_alias)
+
+  require network.last_alias < last_alias < network.broadcast, 0 <= from <= network.pool_size()
+
+  claim count_unoccupied(Network { ..network, last_alias }, occupied, from)
+    == count_unoccupied(network, occupied, from) + added - taken
+
+  room_is_what_is_not_occupied(network, occupied, from)
+  room_is_what_is_not_occupied(Network { ..network, last_alias }, occupied, from)
+}
+
+proof fn room_is_what_is_not_occupied(network: Network, occupied: Set<Ip>, from: Int) {
+  require 0 <= from <= network.pool_size()
+  decreases network.pool_size() - from
+
+  claim count_unoccupied(network, occupied, from)
+    == network.pool_size()
+      - from
+      - occupied.count(ip => network.first_alias + from <= u32(ip) <= network.last_alias)
+
+  if from < network.pool_size() { room_is_what_is_not_occupied(network, occupied, from + 1) }
 }
 
 // Whether this book has all the aliases and charges of an earlier one.
@@ -235,15 +282,17 @@ pub proof fn only_occupied_addresses_are_skipped(book: AddressBook, player: Play
 // Whether a new book has been given an old one's players, and the addresses that it passed over.
 pub spec fn AddressBook.restores(self, saved: AddressBook) -> Bool {
   @home == saved.home
-    and @network == saved.network
+    and @network.first_alias == saved.network.first_alias
     and @remote_players == saved.remote_players
     and every ip: Ip { @occupied.has(ip) == saved.has_passed_over(ip) }
 }
 
-pub proof fn a_restored_book_is_the_same(saved: AddressBook, restored: AddressBook) {
+pub proof fn a_restored_book_has_the_same_aliases(saved: AddressBook, restored: AddressBook) {
   require restored.restores(saved)
 
-  claim every player: Player { restored.address_of(player) == saved.address_of(player) }
+  claim every player: Player {
+    player.home == saved.home or restored.address_of(player) == saved.address_of(player)
+  }
 
   first_slots_agree(saved, restored, saved.remote_players.size)
 }
