@@ -179,6 +179,8 @@ proof fn a_longer_pool_adds_its_free_addresses(
     == count_unoccupied(network, occupied, from) + added - taken
 
   room_is_what_is_not_occupied(network, occupied, from)
+
+  // The same goes for the longer pool, so the two differ only by the added addresses.
   room_is_what_is_not_occupied(Network { ..network, last_alias }, occupied, from)
 }
 
