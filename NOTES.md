@@ -1,7 +1,7 @@
 # Notes
 
 ## Open questions
-- **Should extending the pool over one of my own players be refused?** The ticket lists the refusals, and this isn't one, so it's accepted. That address is passed over, as rule 2 demands, but the machine is then in the pool, as it would be after a restart with the new setting. So it can't play until it moves: its frames are `sender_in_pool`, and a message that's for it, or names it, is dropped.
+- **Should extending the pool over one of my own players be refused?** The ticket lists the refusals, and this isn't one, so it's accepted. That address is passed over, as rule 2 demands, but the machine is then in the pool, as it would be after a restart with the new setting. So it can't play until it moves: its frames are `sender_in_pool`, and a message that's for it, or names it, is dropped. A match that it hosts stays listed in other homes until it expires.
 
 ## Rules that always hold
 1. A remote player has one alias in my home, and it never changes, through clashes and restarts, whoever joins or leaves. Extending my pool never moves it, even after a restart with the new setting.
@@ -24,6 +24,7 @@
 - An occupied address below some alias has been passed over, and is never given out. A restart forgets the others, even if they made the pool full.
 - An alias is never given back, and a player is a home and an address, so one whose address changes takes another. A pool can fill over months, or, if no share is set, from one hostile packet. Once it's full, any message that's from a new player, or names one, is dropped, until the pool is extended.
 - A new last alias is refused if it isn't an IPv4 address, then if it isn't a host address of my network, and then if it isn't above the present one. The first of those is the reason given.
+- Extending the pool rewrites no stored announcement, even one that names a local address that the pool now covers.
 - A message gets all the aliases that it needs, or none, and one that's dropped for any reason takes none. An announcement that expired in the tunnel is `noted`, not dropped, so it does take them.
 - A message's sender is considered first, and then those it names, each once. The first who doesn't fit gives the outcome: `pool_full` if no address is left for them, and otherwise `over_share`. An impossible address is reported in its turn, and `outdated` only if everyone fits.
 - Each alias is charged for good to the home whose packet brought the player in, wherever that player lives. If a restart lowers the share below a home's charge, everyone keeps their alias.

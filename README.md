@@ -1,7 +1,7 @@
 # lanbridge
 A Stet package that joins distant home networks into one apparent local network, for fans of *Comet Rally*, an invented, abandoned game that finds its matches by broadcasting and waits 50 ms for answers.
 
-- **Aliases.** Each remote player appears at an address of their own, even if everyone is at 192.168.1.10. The addresses inside game messages are rewritten to match, and the bridge answers ARP for them.
+- **Aliases.** Each remote player appears at an address of their own, even if everyone is at 192.168.1.10. The addresses inside game messages are rewritten to match, and the bridge answers ARP for them. The pool of aliases can be extended while you play.
 - **Instant searches.** A search is answered at home, from announcements that haven't expired. Time in a tunnel counts against an announcement, and the homes' clocks needn't agree.
 - **Withdrawals.** When a host closes a match, the other homes' games hear it. A game keeps a match on its list until then, or until its lifetime passes. The bridge never rewrites a lifetime, however little of it is left, so a game's own list can outlast the bridge's.
 - **Joining and leaving.** Homes can be added and removed during the evening, and each can be held to a share of the aliases.
@@ -63,7 +63,10 @@ fn main() {
 - `bridge.add_peer(home, now, send)` lets a home join, and sends it two packets to compare clocks. That home has to add yours too. `bridge.remove_peer(home)` sends one away, and `bridge.peers()` lists them in the order they were added. Adding your own home or a peer, or removing a home that isn't one, fails with a `BadPeer`, and changes and sends nothing.
 - Removing sends nothing, not even a withdrawal. No search finds that home's matches any more, but a game's own list keeps such a match until its lifetime passes. Its players keep their aliases.
 - Set `share` in `Settings` before you invite a stranger. It's the most aliases that any one home can be charged for, and with 0 nobody new gets in. Each alias is charged for good to the home whose packet brought the player in, wherever they live, and `bridge.charge_of(home)` counts them. A message that needs more is `dropped(over_share(player))` and takes none, while the home's other messages still arrive.
-- Give `from_lan` all the frames that you hear, and not only the game's. That's how a bridge finds real machines in its pool, and passes over their addresses. Such a frame is `dropped(sender_in_pool(address))`, so that you can warn the user, unless it's an ARP request for an alias, which is answered as usual.
+- Aliases are never given back, so a pool fills up. `bridge.extend_pool("192.168.1.254")` gives it a new last alias, and sends nothing. The other homes needn't do anything, and a player who was dropped as `pool_full` is considered afresh at their next message. Text that isn't a host address of your network, above the present last alias, fails with a `BadLastAlias` and changes nothing.
+- **After extending, put the new last alias in `Settings` for the next start.** It isn't in what you save, and a start with the old one is refused if the saved players don't fit.
+- Extend the pool only over addresses that no real machine uses. One that the bridge has heard there since it started is passed over, but like any machine in the pool, it can't play until it moves.
+- Give `from_lan` all the frames that you hear, and not only the game's. That's how a bridge finds real machines in its pool or above it, and passes over their addresses. A frame from one in the pool is `dropped(sender_in_pool(address))`, so that you can warn the user, unless it's an ARP request for an alias, which is answered as usual.
 - A machine that has been silent can't be known, so keep the pool out of the router's range all the same. If its address is an alias by the time it's heard, the player keeps it, and the bridge goes on answering ARP for it.
 - To keep aliases and charges through a restart, save `bridge.remote_players()`, `bridge.passed_over()` and `bridge.charged_to()` together whenever a call makes the first grow, before you send that call's frames, and pass all three back in `Settings`.
 - What an older version saved gives the same aliases, with each player charged to their own home. But a program has to save all three from then on. Without `passed_over`, aliases move once an address has been passed over. Without `charged_to`, a home that names other homes' players gets its share back at each restart.
@@ -72,12 +75,13 @@ fn main() {
 settings.stet has the other settings. The game's format is at the top of game.stet, and the tunnel's at the top of core/tunnel.stet.
 
 ## What's proved
-These are proved for any frame or packet, of the bytes that `from_lan` and `from_tunnel` send. The claims are under `Bridge`, at the top of those two functions and in peers.stet, in words that rules.stet defines.
+These are proved for any frame or packet, of the bytes that `from_lan` and `from_tunnel` send. The claims are under `Bridge`, at the top of those two functions and in peers.stet and pool.stet, in words that rules.stet defines.
 
-- **Aliases.** No call changes a player's address, and no two players share one. Every alias is in the pool, and no local player is. A restart with the same settings and the saved `remote_players()` and `passed_over()` keeps every alias. That such a restart is accepted, that it's enough to save when the list of players grows, and that the pool is the one in the settings' text, is only tested.
+- **Aliases.** No call changes an alias, and no two players share an address. Every alias is in the pool, and no local player is. A local player keeps their address unless the pool is extended over it. A restart with the same home and first alias, whatever its last alias, and the saved `remote_players()` and `passed_over()` keeps every alias. That such a restart is accepted, that it's enough to save when the list of players grows, and that the pool is the one in the settings' text, is only tested.
 - **Shares.** A message that's dropped takes no alias. Any other takes one for each newcomer who speaks or is named in it, and they're all charged to the home that sent it. No call lowers a home's charge, or raises it above the share. A restart with the saved `remote_players()` and `charged_to()` keeps every charge, whatever the new share is. A sound message is refused as `pool_full` or `over_share` exactly when a newcomer doesn't fit, and names the first. Which fault is reported for a message that also names an impossible player is only tested.
+- **Extending the pool.** A new last alias is accepted exactly when it's a host address of the network that's above the present one. A refusal gives its reason and changes nothing. Otherwise only the pool's end moves, and each added address can be given out unless a real machine has been heard there. Aliases, charges, the share, peers, matches, clocks and throttling stay as they were, and all that's proved here holds of the larger pool. Which address the text stands for is only tested.
 - **Joining and leaving.** Adding a home sends it a clock reading and a request for its own, and nothing else. Removing one forgets its matches, and only peers' matches are ever stored. Neither changes an alias, a charge, or another home's matches or stamps. Once a home is added, an announcement that's stamped with an earlier millisecond, or with that one and the epoch in use until then, is never shown or stored until the bridge restarts. That covers what the home announced earlier if its stamps are honest, on the terms under Expiry. That a sound one is reported as `unknown_clock`, and that no new one is spent on comparing clocks, is only tested.
-- **Real machines.** Nobody is given an address at which the bridge has heard a real machine since it started, or that it passed over before such a restart. No other pool address is skipped. That machine's frame is reported as `sender_in_pool`, unless it's an ARP request for an alias. The checksum that tells a sound IP header, and that no other frame is so reported, are only tested.
+- **Real machines.** Nobody is given an address at which the bridge has heard a real machine since it started, even before the pool reached that far, or that it passed over before such a restart. No other pool address is skipped. If that machine is in the pool, its frame is reported as `sender_in_pool`, unless it's an ARP request for an alias. The checksum that tells a sound IP header, and that no other frame is so reported, are only tested.
 - **Messages arrive as they were sent.** A delivered message has its sender's size and bytes, apart from its CRC, which is right, and its declared addresses. Each of those, and the frame's source and destination, names the player that the sender meant. The frame goes to the machine that last spoke from that address. The IP and UDP checksums around it are only tested.
 - **Messages do arrive.** An undamaged message whose addresses make sense goes once to each peer that it's for, unless it's a search, a broadcast that's throttled, or an announcement that's for one player or for a peer whose clock isn't known yet. If they make sense there too, and its newcomers fit, it's delivered once. For an announcement, what's proved is that it's stored, if its stamp is good, its newcomers fit and no newer one has come, that it's then broadcast once unless it has expired, and that no other home can spoil its stamp. That a good frame is recognized as UDP, and which broadcasts are throttled, is only tested.
 - **No echoes.** Every frame that a bridge makes is marked as a bridge's, and a bridge that hears such a frame sends nothing. A packet from a tunnel causes no other packet but a clock reading for its sender. So a tunneled broadcast is never tunneled again.
@@ -95,6 +99,6 @@ The proofs see what goes through `send_frame` and `send_packet`, and test/send_c
 Throttling is only tested, against a plain model, and that includes letting a withdrawal through, and repeats after a home joins. ARP is proved to be answered only for an alias that's in use, and that it's answered at all is tested, as are the tunnel's exact bytes. tests/rough_network.tests checks the rules from end to end, with loss, delay, duplicates, echoes, restarts and homes that leave and come back.
 
 ## Speed
-On one core, a small frame takes about 60 ns in either direction, a full-sized one 165 ns, and each answer to a search 25 ns. To measure that with 16 players in each home:
+On one core, a small frame takes about 60 ns in either direction, a full-sized one 165 ns, and each answer to a search 25 ns. A frame from a machine above the pool takes about 7 ns more, since its address has to be remembered. To measure the others with 16 players in each home:
 
     stet build bench/main.stet -o tmp/bench && tmp/bench 16
