@@ -75,28 +75,39 @@ fn main() {
 settings.stet has the other settings. The game's format is at the top of game.stet, and the tunnel's at the top of core/tunnel.stet.
 
 ## What's proved
-These are proved for any frame or packet, of the bytes that `from_lan` and `from_tunnel` send. The claims are under `Bridge`, at the top of those two functions and in peers.stet and pool.stet, in words that rules.stet defines.
+These hold for any frame or packet, so long as each tunnel delivers its packets intact, from the home that it says.
 
-- **Aliases.** No call changes an alias, and no two players share an address. Every alias is in the pool, and no local player is. A local player keeps their address unless the pool is extended over it. A restart with the same home and first alias, whatever its last alias, and the saved `remote_players()` and `passed_over()` keeps every alias. That such a restart is accepted, that it's enough to save when the list of players grows, and that the pool is the one in the settings' text, is only tested.
-- **Shares.** A message that's dropped takes no alias. Any other takes one for each newcomer who speaks or is named in it, and they're all charged to the home that sent it. No call lowers a home's charge, or raises it above the share. A restart with the saved `remote_players()` and `charged_to()` keeps every charge, whatever the new share is. A sound message is refused as `pool_full` or `over_share` exactly when a newcomer doesn't fit, and names the first. Which fault is reported for a message that also names an impossible player is only tested.
-- **Extending the pool.** A new last alias is accepted exactly when it's a host address of the network that's above the present one. A refusal gives its reason and changes nothing. Otherwise only the pool's end moves, and each added address can be given out unless a real machine has been heard there. Aliases, charges, the share, peers, matches, clocks and throttling stay as they were, and all that's proved here holds of the larger pool. Which address the text stands for is only tested.
-- **Joining and leaving.** Adding a home sends it a clock reading and a request for its own, and nothing else. Removing one forgets its matches, and only peers' matches are ever stored. Neither changes an alias, a charge, or another home's matches or stamps. Once a home is added, an announcement that's stamped with an earlier millisecond, or with that one and the epoch in use until then, is never shown or stored until the bridge restarts. That covers what the home announced earlier if its stamps are honest, on the terms under Expiry. That a sound one is reported as `unknown_clock`, and that no new one is spent on comparing clocks, is only tested.
-- **Real machines.** Nobody is given an address at which the bridge has heard a real machine since it started, even before the pool reached that far, or that it passed over before such a restart. No other pool address is skipped. If that machine is in the pool, its frame is reported as `sender_in_pool`, unless it's an ARP request for an alias. The checksum that tells a sound IP header, and that no other frame is so reported, are only tested.
-- **Messages arrive as they were sent.** A delivered message has its sender's size and bytes, apart from its CRC, which is right, and its declared addresses. Each of those, and the frame's source and destination, names the player that the sender meant. The frame goes to the machine that last spoke from that address. The IP and UDP checksums around it are only tested.
-- **Messages do arrive.** An undamaged message whose addresses make sense goes once to each peer that it's for, unless it's a search, a broadcast that's throttled, or an announcement that's for one player or for a peer whose clock isn't known yet. If they make sense there too, and its newcomers fit, it's delivered once. For an announcement, what's proved is that it's stored, if its stamp is good, its newcomers fit and no newer one has come, that it's then broadcast once unless it has expired, and that no other home can spoil its stamp. That a good frame is recognized as UDP, and which broadcasts are throttled, is only tested.
-- **No echoes.** Every frame that a bridge makes is marked as a bridge's, and a bridge that hears such a frame sends nothing. A packet from a tunnel causes no other packet but a clock reading for its sender. So a tunneled broadcast is never tunneled again.
-- **Expiry.** A match is never shown once the lifetime in its announcement has passed, counting from when the host's bridge heard it. That holds however late or often packets arrive, given that:
+- **Aliases.** No call changes an alias, and no two players share an address. Every alias is in the pool, and no local player is. A local player keeps their address unless the pool is extended over it.
+- **Restarts.** A restart from what you saved keeps every alias and every charge, if the home and the first alias are the same. The last alias and the share may differ. That the restart is accepted, and that it's enough to save when the list of players grows, are only tested.
+- **Shares.** A message that's dropped takes no alias. Any other takes one for each newcomer who speaks or is named in it, and they're all charged to the home that sent it. No call lowers a home's charge, or raises it above the share. A message that would otherwise be accepted is refused as `pool_full` or `over_share` exactly when a newcomer doesn't fit, and names the first. Which fault is reported when there are several is only tested.
+- **Extending the pool.** A new last alias is accepted exactly when it's a host address of the network that's above the present one. A refusal gives its reason and changes nothing. Otherwise only the pool's end moves, and each added address can be given out unless a real machine has been heard there. Aliases, charges, the share, peers, matches, clocks and throttling stay as they were.
+- **Joining and leaving.** Adding a home sends it a clock reading and a request for its own, and nothing else. Removing one forgets its matches, and only peers' matches are ever stored. Neither changes an alias or a charge, or disturbs another home's announcements. Once a home is added, its earlier announcements are never advertised, on the terms under Expiry. That they're reported as `unknown_clock` is only tested.
+- **Real machines.** Nobody is given an address at which the bridge has heard a real machine since it started, even before the pool reached that far, or that it passed over before a restart. No other pool address is skipped. If that machine is in the pool, its frame is reported as `sender_in_pool`, unless it's an ARP request for an alias. That no other frame is so reported is only tested.
+- **Messages arrive as they were sent.** A delivered message has its sender's size and bytes, apart from its CRC, which is right, and its declared addresses. Each of those, and the frame's source and destination, names the player that the sender meant. The frame goes to the machine that the bridge last heard playing at that address, or to all if there's none yet.
+- **Messages do arrive.** An undamaged message goes once to each peer that it's for, unless it's a search or a broadcast that's throttled. It's delivered there once, if its newcomers fit. In both homes, everyone that it names has to be a possible player, which a machine in the pool isn't.
+- **Announcements.** One that's broadcast crosses in the same way, but only to peers whose clocks are known. It carries a *stamp*, which is the time at which it was made, by the receiver's clock. If the receiver accepts the stamp, the newcomers fit and no newer announcement has come, it's stored, and broadcast once unless it has expired. No other home can make a stamp be refused.
+- **Withdrawals.** One that's stored is broadcast once, with its lifetime still 0, however late it comes. One that's outdated, or whose stamp is refused, makes no frame and doesn't end the match. None ever answers a search.
+- **Searches.** A search is answered in the same call, with one frame for each stored match that it asks for and that hasn't expired.
+- **Expiry.** The bridge never advertises a match once the lifetime in its announcement has passed, counting from when the host's bridge heard it. A game's own list can keep it for up to one more lifetime. The rule holds however late or often packets arrive, given that:
+  - the host's home doesn't forge its stamps;
   - the receiver's clock is at most 0.1% slower than the sender's, so it has to run while its machine sleeps, as the example's does;
   - `now` is read after the frame or packet has arrived. If callers bring times out of order, the latest one so far counts;
-  - the stamp comes from a reading that the receiver made since it last started. A fresh `run_id` refuses older ones, except for about one restart in 65,536, where it matches by chance. Restarts are only tested.
-- **Withdrawals.** One that's stored is broadcast once, with its lifetime still 0, however late it comes. One that's outdated or can't be dated makes no frame, and none ever answers a search.
-- **Searches.** A search is answered in the same call, with one frame for each stored match that it asks for and that hasn't expired. That a match stays listed for nearly all of its lifetime, which takes stamps that keep up, is only tested.
+  - the receiver hasn't restarted since the clocks were compared. That a fresh `run_id` refuses older stamps is only tested, and about one restart in 65,536 accepts them by chance.
+- **No echoes.** Every frame that a bridge makes is marked as a bridge's by its hardware address, and a bridge that hears such a frame sends nothing. A packet from a tunnel causes no other packet but a clock reading for its sender. So a tunneled broadcast is never tunneled again.
+- **ARP.** A request is answered only if it's for an alias that's in use.
 - **Strangers.** Nothing is sent to a home that isn't a peer, such as one that's been removed, and a packet from one changes nothing.
 - **No crashes.** No frame, packet or setting can make a bridge panic, short of running out of memory.
 
-The proofs see what goes through `send_frame` and `send_packet`, and test/send_calls.sh checks that nothing else calls `send`. They take a tunnel to deliver its packets intact, from the home that it says.
+These are only tested, and several of the rules above lean on them:
 
-Throttling is only tested, against a plain model, and that includes letting a withdrawal through, and repeats after a home joins. ARP is proved to be answered only for an alias that's in use, and that it's answered at all is tested, as are the tunnel's exact bytes. tests/rough_network.tests checks the rules from end to end, with loss, delay, duplicates, echoes, restarts and homes that leave and come back.
+- **Comparing clocks.** It isn't proved that a bridge learns its peers' clocks, or that an honest stamp is accepted. So it's only tested that matches and withdrawals reach other homes at all, and that a match stays listed for nearly all of its lifetime. REVIEWS.md has a case where this fails: a clock reading that arrives late can lose a withdrawal.
+- **Throttling.** Which broadcasts are held back is tested against a plain model. That includes letting a withdrawal through, and repeats after a home joins.
+- **Frames and packets.** Tests cover the IP and UDP checksums, both read and written, that a good frame is recognized as UDP, that ARP is answered at all, and the tunnel's exact bytes.
+- **Addresses in text.** Tests cover which addresses the text in `Settings` and `extend_pool` stands for.
+
+tests/rough_network.tests checks the rules from end to end, with loss, delay, duplicates, echoes, restarts and homes that leave and come back.
+
+The claims are under `Bridge`, at the top of `from_lan` and `from_tunnel`, and in peers.stet and pool.stet, in words that rules.stet defines. They see what goes through `send_frame` and `send_packet`, and test/send_calls.sh checks that nothing else calls `send`.
 
 ## Speed
 On one core, a small frame takes about 60 ns in either direction, a full-sized one 165 ns, and each answer to a search 25 ns. A frame from a machine above the pool takes about 7 ns more, since its address has to be remembered. To measure the others with 16 players in each home:
