@@ -31,3 +31,36 @@ These follow README.md and NOTES.md, but could hurt a player. I saw each one.
 3. **A stranger can use up a friend's share.** My share is 4, and my only peer is Ann's home. Ann has also invited home 3, and her roster seats her and three of its players. All four are charged to her home, so her housemate Bob is `over_share` for good, unless I restart with a larger share.
 4. **One home can send a withdrawal that names another home's host.** Home 3's withdrawal with Ann in its HOST field is broadcast here, from the sender's own alias. My bridge still lists Ann's match, but a game that goes by that field would drop it until it next hears of it.
 5. **A short-lived match flickers over a slow tunnel, with no loss.** At 600 ms each way, 20% of searches miss a match with a lifetime of 2. With a lifetime of 3, 10% do if the host announces every 999 ms, and none if it's every 1,000. None missed at 300 ms, or with a lifetime of 4 or more.
+
+## 2027-01-08, at 302c760
+This review looked where the one above didn't. I used tests, and a separate program that adds the package and restarts from a saved file. None of them is committed. I tried:
+- restarts with a changed network or first alias, or with part of the save missing;
+- clocks from 3% slow to 8.3% fast, clocks that tick as seldom as once a second, and tunnels that lose 1% or 5% of packets;
+- 300 runs of three homes with restarts, removals and returns, hours of silence, clocks within 0.1% of each other, and tunnels that delay packets but keep their order. Each time that things calmed down, every match was listed within 6 s and stayed listed, and every withdrawal ended its match;
+- allowances of 1 to 65,535 broadcasts a second, and bursts of changes;
+- a flood from a peer, ARP probes, tagged frames, and a repeater that changes hardware addresses.
+
+I found one bug.
+
+### Bug: when a home changes the size of its network, its players' aliases change, and the old ones stand for other machines
+**Input.** Homes 1 and 2 are peers on 192.168.1.0/24, with the pools .200 to .250, as in `Homes.pair()`. Ann is 192.168.1.10 in home 1, and I'm .5 in home 2. Packets arrive at once.
+1. Ann's presence reaches me from .200.
+2. Her home widens its network to make room for more machines. Its bridge restarts from all that it saved, with `network: "192.168.0.0/23"`. Its home id and pool are the same, and Ann is still 192.168.1.10. My bridge keeps running.
+3. Ann sends her presence again.
+4. I send a chat line to .200.
+5. Bob, who is new in her home at 192.168.0.10, sends his presence.
+
+**The right answer.** Ann's presence arrives from .200, my line reaches her, and Bob gets .201. SPEC.md gives every remote player "one stable alias". NOTES.md says that it "never changes, through clashes and restarts", and that "a player is a home and an address", and Ann has changed neither. Nothing says that a home's `network` has to stay the same, and the restart is accepted.
+
+**What it did.** Ann's presence arrives from .201. My line is `delivered` to 192.168.0.10, and Bob's presence arrives from .200, so he has her alias and gets what's meant for her. No outcome warns of it. Ann is also charged for twice: if my share is 1, step 3 is `dropped(over_share(…))`, while Bob gets in.
+
+Narrowing 192.168.0.0/16 to 192.168.1.0/24 moves her to .201 too, and then my line to .200 is `dropped(unknown_player(…))` in her home.
+
+### More gaps for the owner to decide
+These follow README.md and NOTES.md, or lie outside what they promise, but could hurt a player. I saw each one.
+1. **A restart with a lower first alias is accepted, and moves every alias.** That's the obvious thing to try once a pool has reached .254. With Ann at .200 and Bob at .201, a restart from the save with .199 as the first alias puts Ann at .199 and Bob at .200, and my line for Ann goes to Bob. README.md names this only as a condition of a proof. A save that lacks `passed_over` is accepted too: Ann got the television's address, and Bob got hers.
+2. **A stranger can flood my network, whatever my share.** Only the sender's bridge throttles. With a share of 1, all 100,000 copies of a chat line that a peer sent in one instant were broadcast in my home.
+3. **A clock that's too fast loses withdrawals, even while its matches stay listed.** I opened and withdrew 100 matches at each setting. At 0.2% fast, 45 withdrawals were refused with an instant tunnel, and 3 at 40 ms each way. At 8.3% and 40 ms, all 100 were. At 3% and 10 ms, no match was ever found. The host's bridge reports `tunneled` throughout. Clocks that keep good time but tick only every 4 ms or more also had a few announcements refused.
+4. **An announcement that shortens a match's life can be throttled.** Ann, with a lifetime of 255, changes her title 12 times at once, announces a lifetime of 1 and stops. That last one is `throttled`, and my search 250 s later still finds the match.
+5. **A second bridge behind a repeater tunnels a broadcast again.** If a repeater puts its own hardware address on a frame that one bridge has delivered, a bridge on that network with another pool takes the alias for a local player. With just one bridge there's no echo, but the frame is reported as `sender_in_pool`, which is a false warning.
+6. **A frame with an 802.1Q priority tag is `ignored`,** so a machine that tags its frames can't play, and the caller isn't told why.
