@@ -139,6 +139,28 @@ spec fn asks_for_alias(book: AddressBook, frame: [u8]) -> Bool {
   frames.parse(frame) is :arp_request(request) and book.remote_player_at(request.wanted) is not none
 }
 
+// Say that a start from a save has been accepted, whatever its other settings were.
+pub proof fn a_start_from_a_save_swaps_nobody(
+  before: Bridge,
+  settings: Settings,
+  now: MonotonicTime,
+  after: Bridge,
+) {
+  require settings.remote_players == before.remote_players()
+  require identical(Bridge(settings, now), after) catch _ { false }
+
+  claim every guest in before.remote_players() {
+    after.address_of(guest) == before.address_of(guest)
+  }
+
+  // Other homes keep their aliases by `Player`, so each of mine has to stand for the same machine.
+  claim after.book.home == before.book.home
+  claim every host: HostNumber {
+    mine = Player { home: before.book.home, host }
+    if before.address_of(mine) is some(was) and after.address_of(mine) is some(ip) { ip == was }
+  }
+}
+
 // Say that a bridge has restarted with the same home and first alias, from what README.md says to
 // save. The pool may have been extended, before that was saved or since.
 pub proof fn a_restart_keeps_every_alias(
