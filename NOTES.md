@@ -15,6 +15,7 @@
 9. Once I remove a home, nothing passes between us until I add it again, and even then I'm never shown its earlier announcements.
 10. Whatever a home sends, it never takes more of my aliases than its share, through leaving, joining and restarts, however large my pool grows.
 11. Adding or removing one home never disturbs another's matches or messages.
+12. A start from a save that has a `layout` moves no saved alias, and none that my players have in other homes, or else it's refused.
 
 ## Other rules
 - Every remote player gets an alias, even one whose address clashes with nobody's.
@@ -29,6 +30,7 @@
 - A message's sender is considered first, and then those it names, each once. The first who doesn't fit gives the outcome: `pool_full` if no address is left for them, and otherwise `over_share`. An impossible address is reported in its turn, and `outdated` only if everyone fits.
 - Each alias is charged for good to the home whose packet brought the player in, wherever that player lives. If a restart lowers the share below a home's charge, everyone keeps their alias.
 - Saved charges are refused unless there's one for each saved player, and none is to this home. If none were saved, each player is charged to their own home.
+- A changed home id, network or first alias is reported before any other fault in the settings, unless its text can't be read.
 - A message is dropped if it names an address that's neither 0.0.0.0, a possible local machine's nor an alias in use.
 - Only the game's unfragmented UDP crosses. A message of an unknown kind crosses unchanged.
 - A search never crosses, and an announcement crosses only as a broadcast. Each host has one match, which its newest announcement describes.

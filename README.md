@@ -68,8 +68,10 @@ fn main() {
 - Extend the pool only over addresses that no real machine uses. One that the bridge has heard there since it started is passed over, but like any machine in the pool, it can't play until it moves.
 - Give `from_lan` all the frames that you hear, and not only the game's. That's how a bridge finds real machines in its pool or above it, and passes over their addresses. A frame from one in the pool is `dropped(sender_in_pool(address))`, so that you can warn the user, unless it's an ARP request for an alias, which is answered as usual.
 - A machine that has been silent can't be known, so keep the pool out of the router's range all the same. If its address is an alias by the time it's heard, the player keeps it, and the bridge goes on answering ARP for it.
-- To keep aliases and charges through a restart, save `bridge.remote_players()`, `bridge.passed_over()` and `bridge.charged_to()` together whenever a call makes the first grow, before you send that call's frames, and pass all three back in `Settings`.
-- What an older version saved gives the same aliases, with each player charged to their own home. But a program has to save all three from then on. Without `passed_over`, aliases move once an address has been passed over. Without `charged_to`, a home that names other homes' players gets its share back at each restart.
+- To keep aliases and charges through a restart, save `bridge.remote_players()`, `bridge.passed_over()`, `bridge.charged_to()` and `bridge.layout()` together, and pass all four back in `Settings`. Save as soon as the bridge has started, and again whenever a call makes the first grow, before you send that call's frames.
+- A start from a save is refused if the home id, the network's first address or the first alias has changed, since that would swap players here or in other homes. The `BadSettings` gives the first of those that differs, and its saved value. It's also refused, as `changed_aliases`, if the saved players or passed-over addresses aren't those that gave the saved aliases. The other settings may change, and so may the network's size.
+- **A start with no save, or from an older version's, which has no `layout`, can't be checked.** It's accepted even if it swaps players, so keep those three settings as they were, and save all four values from then on. An older save gives the same aliases, and if it has no `charged_to`, each player is charged to their own home. So without that, a home that names other homes' players gets its share back at each restart.
+- **If your network's first address really must change,** join as a new home. Close the games in your home, start with no save and a home id that your group has never used, and have the other homes remove your old id and add the new one. Your players get new aliases there, and their old ones stay taken. To change only the first alias, close your games and start with no save and the same id. Either way, your guests get new aliases, and every home's charge starts again at 0.
 - After a restart the peers are those in `Settings`. So save `bridge.peers()` after each change, or a home that you removed will be back.
 
 settings.stet has the other settings. The game's format is at the top of game.stet, and the tunnel's at the top of core/tunnel.stet.
@@ -78,7 +80,7 @@ settings.stet has the other settings. The game's format is at the top of game.st
 These hold for any frame or packet, so long as each tunnel delivers its packets intact, from the home that it says.
 
 - **Aliases.** No call changes an alias, and no two players share an address. Every alias is in the pool, and no local player is. A local player keeps their address unless the pool is extended over it.
-- **Restarts.** A restart from what you saved keeps every alias and every charge, if the home and the first alias are the same. The last alias and the share may differ. That the restart is accepted, and that it's enough to save when the list of players grows, are only tested.
+- **Restarts.** A start with a saved `layout` is refused unless every saved guest keeps their alias, and each of your players is the same player to other homes. That's checked on every such start. A restart from all that you saved keeps every alias and every charge, and so does one without `layout`, if the home and the first alias are the same. The last alias and the share may differ. That the restart is accepted, which reason a refusal gives, and that it's enough to save when the list of players grows, are only tested.
 - **Shares.** A message that's dropped takes no alias. Any other takes one for each newcomer who speaks or is named in it, and they're all charged to the home that sent it. No call lowers a home's charge, or raises it above the share. A message that would otherwise be accepted is refused as `pool_full` or `over_share` exactly when a newcomer doesn't fit, and names the first. Which fault is reported when there are several is only tested.
 - **Extending the pool.** A new last alias is accepted exactly when it's a host address of the network that's above the present one. A refusal gives its reason and changes nothing. Otherwise only the pool's end moves, and each added address can be given out unless a real machine has been heard there. Aliases, charges, the share, peers, matches, clocks and throttling stay as they were.
 - **Joining and leaving.** Adding a home sends it a clock reading and a request for its own, and nothing else. Removing one forgets its matches, and only peers' matches are ever stored. Neither changes an alias or a charge, or disturbs another home's announcements. Once a home is added, its earlier announcements are never advertised, on the terms under Expiry. That they're reported as `unknown_clock` is only tested.

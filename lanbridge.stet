@@ -135,6 +135,7 @@ pub fn Bridge.new(settings: Settings, now: MonotonicTime) -> Bridge fails BadSet
     }
   }
 
+  claim if succeeds and settings.layout is some(saved) { result.layout() == saved }
   claim if succeeds { result.listings.is_empty() and result.peer_clocks.is_empty() }
   claim if succeeds {
     result.clock.started == now and every peer: HomeId {
@@ -142,6 +143,8 @@ pub fn Bridge.new(settings: Settings, now: MonotonicTime) -> Bridge fails BadSet
     }
   }
 
+  // This comes first, since a change can make other settings look wrong too.
+  if settings.layout is some(saved) { settings.check_unchanged(saved) }
   Bridge {
     peers: settings.peers,
     is_peer: settings.peer_table(),
@@ -164,6 +167,16 @@ pub fn Bridge.passed_over(self) -> List<Ip> { @book.passed_over() }
 
 // The home that's charged for each of `remote_players`. Save this with them too.
 pub fn Bridge.charged_to(self) -> [HomeId] { @book.charged_to }
+
+// What the next start is checked against. Save this with them too, even if there's no player yet.
+pub fn Bridge.layout(self) -> Layout {
+  Layout {
+    home: @book.home,
+    network: Ip(@book.network.base),
+    first_alias: Ip(@book.network.first_alias),
+    aliases: @book.aliases(),
+  }
+}
 
 // How many aliases a home's packets have taken, whether or not it's still a peer.
 pub fn Bridge.charge_of(self, home: HomeId) -> Size {

@@ -139,14 +139,14 @@ spec fn asks_for_alias(book: AddressBook, frame: [u8]) -> Bool {
   frames.parse(frame) is :arp_request(request) and book.remote_player_at(request.wanted) is not none
 }
 
-// Say that a start from a save has been accepted, whatever its other settings were.
+// Say that a start with a saved layout has been accepted, whatever its other settings were.
 pub proof fn a_start_from_a_save_swaps_nobody(
   before: Bridge,
   settings: Settings,
   now: MonotonicTime,
   after: Bridge,
 ) {
-  require settings.remote_players == before.remote_players()
+  require settings.layout == before.layout()
   require identical(Bridge(settings, now), after) catch _ { false }
 
   claim every guest in before.remote_players() {

@@ -34,6 +34,10 @@ pub data Settings {
   // each player is charged to their own home.
   charged_to: List<HomeId> = [],
 
+  // What `Bridge.layout` returned with them. Older versions saved none, and without it a start that
+  // would swap players can't be refused.
+  layout: Layout? = none,
+
   // A broadcast that repeats its sender's last one of that kind crosses only this often.
   repeat_interval: Duration = 2s,
 
@@ -42,7 +46,20 @@ pub data Settings {
   broadcasts_per_second: u16 = 10,
 }
 
-pub type BadSettings = network | alias_pool | peer(HomeId) | remote_player(Player) | charges
+// What a restart mustn't change. Other homes know a player by their home's id, and by how far their
+// address is from `network`, which is the network's first address.
+pub data Layout { home: HomeId, network: Ip, first_alias: Ip, aliases: List<(Player, Ip)> }
+
+pub type BadSettings =
+  | network
+  | alias_pool
+  | peer(HomeId)
+  | remote_player(Player)
+  | charges
+  | changed_home(HomeId)  // This and the next two hold the saved value.
+  | changed_network(Ip)
+  | changed_first_alias(Ip)
+  | changed_aliases
 
 pub BadSettings is Shown {
   fn text(self) -> Text {
@@ -52,13 +69,29 @@ pub BadSettings is Shown {
       :peer(home) => "peer {home} is this home, or is listed twice"
       :remote_player(player) => "{player} is local, is listed twice or doesn't fit in the pool"
       :charges => "each saved player has to be charged to one home, and not to this one"
+      :changed_home(saved) => "the home id has to be {saved}, as it was in the save"
+      :changed_network(saved) => "the network has to start at {saved}, as it did in the save"
+      :changed_first_alias(saved) => "the first alias has to be {saved}, as it was in the save"
+      :changed_aliases => "the saved players and passed-over addresses don't give the saved aliases"
     }
   }
 }
 
-fn Settings.parsed_network(self) -> Network {
+fn Settings.network_ends(self) -> (u32, u32) {
   net = addr.parse_net(@network) else fail BadSettings.network
   (:v4(base), :v4(broadcast)) = (net.first, net.last()) else fail BadSettings.network
+  (base, broadcast)
+}
+
+fn Settings.check_unchanged(self, saved: Layout) {
+  if @home != saved.home { fail BadSettings.changed_home(saved.home) }
+  if Ip(@network_ends().0) != saved.network { fail BadSettings.changed_network(saved.network) }
+  first_alias = Ip.parse(@first_alias) else fail BadSettings.alias_pool
+  if first_alias != saved.first_alias { fail BadSettings.changed_first_alias(saved.first_alias) }
+}
+
+fn Settings.parsed_network(self) -> Network {
+  (base, broadcast) = @network_ends()
   if Int(broadcast) - base >= 1 << 24 { fail BadSettings.network }
 
   first_alias = u32(Ip.parse(@first_alias) else fail BadSettings.alias_pool)
@@ -78,6 +111,7 @@ fn Settings.address_book(self) -> AddressBook {
   }
 
   claim if succeeds { result.charged_to == @payers() }
+  claim if succeeds and @layout is some(saved) { result.aliases() == saved.aliases }
 
   payers = @payers()
   var book = AddressBook(@home, @parsed_network())
@@ -93,6 +127,7 @@ fn Settings.address_book(self) -> AddressBook {
     }
   }
 
+  if @layout is some(saved) and book.aliases() != saved.aliases { fail BadSettings.changed_aliases }
   book
 }
 

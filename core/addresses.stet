@@ -108,6 +108,15 @@ pub fn AddressBook.player_at(self, ip: Ip) -> Player? {
   Player { home: @home, host }
 }
 
+pub fn AddressBook.aliases(self) -> List<(Player, Ip)> {
+  claim result.size == @remote_players.size
+  claim every at, player in @remote_players {
+    result[at].0 == player and @address_of(player) == result[at].1
+  }
+
+  @remote_players.map(player => (player, Ip(@network.first_alias + @slots[player])))
+}
+
 // The occupied addresses that are below some alias. Only a new alias can add to them.
 pub fn AddressBook.passed_over(self) -> List<Ip> {
   claim every ip: Ip { result.has(ip) == @has_passed_over(ip) }

@@ -103,15 +103,20 @@ pub fn Homes.restart(edit self, changed: Settings) {
   @bridges[changed.home] = Bridge(changed, @now)
 }
 
-// Restarts a bridge from what README.md says to save.
-pub fn Homes.save_and_restart(edit self, changed: Settings) {
-  bridge = @bridges[changed.home]
-  @restart(Settings {
+// Adds what README.md says to save of a home's bridge to some settings.
+pub fn Homes.with_save(self, home: HomeId, changed: Settings) -> Settings {
+  bridge = @bridges[home]
+  Settings {
     ..changed,
     remote_players: bridge.remote_players(),
     passed_over: bridge.passed_over(),
     charged_to: bridge.charged_to(),
-  })
+    layout: bridge.layout(),
+  }
+}
+
+pub fn Homes.save_and_restart(edit self, changed: Settings) {
+  @restart(@with_save(changed.home, changed))
 }
 
 pub fn Homes.hear(edit self, home: HomeId, frame: [u8]) -> Sent {

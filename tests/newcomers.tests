@@ -222,6 +222,7 @@ test "shares agree with a plain model, through leaving, joining, extensions and 
   var ledger = Ledger { last: each(u8(211), u8(201)), share: shares[rng.below(5)] }
   var saved = Settings { ..trio_settings(2), last_alias: "{ip(ledger.last)}", share: ledger.share }
   homes.restart(saved)
+  saved = homes.with_save(2, saved)
   for _ in 0..60 {
     homes.now += 1s
     speaker = Player { home: [u8(1), 3][rng.below(2)], host: u32(10 + rng.below(5)) }
@@ -271,9 +272,7 @@ test "shares agree with a plain model, through leaving, joining, extensions and 
 
     // This saves no more often than README.md says to.
     if bridge.remote_players().size > saved.remote_players.size {
-      saved.remote_players = bridge.remote_players()
-      saved.passed_over = bridge.passed_over()
-      saved.charged_to = bridge.charged_to()
+      saved = homes.with_save(2, saved)
     }
   }
 }
