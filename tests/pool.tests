@@ -103,6 +103,25 @@ test "a last alias that makes no sense is refused with the reason, and changes n
 expect "{BadLastAlias.not_above_the_pool(ip(99))}"
   == "192.168.1.99 isn't above the present last alias"
 
+test "an extension can't cut off one of my own players" {
+  var homes = homes_with()
+  expect greet(edit homes, ann) == greeting_from(100)
+  for host in [u8(107), 105] { _ = homes.carry(2, broadcast(machine(host), presence(host))) }
+  _ = homes.hear(2, arp_request(machine(102), 1))
+  for last in [u8(110), 105] { expect refusal_of(edit homes, "{ip(last)}") is not none }
+  expect refusal_of(edit homes, "{ip(255)}") == :not_a_host_address(ip(255))
+
+  // He's .201 in Ann's home.
+  state = game.message(:state, "full speed")
+  expect homes.hear(2, frame(machine(105), alias(100), state)).outcome == :tunneled
+  expect say(edit homes, ann, game.roster(3, [(ip(201), "racer")]))
+    == delivered(broadcast(alias(100), game.roster(3, [(ip(105), "racer")])))
+
+  extend_to(edit homes, 104)
+  expect greet(edit homes, bob) == greeting_from(101)
+  expect greet(edit homes, cy) == greeting_from(103)
+}
+
 test "matches, clocks and throttling go on as they were" {
   var homes = homes_with()
   announcement = game.announce(ip(10), "Io", 60)
