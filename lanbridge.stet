@@ -106,7 +106,15 @@ pub type Bridge {
 
   claim every pub method except [from_tunnel] { @book.remote_players == (old @book).remote_players }
 
-  // No call changes anybody's address, unless they're local and the pool is extended over it.
+  // No call takes the address of a player who has been heard playing, or forgets that they were.
+  claim every pub method {
+    every host, _ in old @local_macs {
+      player = Player { home: @book.home, host }
+      @local_macs.has(host) and @address_of(player) == (old self).address_of(player)
+    }
+  }
+
+  // No call changes anybody else's address, unless they're local and the pool is extended over it.
   claim every pub method {
     every anyone: Player {
       if (old self).address_of(anyone) is some(ip) {
