@@ -1,8 +1,5 @@
 # Notes
 
-## Open questions
-- **Should extending the pool over one of my own players be refused?** The ticket lists the refusals, and this isn't one, so it's accepted. That address is passed over, as rule 2 demands, but the machine is then in the pool, as it would be after a restart with the new setting. So it can't play until it moves: its frames are `sender_in_pool`, and a message that's for it, or names it, is dropped. A match that it hosts stays listed in other homes until it expires.
-
 ## Rules that always hold
 1. A remote player has one alias in my home, and it never changes, through clashes and restarts, whoever joins or leaves. Extending my pool never moves it, even after a restart with the new setting.
 2. No other player in my home has that address, and nobody is given one that my bridge has heard a real machine use since it started.
@@ -16,15 +13,17 @@
 10. Whatever a home sends, it never takes more of my aliases than its share, through leaving, joining and restarts, however large my pool grows.
 11. Adding or removing one home never disturbs another's matches or messages.
 12. A start from a save that has a `layout` moves no saved alias, and none that my players have in other homes, or else it's refused.
+13. No call takes the address of a player whom my bridge has heard playing since it started.
 
 ## Other rules
 - Every remote player gets an alias, even one whose address clashes with nobody's.
 - Rule 5 is about the game's message. The Ethernet, IP and UDP headers are made afresh in each home, so their TTL, id, type of service and options don't cross.
 - A newcomer, whether speaking or only named, gets the lowest pool address that's neither an alias nor occupied.
-- An address in the pool, or a host address above it, is occupied once it's heard as the sender of an ARP request or reply, or the source of an IPv4 packet whose header is sound, even if the rest is damaged or missing. A frame doesn't count if a bridge's hardware address is its source or its ARP sender. A machine above the pool plays as usual until the pool is extended over it.
+- An address in the pool, or a host address above it, is occupied once it's heard as the sender of an ARP request or reply, or the source of an IPv4 packet whose header is sound, even if the rest is damaged or missing. A frame doesn't count if a bridge's hardware address is its source or its ARP sender. A machine above the pool plays as usual.
 - An occupied address below some alias has been passed over, and is never given out. A restart forgets the others, even if they made the pool full.
 - An alias is never given back, and a player is a home and an address, so one whose address changes takes another. A pool can fill over months, or, if no share is set, from one hostile packet. Once it's full, any message that's from a new player, or names one, is dropped, until the pool is extended.
-- A new last alias is refused if it isn't an IPv4 address, then if it isn't a host address of my network, and then if it isn't above the present one. The first of those is the reason given.
+- A new last alias is refused if it isn't an IPv4 address, then if it isn't a host address of my network, then if it isn't above the present one, and then if it would cover a player who has been heard playing. The first of those is the reason given.
+- A player has been heard playing once an undamaged game message has come from their address, as a broadcast or to an alias that's in use, even if it's a search, or is then throttled or dropped. Being named in a message doesn't count, and nor does a message to another local machine.
 - Extending the pool rewrites no stored announcement, even one that names a local address that the pool now covers.
 - A message gets all the aliases that it needs, or none, and one that's dropped for any reason takes none. An announcement that expired in the tunnel is `noted`, not dropped, so it does take them.
 - A message's sender is considered first, and then those it names, each once. The first who doesn't fit gives the outcome: `pool_full` if no address is left for them, and otherwise `over_share`. An impossible address is reported in its turn, and `outdated` only if everyone fits.

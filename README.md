@@ -65,7 +65,8 @@ fn main() {
 - Set `share` in `Settings` before you invite a stranger. It's the most aliases that any one home can be charged for, and with 0 nobody new gets in. Each alias is charged for good to the home whose packet brought the player in, wherever they live, and `bridge.charge_of(home)` counts them. A message that needs more is `dropped(over_share(player))` and takes none, while the home's other messages still arrive.
 - Aliases are never given back, so a pool fills up. `bridge.extend_pool("192.168.1.254")` gives it a new last alias, and sends nothing. The other homes needn't do anything, and a player who was dropped as `pool_full` is considered afresh at their next message. Text that isn't a host address of your network, above the present last alias, fails with a `BadLastAlias` and changes nothing.
 - **After extending, put the new last alias in `Settings` for the next start.** It isn't in what you save, and a start with the old one is refused if the saved players don't fit.
-- Extend the pool only over addresses that no real machine uses. One that the bridge has heard there since it started is passed over, but like any machine in the pool, it can't play until it moves.
+- An extension is also refused, as `covers_a_player(address)`, if it would cover an address from which a game message has been broadcast or sent to an alias since the bridge started. It names the lowest, and changes nothing. Extend to just below that address, if that leaves room. Otherwise move that machine outside the range that you want, and restart from your save with the new last alias, since a running bridge never forgets a player. A machine that moves gets a new alias in other homes.
+- Extend the pool only over addresses that no real machine uses. Any other that the bridge has heard there since it started is passed over, but like any machine in the pool, it can't play until it moves.
 - Give `from_lan` all the frames that you hear, and not only the game's. That's how a bridge finds real machines in its pool or above it, and passes over their addresses. A frame from one in the pool is `dropped(sender_in_pool(address))`, so that you can warn the user, unless it's an ARP request for an alias, which is answered as usual.
 - A machine that has been silent can't be known, so keep the pool out of the router's range all the same. If its address is an alias by the time it's heard, the player keeps it, and the bridge goes on answering ARP for it.
 - To keep aliases and charges through a restart, save `bridge.remote_players()`, `bridge.passed_over()`, `bridge.charged_to()` and `bridge.layout()` together, and pass all four back in `Settings`. Save as soon as the bridge has started, and again whenever a call makes the first grow, before you send that call's frames.
@@ -79,10 +80,10 @@ settings.stet has the other settings. The game's format is at the top of game.st
 ## What's proved
 These hold for any frame or packet, so long as each tunnel delivers its packets intact, from the home that it says.
 
-- **Aliases.** No call changes an alias, and no two players share an address. Every alias is in the pool, and no local player is. A local player keeps their address unless the pool is extended over it.
+- **Aliases.** No call changes an alias, and no two players share an address. Every alias is in the pool, and no local player is. No call takes the address of a local player whom the bridge has heard playing. Any other local machine keeps its address unless the pool is extended over it.
 - **Restarts.** A start with a saved `layout` is refused unless every saved guest keeps their alias, and each of your players is the same player to other homes. That's checked on every such start. A restart from all that you saved keeps every alias and every charge, and so does one without `layout`, if the home and the first alias are the same. The last alias and the share may differ. That the restart is accepted, which reason a refusal gives, and that it's enough to save when the list of players grows, are only tested.
 - **Shares.** A message that's dropped takes no alias. Any other takes one for each newcomer who speaks or is named in it, and they're all charged to the home that sent it. No call lowers a home's charge, or raises it above the share. A message that would otherwise be accepted is refused as `pool_full` or `over_share` exactly when a newcomer doesn't fit, and names the first. Which fault is reported when there are several is only tested.
-- **Extending the pool.** A new last alias is accepted exactly when it's a host address of the network that's above the present one. A refusal gives its reason and changes nothing. Otherwise only the pool's end moves, and each added address can be given out unless a real machine has been heard there. Aliases, charges, the share, peers, matches, clocks and throttling stay as they were.
+- **Extending the pool.** A new last alias is accepted exactly when it's a host address of the network that's above the present one, and covers nobody who has been heard playing. A refusal gives its reason, with the lowest such player, and changes nothing. Otherwise only the pool's end moves, and each added address can be given out unless a real machine has been heard there. Aliases, charges, the share, peers, matches, clocks and throttling stay as they were.
 - **Joining and leaving.** Adding a home sends it a clock reading and a request for its own, and nothing else. Removing one forgets its matches, and only peers' matches are ever stored. Neither changes an alias or a charge, or disturbs another home's announcements. Once a home is added, its earlier announcements are never advertised, on the terms under Expiry. That they're reported as `unknown_clock` is only tested.
 - **Real machines.** Nobody is given an address at which the bridge has heard a real machine since it started, even before the pool reached that far, or that it passed over before a restart. No other pool address is skipped. If that machine is in the pool, its frame is reported as `sender_in_pool`, unless it's an ARP request for an alias. That no other frame is so reported is only tested.
 - **Messages arrive as they were sent.** A delivered message has its sender's size and bytes, apart from its CRC, which is right, and its declared addresses. Each of those, and the frame's source and destination, names the player that the sender meant. The frame goes to the machine that the bridge last heard playing at that address, or to all if there's none yet.

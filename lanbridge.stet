@@ -54,7 +54,7 @@ pub type Bridge {
   is_peer: [Bool; 256],
   book: AddressBook,
   share: Size?,
-  local_macs: Map<HostNumber, Mac> = Map(),
+  local_macs: Map<HostNumber, Mac> = Map(),  // The keys are the players who've been heard playing.
   throttle: Throttle,
   clock: clocks.OwnClock,
   peer_clocks: Map<HomeId, PeerClock> = Map(),
@@ -65,6 +65,7 @@ pub type Bridge {
 }
   claim every home: HomeId { @is_peer[home] == @peers.has(home) }
   claim not @peers.has(@book.home)
+  claim every host, _ in @local_macs { @book.network.address_of(host) is not none }
 
   // Only a peer's matches are listed, so no search finds those of a home that has left.
   claim every host, _ in @listings {

@@ -139,6 +139,22 @@ spec fn asks_for_alias(book: AddressBook, frame: [u8]) -> Bool {
   frames.parse(frame) is :arp_request(request) and book.remote_player_at(request.wanted) is not none
 }
 
+// Whether extending the pool to `last_alias` would add a local host's address to it.
+spec fn is_added(network: Network, last_alias: Ip, host: HostNumber) -> Bool {
+  network.last_alias < network.base + host <= u32(last_alias)
+}
+
+// Whether `ip` is the lowest address that would be added, of those where a player has been heard.
+spec fn is_lowest_added(bridge: Bridge, last_alias: Ip, ip: Ip) -> Bool {
+  network = bridge.book.network
+  network.host_at(ip) is some(lowest)
+    and bridge.local_macs.has(lowest)
+    and is_added(network, last_alias, lowest)
+    and every host, _ in bridge.local_macs {
+      if is_added(network, last_alias, host) { lowest <= host }
+    }
+}
+
 // Say that a start with a saved layout has been accepted, whatever its other settings were.
 pub proof fn a_start_from_a_save_swaps_nobody(
   before: Bridge,

@@ -1,6 +1,6 @@
 // Three homes that all use 192.168.1.0/24, and a way to pass packets between them by hand.
 
-import lanbridge { Bridge, HomeId, Outcome, Route, Settings }
+import lanbridge { BadLastAlias, Bridge, HomeId, Outcome, Route, Settings }
 import ../frames { Ip, Station }
 import ../game
 
@@ -117,6 +117,12 @@ pub fn Homes.with_save(self, home: HomeId, changed: Settings) -> Settings {
 
 pub fn Homes.save_and_restart(edit self, changed: Settings) {
   @restart(@with_save(changed.home, changed))
+}
+
+// Returns the reason if it's refused.
+pub fn Homes.extend_pool(edit self, home: HomeId, last: u8) -> BadLastAlias? {
+  @bridges[home].extend_pool("{ip(last)}") catch reason { return reason }
+  none
 }
 
 pub fn Homes.hear(edit self, home: HomeId, frame: [u8]) -> Sent {

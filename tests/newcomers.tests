@@ -1,11 +1,13 @@
 // Who gets an alias in home 2. Ann (.10), Bob (.11) and Cy (.12) are in home 1, and Dee (.10) is in
 // home 3.
 
-import lanbridge { HomeId, Player, Problem, Settings }
+import lanbridge { BadLastAlias, HomeId, Player, Problem, Settings }
 import random
 import ../frames { Ip }
 import ../game
-import ./helpers { Homes, Packet, Sent, alias, broadcast, delivered, ip, machine, trio_settings }
+import ./helpers {
+  Homes, Packet, Sent, alias, arp_request, broadcast, delivered, ip, machine, trio_settings,
+}
 
 const ann: Player = Player { home: 1, host: 10 }
 const bob: Player = Player { home: 1, host: 11 }
@@ -182,6 +184,7 @@ data Ledger {
   aliases: Map<Player, u8> = Map(),
   payers: List<HomeId> = [],
   occupied: Set<u8> = Set(),
+  playing: Set<u8> = Set(),
 }
 
 fn Ledger.charge_of(self, home: HomeId) -> Size { @payers.count(payer => payer == home) }
@@ -233,10 +236,14 @@ test "shares agree with a plain model, through leaving, joining, extensions and 
         homes.restart(Settings { ..saved, share: ledger.share })
         highest = ledger.aliases.values().max() else 0
         ledger.occupied.retain(passed => passed < highest)
+        ledger.playing = Set()
       }
       1 => {
         host = u8(200 + rng.below(12))
-        _ = homes.hear(2, broadcast(machine(host), game.search()))
+        is_player = rng.below(2) == 0
+        search = broadcast(machine(host), game.search())
+        _ = homes.hear(2, if is_player { search } else { arp_request(machine(host), 1) })
+        if is_player { ledger.playing.add(host) }
         ledger.occupied.add(host)
       }
       2 if is_peer => homes.bridges[2].remove_peer(speaker.home)
@@ -248,9 +255,14 @@ test "shares agree with a plain model, through leaving, joining, extensions and 
         expect homes.receive(packet).outcome == (problem.map(dropped) else delivered([])).outcome
       }
       7 if ledger.last < 211 => {
-        ledger.last = min(ledger.last + u8(1 + rng.below(4)), 211)
-        saved.last_alias = "{ip(ledger.last)}"
-        homes.bridges[2].extend_pool(saved.last_alias)
+        last = min(ledger.last + u8(1 + rng.below(4)), 211)
+        lowest = ledger.playing.keys().filter(host => ledger.last < host <= last).min()
+        expect homes.extend_pool(2, last)
+          == lowest.map(host => BadLastAlias.covers_a_player(ip(host)))
+        if lowest is none {
+          ledger.last = last
+          saved.last_alias = "{ip(last)}"
+        }
       }
       else => {
         named = List.filled_by(rng.below(5), _ => anyone(edit rng))

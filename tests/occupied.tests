@@ -5,7 +5,7 @@ import random { Rng }
 import ../frames { Ip, Station }
 import ../game
 import ./helpers {
-  Homes, Sent, alias, arp, arp_request, broadcast, delivered, ethernet, frame, ip, machine,
+  Homes, Packet, Sent, alias, arp, arp_request, broadcast, delivered, ethernet, frame, ip, machine,
   pair_settings,
 }
 
@@ -177,7 +177,7 @@ test "a machine at the network's last address is remembered too" {
   expect greet(edit homes, bob) == turned_away(bob)
 }
 
-test "a local player plays until the pool is extended over them, and nobody gets their address" {
+test "a local player above the pool plays on, since the pool can't be extended over them" {
   var homes = with_a_full_pool()
   state = game.message(:state, "full speed")
   mine = frame(machine(201), alias(200), state)
@@ -185,11 +185,22 @@ test "a local player plays until the pool is extended over them, and nobody gets
   expect homes.carry(2, mine) == [delivered(frame(alias(200), machine(ann), state))]
   expect homes.carry(1, reply) == [delivered(frame(alias(200), machine(201), state))]
 
+  expect homes.bridges[2].extend_pool("{ip(202)}") fails :covers_a_player(_)
+  expect greet(edit homes, bob) == turned_away(bob)
+  expect homes.carry(2, mine) == [delivered(frame(alias(200), machine(ann), state))]
+  expect homes.carry(1, reply) == [delivered(frame(alias(200), machine(201), state))]
+}
+
+test "a machine that the pool has been extended over can't start playing" {
+  var homes = with_a_full_pool()
+  _ = homes.hear(2, mdns(machine(201)))
   homes.bridges[2].extend_pool("{ip(202)}")
   expect greet(edit homes, bob) == greeting_from(202)
-  expect homes.hear(2, mine) == clash(201)
-  expect homes.carry(1, reply)
-    == [Sent { outcome: :dropped(:unknown_player(Player { home: 2, host: 201 })) }]
+
+  state = game.message(:state, "full speed")
+  expect homes.hear(2, frame(machine(201), alias(200), state)) == clash(201)
+  expect homes.receive(Packet { from: 1, to: 2, bytes: concat([[ann, 201], state]) })
+    == Sent { outcome: :dropped(:unknown_player(Player { home: 2, host: 201 })) }
 }
 
 // A frame that shows that a machine is using its address.
@@ -229,9 +240,21 @@ fn hearsay(edit rng: Rng, about: Station) -> List<u8> {
 }
 
 // A plain model of a pool from .200 to `last`. Players and addresses are given by their last byte.
-data Pool { last: u8, aliases: Map<u8, u8> = Map(), occupied: Set<u8> = Set() }
+data Pool {
+  last: u8,
+  aliases: Map<u8, u8> = Map(),
+  occupied: Set<u8> = Set(),
+  playing: Set<u8> = Set(),
+}
 
 fn Pool.is_alias(self, host: u8) -> Bool { @aliases.values().has(host) }
+
+// Whether a frame is an undamaged game message, as a broadcast or to an alias.
+fn Pool.is_play(self, heard: [u8]) -> Bool {
+  frames.parse(heard) is :udp(datagram)
+    and game.parse(datagram.payload) is not none
+    and (datagram.to == frames.everyone or @aliases.any((_, host) => ip(host) == datagram.to.ip))
+}
 
 fn Pool.admit(edit self, host: u8) -> u8? {
   if not @aliases.has(host) {
@@ -261,8 +284,9 @@ test "aliases agree with a plain model, through clashes, extensions and restarts
     is_in_pool = 200 <= host <= pool.last
     match rng.below(9) {
       0 => {
-        sent = homes.hear(2, sign_of_life(edit rng, machine(host)))
-        expect (sent == clash(host)) == is_in_pool
+        heard = sign_of_life(edit rng, machine(host))
+        expect (homes.hear(2, heard) == clash(host)) == is_in_pool
+        if pool.is_play(heard) { pool.playing.add(host) }
         pool.occupied.add(host)
       }
       1 => {
@@ -282,11 +306,17 @@ test "aliases agree with a plain model, through clashes, extensions and restarts
         homes.restart(saved)
         highest = pool.aliases.values().max() else 0
         pool.occupied.retain(passed => passed < highest)
+        pool.playing = Set()
       }
       5 if pool.last < 207 => {
-        pool.last = min(pool.last + u8(1 + rng.below(3)), 207)
-        saved.last_alias = "{ip(pool.last)}"
-        homes.bridges[2].extend_pool(saved.last_alias)
+        last = min(pool.last + u8(1 + rng.below(3)), 207)
+        if pool.playing.keys().filter(at => pool.last < at <= last).min() is some(lowest) {
+          expect homes.extend_pool(2, last) == :covers_a_player(ip(lowest))
+        } else {
+          expect homes.extend_pool(2, last) is none
+          pool.last = last
+          saved.last_alias = "{ip(last)}"
+        }
       }
       else => {
         sent = homes.hear(2, hearsay(edit rng, machine(host)))

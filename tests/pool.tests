@@ -108,7 +108,10 @@ test "an extension can't cut off one of my own players" {
   expect greet(edit homes, ann) == greeting_from(100)
   for host in [u8(107), 105] { _ = homes.carry(2, broadcast(machine(host), presence(host))) }
   _ = homes.hear(2, arp_request(machine(102), 1))
-  for last in [u8(110), 105] { expect refusal_of(edit homes, "{ip(last)}") is not none }
+  for last in [u8(110), 105] {
+    expect refusal_of(edit homes, "{ip(last)}") == :covers_a_player(ip(105))
+  }
+
   expect refusal_of(edit homes, "{ip(255)}") == :not_a_host_address(ip(255))
 
   // He's .201 in Ann's home.
@@ -120,6 +123,32 @@ test "an extension can't cut off one of my own players" {
   extend_to(edit homes, 104)
   expect greet(edit homes, bob) == greeting_from(101)
   expect greet(edit homes, cy) == greeting_from(103)
+}
+
+test "any undamaged game message, as a broadcast or to an alias, shows a player" {
+  var homes = homes_with()
+  _ = greet(edit homes, ann)
+  if each(false, true) {
+    for home in [u8(1), 3] { homes.bridges[2].remove_peer(home) }
+  }
+
+  message = each(game.search(), game.announce(ip(102), "Io"), game.presence(Ip(1), "who?"))
+  _ = homes.hear(2, frame(machine(102), each(frames.everyone, alias(100)), message))
+  expect refusal_of(edit homes, "{ip(102)}") == :covers_a_player(ip(102))
+
+  homes.save_and_restart(pool_up_to(101))
+  extend_to(edit homes, 102)
+}
+
+test "a damaged message, a local game or a player below the pool stops no extension" {
+  var homes = homes_with()
+  _ = homes.hear(2, broadcast(machine(99), presence(99)))
+  _ = homes.hear(2, broadcast(machine(102), presence(102) + [0]))
+  _ = homes.hear(2, frame(machine(103), machine(10), presence(103)))
+  extend_to(edit homes, 104)
+  expect greet(edit homes, ann) == greeting_from(100)
+  expect greet(edit homes, bob) == greeting_from(101)
+  expect greet(edit homes, cy) == greeting_from(104)
 }
 
 test "matches, clocks and throttling go on as they were" {
