@@ -2,6 +2,7 @@
 // I'm .5 in home 2.
 
 import lanbridge { HomeId, Outcome, Settings }
+import random { Rng }
 import ../game
 import ./helpers { Homes, Packet, alias, broadcast, frame, ip, machine, pair_settings, start }
 
@@ -89,4 +90,116 @@ test "a reading from before my restart doesn't lose an announcement" {
   expect announce(edit homes, "Titan") == :delivered
   homes.now = start() + 7s
   expect search(edit homes) == [answer("Titan")]
+}
+
+// An evening in which the tunnel keeps every reading that I send, and may deliver it at any time.
+type Evening {
+  rng: Rng,
+  homes: Homes,
+  run_ids: List<u16>,
+  kept: List<Packet> = [],
+  titles: Int = 0,
+}
+
+fn Evening.restart(edit self, home: HomeId, peers: List<HomeId>) {
+  run_id = @run_ids.pop() else panic("there's one for each start")
+  @homes.save_and_restart(Settings { ..pair_settings(home), peers, run_id })
+}
+
+fn Evening.wait(edit self) { @homes.now += [0s, 1ms, 300ms, 5s][@rng.below(4)] }
+
+// Delivers a packet and its reply, and keeps whichever is a reading of mine.
+fn Evening.pass(edit self, packet: Packet) {
+  sent = @homes.receive(packet)
+  if packet.from == 2 and packet.bytes[1] == 1 { @kept.push(packet) }
+  for reply in sent.packets { @pass(reply) }
+}
+
+fn Evening.join(edit self, home: HomeId) {
+  for packet in @homes.add_peer(home, 3 - home) { @pass(packet) }
+}
+
+// Returns whether I can find the new match. My reply is held up unless `is_answered`.
+fn Evening.announce(edit self, is_answered: Bool = true) -> Bool {
+  @titles += 1
+  @homes.now += 1s
+  arrival = post(edit @homes, "{@titles}")
+  if is_answered { @pass(arrival.reply) } else { @kept.push(arrival.reply) }
+  arrival.outcome == :delivered and search(edit @homes) == [answer("{@titles}")]
+}
+
+fn Evening.replay(edit self) {
+  for _ in 0..@rng.below(5) {
+    @wait()
+    if @rng.choice(@kept) is some(reading) { _ = @homes.receive(reading) }
+  }
+}
+
+// Makes my earlier readings useless, and has the clocks compared afresh.
+fn Evening.start_over(edit self) {
+  // Ann's bridge may never hear from a run, until it's over.
+  if @rng.below(3) == 0 {
+    @restart(2, [1])
+    _ = @announce(is_answered: false)
+    @restart(2, [1])
+    _ = @announce()
+    return
+  }
+
+  has_ann_left = @rng.below(2) == 0
+  if has_ann_left { @homes.bridges[1].remove_peer(2) }
+  @wait()
+  match @rng.below(3) {
+    0 => @homes.bridges[2].remove_peer(1)
+    1 => @restart(2, [])
+    else => @restart(2, [1])
+  }
+
+  have_i_left = @homes.bridges[2].peers().is_empty()
+  joiners = [u8(1), 2].filter(home => if home == 1 { has_ann_left } else { have_i_left })
+  for home in if @rng.below(2) == 0 { joiners } else { joiners.reversed() } {
+    @replay()
+    @join(home)
+  }
+
+  if joiners.is_empty() { _ = @announce() }
+}
+
+// A run uses the epochs from its id up, so these are far enough apart that no two share one.
+fn spaced_run_ids(edit rng: Rng) -> List<u16> {
+  var ids = List.filled_by(600, n => u16(2000 + 100 * n))
+  rng.shuffle(edit ids)
+  ids
+}
+
+test "once clocks have been compared afresh, no earlier reading costs an announcement" (seed: u64) {
+  var rng = random.new(seed)
+  run_ids = spaced_run_ids(edit rng)
+  var evening = Evening { rng, homes: Homes.pair(), run_ids }
+
+  // The first answer that Ann's bridge asks for may be held up too.
+  _ = evening.announce(is_answered: evening.rng.below(2) == 0)
+  evening.restart(2, [1])
+  _ = evening.announce()
+  for _ in 0..20 {
+    for _ in 0..1 + evening.rng.below(3) {
+      evening.replay()
+      expect evening.announce(is_answered: evening.rng.below(2) == 0)
+    }
+
+    evening.start_over()
+  }
+}
+
+// Here Ann's bridge restarts too, and run ids and epochs are used again.
+test "a reading that can't be known to be old costs one announcement at most" (seed: u64) {
+  var rng = random.new(seed)
+  run_ids = List.filled_by(100, _ => u16(999 + rng.below(4)))
+  var evening = Evening { rng, homes: Homes.pair(), run_ids }
+  for _ in 0..20 {
+    if evening.rng.below(3) == 0 { evening.restart(1, [2]) } else { evening.start_over() }
+    evening.replay()
+    _ = evening.announce()
+    expect evening.announce()
+  }
 }
