@@ -36,6 +36,8 @@
 - An announcement's lifetime starts when its host's own bridge hears it.
 - An announcement's header gets no more bytes, for a counter or a wider `run_id`. Of two announcements within a few milliseconds, the one that ends sooner may win. So a match that's withdrawn and reopened at once can be hidden until its next repeat crosses.
 - After a bridge starts, the first announcement between it and each peer in its settings is spent on comparing clocks, and the host's next one gets through. So may the first after a long silence, which loses a second of its life for each 17 minutes since its home last sent one.
+- Once clocks have been compared afresh, an earlier reading costs no announcement, within the limit that README.md gives. It's `noted`, whether or not it's believed.
+- If a bridge restarts twice before its first reply has crossed the tunnel, one more announcement may be spent on comparing clocks.
 - If a home's clock runs more than 0.1% faster than mine, some or all of its announcements are refused.
 - Each withdrawal that's accepted is broadcast once from its host's alias, as `delivered`, however late it is and whether or not the match was listed. So is each copy that the tunnel repeats. One that's `outdated` or can't be dated isn't.
 - A withdrawal that ends a match is never throttled. If it's lost, or spent on comparing clocks, the match is shown until its last announcement expires.

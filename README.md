@@ -61,6 +61,8 @@ fn main() {
 - Either call can send to `:lan` or to a `:home`, so a real callback handles both, as the demo's does. The `Outcome` says what was done, or why the input was dropped.
 - Homes that play together each need a tunnel to all the others. It may lose, repeat and reorder packets, but has to carry up to `max_packet_size` bytes intact and tell you which home sent them. The bridge neither encrypts nor authenticates, and a hostile peer could use up its aliases unless you set a share.
 - `bridge.add_peer(home, now, send)` lets a home join, and sends it two packets to compare clocks. That home has to add yours too. `bridge.remove_peer(home)` sends one away, and `bridge.peers()` lists them in the order they were added. Adding your own home or a peer, or removing a home that isn't one, fails with a `BadPeer`, and changes and sends nothing.
+- Once two homes have compared clocks afresh, an earlier reading costs no announcement, however late or often it comes. **The limit** is a reading that a bridge can't know to be old. That can happen if it has believed nothing from that run of the other bridge, as after its own restart, or if two runs' random ids happen to clash. Such a reading costs the announcements that are sent until the reply to one of them comes back, which is usually just one.
+- The packets that compare clocks have grown since the last version, and each version drops the other's as `damaged`. So update all your homes together, or no matches will be listed between them.
 - Removing sends nothing, not even a withdrawal. No search finds that home's matches any more, but a game's own list keeps such a match until its lifetime passes. Its players keep their aliases.
 - Set `share` in `Settings` before you invite a stranger. It's the most aliases that any one home can be charged for, and with 0 nobody new gets in. Each alias is charged for good to the home whose packet brought the player in, wherever they live, and `bridge.charge_of(home)` counts them. A message that needs more is `dropped(over_share(player))` and takes none, while the home's other messages still arrive.
 - Aliases are never given back, so a pool fills up. `bridge.extend_pool("192.168.1.254")` gives it a new last alias, and sends nothing. The other homes needn't do anything, and a player who was dropped as `pool_full` is considered afresh at their next message. Text that isn't a host address of your network, above the present last alias, fails with a `BadLastAlias` and changes nothing.
@@ -103,7 +105,7 @@ These hold for any frame or packet, so long as each tunnel delivers its packets 
 
 These are only tested, and several of the rules above lean on them:
 
-- **Comparing clocks.** It isn't proved that a bridge learns its peers' clocks, or that an honest stamp is accepted. So it's only tested that matches and withdrawals reach other homes at all, and that a match stays listed for nearly all of its lifetime. REVIEWS.md has a case where this fails: a clock reading that arrives late can lose a withdrawal.
+- **Comparing clocks.** It isn't proved that a bridge learns its peers' clocks, or that an honest stamp is accepted. So it's only tested that matches and withdrawals reach other homes at all, and that a match stays listed for nearly all of its lifetime. That a late or repeated reading costs no announcement, and the limit on that, are tested on drawn evenings in tests/readings.tests.
 - **Throttling.** Which broadcasts are held back is tested against a plain model. That includes letting a withdrawal through, and repeats after a home joins.
 - **Frames and packets.** Tests cover the IP and UDP checksums, both read and written, that a good frame is recognized as UDP, that ARP is answered at all, and the tunnel's exact bytes.
 - **Addresses in text.** Tests cover which addresses the text in `Settings` and `extend_pool` stands for.

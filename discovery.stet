@@ -6,6 +6,7 @@
 part of lanbridge
 
 import ./core/clocks { Millis, PeerClock }
+import ./core/runs { History, Question, Report }
 
 // A remote host's latest announcement, with its addresses already rewritten for this home.
 type Listing { announced: Millis, lifetime_seconds: u8, version: u8, message: List<u8> }
@@ -63,7 +64,7 @@ fn Bridge.tunnel_announcement(
   proved require game.is_announcement(message.bytes)
 
   claim every send_packet(peer, packet, _) returned _ {
-    packet == tunnel.clock_request or is_stamped(self, peer, packet)
+    asks_the_time(packet) or is_stamped(self, peer, packet)
   } except [send]
 
   claim send_packet.calls.size <= @peers.size except [send]
@@ -85,11 +86,13 @@ fn Bridge.tunnel_announcement(
       and is_translation(@book, message.bytes, written.message)
 
     if @peer_clocks.get(peer) is some(clock) {
-      tunnel.stamp_announcement(edit @buffer, clock.stamp(@clock.time))
+      stamp = clock.stamp(@clock.time)
+      if edit @histories.get(peer) is some(history) { history.note_stamp(stamp.time) }
+      tunnel.stamp_announcement(edit @buffer, stamp)
       send_packet(peer, @buffer[..end], send)
       outcome = :tunneled
     } else {
-      send_packet(peer, tunnel.clock_request, send)
+      ask_for_clock(@clock, peer, send)
     }
   }
 
@@ -109,7 +112,7 @@ fn Bridge.receive_announcement(
 
   // A reading in reply to each announcement keeps the peer's estimate close, with no timer.
   stamped = @clock.check_stamp(home, announcement.stamp)
-  send_clock(home, @clock.reading_for(home), send)
+  send_clock(@clock, home, :stamp(announcement.stamp), send)
   announced = stamped else fail Problem.unknown_clock
 
   sender = Player { home, host: announcement.from }
@@ -147,15 +150,26 @@ fn Bridge.receive_announcement(
   :delivered
 }
 
-fn Bridge.note_clock(edit self, home: HomeId, reading: clocks.Reading) -> Outcome {
-  heard = PeerClock { reading, arrived: @clock.time }
-  if clocks.was_out_of_step(@peer_clocks.get(home), heard) { @throttle.forget_announcements() }
-  @peer_clocks[home] = clocks.better_clock(@peer_clocks.get(home), heard)
+fn Bridge.note_clock(edit self, home: HomeId, report: Report) -> Outcome {
+  own = @clock.reading_for(home)
+  known = @peer_clocks.get(home)
+  edit history = @histories.get_or_insert_by(home, () => History(report))
+  if not history.believes(report, own, is_waiting: known is none) { return :noted }
+  history.follow(report, own)
+
+  heard = PeerClock { reading: report.reading, arrived: @clock.time }
+  if clocks.was_out_of_step(known, heard) { @throttle.forget_announcements() }
+  @peer_clocks[home] = clocks.better_clock(known, heard)
   :noted
 }
 
-fn send_clock(home: HomeId, reading: clocks.Reading, send: fn(Route, [u8])) {
-  send_packet(home, tunnel.clock_packet(reading), send)
+fn ask_for_clock(clock: clocks.OwnClock, home: HomeId, send: fn(Route, [u8])) {
+  send_packet(home, tunnel.clock_request(clock.reading_for(home)), send)
+}
+
+fn send_clock(clock: clocks.OwnClock, home: HomeId, answers: Question, send: fn(Route, [u8])) {
+  report = Report { reading: clock.reading_for(home), run_id: clock.first_epoch, answers }
+  send_packet(home, tunnel.clock_packet(report), send)
 }
 
 fn advertise(

@@ -58,6 +58,7 @@ pub type Bridge {
   throttle: Throttle,
   clock: clocks.OwnClock,
   peer_clocks: Map<HomeId, PeerClock> = Map(),
+  histories: Map<HomeId, History> = Map(),  // These outlast a removal, as a late reading can.
   listings: Map<Ip, Listing> = Map(),  // The key is the host's alias, so the pool limits the size.
 
   // Every outgoing frame and packet is built here.
@@ -83,6 +84,7 @@ pub type Bridge {
     identical(@listings, old @listings) and identical(@peer_clocks, old @peer_clocks)
   }
 
+  claim every pub method except [from_lan, from_tunnel] { identical(@histories, old @histories) }
   claim every pub method except [from_lan] {
     identical(@local_macs, old @local_macs) and identical(@book.occupied, old @book.occupied)
   }
@@ -221,14 +223,12 @@ pub fn Bridge.from_lan(
   // A packet is for a peer, and either asks for the time or holds this frame's message.
   claim before send_packet(peer, _, _) { (old @peers).has(peer) } except [send]
   claim before send_packet(peer, packet, _) {
-    packet == tunnel.clock_request or carries(old @book, frame, peer, packet)
+    asks_the_time(packet) or carries(old @book, frame, peer, packet)
   } except [send]
 
   // An announcement crosses with a stamp from its receiver's clock.
   claim every send_packet(peer, packet, _) returned _ {
-    if game.is_announcement(message) {
-      packet == tunnel.clock_request or is_stamped(self, peer, packet)
-    }
+    if game.is_announcement(message) { asks_the_time(packet) or is_stamped(self, peer, packet) }
   } except [send]
 
   // A sound message does cross, once, unless it's a broadcast that's throttled.
@@ -385,7 +385,7 @@ pub fn Bridge.from_tunnel(
 
   // A reading that's sent is the clock's own, and one that's kept is dated by its arrival.
   claim every send_packet(_, reply, _) returned _ {
-    tunnel.parse(reply) == :clock(@clock.reading_for(home))
+    tells_the_time(reply, @clock.reading_for(home))
   } except [send]
 
   claim every peer: HomeId {
@@ -414,11 +414,11 @@ pub fn Bridge.from_tunnel(
     :announcement(announcement) => {
       @receive_announcement(home, announcement, send) catch problem { :dropped(problem) }
     }
-    :clock_wanted => {
-      send_clock(home, @clock.reading_for(home), send)
+    :clock_wanted(asked) => {
+      send_clock(@clock, home, :request(asked), send)
       :answered(1)
     }
-    :clock(reading) => @note_clock(home, reading)
+    :clock(report) => @note_clock(home, report)
     :damaged => :dropped(:damaged)
   }
 }
@@ -481,6 +481,7 @@ fn Bridge.tunnel_to_player(
   start = tunnel.write_relayed_header(edit @buffer, from, to.host)
   end = start + message.bytes.size
   write_for_tunnel(@book, message, edit @buffer[start..end])
+  prove tunnel.parse(@buffer[..end]) is :relayed(_)
   send_packet(to.home, @buffer[..end], send)
   :tunneled
 }
@@ -494,7 +495,7 @@ fn Bridge.tunnel_broadcast(
 ) -> Outcome {
   claim every send_packet(peer, packet, _) returned _ {
     if game.is_announcement(message.bytes) {
-      packet == tunnel.clock_request or is_stamped(self, peer, packet)
+      asks_the_time(packet) or is_stamped(self, peer, packet)
     }
   } except [send]
 

@@ -43,11 +43,9 @@ pub fn Bridge.add_peer(edit self, home: HomeId, now: MonotonicTime, send: fn(Rou
   claim if succeeds {
     send_packet.calls.size == 2
       and (any send_packet(to, packet, _) returned _ {
-        to == home and tunnel.parse(packet) == :clock(@clock.reading_for(home))
+        to == home and tells_the_time(packet, @clock.reading_for(home))
       })
-      and (any send_packet(to, packet, _) returned _ {
-        to == home and packet == tunnel.clock_request
-      })
+      and (any send_packet(to, packet, _) returned _ { to == home and asks_the_time(packet) })
   } except [send]
 
   if home == @book.home { fail BadPeer.this_home }
@@ -57,8 +55,8 @@ pub fn Bridge.add_peer(edit self, home: HomeId, now: MonotonicTime, send: fn(Rou
   @throttle.forget_repeats()
   @clock.advance(now)
   @clock.start_epoch(home)
-  send_clock(home, @clock.reading_for(home), send)
-  send_packet(home, tunnel.clock_request, send)
+  send_clock(@clock, home, :nothing, send)
+  ask_for_clock(@clock, home, send)
 }
 
 // Sends a home away, without telling it or making up withdrawals. Its players keep their aliases.

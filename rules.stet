@@ -50,7 +50,7 @@ spec fn carries(book: AddressBook, frame: [u8], peer: HomeId, packet: [u8]) -> B
         and is_translation(book, message, announcement.message)
         and book.network.is_broadcast(to)
     }
-    :clock_wanted | :clock(_) | :damaged => false
+    :clock_wanted(_) | :clock(_) | :damaged => false
   }
 }
 
@@ -77,7 +77,7 @@ spec fn delivers(bridge: Bridge, home: HomeId, packet: [u8], frame: [u8]) -> Boo
         and is_translation(book, message, announcement.message)
         and to == frames.everyone
     }
-    :clock_wanted | :clock(_) | :damaged => false
+    :clock_wanted(_) | :clock(_) | :damaged => false
   }
 }
 
@@ -270,7 +270,7 @@ spec fn newcomers_in_packet(book: AddressBook, home: HomeId, packet: [u8]) -> [P
     :announcement(announcement) => {
       newcomers_in(book, Player { home, host: announcement.from }, announcement.message)
     }
-    :clock_wanted | :clock(_) | :damaged => []
+    :clock_wanted(_) | :clock(_) | :damaged => []
   }
 }
 
@@ -327,7 +327,7 @@ spec fn names_known_players(book: AddressBook, message: [u8]) -> Bool {
 spec fn has_offered(bridge: Bridge, message: [u8], peer: HomeId) -> Bool {
   needs_clock = game.is_announcement(message) and not bridge.peer_clocks.has(peer)
   any send_packet(to, packet, _) returned _ {
-    to == peer and (needs_clock or packet != tunnel.clock_request)
+    to == peer and (needs_clock or not asks_the_time(packet))
   }
 }
 
@@ -470,9 +470,15 @@ spec fn keeps_time(clock: clocks.OwnClock, before: clocks.OwnClock, now: Monoton
     and (clock.time == before.time or clock.has_not_passed(now))
 }
 
+spec fn asks_the_time(packet: [u8]) -> Bool { tunnel.parse(packet) is :clock_wanted(_) }
+
+spec fn tells_the_time(packet: [u8], reading: clocks.Reading) -> Bool {
+  tunnel.parse(packet) is :clock(report) and report.reading == reading
+}
+
 // Whether a bridge knows a peer's clock by the reading in a packet, which has just arrived.
 spec fn has_noted(bridge: Bridge, peer: HomeId, packet: [u8]) -> Bool {
-  tunnel.parse(packet) is :clock(reading)
+  tunnel.parse(packet) is :clock(Report { reading, .. })
     and bridge.peer_clocks.get(peer) == PeerClock { reading, arrived: bridge.clock.time }
 }
 
@@ -507,7 +513,7 @@ pub proof fn no_match_is_shown_late(
 
   // The guest's bridge sends a reading of its clock, which the host's bridge notes.
   require replying.bridge.clock.has_not_passed(replying.now)
-  require tunnel.parse(reply) == :clock(replying.bridge.clock.reading_for(host_home))
+  require tells_the_time(reply, replying.bridge.clock.reading_for(host_home))
   require noting.bridge.clock.has_reached(noting.now)
     and has_noted(noting.bridge, guest_home, reply)
 

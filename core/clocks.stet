@@ -27,7 +27,7 @@ pub type OwnClock {
   // When each peer's epoch began. A peer can make its epochs come round again, so their numbers
   // alone wouldn't keep an old stamp out.
   pub readonly earliest: [Int; 256] = [0; 256],
-  first_epoch: u16,
+  pub readonly first_epoch: u16,  // This is the run's id.
 }
   claim every peer: HomeId { @earliest[peer] <= @time + 1 }
 

@@ -2,9 +2,12 @@
 //
 //   FROM TO message           a game message for one player
 //   FROM 0 message            a broadcast
-//   0 0                       a request for a reading of the receiver's clock
-//   0 1 READING               a reading of the sender's clock: 2 bytes of epoch, and 6 of time
+//   0 0 READING               a request for the receiver's clock, dated by the sender's
+//   0 1 READING RUN QUOTE     a reading of the sender's clock, its run id, and what that answers
 //   0 2 READING FROM message  an announcement, stamped with when it was made by the receiver's clock
+//
+// A READING is 2 bytes of epoch and 6 of time, and RUN is 2 bytes. QUOTE is the type and the
+// READING of the packet that's answered, or 1 and eight zeros if there's none.
 //
 // FROM and TO are host numbers, in the sending and the receiving home. One below 255 takes a byte,
 // and any other is the byte 255 and three more. So between /24 networks, two bytes stand for a
@@ -19,14 +22,17 @@ must not panic
 import ../frames { Buffer }
 import ./addresses { HostNumber, Player }
 import ./clocks { Reading }
+import ./runs { Question, Report }
 
 const long_host: u8 = 255
 
+const request_code: u8 = 0
 const clock_code: u8 = 1
 const announcement_code: u8 = 2
 const reading_end = 10
+const quote_at = 12
+const report_size = 21
 
-pub const clock_request: [u8; 2] = [0, 0]
 pub const max_header_size = reading_end + 4
 
 pub type HeaderSize = Int where 0 <= it <= max_header_size
@@ -39,8 +45,8 @@ pub data Announcement { from: HostNumber, stamp: Reading, message: [u8] }
 pub type Packet =
   | relayed(Relayed)
   | announcement(Announcement)
-  | clock_wanted
-  | clock(Reading)
+  | clock_wanted(Reading)
+  | clock(Report)
   | damaged
 
 pub inline fn parse(packet: [u8]) -> Packet {
@@ -55,17 +61,29 @@ pub inline fn parse(packet: [u8]) -> Packet {
 }
 
 fn parse_timed(packet: [u8]) -> Packet {
-  if packet == clock_request { return :clock_wanted }
   if packet.size < reading_end { return :damaged }
-  reading = Reading {
-    epoch: packet.load_be16(2),
-    time: Int(packet.load_be64(2) & 0xffff_ffff_ffff),
+  reading = read_reading(packet, 2)
+  if packet[1] == request_code and packet.size == reading_end { return :clock_wanted(reading) }
+  if packet[1] == clock_code and packet.size == report_size {
+    answers: Question = match packet[quote_at] {
+      tunnel.request_code => :request(read_reading(packet, quote_at + 1))
+      tunnel.clock_code => :nothing
+      tunnel.announcement_code => :stamp(read_reading(packet, quote_at + 1))
+      else => return :damaged
+    }
+
+    return :clock(Report { reading, run_id: packet.load_be16(reading_end), answers })
   }
 
-  if packet[1] == clock_code and packet.size == reading_end { return :clock(reading) }
   if packet[1] != announcement_code { return :damaged }
   (from, message) = read_host(packet[reading_end..]) else return :damaged
   :announcement(Announcement { from, stamp: reading, message })
+}
+
+fn read_reading(packet: [u8], at: Size) -> Reading {
+  require at <= packet.size - 8
+
+  Reading { epoch: packet.load_be16(at), time: Int(packet.load_be64(at) & 0xffff_ffff_ffff) }
 }
 
 // Returns the host number at the start of the bytes, and what follows it.
@@ -97,20 +115,40 @@ pub fn stamp_announcement(edit buffer: Buffer, stamp: Reading) {
     }
   }
 
-  write_reading(edit buffer, stamp)
+  write_reading(edit buffer, 2, stamp)
 }
 
-pub fn clock_packet(reading: Reading) -> [u8; reading_end] {
+pub fn clock_request(asked: Reading) -> [u8; reading_end] {
+  claim parse(result) == :clock_wanted(asked)
+
   var packet = [u8(0); reading_end]
-  packet[1] = clock_code
-  write_reading(edit packet, reading)
+  packet[1] = request_code
+  write_reading(edit packet, 2, asked)
   packet
 }
 
-fn write_reading(edit packet: [u8], reading: Reading) {
-  require packet.size >= reading_end
+pub fn clock_packet(report: Report) -> [u8; report_size] {
+  claim parse(result) == :clock(report)
 
-  packet.store_be64(2, (u64(reading.epoch) << 48) + u64(reading.time))
+  (code, quoted) = match report.answers {
+    :request(asked) => (request_code, asked)
+    :nothing => (clock_code, Reading { epoch: 0, time: 0 })
+    :stamp(stamp) => (announcement_code, stamp)
+  }
+
+  var packet = [u8(0); report_size]
+  packet[1] = clock_code
+  write_reading(edit packet, 2, report.reading)
+  packet.store_be16(reading_end, report.run_id)
+  packet[quote_at] = code
+  write_reading(edit packet, quote_at + 1, quoted)
+  packet
+}
+
+fn write_reading(edit packet: [u8], at: Size, reading: Reading) {
+  require at <= packet.size - 8
+
+  packet.store_be64(at, (u64(reading.epoch) << 48) + u64(reading.time))
 }
 
 inline fn write_host(edit out: [u8], host: u32) -> Int {

@@ -31,15 +31,26 @@ fn announcement(from: HostNumber, stamp: Reading, message: [u8]) -> List<u8> {
 
 test "timed packets, byte for byte" {
   reading = Reading { epoch: 0x0708, time: 0x0102 }
-  expect parse([0, 0]) is :clock_wanted
-  expect clock_packet(reading) == [0, 1, 7, 8, 0, 0, 0, 0, 1, 2]
+  quoted = Reading { epoch: 0x0506, time: 0x0304 }
+  expect clock_request(reading) == [0, 0, 7, 8, 0, 0, 0, 0, 1, 2]
+  for (answers, quote) in [
+    (Question.request(quoted), [u8(0), 5, 6, 0, 0, 0, 0, 3, 4]),
+    (Question.nothing, [u8(1), 0, 0, 0, 0, 0, 0, 0, 0]),
+    (Question.stamp(quoted), [u8(2), 5, 6, 0, 0, 0, 0, 3, 4]),
+  ] {
+    expect clock_packet(Report { reading, run_id: 0x090a, answers })
+      == concat([[0, 1, 7, 8, 0, 0, 0, 0, 1, 2, 9, 10], quote])
+  }
+
   expect announcement(10, reading, [99]) == [0, 2, 7, 8, 0, 0, 0, 0, 1, 2, 10, 99]
 }
 
-test "timed packets read back" (from: HostNumber, stamp: Reading, message: List<u8>) {
-  clock = clock_packet(stamp)
+test "timed packets read back" (from: HostNumber, report: Report, message: List<u8>) {
+  stamp = report.reading
+  request = clock_request(stamp)
+  clock = clock_packet(report)
   packet = announcement(from, stamp, message)
-  expect parse(clock) == :clock(stamp)
+  expect parse(request) == :clock_wanted(stamp) and parse(clock) == :clock(report)
   expect parse(packet) == :announcement(Announcement { from, stamp, message })
 }
 
@@ -47,6 +58,12 @@ test "a timed packet of the wrong size or an unknown type is damaged" {
   reading = Reading { epoch: 1, time: 1 }
   header = announcement(300, reading, [])
   for size in 0..header.size { expect parse(header[..size]) is :damaged }
-  expect parse(concat([clock_packet(reading), [0]])) is :damaged
+  clock = clock_packet(Report { reading, run_id: 1, answers: :nothing })
+  for whole in [concat([clock]), concat([clock_request(reading)])] {
+    for size in 0..whole.size { expect parse(whole[..size]) is :damaged }
+    expect parse(whole + [0]) is :damaged
+  }
+
+  expect parse(concat([clock[..12], [3], clock[13..]])) is :damaged
   expect parse(concat([[0, 3], header[2..]])) is :damaged
 }

@@ -2,7 +2,9 @@ import lanbridge { Problem, Settings }
 import random
 import ../frames { Ip, Station }
 import ../game
-import ./helpers { Homes, Packet, Sent, alias, broadcast, frame, ip, machine, settings }
+import ./helpers {
+  Homes, Packet, Sent, alias, broadcast, first_reading, frame, ip, machine, settings,
+}
 
 fn crosses(edit homes: Homes, host: u8, message: [u8]) -> Bool {
   sent = homes.hear(0, broadcast(machine(host), message))
@@ -121,7 +123,7 @@ fn Stream.lets_through(edit self, message: [u8], repeat_interval: Duration) -> B
 }
 
 test "throttling agrees with a plain model" (seed: u64) {
-  var rng = random.new(seed), homes = Homes(), model = Map<(Int, u8), Stream>(), epoch = 0
+  var rng = random.new(seed), homes = Homes(), model = Map<(Int, u8), Stream>(), run_id = 0
   rate = [0, 1, 3, 20][rng.below(4)]
   repeat_interval = [0s, 500ms, 2s, 1m][rng.below(4)]
   homes.restart(Settings {
@@ -136,8 +138,8 @@ test "throttling agrees with a plain model" (seed: u64) {
     if step == 0 or rng.below(20) == 0 {
       // A peer's reading changes nothing, unless the peer has restarted and lost its listings.
       has_restarted = step == 0 or rng.below(2) == 0
-      if has_restarted { epoch += 1 }
-      bytes = concat([[0, 1], u16(epoch).be_bytes(), [u8(0); 6]])
+      if has_restarted { run_id += 1 }
+      bytes = first_reading(u16(run_id))
       expect homes.receive(Packet { from: 1, to: 0, bytes }) == Sent { outcome: :noted }
       for (_, code), edit stream in model {
         if has_restarted and code == 2 { stream.last_message.clear() }

@@ -5,7 +5,8 @@ import random
 import ../frames
 import ../game
 import ./helpers {
-  Homes, Packet, Sent, alias, broadcast, delivered, frame, ip, machine, settings, start,
+  Homes, Packet, Sent, alias, broadcast, clock_request, delivered, first_reading, frame, ip,
+  machine, settings, start,
 }
 
 // Returns the packet for home 0, which hasn't arrived yet.
@@ -68,7 +69,7 @@ test "a match never outlives its announcement, even by a slow clock" {
   arrived = start() + each(0us, 1us, 500us, 999us)
   passed = each(0us, 1us, 999us, 1ms, 1001us, 999_001us, 1s, 1_000_001us, 1h)
   var homes = Homes()
-  reading = homes.receive(Packet { from: 1, to: 0, bytes: [0, 0] }).packets[0]
+  reading = homes.receive(Packet { from: 1, to: 0, bytes: clock_request() }).packets[0]
   homes.now = arrived
   expect homes.receive(reading) == Sent { outcome: :noted }
   homes.now = arrived + passed
@@ -84,7 +85,7 @@ test "a home that isn't a peer can't list a match, set a clock or read one" {
   var homes = in_step()
   stranger = each(u8(0), u8(7), u8(255))
   stamped = announce(edit homes, "Io").bytes
-  for bytes in [stamped, concat([[0, 1], stamped[2..10]]), concat([[0, 0]])] {
+  for bytes in [stamped, first_reading(1000), clock_request()] {
     expect homes.receive(Packet { from: stranger, to: 0, bytes })
       == Sent { outcome: :dropped(:not_a_peer(stranger)) }
   }
@@ -110,7 +111,7 @@ test "a late announcement can't undo a withdrawal, even one from the same instan
 
 test "a reading that comes late doesn't make a withdrawal look old" {
   var homes = in_step()
-  late = homes.receive(Packet { from: 1, to: 0, bytes: [0, 0] }).packets[0]
+  late = homes.receive(Packet { from: 1, to: 0, bytes: clock_request() }).packets[0]
   homes.now += 5s
   expect publish(edit homes, "Io") == heard("Io")
   expect homes.receive(late) == Sent { outcome: :noted }
@@ -325,7 +326,7 @@ test "with no loss, a match that's withdrawn is gone, whatever came before" (see
 
     // This looks like a restart of home 2, so home 1 forgets what it has announced.
     if rng.below(10) == 0 {
-      bytes = concat([[0, 1], u16(rng.below(1 << 16)).be_bytes(), [u8(0); 6]])
+      bytes = first_reading(u16(rng.below(1 << 16)))
       _ = homes.receive(Packet { from: 2, to: 1, bytes })
     }
   }

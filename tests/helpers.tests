@@ -32,6 +32,13 @@ pub fn arp_request(from: Station, wanted: u8) -> List<u8> {
   arp(1, from, Station { mac: 0, ip: ip(wanted) })
 }
 
+pub fn clock_request() -> List<u8> { List.filled(10, u8(0)) }
+
+// The reading that a bridge sends if it adds a peer as soon as it has started.
+pub fn first_reading(run_id: u16) -> List<u8> {
+  concat([[0, 1], (run_id +% 1).be_bytes(), [u8(0); 6], run_id.be_bytes(), [1], [u8(0); 8]])
+}
+
 // The homes are 0, 1 and 2. Their aliases start at .200, .210 and .220.
 pub fn settings(home: HomeId) -> Settings {
   Settings {

@@ -6,7 +6,8 @@ import random
 import ../frames { Ip }
 import ../game
 import ./helpers {
-  Homes, Packet, Sent, alias, arp_request, broadcast, delivered, ip, machine, trio_settings,
+  Homes, Packet, Sent, alias, arp_request, broadcast, clock_request, delivered, ip, machine,
+  trio_settings,
 }
 
 const ann: Player = Player { home: 1, host: 10 }
@@ -37,7 +38,8 @@ fn greet(edit homes: Homes, speaker: Player) -> Sent {
 
 // Returns the packet of an announcement that's made now, and whose HOST field is `named`.
 fn announcement(edit homes: Homes, speaker: Player, named: Player) -> Packet {
-  reading = homes.receive(Packet { from: speaker.home, to: 2, bytes: [0, 0] }).packets[0].bytes[2..]
+  request = Packet { from: speaker.home, to: 2, bytes: clock_request() }
+  reading = homes.receive(request).packets[0].bytes[2..10]
   bytes = concat([[0, 2], reading, [u8(speaker.host)], game.announce(field(named), "Io")])
   Packet { from: speaker.home, to: 2, bytes }
 }

@@ -4,8 +4,8 @@
 import lanbridge { BadPeer, HomeId, Outcome, Settings }
 import ../game
 import ./helpers {
-  Homes, Packet, Sent, alias, arp_request, broadcast, delivered, frame, ip, machine, start,
-  trio_settings,
+  Homes, Packet, Sent, alias, arp_request, broadcast, clock_request, delivered, frame, ip, machine,
+  start, trio_settings,
 }
 
 fn with_my_peers(peers: List<HomeId>) -> Homes {
@@ -53,8 +53,8 @@ test "a friend who turns up late is heard once her home is added" {
   homes.now += 258ms
   [reading, request] = homes.add_peer(2, 3) else panic("two packets")
   expect reading.to == 3 and reading.bytes[..2] == [0, 1]
-  expect reading.bytes[4..] == [0, 0, 0, 0, 1, 2]
-  expect request == Packet { from: 2, to: 3, bytes: [0, 0] }
+  expect reading.bytes[4..10] == [0, 0, 0, 0, 1, 2]
+  expect request == Packet { from: 2, to: 3, bytes: concat([[0, 0], reading.bytes[2..10]]) }
   expect homes.bridges[2].peers() == [1, 3]
   expect say(edit homes, 3, chat()) == delivered(broadcast(alias(201), chat()))
 }
@@ -134,7 +134,7 @@ test "nothing passes between me and a home that I've removed" {
   expect search(edit homes) == matches_at([201])
   expect homes.hear(2, frame(machine(10), alias(200), game.search())) == matches_at([])
   expect homes.receive(Packet { from: 1, to: 2, bytes: concat([[10, 10], state]) }) == stranger(1)
-  expect homes.receive(Packet { from: 1, to: 2, bytes: [0, 0] }) == stranger(1)
+  expect homes.receive(Packet { from: 1, to: 2, bytes: clock_request() }) == stranger(1)
   expect homes.receive(earlier) == stranger(1)
   expect homes.hear(2, frame(machine(10), alias(200), state)) == stranger(1)
   expect reach(edit homes, chat()) == [3]

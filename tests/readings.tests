@@ -92,6 +92,77 @@ test "a reading from before my restart doesn't lose an announcement" {
   expect search(edit homes) == [answer("Titan")]
 }
 
+test "an earlier reading costs nothing when my bridge comes back to the same run id" {
+  var homes = in_step(), replies = List<Packet>()
+  for run_id in [u16(77), 1000] {
+    homes.now += 3s
+    restart(edit homes, 2, run_id)
+    replies.push(post(edit homes, "Io").reply)
+    deliver(edit homes, replies[replies.size - 1])
+    homes.now += 10s
+    expect announce(edit homes, "Io") == :delivered
+  }
+
+  for reply in replies.reversed() { deliver(edit homes, reply) }
+  expect announce(edit homes, "Titan") == :delivered
+}
+
+test "readings stay in order when their epochs wrap, even within a millisecond" {
+  var homes = in_step(), readings = List<Packet>()
+  restart(edit homes, 2, 65_533)
+  _ = announce(edit homes, "Io")
+  for _ in 0..5 {
+    homes.bridges[2].remove_peer(1)
+    readings.push(homes.add_peer(2, 1)[0])
+  }
+
+  for at in each([0, 1, 2, 3, 4], [4, 3, 2, 1, 0], [1, 4, 0, 2, 3]) {
+    deliver(edit homes, readings[at])
+  }
+
+  expect announce(edit homes, "Titan") == :delivered
+}
+
+test "after Ann's restart, old readings that come with the answer to her request cost nothing" {
+  var homes = in_step()
+  homes.now += 1s
+  late = post(edit homes, "Io").reply
+  restart(edit homes, 2, 77)
+  restart(edit homes, 1, each(1000, 88))
+  fresh = post(edit homes, "Io").reply
+  for reading in each([late, late, fresh], [fresh, late, late], [late, fresh, late]) {
+    homes.now += 100ms
+    deliver(edit homes, reading)
+  }
+
+  expect announce(edit homes, "Io") == :delivered
+}
+
+test "a request that an unheard run answered is overtaken by an announcement that gets through" {
+  var homes = Homes.pair()
+  late = post(edit homes, "Io").reply
+  homes.restart(Settings { ..pair_settings(2), peers: [], run_id: 77 })
+  join(edit homes, 2)
+  expect announce(edit homes, "Io") == :delivered
+  deliver(edit homes, late)
+  expect announce(edit homes, "Titan") == :delivered
+}
+
+// It looks just like the reading that a new run sends when it adds her.
+test "the reading with which an unheard run added Ann costs one announcement, and only once" {
+  var homes = in_step()
+  homes.restart(Settings { ..pair_settings(2), peers: [], run_id: 77 })
+  late = homes.add_peer(2, 1)[0]
+  restart(edit homes, 2, 88)
+  _ = announce(edit homes, "Io")
+  for expected in [Outcome.dropped(:unknown_clock), :delivered] {
+    homes.now += 1s
+    deliver(edit homes, late)
+    expect announce(edit homes, "Io") == expected
+    expect announce(edit homes, "Titan") == :delivered
+  }
+}
+
 // An evening in which the tunnel keeps every reading that I send, and may deliver it at any time.
 type Evening {
   rng: Rng,
