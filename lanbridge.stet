@@ -73,6 +73,12 @@ pub type Bridge {
     @book.remote_player_at(host) is some(player) and @is_peer[player.home]
   }
 
+  // No search finds a match that one home has announced for another.
+  claim every alias, listing in @listings {
+    @book.remote_player_at(alias) is some(sender)
+      and is_hosted_in(@book, sender.home, listing.message)
+  }
+
   claim every pub method except [add_peer, remove_peer] { @peers == old @peers }
   claim every pub method except [extend_pool] { @book.extends(old @book) }
   claim every pub method {
@@ -348,6 +354,12 @@ pub fn Bridge.from_tunnel(
     if game.is_announcement(frames.payload_of(made)) {
       has_listed(self, home, packet, frames.source_of(made).ip)
     }
+  } except [send]
+
+  // My game never hears a home announce or withdraw another home's match.
+  claim every send_frame(made, _) returned _ {
+    message = frames.payload_of(made)
+    if game.is_announcement(message) { is_hosted_in(@book, home, message) }
   } except [send]
 
   // All that's ever stored is the packet's own announcement and stamp, and never over a newer one.

@@ -391,6 +391,13 @@ spec fn is_news(bridge: Bridge, listed: Map<Ip, Listing>, home: HomeId, packet: 
     and (lifetime == 0 or bridge.clock.time < min(stamp + 1000 * lifetime, clocks.last_millisecond))
 }
 
+// Whether an announcement, as it is in the book's home, names nobody or a guest from `home` as
+// host.
+spec fn is_hosted_in(book: AddressBook, home: HomeId, message: [u8]) -> Bool {
+  host = game.address_in(message, 0)
+  host == 0 or (book.remote_player_at(Ip(host)) is some(player) and player.home == home)
+}
+
 // Searches
 
 // What a search asks for, and when. `host` is none if it asks everyone.
