@@ -14,6 +14,7 @@
 11. Adding or removing one home never disturbs another's matches or messages.
 12. A start from a save that has a `layout` moves no saved alias, and none that my players have in other homes, or else it's refused.
 13. No call takes the address of a player whom my bridge has heard playing since it started.
+14. No home can announce or withdraw another home's match.
 
 ## Other rules
 - Every remote player gets an alias, even one whose address clashes with nobody's.
@@ -24,7 +25,6 @@
 - An alias is never given back, and a player is a home and an address, so one whose address changes takes another. A pool can fill over months, or, if no share is set, from one hostile packet. Once it's full, any message that's from a new player, or names one, is dropped, until the pool is extended.
 - A new last alias is refused if it isn't an IPv4 address, then if it isn't a host address of my network, then if it isn't above the present one, and then if it would cover a player who has been heard playing. The first of those is the reason given.
 - A player has been heard playing once an undamaged game message has come from their address, as a broadcast or to an alias that's in use, even if it's a search, or is then throttled or dropped. Being named in a message doesn't count, and nor does a message to another local machine.
-- Extending the pool rewrites no stored announcement, even one that names a local address that the pool now covers.
 - A message gets all the aliases that it needs, or none, and one that's dropped for any reason takes none. An announcement that expired in the tunnel is `noted`, not dropped, so it does take them.
 - A message's sender is considered first, and then those it names, each once. The first who doesn't fit gives the outcome: `pool_full` if no address is left for them, and otherwise `over_share`. An impossible address is reported in its turn, and `outdated` only if everyone fits.
 - Each alias is charged for good to the home whose packet brought the player in, wherever that player lives. If a restart lowers the share below a home's charge, everyone keeps their alias.
@@ -33,6 +33,7 @@
 - A message is dropped if it names an address that's neither 0.0.0.0, a possible local machine's nor an alias in use.
 - Only the game's unfragmented UDP crosses. A message of an unknown kind crosses unchanged.
 - A search never crosses, and an announcement crosses only as a broadcast. Each host has one match, which its newest announcement describes.
+- An announcement or a withdrawal whose host lives outside the home that sent it is `dropped(misrouted)` where it arrives, before its stamp or its newcomers are considered, and gets no reply. One that names its sender's housemate, or 0.0.0.0, is its sender's match.
 - An announcement's lifetime starts when its host's own bridge hears it.
 - An announcement's header gets no more bytes, for a counter or a wider `run_id`. Of two announcements within a few milliseconds, the one that ends sooner may win. So a match that's withdrawn and reopened at once can be hidden until its next repeat crosses.
 - After a bridge starts, the first announcement between it and each peer in its settings is spent on comparing clocks, and the host's next one gets through. So may the first after a long silence, which loses a second of its life for each 17 minutes since its home last sent one.

@@ -90,8 +90,9 @@ These hold for any frame or packet, so long as each tunnel delivers its packets 
 - **Real machines.** Nobody is given an address at which the bridge has heard a real machine since it started, even before the pool reached that far, or that it passed over before a restart. No other pool address is skipped. If that machine is in the pool, its frame is reported as `sender_in_pool`, unless it's an ARP request for an alias. That no other frame is so reported is only tested.
 - **Messages arrive as they were sent.** A delivered message has its sender's size and bytes, apart from its CRC, which is right, and its declared addresses. Each of those, and the frame's source and destination, names the player that the sender meant. The frame goes to the machine that the bridge last heard playing at that address, or to all if there's none yet.
 - **Messages do arrive.** An undamaged message goes once to each peer that it's for, unless it's a search or a broadcast that's throttled. It's delivered there once, if its newcomers fit. In both homes, everyone that it names has to be a possible player, which a machine in the pool isn't.
-- **Announcements.** One that's broadcast crosses in the same way, but only to peers whose clocks are known. It carries a *stamp*, which is the time at which it was made, by the receiver's clock. If the receiver accepts the stamp, the newcomers fit and no newer announcement has come, it's stored, and broadcast once unless it has expired. No other home can make a stamp be refused.
+- **Announcements.** One that's broadcast crosses in the same way, but only to peers whose clocks are known. It carries a *stamp*, which is the time at which it was made, by the receiver's clock. If it names no other home's host, the receiver accepts the stamp, the newcomers fit and no newer announcement has come, it's stored, and broadcast once unless it has expired. No other home can make a stamp be refused.
 - **Withdrawals.** One that's stored is broadcast once, with its lifetime still 0, however late it comes. One that's outdated, or whose stamp is refused, makes no frame and doesn't end the match. None ever answers a search.
+- **Hosts.** No home can announce or withdraw another home's match. Each announcement or withdrawal that a bridge broadcasts or stores names a host in the home that sent it, or 0.0.0.0. One that names a host elsewhere is `dropped(misrouted)`, makes no frame, takes no alias and changes no match.
 - **Searches.** A search is answered in the same call, with one frame for each stored match that it asks for and that hasn't expired.
 - **Expiry.** The bridge never advertises a match once the lifetime in its announcement has passed, counting from when the host's bridge heard it. A game's own list can keep it for up to one more lifetime. The rule holds however late or often packets arrive, given that:
   - the host's home doesn't forge its stamps;

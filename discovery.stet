@@ -110,6 +110,11 @@ fn Bridge.receive_announcement(
   message = game.parse(announcement.message) else fail Problem.damaged
   if message.kind is not :announce { fail Problem.misrouted }
 
+  // The game goes by the host that's named, whoever the frame is from.
+  if tunnel.player_in(message.address(0)) is some(named) and named.home != home {
+    fail Problem.misrouted
+  }
+
   // A reading in reply to each announcement keeps the peer's estimate close, with no timer.
   stamped = @clock.check_stamp(home, announcement.stamp)
   send_clock(@clock, home, :stamp(announcement.stamp), send)
@@ -137,6 +142,7 @@ fn Bridge.receive_announcement(
   // An expired listing is kept too, or an older one that came late could undo a withdrawal.
   prove @book.remote_player_at(host) == sender and @book.player_at(host) == sender
   prove is_translation(@book, listing.message, announcement.message)
+  prove is_hosted_in(@book, home, listing.message)
   prove announcement.stamp.epoch == @clock.epochs[home] and announced == announcement.stamp.time
   @listings[host] = listing
 

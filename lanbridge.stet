@@ -47,7 +47,7 @@ pub type Problem =
   | not_a_peer(HomeId)      // There's no tunnel to that home.
   | unknown_clock           // An announcement couldn't be dated. That's usual once after a start.
   | outdated                // A newer announcement from that host has overtaken it.
-  | misrouted               // That kind of message doesn't travel that way.
+  | misrouted               // It doesn't travel that way, or is about another home's match.
 
 pub type Bridge {
   peers: List<HomeId>,
@@ -361,6 +361,13 @@ pub fn Bridge.from_tunnel(
     message = frames.payload_of(made)
     if game.is_announcement(message) { is_hosted_in(@book, home, message) }
   } except [send]
+
+  claim if (old @peers).has(home)
+      and tunnel.parse(packet) is :announcement(announcement)
+      and game.is_sound(announcement.message)
+      and names_a_host_outside(home, announcement.message) {
+    result == :dropped(:misrouted) and identical(@listings, old @listings)
+  }
 
   // All that's ever stored is the packet's own announcement and stamp, and never over a newer one.
   claim every host: Ip {

@@ -354,12 +354,18 @@ spec fn is_possible(book: AddressBook, field: u32) -> Bool {
       and (player.home != book.home or book.network.address_of(player.host) is not none))
 }
 
-// Whether a packet is a sound announcement, with a stamp of its sender's epoch that's between the
-// start of that epoch and `time`.
+// Whether an announcement in a tunnel has a host who lives in some other home.
+spec fn names_a_host_outside(home: HomeId, message: [u8]) -> Bool {
+  tunnel.player_in(game.address_in(message, 0)) is some(host) and host.home != home
+}
+
+// Whether a packet is a sound announcement of no other home's match, with a stamp of its sender's
+// epoch that's between the start of that epoch and `time`.
 spec fn should_be_listed(bridge: Bridge, home: HomeId, packet: [u8], time: Millis) -> Bool {
   tunnel.parse(packet) is :announcement(announcement)
     and game.is_sound(announcement.message)
     and game.is_announcement(announcement.message)
+    and not names_a_host_outside(home, announcement.message)
     and names_possible_players(bridge.book, announcement.message)
     and announcement.stamp.epoch == bridge.clock.epochs[home]
     and bridge.clock.earliest[home] <= announcement.stamp.time <= time

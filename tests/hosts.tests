@@ -1,9 +1,9 @@
 // Whose match a home may announce. Ann is .10 in home 1, I'm .5 in home 2, and Cy is .10 in home 3.
 
-import lanbridge { HomeId }
+import lanbridge { HomeId, Settings }
 import ../frames { Ip }
 import ../game
-import ./helpers { Homes, Sent, alias, broadcast, delivered, frame, ip, machine }
+import ./helpers { Homes, Sent, alias, broadcast, delivered, frame, ip, machine, trio_settings }
 
 // Has a home's player broadcast a message a second later, and returns what my bridge does with it.
 fn say(edit homes: Homes, home: HomeId, message: [u8]) -> Sent {
@@ -33,6 +33,12 @@ test "a stranger can't withdraw or announce another home's match" {
     == [frame(alias(200), machine(5), game.announce(ip(200), "Io", 60))]
   expect say(edit homes, 3, game.announce(ip(11), "Titan"))
     == delivered(broadcast(alias(201), game.announce(ip(202), "Titan")))
+}
+
+test "another home's host is the reason given, even if the stamp is bad too" {
+  var homes = with_anns_match()
+  homes.save_and_restart(Settings { ..trio_settings(2), run_id: 77 })
+  expect say(edit homes, 3, game.announce(ip(200), "Io")) == Sent { outcome: :dropped(:misrouted) }
 }
 
 test "an announcement or a withdrawal may name nobody as its host" {

@@ -251,9 +251,14 @@ test "shares agree with a plain model, through leaving, joining, extensions and 
       2 if is_peer => homes.bridges[2].remove_peer(speaker.home)
       2..=4 if not is_peer => { _ = homes.add_peer(2, speaker.home) }
       5 | 6 if is_peer => {
-        named = anyone(edit rng)
+        named = [anyone(edit rng), Player { ..speaker, host: u32(10 + rng.below(5)) }][rng.below(2)]
         packet = announcement(edit homes, speaker, named)
-        problem = ledger.admit(speaker, [named])
+        problem = if named.home == speaker.home {
+          ledger.admit(speaker, [named])
+        } else {
+          :misrouted
+        }
+
         expect homes.receive(packet).outcome == (problem.map(dropped) else delivered([])).outcome
       }
       7 if ledger.last < 211 => {
