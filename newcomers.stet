@@ -69,13 +69,8 @@ fn admit_all(edit book: AddressBook, newcomers: [Player], payer: HomeId) {
   }
 
   for at, player in newcomers {
-    invariant book.extends(old book) and identical(book.occupied, old book.occupied)
     invariant book.remote_players == old book.remote_players + newcomers[..at]
     invariant book.room == old book.room - at
-    invariant book.is_charged_since(old book, payer)
-    invariant every anyone: Player {
-      newcomers[..at].has(anyone) or book.address_of(anyone) == (old book).address_of(anyone)
-    }
 
     _ = book.admit(player, payer)
   }

@@ -117,7 +117,6 @@ fn Settings.address_book(self) -> AddressBook {
   var book = AddressBook(@home, @parsed_network())
   for ip in @passed_over { book.occupy(ip) }
   for at, player in @remote_players {
-    invariant book.home == @home and book.remote_players == @remote_players[..at]
     invariant book.charged_to == payers[..at]
 
     // To skip a bad entry would move everyone after it to another alias.

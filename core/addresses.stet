@@ -187,6 +187,7 @@ proof fn a_longer_pool_adds_its_free_addresses(
   claim count_unoccupied(Network { ..network, last_alias }, occupied, from)
     == count_unoccupied(network, occupied, from) + added - taken
 
+  // The room in a pool is its size, less the addresses in it that are occupied.
   room_is_what_is_not_occupied(network, occupied, from)
 
   // The same goes for the longer pool, so the two differ only by the added addresses.
