@@ -61,14 +61,14 @@ fn main() {
 - Either call can send to `:lan` or to a `:home`, so a real callback handles both, as the demo's does. The `Outcome` says what was done, or why the input was dropped.
 - Homes that play together each need a tunnel to all the others. It may lose, repeat and reorder packets, but has to carry up to `max_packet_size` bytes intact and tell you which home sent them. The bridge neither encrypts nor authenticates, and a hostile peer could use up its aliases unless you set a share.
 - `bridge.add_peer(home, now, send)` lets a home join, and sends it two packets to compare clocks. That home has to add yours too. `bridge.remove_peer(home)` sends one away, and `bridge.peers()` lists them in the order they were added. Adding your own home or a peer, or removing a home that isn't one, fails with a `BadPeer`, and changes and sends nothing.
-- Once two homes have compared clocks afresh, an earlier reading costs no announcement, however late or often it comes. **The limit** is a reading that a bridge can't know to be old. That can happen if it has believed nothing from that run of the other bridge, as after its own restart, or if two runs' random ids happen to clash. Such a reading costs the announcements that are sent until the reply to one of them comes back, which is usually just one.
+- Once two homes have compared clocks afresh, an earlier reading costs no announcement, however late or often it comes. **The limit** is a reading that a bridge can't know to be old. That can happen if it has believed nothing yet from that run of the other bridge, where a *run* lasts from one start to the next. So it can happen after its own restart, or if all of that run's readings were held up. It can also happen if two runs' random ids clash. Such a reading costs the announcements that are sent until the reply to one of them comes back, which is usually just one.
 - The packets that compare clocks have grown since the last version, and each version drops the other's as `damaged`. So update all your homes together, or no matches will be listed between them.
 - Removing sends nothing, not even a withdrawal. No search finds that home's matches any more, but a game's own list keeps such a match until its lifetime passes. Its players keep their aliases.
 - Set `share` in `Settings` before you invite a stranger. It's the most aliases that any one home can be charged for, and with 0 nobody new gets in. Each alias is charged for good to the home whose packet brought the player in, wherever they live, and `bridge.charge_of(home)` counts them. A message that needs more is `dropped(over_share(player))` and takes none, while the home's other messages still arrive.
 - Aliases are never given back, so a pool fills up. `bridge.extend_pool("192.168.1.254")` gives it a new last alias, and sends nothing. The other homes needn't do anything, and a player who was dropped as `pool_full` is considered afresh at their next message. Text that isn't a host address of your network, above the present last alias, fails with a `BadLastAlias` and changes nothing.
 - **After extending, put the new last alias in `Settings` for the next start.** It isn't in what you save, and a start with the old one is refused if the saved players don't fit.
 - An extension is also refused, as `covers_a_player(address)`, if it would cover an address from which a game message has been broadcast or sent to an alias since the bridge started. It names the lowest, and changes nothing. Extend to just below that address, if that leaves room. Otherwise move that machine outside the range that you want, and restart from your save with the new last alias, since a running bridge never forgets a player. A machine that moves gets a new alias in other homes.
-- Extend the pool only over addresses that no real machine uses. Any other that the bridge has heard there since it started is passed over, but like any machine in the pool, it can't play until it moves.
+- Extend the pool only over addresses that no real machine uses. A machine that the bridge has heard there since it started, but not playing, is passed over. Like any machine in the pool, it can't play until it moves.
 - Give `from_lan` all the frames that you hear, and not only the game's. That's how a bridge finds real machines in its pool or above it, and passes over their addresses. A frame from one in the pool is `dropped(sender_in_pool(address))`, so that you can warn the user, unless it's an ARP request for an alias, which is answered as usual.
 - A machine that has been silent can't be known, so keep the pool out of the router's range all the same. If its address is an alias by the time it's heard, the player keeps it, and the bridge goes on answering ARP for it.
 - To keep aliases and charges through a restart, save `bridge.remote_players()`, `bridge.passed_over()`, `bridge.charged_to()` and `bridge.layout()` together, and pass all four back in `Settings`. Save as soon as the bridge has started, and again whenever a call makes the first grow, before you send that call's frames.
@@ -92,7 +92,7 @@ These hold for any frame or packet, so long as each tunnel delivers its packets 
 - **Messages do arrive.** An undamaged message goes once to each peer that it's for, unless it's a search or a broadcast that's throttled. It's delivered there once, if its newcomers fit. In both homes, everyone that it names has to be a possible player, which a machine in the pool isn't.
 - **Announcements.** One that's broadcast crosses in the same way, but only to peers whose clocks are known. It carries a *stamp*, which is the time at which it was made, by the receiver's clock. If it names no other home's host, the receiver accepts the stamp, the newcomers fit and no newer announcement has come, it's stored, and broadcast once unless it has expired. No other home can make a stamp be refused.
 - **Withdrawals.** One that's stored is broadcast once, with its lifetime still 0, however late it comes. One that's outdated, or whose stamp is refused, makes no frame and doesn't end the match. None ever answers a search.
-- **Hosts.** No home can announce or withdraw another home's match. Each announcement or withdrawal that a bridge broadcasts or stores names a host in the home that sent it, or 0.0.0.0. One that names a host elsewhere is `dropped(misrouted)`, makes no frame, takes no alias and changes no match.
+- **Hosts.** No home can announce or withdraw another home's match. Each announcement or withdrawal that a bridge broadcasts or stores names a host in the home that sent it, or 0.0.0.0. An undamaged one from a peer that names a host elsewhere is `dropped(misrouted)`, makes no frame, takes no alias and changes no match.
 - **Searches.** A search is answered in the same call, with one frame for each stored match that it asks for and that hasn't expired.
 - **Expiry.** The bridge never advertises a match once the lifetime in its announcement has passed, counting from when the host's bridge heard it. A game's own list can keep it for up to one more lifetime. The rule holds however late or often packets arrive, given that:
   - the host's home doesn't forge its stamps;
