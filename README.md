@@ -79,6 +79,15 @@ fn main() {
 
 settings.stet has the other settings. The game's format is at the top of game.stet, and the tunnel's at the top of core/tunnel.stet.
 
+## Limits
+- **What a peer sends isn't throttled on arrival.** Only the sender's bridge throttles, so a hostile peer can flood your network, whatever its share.
+- **A lost withdrawal leaves its match listed** until the last announcement expires, since a withdrawal isn't sent again. One is lost if it's the first that a host's bridge hears of the match after a restart, because it's spent on comparing clocks.
+- **An announcement that shortens a lifetime can be throttled,** unless it's a withdrawal. Other homes then list the match for its earlier, longer lifetime.
+- **A short-lived match flickers over a very slow tunnel.** At 600 ms each way, some searches miss a match whose lifetime is 2 or 3 seconds.
+- **Two quick restarts can cost one more announcement.** That happens if a bridge restarts twice before its first reply has crossed the tunnel.
+- **Behind a repeater that rewrites hardware addresses, a second bridge can tunnel a broadcast again.** A bridge knows another's frames only by their hardware address, so one with a different pool takes the alias for a local player. A lone bridge makes no echo there, but wrongly reports such a frame as `sender_in_pool`.
+- **Frames with an 802.1Q tag are `ignored`,** even if the tag only gives a priority. A machine that tags its frames can't play, and the bridge doesn't learn that its address is in use.
+
 ## What's proved
 These hold for any frame or packet, so long as each tunnel delivers its packets intact, from the home that it says.
 
