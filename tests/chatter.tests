@@ -3,7 +3,7 @@ import random
 import ../frames { Ip, Station }
 import ../game
 import ./helpers {
-  Homes, Packet, Sent, alias, broadcast, first_reading, frame, ip, machine, settings,
+  Homes, Packet, Sent, alias, broadcast, first_reading, frame, ip, machine, staggered_settings,
 }
 
 fn crosses(edit homes: Homes, host: u8, message: [u8]) -> Bool {
@@ -26,25 +26,25 @@ fn crossings(edit homes: Homes, message: [u8]) -> List<Int> {
 fn chat(text: Str) -> List<u8> { game.message(:chat, text) }
 
 test "a repeated broadcast crosses once in each interval" {
-  var homes = Homes()
+  var homes = Homes.staggered()
   expect crossings(edit homes, game.presence(ip(10), "Ann")) == [0, 20, 40]
 }
 
 test "an announcement is held for no more than a third of its lifetime" {
-  var homes = Homes()
-  homes.restart(Settings { ..settings(0), repeat_interval: 4s })
+  var homes = Homes.staggered()
+  homes.restart(Settings { ..staggered_settings(0), repeat_interval: 4s })
   expect crossings(edit homes, game.announce(ip(10), "Io", 3)) == [0, 10, 20, 30, 40]
   expect crossings(edit homes, game.announce(ip(10), "Io", 255)) == [0, 40]
 }
 
 test "a change crosses at once, even a change back" {
-  var homes = Homes()
+  var homes = Homes.staggered()
   for text in ["ready", "away", "ready"] { expect crosses(edit homes, 10, chat(text)) }
   expect not crosses(edit homes, 10, chat("ready"))
 }
 
 test "a flood is held to the rate, and silences nothing else" {
-  var homes = Homes()
+  var homes = Homes.staggered()
   for n in 0..50 { expect crosses(edit homes, 10, chat("{n}")) == (n < 10) }
   expect crosses(edit homes, 11, chat("9"))
   expect crosses(edit homes, 10, game.announce(ip(10), "Io"))
@@ -56,7 +56,7 @@ test "a flood is held to the rate, and silences nothing else" {
 }
 
 test "withdrawals can't be used to flood a tunnel" {
-  var homes = Homes()
+  var homes = Homes.staggered()
   for n in 0..50 {
     expect crosses(edit homes, 10, game.announce(ip(10), "Io")) == (n < 5)
     expect crosses(edit homes, 10, game.announce(ip(10), "Io", 0)) == (n < 5)
@@ -70,7 +70,7 @@ test "withdrawals can't be used to flood a tunnel" {
 }
 
 test "a broadcast that was dropped doesn't make the next one a repeat" {
-  var homes = Homes()
+  var homes = Homes.staggered()
   roster = broadcast(machine(10), game.roster(3, [(ip(10), "Ann"), (ip(200), "Bo")]))
   expect homes.hear(0, roster) == Sent { outcome: :dropped(:unknown_address(ip(200))) }
   _ = homes.carry(1, broadcast(machine(10), chat("hi")))
@@ -78,7 +78,7 @@ test "a broadcast that was dropped doesn't make the next one a repeat" {
 }
 
 test "broadcasts that are dropped don't use up their sender's allowance" {
-  var homes = Homes()
+  var homes = Homes.staggered()
   for n in 0..10 {
     _ = homes.hear(0, broadcast(machine(10), game.presence(Ip(0x0a00_0001), "{n}")))
   }
@@ -87,7 +87,7 @@ test "broadcasts that are dropped don't use up their sender's allowance" {
 }
 
 test "searches, and messages for one player, are never throttled" {
-  var homes = Homes()
+  var homes = Homes.staggered()
   _ = homes.carry(1, broadcast(machine(10), chat("hi")))
   for _ in 0..50 {
     expect homes.hear(0, frame(machine(10), alias(200), chat("hi"))).outcome is :tunneled
@@ -123,11 +123,14 @@ fn Stream.lets_through(edit self, message: [u8], repeat_interval: Duration) -> B
 }
 
 test "throttling agrees with a plain model" (seed: u64) {
-  var rng = random.new(seed), homes = Homes(), model = Map<(Int, u8), Stream>(), run_id = 0
+  var rng = random.new(seed)
+  var homes = Homes.staggered()
+  var model = Map<(Int, u8), Stream>()
+  var run_id = 0
   rate = [0, 1, 3, 20][rng.below(4)]
   repeat_interval = [0s, 500ms, 2s, 1m][rng.below(4)]
   homes.restart(Settings {
-    ..settings(0),
+    ..staggered_settings(0),
     network: "192.168.0.0/16",
     repeat_interval,
     broadcasts_per_second: u16(rate),

@@ -6,7 +6,7 @@ import ../frames
 import ../game
 import ./helpers {
   Homes, Packet, Sent, alias, broadcast, clock_request, delivered, first_reading, frame, ip,
-  machine, settings, start,
+  machine, staggered_settings, start,
 }
 
 // Returns the packet for home 0, which hasn't arrived yet.
@@ -36,7 +36,7 @@ fn broadcast_announcement(edit homes: Homes, title: Str, lifetime_seconds: u8) {
 
 // Home 1 has read home 0's clock.
 fn in_step() -> Homes {
-  var homes = Homes()
+  var homes = Homes.staggered()
   expect publish(edit homes, "first") == Sent { outcome: :answered(1) }
   homes
 }
@@ -46,7 +46,7 @@ fn heard(title: Str) -> Sent {
 }
 
 test "the first announcement fetches the peer's clock, and the next one crosses" {
-  var homes = Homes()
+  var homes = Homes.staggered()
   sent = homes.hear(1, broadcast(machine(10), game.announce(ip(10), "Io")))
   expect sent.outcome == :dropped(:unknown_clock)
   _ = exchange(edit homes, sent.packets[0])
@@ -68,7 +68,7 @@ test "time in the tunnel counts against an announcement" {
 test "a match never outlives its announcement, even by a slow clock" {
   arrived = start() + each(0us, 1us, 500us, 999us)
   passed = each(0us, 1us, 999us, 1ms, 1001us, 999_001us, 1s, 1_000_001us, 1h)
-  var homes = Homes()
+  var homes = Homes.staggered()
   reading = homes.receive(Packet { from: 1, to: 0, bytes: clock_request() }).packets[0]
   homes.now = arrived
   expect homes.receive(reading) == Sent { outcome: :noted }
@@ -142,8 +142,8 @@ test "after hours with no match, a new one is listed by its second announcement,
 
 // The host announces each second, so a lifetime of one second would leave gaps at home too.
 test "with no loss, a match stays listed from its second announcement on" (seed: u64) {
-  var rng = random.new(seed), homes = Homes()
-  homes.restart(Settings { ..settings(1), repeat_interval: [0s, 2s, 1m][rng.below(3)] })
+  var rng = random.new(seed), homes = Homes.staggered()
+  homes.restart(Settings { ..staggered_settings(1), repeat_interval: [0s, 2s, 1m][rng.below(3)] })
   for _ in 0..5 {
     lifetime = [u8(2), 3, 4, 9, 30][rng.below(5)]
 
@@ -164,7 +164,7 @@ test "with no loss, a match stays listed from its second announcement on" (seed:
 test "a bridge that restarts refuses old stamps, and is soon back in step" {
   var homes = in_step()
   homes.now += 1m
-  homes.restart(Settings { ..settings(0), run_id: each(1000, 77) })
+  homes.restart(Settings { ..staggered_settings(0), run_id: each(1000, 77) })
   expect publish(edit homes, "Io") == Sent { outcome: :dropped(:unknown_clock) }
   homes.now += 1s
   expect publish(edit homes, "Io") == heard("Io")
@@ -174,7 +174,7 @@ test "an announcement from before a restart isn't taken for a new one" {
   var homes = in_step()
   packet = announce(edit homes, "Io")
   homes.now += 1h
-  homes.restart(Settings { ..settings(0), run_id: 77 })
+  homes.restart(Settings { ..staggered_settings(0), run_id: 77 })
   expect exchange(edit homes, packet) == Sent { outcome: :dropped(:unknown_clock) }
 }
 
@@ -284,7 +284,7 @@ test "guests don't hear a withdrawal that a new announcement has overtaken" {
 test "guests don't hear a withdrawal that can't be dated" {
   var homes = in_step()
   homes.now += 1m
-  homes.restart(Settings { ..settings(0), run_id: each(1000, 77) })
+  homes.restart(Settings { ..staggered_settings(0), run_id: each(1000, 77) })
   expect publish(edit homes, "Io", 0) == Sent { outcome: :dropped(:unknown_clock) }
 }
 
@@ -297,8 +297,8 @@ test "guests don't hear an announcement that expired in the tunnel" {
 }
 
 test "a withdrawal ends a match, even if its host has no allowance left" {
-  var homes = Homes()
-  homes.restart(Settings { ..settings(1), broadcasts_per_second: 1 })
+  var homes = Homes.staggered()
+  homes.restart(Settings { ..staggered_settings(1), broadcasts_per_second: 1 })
   for _ in 0..2 {
     homes.now += 1s
     _ = publish(edit homes, "Io", 255)
@@ -311,9 +311,9 @@ test "a withdrawal ends a match, even if its host has no allowance left" {
 }
 
 test "with no loss, a match that's withdrawn is gone, whatever came before" (seed: u64) {
-  var rng = random.new(seed), homes = Homes()
+  var rng = random.new(seed), homes = Homes.staggered()
   homes.restart(Settings {
-    ..settings(1),
+    ..staggered_settings(1),
     repeat_interval: [0s, 2s, 1m][rng.below(3)],
     broadcasts_per_second: [u16(1), 2, 10][rng.below(3)],
   })
@@ -344,7 +344,7 @@ test "a search finds each match of its own version, or just that of the host it'
 }
 
 test "a search that comes through a tunnel is dropped" {
-  var homes = Homes()
+  var homes = Homes.staggered()
   expect homes.receive(Packet { from: 1, to: 0, bytes: concat([[10, 0], game.search()]) })
     == Sent { outcome: :dropped(:misrouted) }
 }
@@ -386,8 +386,8 @@ test "one home's fast clock doesn't hide another home's match" {
 }
 
 test "the largest announcement crosses from the largest network" {
-  var homes = Homes()
-  homes.restart(Settings { ..settings(1), network: "192.0.0.0/8" })
+  var homes = Homes.staggered()
+  homes.restart(Settings { ..staggered_settings(1), network: "192.0.0.0/8" })
   title = "x".repeat(1461)
   _ = publish(edit homes, title)
   packet = announce(edit homes, title)

@@ -1,4 +1,13 @@
-// Three homes that all use 192.168.1.0/24, and a way to pass packets between them by hand.
+// Simulated homes that all use 192.168.1.0/24, and ways to pass packets between them by hand.
+//
+// A test starts from one of three arrangements, in which all the homes are each other's peers:
+//
+//   Homes.pair()       Homes 1 and 2, each with the pool .200 to .250.
+//   Homes.trio()       Homes 1, 2 and 3, each with the pool .200 to .250.
+//   Homes.staggered()  Homes 0, 1 and 2, with pools of ten from .200, .210 and .220, so that an
+//                      alias shows which home gave it.
+//
+// Each has a function, such as `pair_settings`, that gives a home's settings for a restart.
 
 import lanbridge { BadLastAlias, Bridge, HomeId, Outcome, Route, Settings }
 import ../frames { Ip, Station }
@@ -39,8 +48,7 @@ pub fn first_reading(run_id: u16) -> List<u8> {
   concat([[0, 1], (run_id +% 1).be_bytes(), [u8(0); 6], run_id.be_bytes(), [1], [u8(0); 8]])
 }
 
-// The homes are 0, 1 and 2. Their aliases start at .200, .210 and .220.
-pub fn settings(home: HomeId) -> Settings {
+pub fn staggered_settings(home: HomeId) -> Settings {
   Settings {
     home,
     peers: [u8(0), 1, 2].filter(peer => peer != home),
@@ -51,17 +59,15 @@ pub fn settings(home: HomeId) -> Settings {
   }
 }
 
-// For home 1 or 2, whose only peer is the other. Both have the aliases .200 to .250.
 pub fn pair_settings(home: HomeId) -> Settings {
   Settings {
-    ..settings(home),
+    ..staggered_settings(home),
     peers: [3 - home],
     first_alias: "{ip(200)}",
     last_alias: "{ip(250)}",
   }
 }
 
-// For home 1, 2 or 3, whose peers are the other two. All have the aliases .200 to .250.
 pub fn trio_settings(home: HomeId) -> Settings {
   Settings { ..pair_settings(1), home, peers: [u8(1), 2, 3].filter(peer => peer != home) }
 }
@@ -89,18 +95,19 @@ pub fn start() -> MonotonicTime { MonotonicTime.distant_past() + 24h }
 pub data Homes { bridges: List<Bridge>, now: MonotonicTime }
 
 // The bridges started an hour apart, so their clocks disagree.
-pub fn Homes.new() -> Homes {
-  bridges = [u8(0), 1, 2].map(home => Bridge(settings(home), start() - 1h * Int(home)))
+pub fn Homes.staggered() -> Homes {
+  bridges = [u8(0), 1, 2].map(home => Bridge(staggered_settings(home), start() - 1h * Int(home)))
   Homes { bridges, now: start() }
 }
 
+// Both bridges have just started. Home 0 takes no part.
 pub fn Homes.pair() -> Homes {
-  var homes = Homes()
+  var homes = Homes.staggered()
   for home in [u8(1), 2] { homes.restart(pair_settings(home)) }
   homes
 }
 
-// Home 0 takes no part.
+// The bridges started an hour apart. Home 0 takes no part.
 pub fn Homes.trio() -> Homes {
   bridges = [u8(0), 1, 2, 3].map(home => Bridge(trio_settings(home), start() - 1h * Int(home)))
   Homes { bridges, now: start() }

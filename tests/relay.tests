@@ -3,12 +3,12 @@ import lanbridge { Bridge, Player, Problem, Settings }
 import ../frames { Ip, Station }
 import ../game
 import ./helpers {
-  Homes, Packet, Sent, alias, broadcast, delivered, frame, ip, machine, settings, start,
+  Homes, Packet, Sent, alias, broadcast, delivered, frame, ip, machine, staggered_settings, start,
 }
 
 // Each home has a player at .10, and has heard from the other two.
 fn acquainted() -> Homes {
-  var homes = Homes()
+  var homes = Homes.staggered()
   for home in [u8(0), 1, 2] {
     _ = homes.carry(home, broadcast(machine(10), game.presence(ip(10), "hello")))
   }
@@ -19,7 +19,7 @@ fn acquainted() -> Homes {
 fn state() -> List<u8> { game.message(:state, "full speed") }
 
 test "a broadcast reaches each other home from an alias, which is inside it too" {
-  var homes = Homes()
+  var homes = Homes.staggered()
   to = Station { ..frames.everyone, ip: each(frames.everyone.ip, ip(255)) }
   expect homes.carry(0, frame(machine(10), to, game.presence(ip(10), "Ann"))) == [
     delivered(broadcast(alias(210), game.presence(ip(210), "Ann"))),
@@ -67,7 +67,7 @@ test "the smallest and the largest message cross with two bytes of header" {
 }
 
 test "a delivered broadcast isn't tunneled again, even by a second bridge with another pool" {
-  var homes = Homes()
+  var homes = Homes.staggered()
   echo = homes.carry(0, broadcast(machine(10), game.message(:chat, "hi")))[0].frames[0]
   expect homes.hear(each(1, 2), echo) == Sent { outcome: :ignored }
 }
@@ -116,7 +116,7 @@ test "a frame with an address that makes no sense here is dropped, with the reas
 }
 
 test "a bad packet is dropped, with the reason, and its sender gets no alias" {
-  var homes = Homes()
+  var homes = Homes.staggered()
   for (from, bytes, problem) in [
     (7, concat([[10, 10], state()]), Problem.not_a_peer(7)),
     (0, concat([[10, 10], state()]), Problem.not_a_peer(0)),
@@ -133,7 +133,7 @@ test "a bad packet is dropped, with the reason, and its sender gets no alias" {
 }
 
 test "when the pool is full, a newcomer is dropped and the others play on" {
-  var homes = Homes()
+  var homes = Homes.staggered()
   for host in 1..=10 { _ = homes.carry(1, broadcast(machine(u8(host)), state())) }
   expect homes.carry(1, broadcast(machine(11), state()))[0]
     == Sent { outcome: :dropped(:pool_full(Player { home: 1, host: 11 })) }
@@ -143,16 +143,20 @@ test "when the pool is full, a newcomer is dropped and the others play on" {
 
 test "a game goes on through a restart, with the same aliases" {
   var homes = acquainted()
-  homes.restart(Settings { ..settings(0), remote_players: homes.bridges[0].remote_players() })
+  homes.restart(Settings {
+    ..staggered_settings(0),
+    remote_players: homes.bridges[0].remote_players(),
+  })
+
   expect homes.bridges[0].address_of(Player { home: 2, host: 10 }) == ip(201)
   expect homes.carry(2, frame(machine(10), alias(220), state()))
     == [delivered(frame(alias(201), Station { ..frames.everyone, ip: ip(10) }, state()))]
 }
 
 test "nothing is sent to a home that isn't a peer" {
-  var homes = Homes()
+  var homes = Homes.staggered()
   homes.restart(Settings {
-    ..settings(0),
+    ..staggered_settings(0),
     peers: [],
     remote_players: [Player { home: 2, host: 9 }],
   })
@@ -163,9 +167,9 @@ test "nothing is sent to a home that isn't a peer" {
 }
 
 test "a home on a /8 plays with one on a /24" {
-  var homes = Homes()
+  var homes = Homes.staggered()
   homes.restart(Settings {
-    ..settings(0),
+    ..staggered_settings(0),
     network: "10.0.0.0/8",
     first_alias: "10.9.0.0",
     last_alias: "10.9.0.255",
@@ -180,14 +184,19 @@ test "a home on a /8 plays with one on a /24" {
 
 test "a pool can be a single address, at either end of the network" {
   host = each(u8(1), u8(254))
-  var homes = Homes()
-  homes.restart(Settings { ..settings(0), first_alias: "{ip(host)}", last_alias: "{ip(host)}" })
+  var homes = Homes.staggered()
+  homes.restart(Settings {
+    ..staggered_settings(0),
+    first_alias: "{ip(host)}",
+    last_alias: "{ip(host)}",
+  })
+
   expect homes.carry(1, broadcast(machine(10), state()))[0]
     == delivered(broadcast(alias(host), state()))
 }
 
 test "bad settings are refused" {
-  good = settings(0)
+  good = staggered_settings(0)
   for network in ["", "192.168.1.7/24", "fd00::/64", "192.0.0.0/7"] {
     expect Bridge(Settings { ..good, network }, start()) fails :network
   }
@@ -224,7 +233,7 @@ test "a message that names an impossible player is dropped whole" {
 test "all 256 homes can have a player at the same address" {
   ids = List.filled_by(256, id => u8(id))
   wide = Settings {
-    ..settings(0),
+    ..staggered_settings(0),
     network: "192.168.0.0/16",
     first_alias: "192.168.2.0",
     last_alias: "192.168.2.254",

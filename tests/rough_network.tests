@@ -6,7 +6,7 @@ import lanbridge { HomeId, Player, Settings }
 import random { Rng }
 import ../frames { Ip, Station }
 import ../game { Kind }
-import ./helpers { Homes, Packet, Sent, broadcast, frame, ip, machine, settings }
+import ./helpers { Homes, Packet, Sent, broadcast, frame, ip, machine, staggered_settings }
 
 // What a player said. Its message ends with its position in `World.said`.
 data Said { from: Player, to: Player?, names: List<Player>, message: List<u8>, time: MonotonicTime }
@@ -177,11 +177,11 @@ fn World.change_peers(edit self, home: HomeId) {
 
 fn World.restart(edit self, home: HomeId, run_id: u16) {
   peers = copy @homes.bridges[home].peers()
-  @homes.save_and_restart(Settings { ..settings(home), peers, run_id })
+  @homes.save_and_restart(Settings { ..staggered_settings(home), peers, run_id })
 }
 
 test "the rules hold on a rough network" {
-  var world = World { rng: random.new(each(0..20)), homes: Homes() }
+  var world = World { rng: random.new(each(0..20)), homes: Homes.staggered() }
   do_peers_change = each(false, true)
   for step in 0..5000 {
     home = u8(world.rng.below(3))
