@@ -14,23 +14,16 @@ fn announce(edit homes: Homes, title: Str, lifetime_seconds: u8 = 9) -> Packet {
   homes.hear(1, broadcast(machine(10), game.announce(ip(10), title, lifetime_seconds))).packets[0]
 }
 
-// Delivers a packet and its reply, and returns the rest of what its receiver did.
-fn exchange(edit homes: Homes, packet: Packet) -> Sent {
-  sent = homes.receive(packet)
-  for reply in sent.packets { expect homes.receive(reply) == Sent { outcome: :noted } }
-  Sent { ..sent, packets: [] }
-}
-
 fn publish(edit homes: Homes, title: Str, lifetime_seconds: u8 = 9) -> Sent {
   packet = announce(edit homes, title, lifetime_seconds)
-  exchange(edit homes, packet)
+  homes.exchange(packet)
 }
 
 // Like `publish`, but the announcement may be throttled.
 fn broadcast_announcement(edit homes: Homes, title: Str, lifetime_seconds: u8) {
   announcement = game.announce(ip(10), title, lifetime_seconds)
   for packet in homes.hear(1, broadcast(machine(10), announcement)).packets {
-    if packet.to == 0 { _ = exchange(edit homes, packet) }
+    if packet.to == 0 { _ = homes.exchange(packet) }
   }
 }
 
@@ -49,7 +42,7 @@ test "the first announcement fetches the peer's clock, and the next one crosses"
   var homes = Homes.staggered()
   sent = homes.hear(1, broadcast(machine(10), game.announce(ip(10), "Io")))
   expect sent.outcome == :dropped(:unknown_clock)
-  _ = exchange(edit homes, sent.packets[0])
+  _ = homes.exchange(sent.packets[0])
   homes.now += 1s
   expect publish(edit homes, "Io") == heard("Io")
 }
@@ -58,9 +51,9 @@ test "time in the tunnel counts against an announcement" {
   var homes = in_step()
   packet = announce(edit homes, "Io")
   homes.now += 8999ms
-  expect exchange(edit homes, packet) == heard("Io")
+  expect homes.exchange(packet) == heard("Io")
   homes.now += 1ms
-  expect exchange(edit homes, packet) == Sent { outcome: :noted }
+  expect homes.exchange(packet) == Sent { outcome: :noted }
 }
 
 // This is the worst case that stamps allow for: the tunnel takes no time, the reading is exact, it
@@ -106,7 +99,7 @@ test "a late announcement can't undo a withdrawal, even one from the same instan
   late = announce(edit homes, "Io")
   homes.now += each(0s, 1s)
   expect publish(edit homes, "Io", 0) == withdrawn("Io")
-  expect exchange(edit homes, late) == Sent { outcome: :dropped(:outdated) }
+  expect homes.exchange(late) == Sent { outcome: :dropped(:outdated) }
 }
 
 test "a reading that comes late doesn't make a withdrawal look old" {
@@ -175,14 +168,14 @@ test "an announcement from before a restart isn't taken for a new one" {
   packet = announce(edit homes, "Io")
   homes.now += 1h
   homes.restart(Settings { ..staggered_settings(0), run_id: 77 })
-  expect exchange(edit homes, packet) == Sent { outcome: :dropped(:unknown_clock) }
+  expect homes.exchange(packet) == Sent { outcome: :dropped(:unknown_clock) }
 }
 
 test "an announcement only crosses with a stamp, and nothing else does" {
   var homes = in_step()
   misrouted = Sent { outcome: :dropped(:misrouted) }
   stamped = announce(edit homes, "Io")
-  _ = exchange(edit homes, stamped)
+  _ = homes.exchange(stamped)
   expect homes.hear(0, frame(machine(5), alias(200), game.announce(ip(5), "Io"))) == misrouted
   for bytes in [
     concat([[10, 0], stamped.bytes[11..]]),
@@ -226,9 +219,9 @@ test "an expired match stays expired, whatever time the caller brings" {
 test "neither a repeated packet nor an echoed answer prolongs a match" {
   var homes = in_step()
   packet = announce(edit homes, "Io")
-  _ = exchange(edit homes, packet)
+  _ = homes.exchange(packet)
   homes.now += 8s
-  _ = exchange(edit homes, packet)
+  _ = homes.exchange(packet)
   echo = search(edit homes).frames[0]
   expect homes.hear(0, echo) == Sent { outcome: :ignored }
   homes.now += 1s
@@ -264,7 +257,7 @@ test "guests hear a withdrawal of a match that was never listed, however late it
   var homes = in_step()
   withdrawal = announce(edit homes, "Io", 0)
   homes.now += each(0s, 1h)
-  expect exchange(edit homes, withdrawal) == withdrawn("Io")
+  expect homes.exchange(withdrawal) == withdrawn("Io")
   expect search(edit homes) == answered([])
 }
 
@@ -277,7 +270,7 @@ test "guests don't hear a withdrawal that a new announcement has overtaken" {
   homes.now += 2s
   _ = publish(edit homes, "Io", 60)
   homes.now += 1s
-  expect exchange(edit homes, late) == Sent { outcome: :dropped(:outdated) }
+  expect homes.exchange(late) == Sent { outcome: :dropped(:outdated) }
   expect search(edit homes) == answered([answer(200, "Io", 60)])
 }
 
@@ -292,7 +285,7 @@ test "guests don't hear an announcement that expired in the tunnel" {
   var homes = in_step()
   late = announce(edit homes, "Io", 2)
   homes.now += 3s
-  expect exchange(edit homes, late) == Sent { outcome: :noted }
+  expect homes.exchange(late) == Sent { outcome: :noted }
   expect search(edit homes) == answered([])
 }
 
@@ -354,7 +347,7 @@ test "a live match stays listed for an hour, though every other packet is lost" 
   announcement = broadcast(machine(10), game.announce(ip(10), "Io"))
   for _ in 0..3600 {
     if homes.hear(1, announcement).packets.first() is some(packet) {
-      if tunneled % 2 == 0 { _ = exchange(edit homes, packet) }
+      if tunneled % 2 == 0 { _ = homes.exchange(packet) }
       tunneled += 1
     }
 
@@ -392,6 +385,6 @@ test "the largest announcement crosses from the largest network" {
   _ = publish(edit homes, title)
   packet = announce(edit homes, title)
   expect packet.bytes.size == lanbridge.max_packet_size
-  _ = exchange(edit homes, packet)
+  _ = homes.exchange(packet)
   expect search(edit homes) == answered([answer(200, title)])
 }

@@ -134,8 +134,8 @@ pub fn Homes.save_and_restart(edit self, changed: Settings) {
 }
 
 // Returns the reason if it's refused.
-pub fn Homes.extend_pool(edit self, home: HomeId, last: u8) -> BadLastAlias? {
-  @bridges[home].extend_pool("{ip(last)}") catch reason { return reason }
+pub fn Homes.extend_pool(edit self, home: HomeId, last_alias: Ip) -> BadLastAlias? {
+  @bridges[home].extend_pool("{last_alias}") catch reason { return reason }
   none
 }
 
@@ -168,11 +168,16 @@ pub fn Homes.add_peer(edit self, home: HomeId, peer: HomeId) -> List<Packet> {
   sent.packets
 }
 
-// Delivers packets and their replies, and returns the rest of what each packet's receiver did.
-pub fn Homes.exchange(edit self, packets: [Packet]) -> List<Sent> {
-  packets.map(packet => {
-    sent = @receive(packet)
-    for reply in sent.packets { _ = @receive(reply) }
-    Sent { ..sent, packets: [] }
-  })
+// Delivers a packet and any reply, which has to be a clock reading. Returns the rest of what the
+// packet's receiver did.
+pub fn Homes.exchange(edit self, packet: Packet) -> Sent {
+  sent = @receive(packet)
+  for reply in sent.packets { expect @receive(reply) == Sent { outcome: :noted } }
+  Sent { ..sent, packets: [] }
+}
+
+// Has a home add a peer, and returns the outcomes of its packets there. Any reply arrives too.
+pub fn Homes.join(edit self, home: HomeId, peer: HomeId) -> List<Outcome> {
+  packets = @add_peer(home, peer)
+  packets.map(packet => @exchange(packet).outcome)
 }

@@ -9,7 +9,8 @@ import ./helpers { Homes, Sent, alias, broadcast, delivered, frame, ip, machine,
 fn say(edit homes: Homes, home: HomeId, message: [u8]) -> Sent {
   homes.now += 1s
   packets = homes.hear(home, broadcast(machine(10), message)).packets
-  homes.exchange(packets)[packets.find_where(packet => packet.to == 2) else panic("none is for me")]
+  arrivals = packets.map(packet => homes.exchange(packet))
+  arrivals[packets.find_where(packet => packet.to == 2) else panic("none is for me")]
 }
 
 // Ann's match is listed in my home. In Cy's, she's .200 and I'm .201.

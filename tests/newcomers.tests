@@ -264,7 +264,7 @@ test "shares agree with a plain model, through leaving, joining, extensions and 
       7 if ledger.last < 211 => {
         last = min(ledger.last + u8(1 + rng.below(4)), 211)
         lowest = ledger.playing.keys().filter(host => ledger.last < host <= last).min()
-        expect homes.extend_pool(2, last)
+        expect homes.extend_pool(2, ip(last))
           == lowest.map(host => BadLastAlias.covers_a_player(ip(host)))
         if lowest is none {
           ledger.last = last

@@ -153,12 +153,12 @@ test "a television that was heard before the pool reached it is passed over, eve
   television = machine(201)
   heard = each(arp_request(television, 1), arp_reply(television, machine(1)), tcp(television))
   expect homes.hear(2, heard) == Sent { outcome: :ignored }
-  homes.bridges[2].extend_pool("{ip(201)}")
+  expect homes.extend_pool(2, ip(201)) is none
   expect greet(edit homes, bob) == turned_away(bob)
   expect homes.bridges[2].passed_over().is_empty()
 
   homes.now += 2s
-  homes.bridges[2].extend_pool("{ip(202)}")
+  expect homes.extend_pool(2, ip(202)) is none
   expect greet(edit homes, bob) == greeting_from(202)
   expect homes.bridges[2].passed_over() == [ip(201)]
 
@@ -172,7 +172,7 @@ test "a machine at the network's last address is remembered too" {
   var homes = Homes.pair()
   homes.restart(Settings { ..pair_settings(2), first_alias: "{ip(253)}", last_alias: "{ip(253)}" })
   _ = homes.hear(2, mdns(machine(254)))
-  homes.bridges[2].extend_pool("{ip(254)}")
+  expect homes.extend_pool(2, ip(254)) is none
   expect greet(edit homes, ann) == greeting_from(253)
   expect greet(edit homes, bob) == turned_away(bob)
 }
@@ -185,7 +185,7 @@ test "a local player above the pool plays on, since the pool can't be extended o
   expect homes.carry(2, mine) == [delivered(frame(alias(200), machine(ann), state))]
   expect homes.carry(1, reply) == [delivered(frame(alias(200), machine(201), state))]
 
-  expect homes.bridges[2].extend_pool("{ip(202)}") fails :covers_a_player(_)
+  expect homes.extend_pool(2, ip(202)) == :covers_a_player(ip(201))
   expect greet(edit homes, bob) == turned_away(bob)
   expect homes.carry(2, mine) == [delivered(frame(alias(200), machine(ann), state))]
   expect homes.carry(1, reply) == [delivered(frame(alias(200), machine(201), state))]
@@ -194,7 +194,7 @@ test "a local player above the pool plays on, since the pool can't be extended o
 test "a machine that the pool has been extended over can't start playing" {
   var homes = with_a_full_pool()
   _ = homes.hear(2, mdns(machine(201)))
-  homes.bridges[2].extend_pool("{ip(202)}")
+  expect homes.extend_pool(2, ip(202)) is none
   expect greet(edit homes, bob) == greeting_from(202)
 
   state = game.message(:state, "full speed")
@@ -311,9 +311,9 @@ test "aliases agree with a plain model, through clashes, extensions and restarts
       5 if pool.last < 207 => {
         last = min(pool.last + u8(1 + rng.below(3)), 207)
         if pool.playing.keys().filter(at => pool.last < at <= last).min() is some(lowest) {
-          expect homes.extend_pool(2, last) == :covers_a_player(ip(lowest))
+          expect homes.extend_pool(2, ip(last)) == :covers_a_player(ip(lowest))
         } else {
-          expect homes.extend_pool(2, last) is none
+          expect homes.extend_pool(2, ip(last)) is none
           pool.last = last
           saved.last_alias = "{ip(last)}"
         }

@@ -14,12 +14,6 @@ fn with_my_peers(peers: List<HomeId>) -> Homes {
   homes
 }
 
-// Has a home add a peer, and returns the outcomes there. Any reply arrives too.
-fn join(edit homes: Homes, home: HomeId, peer: HomeId) -> List<Outcome> {
-  packets = homes.add_peer(home, peer)
-  homes.exchange(packets).map(sent => sent.outcome)
-}
-
 // Has a home's player broadcast a message, and returns the packet for me, which hasn't arrived yet.
 fn post(edit homes: Homes, home: HomeId, message: [u8]) -> Packet {
   sent = homes.hear(home, broadcast(machine(10), message))
@@ -28,7 +22,7 @@ fn post(edit homes: Homes, home: HomeId, message: [u8]) -> Packet {
 
 fn say(edit homes: Homes, home: HomeId, message: [u8]) -> Sent {
   packet = post(edit homes, home, message)
-  homes.exchange([packet])[0]
+  homes.exchange(packet)
 }
 
 // Returns the homes that my broadcast is sent to, which are none if it's throttled.
@@ -61,7 +55,7 @@ test "a friend who turns up late is heard once her home is added" {
 
 test "a change of peers that makes no sense is refused, and changes and sends nothing" {
   var homes = with_my_peers([1]), sent = 0
-  _ = join(edit homes, 2, 3)
+  _ = homes.join(2, 3)
   expect reach(edit homes, presence()) == [1, 3]
 
   later = homes.now + 1h
@@ -80,9 +74,9 @@ test "two homes that have added each other spend no announcement on comparing cl
   homes.restart(Settings { ..trio_settings(3), peers: [] })
   first = each(u8(2), u8(3))
   homes.now = start() + 1s
-  expect join(edit homes, first, 5 - first) == [stranger(first).outcome, stranger(first).outcome]
+  expect homes.join(first, 5 - first) == [stranger(first).outcome, stranger(first).outcome]
   homes.now = start() + 2s
-  expect join(edit homes, 5 - first, first) == [:noted, :answered(1)]
+  expect homes.join(5 - first, first) == [:noted, :answered(1)]
 
   homes.now = start() + each(2s, 3s)
   arrival = delivered(broadcast(alias(200), announcement(200)))
@@ -98,7 +92,7 @@ test "a newcomer needn't wait for a repeat that was being held back" {
   homes.now += 100ms
   expect reach(edit homes, presence()) == []
   homes.now += 100ms
-  _ = join(edit homes, 2, 3)
+  _ = homes.join(2, 3)
   homes.now += 100ms
   expect reach(edit homes, presence()) == [1, 3]
   homes.now += 100ms
@@ -115,7 +109,7 @@ fn without_ann() -> (Homes, Packet) {
 
   homes.now = start() + 1s
   earlier = post(edit homes, 1, announcement())
-  expect homes.exchange([earlier])[0].outcome == :delivered
+  expect homes.exchange(earlier).outcome == :delivered
   expect say(edit homes, 3, announcement()).outcome == :delivered
   homes.now = start() + 5s
   homes.bridges[2].remove_peer(1)
@@ -156,14 +150,14 @@ test "a home can come back, but its earlier announcements can't" {
   homes.now = start() + 5500ms
   while_away = post(edit homes, 1, game.announce(ip(10), "Titan", each(60, 0)))
   homes.now = start() + 6s
-  _ = join(edit homes, 2, 1)
+  _ = homes.join(2, 1)
   expect homes.bridges[2].peers() == [3, 1]
-  for packet in [earlier, while_away, earlier] { expect homes.exchange([packet]) == [undated()] }
+  for packet in [earlier, while_away, earlier] { expect homes.exchange(packet) == undated() }
   expect search(edit homes) == matches_at([201])
 
   homes.now = start() + 7s
   expect say(edit homes, 1, announcement()) == delivered(broadcast(alias(200), announcement(200)))
-  expect homes.exchange([earlier]) == [undated()]
+  expect homes.exchange(earlier) == undated()
   expect search(edit homes) == matches_at([201, 200])
 }
 
@@ -171,7 +165,7 @@ test "a home can come back, but its earlier announcements can't" {
 test "an earlier announcement stays refused when its epoch comes round again" {
   var homes = with_my_peers([])
   homes.now += 1s
-  _ = join(edit homes, 2, 1)
+  _ = homes.join(2, 1)
   earlier = post(edit homes, 1, announcement())
   homes.now += each(0s, 5s)
   is_hostile = each(true, false)
@@ -187,7 +181,7 @@ test "an earlier announcement stays refused when its epoch comes round again" {
   }
 
   expect epoch == earlier.bytes.load_be16(2)
-  expect homes.exchange([earlier]) == [undated()]
+  expect homes.exchange(earlier) == undated()
   homes.now += 2s
   expect say(edit homes, 1, announcement()).outcome == :delivered
 }
@@ -195,21 +189,21 @@ test "an earlier announcement stays refused when its epoch comes round again" {
 test "a home that has restarted while it was away spends no announcement on comparing clocks" {
   var homes = Homes.trio()
   homes.bridges[2].remove_peer(1)
-  _ = join(edit homes, 2, 1)
+  _ = homes.join(2, 1)
   homes.now += 1m
   homes.bridges[2].remove_peer(1)
   homes.restart(Settings { ..trio_settings(1), run_id: each(1000, 77) })
-  _ = join(edit homes, 2, 1)
+  _ = homes.join(2, 1)
   expect say(edit homes, 1, announcement()).outcome == :delivered
   expect homes.carry(2, broadcast(machine(10), announcement()))[1].outcome == :delivered
 }
 
 test "a guest who comes back is told of a match that was being held back as a repeat" {
   var (homes, _) = without_ann()
-  _ = join(edit homes, 2, 1)
+  _ = homes.join(2, 1)
   expect say(edit homes, 1, announcement()).outcome == :delivered
   homes.bridges[2].remove_peer(1)
-  _ = join(edit homes, 2, 1)
+  _ = homes.join(2, 1)
   homes.now += 100ms
   expect say(edit homes, 1, announcement()).outcome == :delivered
 }
@@ -218,8 +212,8 @@ test "another home's match and its packets on their way outlast a coming and goi
   var (homes, _) = without_ann()
   on_the_way = [post(edit homes, 3, announcement()), post(edit homes, 3, chat())]
   homes.now += 1s
-  _ = join(edit homes, 2, 1)
+  _ = homes.join(2, 1)
   homes.bridges[2].remove_peer(1)
   expect search(edit homes) == matches_at([201])
-  expect homes.exchange(on_the_way).map(sent => sent.outcome) == [:delivered, :delivered]
+  expect on_the_way.map(packet => homes.exchange(packet).outcome) == [:delivered, :delivered]
 }

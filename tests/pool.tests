@@ -23,12 +23,10 @@ fn homes_with(mine: Settings = pool_up_to(101)) -> Homes {
   homes
 }
 
-fn extend_to(edit homes: Homes, last: u8) { homes.bridges[2].extend_pool("{ip(last)}") }
-
 // Has a player broadcast a message, and returns what my bridge does with it. Any reply arrives too.
 fn say(edit homes: Homes, speaker: Player, message: [u8]) -> Sent {
   sent = homes.hear(speaker.home, broadcast(machine(u8(speaker.host)), message))
-  homes.exchange(sent.packets.filter(packet => packet.to == 2))[0]
+  homes.exchange(sent.packets.filter(packet => packet.to == 2)[0])
 }
 
 fn presence(host: u8) -> List<u8> { game.presence(ip(host), "hello") }
@@ -51,7 +49,7 @@ fn fill_pool(edit homes: Homes) {
 fn with_four_guests() -> Homes {
   var homes = homes_with()
   fill_pool(edit homes)
-  extend_to(edit homes, 103)
+  expect homes.extend_pool(2, ip(103)) is none
   expect greet(edit homes, cy) == greeting_from(102)
   expect greet(edit homes, dee) == greeting_from(103)
   homes
@@ -67,36 +65,31 @@ test "a full pool that's extended takes newcomers, until it's full again" {
 
 test "an empty pool can be extended, and extended again" {
   var homes = homes_with()
-  extend_to(edit homes, 102)
-  extend_to(edit homes, 110)
+  expect homes.extend_pool(2, ip(102)) is none
+  expect homes.extend_pool(2, ip(110)) is none
   for at, player in [ann, bob, cy, dee] {
     expect greet(edit homes, player) == greeting_from(u8(100 + at))
   }
 
-  expect extend_to(edit homes, 105) fails :not_above_the_pool(_)
-}
-
-fn refusal_of(edit homes: Homes, last_alias: Str) -> BadLastAlias? {
-  homes.bridges[2].extend_pool(last_alias) catch reason { return reason }
-  none
+  expect homes.extend_pool(2, ip(105)) == :not_above_the_pool(ip(105))
 }
 
 test "a last alias that makes no sense is refused with the reason, and changes nothing" {
   var homes = homes_with()
   for host in [u8(101), 99] {
-    expect refusal_of(edit homes, "{ip(host)}") == :not_above_the_pool(ip(host))
+    expect homes.extend_pool(2, ip(host)) == :not_above_the_pool(ip(host))
   }
 
   for outside in [ip(255), Ip(0xc0a8_0205), ip(0), Ip(0xc0a8_0005), Ip(0xffff_ffff)] {
-    expect refusal_of(edit homes, "{outside}") == :not_a_host_address(outside)
+    expect homes.extend_pool(2, outside) == :not_a_host_address(outside)
   }
 
   for text in ["soon", "", ".110", "192.168.1.110/24", "192.168.1.256", "::ffff:192.168.1.110"] {
-    expect refusal_of(edit homes, text) == :not_an_address
+    expect homes.bridges[2].extend_pool(text) fails :not_an_address
   }
 
   fill_pool(edit homes)
-  extend_to(edit homes, 254)
+  expect homes.extend_pool(2, ip(254)) is none
   expect greet(edit homes, cy) == greeting_from(102)
 }
 
@@ -109,10 +102,10 @@ test "an extension can't cut off one of my own players" {
   for host in [u8(107), 105] { _ = homes.carry(2, broadcast(machine(host), presence(host))) }
   _ = homes.hear(2, arp_request(machine(102), 1))
   for last in [u8(110), 105] {
-    expect refusal_of(edit homes, "{ip(last)}") == :covers_a_player(ip(105))
+    expect homes.extend_pool(2, ip(last)) == :covers_a_player(ip(105))
   }
 
-  expect refusal_of(edit homes, "{ip(255)}") == :not_a_host_address(ip(255))
+  expect homes.extend_pool(2, ip(255)) == :not_a_host_address(ip(255))
 
   // He's .201 in Ann's home.
   state = game.message(:state, "full speed")
@@ -120,7 +113,7 @@ test "an extension can't cut off one of my own players" {
   expect say(edit homes, ann, game.roster(3, [(ip(201), "racer")]))
     == delivered(broadcast(alias(100), game.roster(3, [(ip(105), "racer")])))
 
-  extend_to(edit homes, 104)
+  expect homes.extend_pool(2, ip(104)) is none
   expect greet(edit homes, bob) == greeting_from(101)
   expect greet(edit homes, cy) == greeting_from(103)
 }
@@ -134,10 +127,10 @@ test "any undamaged game message, as a broadcast or to an alias, shows a player"
 
   message = each(game.search(), game.announce(ip(102), "Io"), game.presence(Ip(1), "who?"))
   _ = homes.hear(2, frame(machine(102), each(frames.everyone, alias(100)), message))
-  expect refusal_of(edit homes, "{ip(102)}") == :covers_a_player(ip(102))
+  expect homes.extend_pool(2, ip(102)) == :covers_a_player(ip(102))
 
   homes.save_and_restart(pool_up_to(101))
-  extend_to(edit homes, 102)
+  expect homes.extend_pool(2, ip(102)) is none
 }
 
 test "a damaged message, a local game or a player below the pool stops no extension" {
@@ -145,7 +138,7 @@ test "a damaged message, a local game or a player below the pool stops no extens
   _ = homes.hear(2, broadcast(machine(99), presence(99)))
   _ = homes.hear(2, broadcast(machine(102), presence(102) + [0]))
   _ = homes.hear(2, frame(machine(103), machine(10), presence(103)))
-  extend_to(edit homes, 104)
+  expect homes.extend_pool(2, ip(104)) is none
   expect greet(edit homes, ann) == greeting_from(100)
   expect greet(edit homes, bob) == greeting_from(101)
   expect greet(edit homes, cy) == greeting_from(104)
@@ -164,7 +157,7 @@ test "matches, clocks and throttling go on as they were" {
   expect homes.hear(2, state) == Sent { outcome: :ignored }
 
   homes.now = start() + 5s
-  extend_to(edit homes, 103)
+  expect homes.extend_pool(2, ip(103)) is none
   homes.now = start() + 5100ms
   answer = frame(alias(100), machine(10), game.announce(ip(100), "Io", 60))
   expect homes.hear(2, my_presence) == Sent { outcome: :throttled }
@@ -180,7 +173,7 @@ test "matches, clocks and throttling go on as they were" {
 test "a larger pool doesn't raise the share" {
   var homes = homes_with(Settings { ..pool_up_to(101), share: 2 })
   fill_pool(edit homes)
-  extend_to(edit homes, 103)
+  expect homes.extend_pool(2, ip(103)) is none
   expect greet(edit homes, cy) == dropped(:over_share(cy))
   expect greet(edit homes, dee) == greeting_from(102)
   expect homes.bridges[2].charge_of(1) == 2 and homes.bridges[2].charge_of(3) == 1
@@ -213,7 +206,7 @@ test "a pool can be extended to the end of the largest network" {
 
   expect greet(edit homes, ann) == greeting_in_large_home(0x0a00_01fe)
   expect greet(edit homes, bob) == greeting_in_large_home(0x0a00_01ff)
-  expect refusal_of(edit homes, "10.255.255.255") == :not_a_host_address(Ip(0x0aff_ffff))
-  homes.bridges[2].extend_pool("10.255.255.254")
+  expect homes.extend_pool(2, Ip(0x0aff_ffff)) == :not_a_host_address(Ip(0x0aff_ffff))
+  expect homes.extend_pool(2, Ip(0x0aff_fffe)) is none
   expect greet(edit homes, cy) == greeting_in_large_home(0x0a00_0200)
 }

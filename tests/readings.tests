@@ -16,9 +16,7 @@ fn post(edit homes: Homes, title: Str, lifetime_seconds: u8 = 60) -> Arrival {
   Arrival { outcome: sent.outcome, reply }
 }
 
-fn deliver(edit homes: Homes, reading: Packet) {
-  expect homes.exchange([reading]).map(sent => sent.outcome) == [:noted]
-}
+fn deliver(edit homes: Homes, reading: Packet) { expect homes.exchange(reading).outcome == :noted }
 
 fn announce(edit homes: Homes, title: Str, lifetime_seconds: u8 = 60) -> Outcome {
   arrival = post(edit homes, title, lifetime_seconds)
@@ -40,11 +38,6 @@ fn in_step() -> Homes {
   homes
 }
 
-fn join(edit homes: Homes, home: HomeId) {
-  packets = homes.add_peer(home, 3 - home)
-  _ = homes.exchange(packets)
-}
-
 fn restart(edit homes: Homes, home: HomeId, run_id: u16) {
   homes.save_and_restart(Settings { ..pair_settings(home), run_id })
 }
@@ -59,7 +52,7 @@ test "a reading from before our homes added each other again doesn't lose a with
   homes.now = start() + 2s
   for home in [u8(1), 2] { homes.bridges[home].remove_peer(3 - home) }
   homes.now = start() + 3s
-  for home in each([u8(1), 2], [u8(2), 1]) { join(edit homes, home) }
+  for home in each([u8(1), 2], [u8(2), 1]) { _ = homes.join(home, 3 - home) }
   homes.now = start() + 4s
   expect announce(edit homes, "Io") == :delivered
 
@@ -142,7 +135,7 @@ test "a request that an unheard run answered is overtaken by an announcement tha
   var homes = Homes.pair()
   late = post(edit homes, "Io").reply
   homes.restart(Settings { ..pair_settings(2), peers: [], run_id: 77 })
-  join(edit homes, 2)
+  _ = homes.join(2, 1)
   expect announce(edit homes, "Io") == :delivered
   deliver(edit homes, late)
   expect announce(edit homes, "Titan") == :delivered

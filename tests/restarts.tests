@@ -29,7 +29,7 @@ fn with_ann_and_bob() -> Homes {
 }
 
 // Why a bridge wouldn't start from a home's save.
-fn refusal_of(homes: Homes, home: HomeId, changed: Settings) -> BadSettings? {
+fn refusal_to_start(homes: Homes, home: HomeId, changed: Settings) -> BadSettings? {
   _ = Bridge(homes.with_save(home, changed), homes.now) catch reason { return reason }
   none
 }
@@ -37,7 +37,7 @@ fn refusal_of(homes: Homes, home: HomeId, changed: Settings) -> BadSettings? {
 test "a start with another first alias is refused" {
   homes = each(with_ann_and_bob(), Homes.trio())
   first_alias = "{ip(each(199, 201, 251))}"
-  expect refusal_of(homes, 2, Settings { ..trio_settings(2), first_alias })
+  expect refusal_to_start(homes, 2, Settings { ..trio_settings(2), first_alias })
     == :changed_first_alias(ip(200))
 }
 
@@ -57,7 +57,7 @@ test "a start on a network with another first address is refused, even with no s
 
   homes.restart(Settings { ..trio_settings(1), network: before })
   expect greet(edit homes, ann) == greeting_from(200)
-  expect refusal_of(homes, 1, Settings { ..trio_settings(1), network: after })
+  expect refusal_to_start(homes, 1, Settings { ..trio_settings(1), network: after })
     == :changed_network(saved)
 }
 
@@ -66,14 +66,15 @@ test "a refusal gives the home id first, then the network, and then any other fa
   homes = Homes.trio()
   network = each("192.168.0.0/23", "10.0.0.0/8")
   moved = Settings { ..trio_settings(1), network, first_alias: "{ip(each(200, 199))}" }
-  expect refusal_of(homes, 1, Settings { ..moved, home: each(4, 2) }) == :changed_home(1)
-  expect refusal_of(homes, 1, moved) == :changed_network(ip(0))
+  expect refusal_to_start(homes, 1, Settings { ..moved, home: each(4, 2) }) == :changed_home(1)
+  expect refusal_to_start(homes, 1, moved) == :changed_network(ip(0))
 }
 
 test "text that's no network or address is refused as it is without a save" {
   homes = Homes.trio()
-  expect refusal_of(homes, 1, Settings { ..trio_settings(1), network: "soon" }) == :network
-  expect refusal_of(homes, 1, Settings { ..trio_settings(1), first_alias: "soon" }) == :alias_pool
+  expect refusal_to_start(homes, 1, Settings { ..trio_settings(1), network: "soon" }) == :network
+  expect refusal_to_start(homes, 1, Settings { ..trio_settings(1), first_alias: "soon" })
+    == :alias_pool
 }
 
 expect "{BadSettings.changed_first_alias(ip(200))}"
