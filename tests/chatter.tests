@@ -3,7 +3,8 @@ import random
 import ../frames { Ip, Station }
 import ../game
 import ./helpers {
-  Homes, Packet, Sent, alias, broadcast, first_reading, frame, ip, machine, staggered_settings,
+  Homes, Packet, Sent, alias, broadcast, chat, first_reading, frame, ip, machine,
+  staggered_settings,
 }
 
 fn crosses(edit homes: Homes, host: u8, message: [u8]) -> Bool {
@@ -22,8 +23,6 @@ fn crossings(edit homes: Homes, message: [u8]) -> List<Int> {
 
   ticks
 }
-
-fn chat(text: Str) -> List<u8> { game.message(:chat, text) }
 
 test "a repeated broadcast crosses once in each interval" {
   var homes = Homes.staggered()

@@ -7,15 +7,27 @@
 //   Homes.staggered()  Homes 0, 1 and 2, with pools of ten from .200, .210 and .220, so that an
 //                      alias shows which home gave it.
 //
-// Each has a function, such as `pair_settings`, that gives a home's settings for a restart.
+// Each has a function, such as `pair_settings`, that gives a home's settings for a restart. Steps
+// such as `say` return what happens in *my* home, which is 2, or 0 if the pools are staggered. No
+// helper here moves time on, so a test does that itself before it repeats a broadcast.
 
-import lanbridge { BadLastAlias, Bridge, HomeId, Outcome, Route, Settings }
+import lanbridge { BadLastAlias, Bridge, HomeId, Outcome, Player, Problem, Route, Settings }
 import ../frames { Ip, Station }
 import ../game
 
+pub const ann: Player = Player { home: 1, host: 10 }
+pub const bob: Player = Player { home: 1, host: 11 }
+pub const cy: Player = Player { home: 1, host: 12 }
+pub const dee: Player = Player { home: 3, host: 10 }
+
+// A `host` is the last byte of an address.
 pub fn ip(host: u8) -> Ip { Ip(0xc0a8_0100 + u32(host)) }
 pub fn machine(host: u8) -> Station { Station { mac: 0x0010_5a00_0000 + u64(host), ip: ip(host) } }
 pub fn alias(host: u8) -> Station { Station { mac: 0x0243_52a8_0100 + u64(host), ip: ip(host) } }
+
+pub fn presence(host: u8) -> List<u8> { game.presence(ip(host), "hello") }
+pub fn chat(text: Str = "hi") -> List<u8> { game.message(:chat, text) }
+pub fn state() -> List<u8> { game.message(:state, "full speed") }
 
 pub fn frame(from: Station, to: Station, message: [u8]) -> List<u8> {
   frames.udp_frame(from, to, game.udp_port, message)
@@ -89,20 +101,24 @@ fn Sent.add(edit self, from: HomeId, route: Route, bytes: [u8]) {
 }
 
 pub fn delivered(frame: [u8]) -> Sent { Sent { outcome: :delivered, frames: [frame] } }
+pub fn dropped(problem: Problem) -> Sent { Sent { outcome: :dropped(problem) } }
+
+// What `greet` returns if the speaker has the alias `host`.
+pub fn greeting_from(host: u8) -> Sent { delivered(broadcast(alias(host), presence(host))) }
 
 pub fn start() -> MonotonicTime { MonotonicTime.distant_past() + 24h }
 
-pub data Homes { bridges: List<Bridge>, now: MonotonicTime }
+pub data Homes { bridges: List<Bridge>, now: MonotonicTime, my_home: HomeId = 2 }
 
 // The bridges started an hour apart, so their clocks disagree.
 pub fn Homes.staggered() -> Homes {
   bridges = [u8(0), 1, 2].map(home => Bridge(staggered_settings(home), start() - 1h * Int(home)))
-  Homes { bridges, now: start() }
+  Homes { bridges, now: start(), my_home: 0 }
 }
 
 // Both bridges have just started. Home 0 takes no part.
 pub fn Homes.pair() -> Homes {
-  var homes = Homes.staggered()
+  var homes = Homes { ..Homes.staggered(), my_home: 2 }
   for home in [u8(1), 2] { homes.restart(pair_settings(home)) }
   homes
 }
@@ -181,3 +197,18 @@ pub fn Homes.join(edit self, home: HomeId, peer: HomeId) -> List<Outcome> {
   packets = @add_peer(home, peer)
   packets.map(packet => @exchange(packet).outcome)
 }
+
+// Has a player broadcast a message, and returns the packet for my home, which hasn't arrived yet.
+// Any packet for another home is lost.
+pub fn Homes.post(edit self, speaker: Player, message: [u8]) -> Packet {
+  sent = @hear(speaker.home, broadcast(machine(u8(speaker.host)), message))
+  sent.packets.first_where(packet => packet.to == @my_home) else panic("nothing was sent to me")
+}
+
+// Like `post`, but the packet and any reply arrive. Returns what my bridge does with the packet.
+pub fn Homes.say(edit self, speaker: Player, message: [u8]) -> Sent {
+  packet = @post(speaker, message)
+  @exchange(packet)
+}
+
+pub fn Homes.greet(edit self, speaker: Player) -> Sent { @say(speaker, presence(u8(speaker.host))) }

@@ -1,24 +1,20 @@
 // Who gets an alias in home 2. Ann (.10), Bob (.11) and Cy (.12) are in home 1, and Dee (.10) is in
-// home 3.
+// home 3. Their packets are forged, so that they can name anyone and are never throttled.
 
 import lanbridge { BadLastAlias, HomeId, Player, Problem, Settings }
 import random
 import ../frames { Ip }
 import ../game
 import ./helpers {
-  Homes, Packet, Sent, alias, arp_request, broadcast, clock_request, delivered, ip, machine,
-  trio_settings,
+  Homes, Packet, Sent, alias, ann, arp_request, bob, broadcast, chat, clock_request, cy, dee,
+  delivered, dropped, greeting_from, ip, machine, trio_settings,
 }
-
-const ann: Player = Player { home: 1, host: 10 }
-const bob: Player = Player { home: 1, host: 11 }
-const cy: Player = Player { home: 1, host: 12 }
-const dee: Player = Player { home: 3, host: 10 }
 
 // How a player is named in a tunnel.
 fn field(player: Player) -> Ip { Ip((u32(player.home) << 24) + player.host) }
 
-fn say(edit homes: Homes, speaker: Player, message: [u8]) -> Sent {
+// Returns what my bridge does with a broadcast that seems to be from `speaker`.
+fn forge(edit homes: Homes, speaker: Player, message: [u8]) -> Sent {
   homes.receive(Packet {
     from: speaker.home,
     to: 2,
@@ -28,42 +24,36 @@ fn say(edit homes: Homes, speaker: Player, message: [u8]) -> Sent {
 
 fn roster(seats: [Ip]) -> List<u8> { game.roster(3, seats.map(seat => (seat, "racer"))) }
 
-fn name(edit homes: Homes, speaker: Player, seats: [Player]) -> Sent {
-  say(edit homes, speaker, roster(seats.map(field)))
+fn forge_roster(edit homes: Homes, speaker: Player, seats: [Player]) -> Sent {
+  forge(edit homes, speaker, roster(seats.map(field)))
 }
 
-fn greet(edit homes: Homes, speaker: Player) -> Sent {
-  say(edit homes, speaker, game.presence(field(speaker), "hello"))
+fn forge_greeting(edit homes: Homes, speaker: Player) -> Sent {
+  forge(edit homes, speaker, game.presence(field(speaker), "hello"))
 }
 
 // Returns the packet of an announcement that's made now, and whose HOST field is `named`.
-fn announcement(edit homes: Homes, speaker: Player, named: Player) -> Packet {
+fn forged_announcement(edit homes: Homes, speaker: Player, named: Player) -> Packet {
   request = Packet { from: speaker.home, to: 2, bytes: clock_request() }
   reading = homes.receive(request).packets[0].bytes[2..10]
   bytes = concat([[0, 2], reading, [u8(speaker.host)], game.announce(field(named), "Io")])
   Packet { from: speaker.home, to: 2, bytes }
 }
 
-fn greeting_from(host: u8) -> Sent {
-  delivered(broadcast(alias(host), game.presence(ip(host), "hello")))
-}
-
-fn dropped(problem: Problem) -> Sent { Sent { outcome: :dropped(problem) } }
-
 test "a roster that doesn't fit in the pool takes none of it" {
   var homes = Homes.trio()
   homes.restart(Settings { ..trio_settings(2), last_alias: "{ip(202)}" })
   last = Player { home: 1, host: 13 }
-  expect name(edit homes, ann, [ann, bob, cy, last]) == dropped(:pool_full(last))
+  expect forge_roster(edit homes, ann, [ann, bob, cy, last]) == dropped(:pool_full(last))
   expect homes.bridges[2].remote_players().is_empty() and homes.bridges[2].charge_of(1) == 0
-  expect greet(edit homes, dee) == greeting_from(200)
+  expect forge_greeting(edit homes, dee) == greeting_from(200)
 }
 
 test "a roster of 60 names leaves all 51 aliases free" {
   var homes = Homes.trio()
   crowd = List.filled_by(60, n => Player { home: 1, host: u32(10 + n) })
-  expect name(edit homes, ann, crowd) == dropped(:pool_full(crowd[51]))
-  expect name(edit homes, dee, crowd[10..]).outcome == :delivered
+  expect forge_roster(edit homes, ann, crowd) == dropped(:pool_full(crowd[51]))
+  expect forge_roster(edit homes, dee, crowd[10..]).outcome == :delivered
 }
 
 test "a message that names an impossible player takes no alias, and the first fault is reported" {
@@ -72,16 +62,16 @@ test "a message that names an impossible player takes no alias, and the first fa
   in_pool = Player { home: 2, host: 200 }
   (bad, problem) =
     each((field(in_pool), Problem.unknown_player(in_pool)), (Ip(1 << 24), Problem.damaged))
-  expect say(edit homes, ann, roster([field(bob), bad, field(cy)])) == dropped(problem)
-  expect say(edit homes, ann, roster([field(bob), field(cy), bad])) == dropped(:pool_full(cy))
+  expect forge(edit homes, ann, roster([field(bob), bad, field(cy)])) == dropped(problem)
+  expect forge(edit homes, ann, roster([field(bob), field(cy), bad])) == dropped(:pool_full(cy))
   expect homes.bridges[2].remote_players().is_empty()
 }
 
 test "an outdated announcement takes no alias for the player that it names" {
   var homes = Homes.trio()
-  late = announcement(edit homes, ann, bob)
+  late = forged_announcement(edit homes, ann, bob)
   homes.now += 1s
-  newer = announcement(edit homes, ann, ann)
+  newer = forged_announcement(edit homes, ann, ann)
   expect homes.receive(newer).outcome == :delivered
   expect homes.receive(late).outcome == :dropped(:outdated)
   expect homes.bridges[2].remote_players() == [ann]
@@ -97,13 +87,13 @@ fn charges(homes: Homes) -> (Size, Size) {
 fn with_shares_spent() -> Homes {
   var homes = Homes.trio()
   homes.restart(with_share(2))
-  expect name(edit homes, ann, [ann, bob, cy]) == dropped(:over_share(cy))
+  expect forge_roster(edit homes, ann, [ann, bob, cy]) == dropped(:over_share(cy))
   expect homes.bridges[2].remote_players().is_empty()
-  expect name(edit homes, ann, [ann, dee, dee])
+  expect forge_roster(edit homes, ann, [ann, dee, dee])
     == delivered(broadcast(alias(200), roster([ip(200), ip(201), ip(201)])))
   expect charges(homes) == (2, 0)
   for host in [u8(10), 11, 12] {
-    expect greet(edit homes, Player { home: 3, host }) == greeting_from(191 + host)
+    expect forge_greeting(edit homes, Player { home: 3, host }) == greeting_from(191 + host)
   }
 
   homes
@@ -111,12 +101,11 @@ fn with_shares_spent() -> Homes {
 
 test "a home that has used its share brings nobody else in, and plays on" {
   var homes = with_shares_spent()
-  chat = game.message(:chat, "hi")
   fourth = Player { home: 3, host: 13 }
-  expect greet(edit homes, bob) == dropped(:over_share(bob))
-  expect greet(edit homes, fourth) == dropped(:over_share(fourth))
-  expect say(edit homes, ann, chat) == delivered(broadcast(alias(200), chat))
-  expect name(edit homes, ann, [Player { home: 3, host: 12 }, Player { home: 2, host: 10 }])
+  expect forge_greeting(edit homes, bob) == dropped(:over_share(bob))
+  expect forge_greeting(edit homes, fourth) == dropped(:over_share(fourth))
+  expect forge(edit homes, ann, chat()) == delivered(broadcast(alias(200), chat()))
+  expect forge_roster(edit homes, ann, [Player { home: 3, host: 12 }, Player { home: 2, host: 10 }])
     == delivered(broadcast(alias(200), roster([ip(203), ip(10)])))
 }
 
@@ -125,15 +114,15 @@ test "leaving and joining refunds nothing" {
   homes.bridges[2].remove_peer(1)
   expect charges(homes) == (2, 2)
   _ = homes.add_peer(2, 1)
-  expect greet(edit homes, bob) == dropped(:over_share(bob))
+  expect forge_greeting(edit homes, bob) == dropped(:over_share(bob))
 }
 
 test "with a share of 0, nobody new gets in, even by an announcement" {
   var homes = Homes.trio()
   homes.restart(Settings { ..with_share(0), remote_players: [ann] })
-  expect greet(edit homes, ann) == greeting_from(200)
-  expect greet(edit homes, dee) == dropped(:over_share(dee))
-  packet = announcement(edit homes, each(ann, bob), bob)
+  expect forge_greeting(edit homes, ann) == greeting_from(200)
+  expect forge_greeting(edit homes, dee) == dropped(:over_share(dee))
+  packet = forged_announcement(edit homes, each(ann, bob), bob)
   expect homes.receive(packet).outcome == :dropped(:over_share(bob))
   expect homes.hear(2, broadcast(machine(10), game.search())).outcome == :answered(0)
 }
@@ -142,7 +131,7 @@ test "a newcomer who fits neither the pool nor the share is told of the pool" {
   var homes = Homes.trio()
   (share, problem) = each((2, Problem.pool_full(cy)), (1, Problem.over_share(bob)))
   homes.restart(Settings { ..with_share(share), last_alias: "{ip(201)}" })
-  expect name(edit homes, ann, [bob, cy]) == dropped(problem)
+  expect forge_roster(edit homes, ann, [bob, cy]) == dropped(problem)
 }
 
 test "charges survive a restart, even with a share that's below them" {
@@ -150,23 +139,23 @@ test "charges survive a restart, even with a share that's below them" {
   players = copy homes.bridges[2].remote_players()
   homes.save_and_restart(with_share(1))
   for at, player in players {
-    expect greet(edit homes, player) == greeting_from(u8(200 + at))
+    expect forge_greeting(edit homes, player) == greeting_from(u8(200 + at))
   }
 
   expect players.size == 4 and charges(homes) == (2, 2)
-  expect greet(edit homes, bob) == dropped(:over_share(bob))
+  expect forge_greeting(edit homes, bob) == dropped(:over_share(bob))
   homes.save_and_restart(with_share(3))
-  expect greet(edit homes, bob) == greeting_from(204)
+  expect forge_greeting(edit homes, bob) == greeting_from(204)
 }
 
 test "players who were saved with no charges are charged to their own homes" {
   var homes = Homes.trio()
   homes.restart(Settings { ..with_share(2), remote_players: [ann, dee] })
   expect charges(homes) == (1, 1)
-  expect greet(edit homes, dee) == greeting_from(201)
-  expect greet(edit homes, ann) == greeting_from(200)
-  expect greet(edit homes, bob) == greeting_from(202)
-  expect greet(edit homes, cy) == dropped(:over_share(cy))
+  expect forge_greeting(edit homes, dee) == greeting_from(201)
+  expect forge_greeting(edit homes, ann) == greeting_from(200)
+  expect forge_greeting(edit homes, bob) == greeting_from(202)
+  expect forge_greeting(edit homes, cy) == dropped(:over_share(cy))
 }
 
 test "saved charges that don't go with the saved players are refused" {
@@ -252,7 +241,7 @@ test "shares agree with a plain model, through leaving, joining, extensions and 
       2..=4 if not is_peer => { _ = homes.add_peer(2, speaker.home) }
       5 | 6 if is_peer => {
         named = [anyone(edit rng), Player { ..speaker, host: u32(10 + rng.below(5)) }][rng.below(2)]
-        packet = announcement(edit homes, speaker, named)
+        packet = forged_announcement(edit homes, speaker, named)
         problem = if named.home == speaker.home {
           ledger.admit(speaker, [named])
         } else {
@@ -274,7 +263,7 @@ test "shares agree with a plain model, through leaving, joining, extensions and 
       else => {
         named = List.filled_by(rng.below(5), _ => anyone(edit rng))
         problem = if is_peer { ledger.admit(speaker, named) } else { :not_a_peer(speaker.home) }
-        expect name(edit homes, speaker, named) == match problem {
+        expect forge_roster(edit homes, speaker, named) == match problem {
           some(reason) => dropped(reason)
           none => {
             seats = named.map(player => ip(ledger.host_of(player)))

@@ -5,15 +5,9 @@ import random { Rng }
 import ../frames { Ip, Station }
 import ../game
 import ./helpers {
-  Homes, Packet, Sent, alias, arp, arp_request, broadcast, delivered, ethernet, frame, ip, machine,
-  pair_settings,
+  Homes, Packet, Sent, alias, ann, arp, arp_request, bob, broadcast, chat, cy, delivered, dropped,
+  ethernet, frame, greeting_from, ip, machine, pair_settings, state,
 }
-
-const ann: u8 = 10
-const bob: u8 = 11
-const cy: u8 = 12
-
-fn player(host: u8) -> Player { Player { home: 1, host } }
 
 fn arp_probe(wanted: u8) -> List<u8> { arp_request(Station { ..machine(7), ip: Ip(0) }, wanted) }
 fn arp_reply(from: Station, to: Station) -> List<u8> { arp(2, from, to) }
@@ -39,21 +33,8 @@ fn with_flipped_bit(take heard: List<u8>, at: Size) -> List<u8> {
   heard
 }
 
-// Has a player in home 1 broadcast a message, and returns what home 2 does with it.
-fn say(edit homes: Homes, host: u8, message: [u8]) -> Sent {
-  homes.carry(1, broadcast(machine(host), message))[0]
-}
-
-fn greet(edit homes: Homes, host: u8) -> Sent {
-  say(edit homes, host, game.presence(ip(host), "hello"))
-}
-
-fn greeting_from(host: u8) -> Sent {
-  delivered(broadcast(alias(host), game.presence(ip(host), "hello")))
-}
-
-fn clash(host: u8) -> Sent { Sent { outcome: :dropped(:sender_in_pool(ip(host))) } }
-fn turned_away(host: u8) -> Sent { Sent { outcome: :dropped(:pool_full(player(host))) } }
+fn clash(host: u8) -> Sent { dropped(:sender_in_pool(ip(host))) }
+fn turned_away(player: Player) -> Sent { dropped(:pool_full(player)) }
 
 fn arp_answer(owner: u8, asker: Station) -> Sent {
   var reply = [u8(0); frames.max_size]
@@ -73,7 +54,7 @@ test "a friend isn't given the television's address" {
   )
 
   sent = homes.hear(2, heard)
-  expect greet(edit homes, ann) == greeting_from(201)
+  expect homes.greet(ann) == greeting_from(201)
   expect sent == clash(200)
   expect homes.hear(2, arp_request(machine(1), 200)) == Sent { outcome: :ignored }
   expect homes.hear(2, arp_request(machine(1), 201)) == arp_answer(201, machine(1))
@@ -87,47 +68,45 @@ test "an address isn't occupied by a question about it, a damaged header or a br
 
   expect homes.hear(2, with_flipped_bit(mdns(machine(200)), 24))
     == Sent { outcome: :dropped(:damaged) }
-  expect greet(edit homes, ann) == greeting_from(200)
+  expect homes.greet(ann) == greeting_from(200)
 }
 
 test "a player who's only named passes over the television too, and then the pool is full" {
   var homes = Homes.pair()
   homes.restart(Settings { ..pair_settings(2), last_alias: "{ip(202)}" })
   _ = homes.hear(2, mdns(machine(201)))
-  expect say(edit homes, ann, game.roster(3, [(ip(ann), "Ann"), (ip(bob), "Bob")]))
+  expect homes.say(ann, game.roster(3, [(ip(10), "Ann"), (ip(11), "Bob")]))
     == delivered(broadcast(alias(200), game.roster(3, [(ip(200), "Ann"), (ip(202), "Bob")])))
-  expect greet(edit homes, cy) == turned_away(cy)
+  expect homes.greet(cy) == turned_away(cy)
 }
 
 test "a player keeps an alias at which the television turns up, and plays on" {
   var homes = Homes.pair()
-  chat = game.message(:chat, "still here")
-  state = game.message(:state, "full speed")
-  _ = greet(edit homes, ann)
+  _ = homes.greet(ann)
   expect homes.hear(2, mdns(machine(200))) == clash(200)
-  expect say(edit homes, ann, chat) == delivered(broadcast(alias(200), chat))
-  expect homes.carry(2, frame(machine(10), alias(200), state))
-    == [delivered(frame(alias(200), machine(ann), state))]
+  expect homes.say(ann, chat("still here")) == delivered(broadcast(alias(200), chat("still here")))
+  expect homes.carry(2, frame(machine(10), alias(200), state()))
+    == [delivered(frame(alias(200), machine(10), state()))]
   expect homes.hear(2, arp_probe(200)).outcome == :answered(1)
-  expect greet(edit homes, bob) == greeting_from(201)
+  expect homes.greet(bob) == greeting_from(201)
 }
 
 test "an address that was passed over isn't given out after a restart" {
   var homes = Homes.pair()
   _ = homes.hear(2, arp_request(machine(200), 1))
-  _ = greet(edit homes, ann)
+  _ = homes.greet(ann)
   for _ in 0..each(1, 2) { homes.save_and_restart(pair_settings(2)) }
   homes.now += 2s
-  expect greet(edit homes, bob) == greeting_from(202)
-  expect greet(edit homes, ann) == greeting_from(201)
+  expect homes.greet(bob) == greeting_from(202)
+  expect homes.greet(ann) == greeting_from(201)
   expect homes.hear(2, arp_request(machine(1), 200)) == Sent { outcome: :ignored }
 }
 
 test "a list of players that was saved by itself gives the aliases in order" {
   var homes = Homes.pair()
-  homes.restart(Settings { ..pair_settings(2), remote_players: [player(ann), player(bob)] })
-  expect greet(edit homes, bob) == greeting_from(201)
-  expect greet(edit homes, ann) == greeting_from(200)
+  homes.restart(Settings { ..pair_settings(2), remote_players: [ann, bob] })
+  expect homes.greet(bob) == greeting_from(201)
+  expect homes.greet(ann) == greeting_from(200)
 }
 
 test "saved players who don't fit beside what was passed over are refused" {
@@ -135,7 +114,7 @@ test "saved players who don't fit beside what was passed over are refused" {
   expect homes.restart(Settings {
     ..pair_settings(2),
     last_alias: "{ip(201)}",
-    remote_players: [player(ann), player(bob)],
+    remote_players: [ann, bob],
     passed_over: [ip(200)],
   }) fails :remote_player(Player { host: 11, .. })
 }
@@ -144,7 +123,7 @@ test "saved players who don't fit beside what was passed over are refused" {
 fn with_a_full_pool() -> Homes {
   var homes = Homes.pair()
   homes.restart(Settings { ..pair_settings(2), last_alias: "{ip(200)}" })
-  expect greet(edit homes, ann) == greeting_from(200)
+  expect homes.greet(ann) == greeting_from(200)
   homes
 }
 
@@ -154,18 +133,18 @@ test "a television that was heard before the pool reached it is passed over, eve
   heard = each(arp_request(television, 1), arp_reply(television, machine(1)), tcp(television))
   expect homes.hear(2, heard) == Sent { outcome: :ignored }
   expect homes.extend_pool(2, ip(201)) is none
-  expect greet(edit homes, bob) == turned_away(bob)
+  expect homes.greet(bob) == turned_away(bob)
   expect homes.bridges[2].passed_over().is_empty()
 
   homes.now += 2s
   expect homes.extend_pool(2, ip(202)) is none
-  expect greet(edit homes, bob) == greeting_from(202)
+  expect homes.greet(bob) == greeting_from(202)
   expect homes.bridges[2].passed_over() == [ip(201)]
 
   homes.now += 2s
   homes.save_and_restart(Settings { ..pair_settings(2), last_alias: "{ip(202)}" })
-  expect greet(edit homes, bob) == greeting_from(202)
-  expect greet(edit homes, cy) == turned_away(cy)
+  expect homes.greet(bob) == greeting_from(202)
+  expect homes.greet(cy) == turned_away(cy)
 }
 
 test "a machine at the network's last address is remembered too" {
@@ -173,33 +152,31 @@ test "a machine at the network's last address is remembered too" {
   homes.restart(Settings { ..pair_settings(2), first_alias: "{ip(253)}", last_alias: "{ip(253)}" })
   _ = homes.hear(2, mdns(machine(254)))
   expect homes.extend_pool(2, ip(254)) is none
-  expect greet(edit homes, ann) == greeting_from(253)
-  expect greet(edit homes, bob) == turned_away(bob)
+  expect homes.greet(ann) == greeting_from(253)
+  expect homes.greet(bob) == turned_away(bob)
 }
 
 test "a local player above the pool plays on, since the pool can't be extended over them" {
   var homes = with_a_full_pool()
-  state = game.message(:state, "full speed")
-  mine = frame(machine(201), alias(200), state)
-  reply = frame(machine(ann), alias(200), state)  // That player is .200 in Ann's home.
-  expect homes.carry(2, mine) == [delivered(frame(alias(200), machine(ann), state))]
-  expect homes.carry(1, reply) == [delivered(frame(alias(200), machine(201), state))]
+  mine = frame(machine(201), alias(200), state())
+  reply = frame(machine(10), alias(200), state())  // That player is .200 in Ann's home.
+  expect homes.carry(2, mine) == [delivered(frame(alias(200), machine(10), state()))]
+  expect homes.carry(1, reply) == [delivered(frame(alias(200), machine(201), state()))]
 
   expect homes.extend_pool(2, ip(202)) == :covers_a_player(ip(201))
-  expect greet(edit homes, bob) == turned_away(bob)
-  expect homes.carry(2, mine) == [delivered(frame(alias(200), machine(ann), state))]
-  expect homes.carry(1, reply) == [delivered(frame(alias(200), machine(201), state))]
+  expect homes.greet(bob) == turned_away(bob)
+  expect homes.carry(2, mine) == [delivered(frame(alias(200), machine(10), state()))]
+  expect homes.carry(1, reply) == [delivered(frame(alias(200), machine(201), state()))]
 }
 
 test "a machine that the pool has been extended over can't start playing" {
   var homes = with_a_full_pool()
   _ = homes.hear(2, mdns(machine(201)))
   expect homes.extend_pool(2, ip(202)) is none
-  expect greet(edit homes, bob) == greeting_from(202)
+  expect homes.greet(bob) == greeting_from(202)
 
-  state = game.message(:state, "full speed")
-  expect homes.hear(2, frame(machine(201), alias(200), state)) == clash(201)
-  expect homes.receive(Packet { from: 1, to: 2, bytes: concat([[ann, 201], state]) })
+  expect homes.hear(2, frame(machine(201), alias(200), state())) == clash(201)
+  expect homes.receive(Packet { from: 1, to: 2, bytes: concat([[10, 201], state()]) })
     == Sent { outcome: :dropped(:unknown_player(Player { home: 2, host: 201 })) }
 }
 
@@ -228,7 +205,7 @@ fn hearsay(edit rng: Rng, about: Station) -> List<u8> {
   match rng.below(10) {
     0 => arp_reply(machine(1), about)
     1 => mdns(machine(1), about)
-    2 => frame(machine(5), about, game.message(:state, "full speed"))
+    2 => frame(machine(5), about, state())
     3 => sign_of_life(edit rng, posing)
     4 => ethernet(machine(2), 0x0806, arp_reply(posing, machine(1))[14..])  // A repeater sent it.
     5 => with_flipped_bit([mdns(about), tcp(about)][rng.below(2)], 12 + rng.below(22))
@@ -239,10 +216,10 @@ fn hearsay(edit rng: Rng, about: Station) -> List<u8> {
   }
 }
 
-// A plain model of a pool from .200 to `last`. Players and addresses are given by their last byte.
+// A plain model of a pool from .200 to `last`. Addresses are given by their last byte.
 data Pool {
   last: u8,
-  aliases: Map<u8, u8> = Map(),
+  aliases: Map<Player, u8> = Map(),
   occupied: Set<u8> = Set(),
   playing: Set<u8> = Set(),
 }
@@ -256,17 +233,17 @@ fn Pool.is_play(self, heard: [u8]) -> Bool {
     and (datagram.to == frames.everyone or @aliases.any((_, host) => ip(host) == datagram.to.ip))
 }
 
-fn Pool.admit(edit self, host: u8) -> u8? {
-  if not @aliases.has(host) {
+fn Pool.admit(edit self, player: Player) -> u8? {
+  if not @aliases.has(player) {
     all = List.filled_by(@last - 199, n => u8(200 + n))
-    @aliases[host] = try all.first_where(free => not @is_alias(free) and not @occupied.has(free))
+    @aliases[player] = try all.first_where(free => not @is_alias(free) and not @occupied.has(free))
   }
 
-  @aliases.get(host)
+  @aliases.get(player)
 }
 
 // What becomes of a player's roster, which names one player. If it's dropped, nothing changes.
-fn Pool.roster(edit self, speaker: u8, named: u8) -> Sent {
+fn Pool.roster(edit self, speaker: Player, named: Player) -> Sent {
   var trial = copy self
   from = trial.admit(speaker) else return turned_away(speaker)
   seat = trial.admit(named) else return turned_away(named)
@@ -297,9 +274,9 @@ test "aliases agree with a plain model, through clashes, extensions and restarts
         pool.occupied.add(host)
       }
       2 | 3 => {
-        speaker = u8(10 + rng.below(3))
-        named = u8(10 + rng.below(8))
-        expect say(edit homes, speaker, game.roster(3, [(ip(named), "racer")]))
+        speaker = Player { home: 1, host: u32(10 + rng.below(3)) }
+        named = Player { home: 1, host: u32(10 + rng.below(8)) }
+        expect homes.say(speaker, game.roster(3, [(ip(u8(named.host)), "racer")]))
           == pool.roster(speaker, named)
       }
       4 => {
@@ -326,7 +303,7 @@ test "aliases agree with a plain model, through clashes, extensions and restarts
 
     bridge = homes.bridges[2]
     expect bridge.remote_players().size == pool.aliases.size
-    for known, given in pool.aliases { expect bridge.address_of(player(known)) == ip(given) }
+    for known, given in pool.aliases { expect bridge.address_of(known) == ip(given) }
 
     // This saves no more often than README.md says to.
     if bridge.remote_players().size > saved.remote_players.size {

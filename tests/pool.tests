@@ -1,17 +1,13 @@
 // Extending home 2's pool, which starts as .100 to .101. I'm .10 there. Ann (.10), Bob (.11) and Cy
 // (.12) are in home 1, and Dee (.10) is in home 3.
 
-import lanbridge { BadLastAlias, Player, Problem, Settings }
+import lanbridge { BadLastAlias, Player, Settings }
 import ../frames { Ip, Station }
 import ../game
 import ./helpers {
-  Homes, Sent, alias, arp_request, broadcast, delivered, frame, ip, machine, start, trio_settings,
+  Homes, Sent, alias, ann, arp_request, bob, broadcast, chat, cy, dee, delivered, dropped, frame,
+  greeting_from, ip, machine, presence, start, state, trio_settings,
 }
-
-const ann: Player = Player { home: 1, host: 10 }
-const bob: Player = Player { home: 1, host: 11 }
-const cy: Player = Player { home: 1, host: 12 }
-const dee: Player = Player { home: 3, host: 10 }
 
 fn pool_up_to(last: u8) -> Settings {
   Settings { ..trio_settings(2), first_alias: "{ip(100)}", last_alias: "{ip(last)}" }
@@ -23,26 +19,12 @@ fn homes_with(mine: Settings = pool_up_to(101)) -> Homes {
   homes
 }
 
-// Has a player broadcast a message, and returns what my bridge does with it. Any reply arrives too.
-fn say(edit homes: Homes, speaker: Player, message: [u8]) -> Sent {
-  sent = homes.hear(speaker.home, broadcast(machine(u8(speaker.host)), message))
-  homes.exchange(sent.packets.filter(packet => packet.to == 2)[0])
-}
-
-fn presence(host: u8) -> List<u8> { game.presence(ip(host), "hello") }
-
-fn greet(edit homes: Homes, speaker: Player) -> Sent {
-  homes.now += 3s
-  say(edit homes, speaker, presence(u8(speaker.host)))
-}
-
-fn greeting_from(host: u8) -> Sent { delivered(broadcast(alias(host), presence(host))) }
-fn dropped(problem: Problem) -> Sent { Sent { outcome: :dropped(problem) } }
-
+// Cy is turned away, and time moves on so that he can greet me again.
 fn fill_pool(edit homes: Homes) {
-  expect greet(edit homes, ann) == greeting_from(100)
-  expect greet(edit homes, bob) == greeting_from(101)
-  expect greet(edit homes, cy) == dropped(:pool_full(cy))
+  expect homes.greet(ann) == greeting_from(100)
+  expect homes.greet(bob) == greeting_from(101)
+  expect homes.greet(cy) == dropped(:pool_full(cy))
+  homes.now += 3s
 }
 
 // The pool was full, and has been extended to .103 for Cy and Dee.
@@ -50,17 +32,16 @@ fn with_four_guests() -> Homes {
   var homes = homes_with()
   fill_pool(edit homes)
   expect homes.extend_pool(2, ip(103)) is none
-  expect greet(edit homes, cy) == greeting_from(102)
-  expect greet(edit homes, dee) == greeting_from(103)
+  expect homes.greet(cy) == greeting_from(102)
+  expect homes.greet(dee) == greeting_from(103)
   homes
 }
 
 test "a full pool that's extended takes newcomers, until it's full again" {
   var homes = with_four_guests()
   fifth = Player { home: 1, host: 13 }
-  chat = game.message(:chat, "hi")
-  expect greet(edit homes, fifth) == dropped(:pool_full(fifth))
-  expect say(edit homes, ann, chat) == delivered(broadcast(alias(100), chat))
+  expect homes.greet(fifth) == dropped(:pool_full(fifth))
+  expect homes.say(ann, chat()) == delivered(broadcast(alias(100), chat()))
 }
 
 test "an empty pool can be extended, and extended again" {
@@ -68,7 +49,7 @@ test "an empty pool can be extended, and extended again" {
   expect homes.extend_pool(2, ip(102)) is none
   expect homes.extend_pool(2, ip(110)) is none
   for at, player in [ann, bob, cy, dee] {
-    expect greet(edit homes, player) == greeting_from(u8(100 + at))
+    expect homes.greet(player) == greeting_from(u8(100 + at))
   }
 
   expect homes.extend_pool(2, ip(105)) == :not_above_the_pool(ip(105))
@@ -90,7 +71,7 @@ test "a last alias that makes no sense is refused with the reason, and changes n
 
   fill_pool(edit homes)
   expect homes.extend_pool(2, ip(254)) is none
-  expect greet(edit homes, cy) == greeting_from(102)
+  expect homes.greet(cy) == greeting_from(102)
 }
 
 expect "{BadLastAlias.not_above_the_pool(ip(99))}"
@@ -98,7 +79,7 @@ expect "{BadLastAlias.not_above_the_pool(ip(99))}"
 
 test "an extension can't cut off one of my own players" {
   var homes = homes_with()
-  expect greet(edit homes, ann) == greeting_from(100)
+  expect homes.greet(ann) == greeting_from(100)
   for host in [u8(107), 105] { _ = homes.carry(2, broadcast(machine(host), presence(host))) }
   _ = homes.hear(2, arp_request(machine(102), 1))
   for last in [u8(110), 105] {
@@ -108,19 +89,18 @@ test "an extension can't cut off one of my own players" {
   expect homes.extend_pool(2, ip(255)) == :not_a_host_address(ip(255))
 
   // He's .201 in Ann's home.
-  state = game.message(:state, "full speed")
-  expect homes.hear(2, frame(machine(105), alias(100), state)).outcome == :tunneled
-  expect say(edit homes, ann, game.roster(3, [(ip(201), "racer")]))
+  expect homes.hear(2, frame(machine(105), alias(100), state())).outcome == :tunneled
+  expect homes.say(ann, game.roster(3, [(ip(201), "racer")]))
     == delivered(broadcast(alias(100), game.roster(3, [(ip(105), "racer")])))
 
   expect homes.extend_pool(2, ip(104)) is none
-  expect greet(edit homes, bob) == greeting_from(101)
-  expect greet(edit homes, cy) == greeting_from(103)
+  expect homes.greet(bob) == greeting_from(101)
+  expect homes.greet(cy) == greeting_from(103)
 }
 
 test "any undamaged game message, as a broadcast or to an alias, shows a player" {
   var homes = homes_with()
-  _ = greet(edit homes, ann)
+  _ = homes.greet(ann)
   if each(false, true) {
     for home in [u8(1), 3] { homes.bridges[2].remove_peer(home) }
   }
@@ -139,51 +119,52 @@ test "a damaged message, a local game or a player below the pool stops no extens
   _ = homes.hear(2, broadcast(machine(102), presence(102) + [0]))
   _ = homes.hear(2, frame(machine(103), machine(10), presence(103)))
   expect homes.extend_pool(2, ip(104)) is none
-  expect greet(edit homes, ann) == greeting_from(100)
-  expect greet(edit homes, bob) == greeting_from(101)
-  expect greet(edit homes, cy) == greeting_from(104)
+  expect homes.greet(ann) == greeting_from(100)
+  expect homes.greet(bob) == greeting_from(101)
+  expect homes.greet(cy) == greeting_from(104)
 }
 
 test "matches, clocks and throttling go on as they were" {
   var homes = homes_with()
   announcement = game.announce(ip(10), "Io", 60)
   my_presence = broadcast(machine(10), presence(10))
-  state = frame(machine(10), machine(102), game.message(:state, "full speed"))
-  expect say(edit homes, ann, announcement).outcome == :answered(1)  // This compares the clocks.
+  local_state = frame(machine(10), machine(102), state())
+  expect homes.say(ann, announcement).outcome == :answered(1)  // This compares the clocks.
   homes.now = start() + 1s
-  expect say(edit homes, ann, announcement).outcome == :delivered
+  expect homes.say(ann, announcement).outcome == :delivered
   homes.now = start() + 4900ms
   expect homes.hear(2, my_presence).outcome == :tunneled
-  expect homes.hear(2, state) == Sent { outcome: :ignored }
+  expect homes.hear(2, local_state) == Sent { outcome: :ignored }
 
   homes.now = start() + 5s
   expect homes.extend_pool(2, ip(103)) is none
   homes.now = start() + 5100ms
   answer = frame(alias(100), machine(10), game.announce(ip(100), "Io", 60))
   expect homes.hear(2, my_presence) == Sent { outcome: :throttled }
-  expect homes.hear(2, state) == dropped(:unknown_address(ip(102)))
+  expect homes.hear(2, local_state) == dropped(:unknown_address(ip(102)))
   expect homes.hear(2, broadcast(machine(10), game.search()))
     == Sent { outcome: :answered(1), frames: [answer] }
   expect homes.hear(2, arp_request(machine(10), 100)).outcome == :answered(1)
   expect homes.hear(2, arp_request(machine(10), 102)) == Sent { outcome: :ignored }
   homes.now = start() + 6s
-  expect say(edit homes, ann, announcement).outcome == :delivered
+  expect homes.say(ann, announcement).outcome == :delivered
 }
 
 test "a larger pool doesn't raise the share" {
   var homes = homes_with(Settings { ..pool_up_to(101), share: 2 })
   fill_pool(edit homes)
   expect homes.extend_pool(2, ip(103)) is none
-  expect greet(edit homes, cy) == dropped(:over_share(cy))
-  expect greet(edit homes, dee) == greeting_from(102)
+  expect homes.greet(cy) == dropped(:over_share(cy))
+  expect homes.greet(dee) == greeting_from(102)
   expect homes.bridges[2].charge_of(1) == 2 and homes.bridges[2].charge_of(3) == 1
 }
 
 test "a restart keeps every alias with the new setting, and is refused with the old one" {
   var homes = with_four_guests()
+  homes.now += 3s
   homes.save_and_restart(pool_up_to(103))
   for at, player in reverse [ann, bob, cy, dee] {
-    expect greet(edit homes, player) == greeting_from(u8(100 + at))
+    expect homes.greet(player) == greeting_from(u8(100 + at))
   }
 
   expect homes.bridges[2].charge_of(1) == 3
@@ -204,9 +185,9 @@ test "a pool can be extended to the end of the largest network" {
     last_alias: "10.0.1.255",
   })
 
-  expect greet(edit homes, ann) == greeting_in_large_home(0x0a00_01fe)
-  expect greet(edit homes, bob) == greeting_in_large_home(0x0a00_01ff)
+  expect homes.greet(ann) == greeting_in_large_home(0x0a00_01fe)
+  expect homes.greet(bob) == greeting_in_large_home(0x0a00_01ff)
   expect homes.extend_pool(2, Ip(0x0aff_ffff)) == :not_a_host_address(Ip(0x0aff_ffff))
   expect homes.extend_pool(2, Ip(0x0aff_fffe)) is none
-  expect greet(edit homes, cy) == greeting_in_large_home(0x0a00_0200)
+  expect homes.greet(cy) == greeting_in_large_home(0x0a00_0200)
 }

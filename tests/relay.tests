@@ -3,20 +3,17 @@ import lanbridge { Bridge, Player, Problem, Settings }
 import ../frames { Ip, Station }
 import ../game
 import ./helpers {
-  Homes, Packet, Sent, alias, broadcast, delivered, frame, ip, machine, staggered_settings, start,
+  Homes, Packet, Sent, alias, broadcast, chat, delivered, frame, ip, machine, presence,
+  staggered_settings, start, state,
 }
 
 // Each home has a player at .10, and has heard from the other two.
 fn acquainted() -> Homes {
   var homes = Homes.staggered()
-  for home in [u8(0), 1, 2] {
-    _ = homes.carry(home, broadcast(machine(10), game.presence(ip(10), "hello")))
-  }
+  for home in [u8(0), 1, 2] { _ = homes.carry(home, broadcast(machine(10), presence(10))) }
 
   homes
 }
-
-fn state() -> List<u8> { game.message(:state, "full speed") }
 
 test "a broadcast reaches each other home from an alias, which is inside it too" {
   var homes = Homes.staggered()
@@ -42,7 +39,7 @@ test "a machine that takes over an address gets its messages, once it has spoken
       frame(successor, alias(200), state()),
       broadcast(successor, game.search()),
       broadcast(successor, game.announce(ip(10), "Io")),
-      broadcast(successor, game.presence(ip(10), "hello")),  // This one is throttled.
+      broadcast(successor, presence(10)),  // This one is throttled.
     ),
   )
 
@@ -68,7 +65,7 @@ test "the smallest and the largest message cross with two bytes of header" {
 
 test "a delivered broadcast isn't tunneled again, even by a second bridge with another pool" {
   var homes = Homes.staggered()
-  echo = homes.carry(0, broadcast(machine(10), game.message(:chat, "hi")))[0].frames[0]
+  echo = homes.carry(0, broadcast(machine(10), chat()))[0].frames[0]
   expect homes.hear(each(1, 2), echo) == Sent { outcome: :ignored }
 }
 
@@ -175,11 +172,11 @@ test "a home on a /8 plays with one on a /24" {
     last_alias: "10.9.0.255",
   })
 
-  ann = Station { mac: 1, ip: Ip(0x0aff_fffe) }
-  bo = Station { mac: 0x0243_5209_0000, ip: Ip(0x0a09_0000) }
-  _ = homes.carry(0, broadcast(ann, game.presence(ann.ip, "Ann")))
+  host = Station { mac: 1, ip: Ip(0x0aff_fffe) }
+  guest = Station { mac: 0x0243_5209_0000, ip: Ip(0x0a09_0000) }
+  _ = homes.carry(0, broadcast(host, game.presence(host.ip, "Ann")))
   expect homes.carry(1, frame(machine(10), alias(210), game.join(ip(10), ip(210), "Bo")))
-    == [delivered(frame(bo, ann, game.join(bo.ip, ann.ip, "Bo")))]
+    == [delivered(frame(guest, host, game.join(guest.ip, host.ip, "Bo")))]
 }
 
 test "a pool can be a single address, at either end of the network" {
@@ -245,7 +242,7 @@ test "all 256 homes can have a player at the same address" {
 
   var homes = Homes { bridges, now: start() }
   for home in ids {
-    arrivals = homes.carry(home, broadcast(machine(10), game.presence(ip(10), "hello")))
+    arrivals = homes.carry(home, broadcast(machine(10), presence(10)))
     expect arrivals.count(sent => sent.outcome is :delivered) == 255
   }
 

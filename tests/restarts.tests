@@ -5,26 +5,15 @@ import lanbridge { BadSettings, Bridge, HomeId, Settings }
 import ../frames { Ip, Station }
 import ../game
 import ./helpers {
-  Homes, Sent, alias, arp_request, broadcast, delivered, frame, ip, machine, trio_settings,
-}
-
-const ann: u8 = 10
-const bob: u8 = 11
-
-// Has a player in home 1 broadcast their presence, and returns what my bridge does with it.
-fn greet(edit homes: Homes, host: u8) -> Sent {
-  homes.now += 3s
-  homes.carry(1, broadcast(machine(host), game.presence(ip(host), "hello")))[0]
-}
-
-fn greeting_from(host: u8) -> Sent {
-  delivered(broadcast(alias(host), game.presence(ip(host), "hello")))
+  Homes, alias, ann, arp_request, bob, broadcast, chat, delivered, frame, greeting_from, ip,
+  machine, trio_settings,
 }
 
 fn with_ann_and_bob() -> Homes {
   var homes = Homes.trio()
-  expect greet(edit homes, ann) == greeting_from(200)
-  expect greet(edit homes, bob) == greeting_from(201)
+  expect homes.greet(ann) == greeting_from(200)
+  expect homes.greet(bob) == greeting_from(201)
+  homes.now += 3s
   homes
 }
 
@@ -44,8 +33,8 @@ test "a start with another first alias is refused" {
 test "a start with another last alias and share keeps every alias" {
   var homes = with_ann_and_bob()
   homes.save_and_restart(Settings { ..trio_settings(2), last_alias: "{ip(254)}", share: 1 })
-  expect greet(edit homes, bob) == greeting_from(201)
-  expect greet(edit homes, ann) == greeting_from(200)
+  expect homes.greet(bob) == greeting_from(201)
+  expect homes.greet(ann) == greeting_from(200)
 }
 
 test "a start on a network with another first address is refused, even with no saved players" {
@@ -56,7 +45,7 @@ test "a start on a network with another first address is refused, even with no s
   )
 
   homes.restart(Settings { ..trio_settings(1), network: before })
-  expect greet(edit homes, ann) == greeting_from(200)
+  expect homes.greet(ann) == greeting_from(200)
   expect refusal_to_start(homes, 1, Settings { ..trio_settings(1), network: after })
     == :changed_network(saved)
 }
@@ -89,25 +78,24 @@ test "a network can be resized if it keeps its first address" {
     last_alias: "192.168.0.250",
   }
 
-  her_machine = Station { ..machine(ann), ip: Ip(0xc0a8_000a) }
-  presence = broadcast(her_machine, game.presence(her_machine.ip, "hello"))
+  her_machine = Station { ..machine(10), ip: Ip(0xc0a8_000a) }
+  greeting = broadcast(her_machine, game.presence(her_machine.ip, "hello"))
   homes.restart(hers)
-  expect homes.carry(1, presence)[0] == greeting_from(200)
+  expect homes.carry(1, greeting)[0] == greeting_from(200)
   homes.save_and_restart(Settings { ..hers, network: "192.168.0.0/23" })
-  expect homes.carry(1, presence)[0] == greeting_from(200)
+  expect homes.carry(1, greeting)[0] == greeting_from(200)
 
-  chat = game.message(:chat, "hi")
   my_alias = Station { mac: 0x0243_52a8_00c8, ip: Ip(0xc0a8_00c8) }
-  expect homes.carry(2, frame(machine(5), alias(200), chat))
-    == [delivered(frame(my_alias, her_machine, chat))]
+  expect homes.carry(2, frame(machine(5), alias(200), chat()))
+    == [delivered(frame(my_alias, her_machine, chat()))]
 }
 
 // A television was heard at .200. Returns my settings, with the whole save.
 fn save_with_a_television() -> Settings {
   var homes = Homes.trio()
   _ = homes.hear(2, arp_request(machine(200), 1))
-  expect greet(edit homes, ann) == greeting_from(201)
-  expect greet(edit homes, bob) == greeting_from(202)
+  expect homes.greet(ann) == greeting_from(201)
+  expect homes.greet(bob) == greeting_from(202)
   homes.with_save(2, trio_settings(2))
 }
 
@@ -115,8 +103,8 @@ test "a whole save keeps every alias, and so does an older version's" {
   var homes = Homes.trio()
   saved = save_with_a_television()
   homes.restart(each(saved, Settings { ..saved, layout: none }))
-  expect greet(edit homes, bob) == greeting_from(202)
-  expect greet(edit homes, ann) == greeting_from(201)
+  expect homes.greet(bob) == greeting_from(202)
+  expect homes.greet(ann) == greeting_from(201)
 }
 
 test "a save whose players or passed-over addresses have been lost or mixed up is refused" {
@@ -136,5 +124,5 @@ test "an older version's save can't be checked, and starts as it did" {
   var homes = with_ann_and_bob()
   saved = homes.with_save(2, Settings { ..trio_settings(2), first_alias: "{ip(199)}" })
   homes.restart(Settings { ..saved, layout: none })
-  expect greet(edit homes, bob) == greeting_from(200)
+  expect homes.greet(bob) == greeting_from(200)
 }
