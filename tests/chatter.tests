@@ -3,8 +3,8 @@ import random
 import ../frames { Ip, Station }
 import ../game
 import ./helpers {
-  Homes, Packet, Sent, alias, broadcast, chat, first_reading, frame, ip, machine,
-  staggered_settings,
+  Homes, Packet, Sent, alias, announcement, broadcast, chat, dropped, first_reading, frame, ip,
+  machine, staggered_settings,
 }
 
 fn crosses(edit homes: Homes, host: u8, message: [u8]) -> Bool {
@@ -32,8 +32,8 @@ test "a repeated broadcast crosses once in each interval" {
 test "an announcement is held for no more than a third of its lifetime" {
   var homes = Homes.staggered()
   homes.restart(Settings { ..staggered_settings(0), repeat_interval: 4s })
-  expect crossings(edit homes, game.announce(ip(10), "Io", 3)) == [0, 10, 20, 30, 40]
-  expect crossings(edit homes, game.announce(ip(10), "Io", 255)) == [0, 40]
+  expect crossings(edit homes, announcement("Io", 3)) == [0, 10, 20, 30, 40]
+  expect crossings(edit homes, announcement("Io", 255)) == [0, 40]
 }
 
 test "a change crosses at once, even a change back" {
@@ -46,7 +46,7 @@ test "a flood is held to the rate, and silences nothing else" {
   var homes = Homes.staggered()
   for n in 0..50 { expect crosses(edit homes, 10, chat("{n}")) == (n < 10) }
   expect crosses(edit homes, 11, chat("9"))
-  expect crosses(edit homes, 10, game.announce(ip(10), "Io"))
+  expect crosses(edit homes, 10, announcement("Io"))
 
   // The last message was held back, so it's no repeat now.
   homes.now += 100ms
@@ -57,21 +57,21 @@ test "a flood is held to the rate, and silences nothing else" {
 test "withdrawals can't be used to flood a tunnel" {
   var homes = Homes.staggered()
   for n in 0..50 {
-    expect crosses(edit homes, 10, game.announce(ip(10), "Io")) == (n < 5)
-    expect crosses(edit homes, 10, game.announce(ip(10), "Io", 0)) == (n < 5)
+    expect crosses(edit homes, 10, announcement("Io")) == (n < 5)
+    expect crosses(edit homes, 10, announcement("Io", 0)) == (n < 5)
   }
 
   homes.now += 100ms
-  expect crosses(edit homes, 10, game.announce(ip(10), "Io"))
+  expect crosses(edit homes, 10, announcement("Io"))
   for n in 0..50 {
-    expect crosses(edit homes, 10, game.announce(ip(10), "Io", 0)) == (n == 0)
+    expect crosses(edit homes, 10, announcement("Io", 0)) == (n == 0)
   }
 }
 
 test "a broadcast that was dropped doesn't make the next one a repeat" {
   var homes = Homes.staggered()
   roster = broadcast(machine(10), game.roster(3, [(ip(10), "Ann"), (ip(200), "Bo")]))
-  expect homes.hear(0, roster) == Sent { outcome: :dropped(:unknown_address(ip(200))) }
+  expect homes.hear(0, roster) == dropped(:unknown_address(ip(200)))
   _ = homes.carry(1, broadcast(machine(10), chat("hi")))
   expect homes.hear(0, roster).outcome == :tunneled
 }
@@ -90,7 +90,7 @@ test "searches, and messages for one player, are never throttled" {
   _ = homes.carry(1, broadcast(machine(10), chat("hi")))
   for _ in 0..50 {
     expect homes.hear(0, frame(machine(10), alias(200), chat("hi"))).outcome is :tunneled
-    expect homes.hear(0, broadcast(machine(10), game.search())) == Sent { outcome: :answered(0) }
+    expect homes.search(searcher: 10) == Sent { outcome: :answered(0) }
   }
 }
 
@@ -178,7 +178,7 @@ test "throttling agrees with a plain model" (seed: u64) {
         else => (message + [0], Problem.damaged)
       }
 
-      expect homes.hear(0, broadcast(sender, bad)) == Sent { outcome: :dropped(problem) }
+      expect homes.hear(0, broadcast(sender, bad)) == dropped(problem)
     }
 
     edit stream = model.get_or_insert((host, message[4]), Stream { credit: 1000 * rate })

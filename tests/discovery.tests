@@ -1,57 +1,36 @@
-// Ann hosts a match at .10 in home 1, where home 0 knows her as .200.
+// Ann hosts a match at .10 in home 1, and I'm .5 in home 0, where she's .200.
 
 import lanbridge { Settings }
 import random
 import ../frames
 import ../game
 import ./helpers {
-  Homes, Packet, Sent, alias, broadcast, clock_request, delivered, first_reading, frame, ip,
-  machine, staggered_settings, start,
+  Homes, Packet, Sent, alias, ann, announcement, announcement_from, answer, answered, broadcast,
+  chat, clock_request, dropped, first_reading, frame, ip, machine, staggered_settings, start,
 }
 
-// Returns the packet for home 0, which hasn't arrived yet.
-fn announce(edit homes: Homes, title: Str, lifetime_seconds: u8 = 9) -> Packet {
-  homes.hear(1, broadcast(machine(10), game.announce(ip(10), title, lifetime_seconds))).packets[0]
-}
-
-fn publish(edit homes: Homes, title: Str, lifetime_seconds: u8 = 9) -> Sent {
-  packet = announce(edit homes, title, lifetime_seconds)
-  homes.exchange(packet)
-}
-
-// Like `publish`, but the announcement may be throttled.
-fn broadcast_announcement(edit homes: Homes, title: Str, lifetime_seconds: u8) {
-  announcement = game.announce(ip(10), title, lifetime_seconds)
-  for packet in homes.hear(1, broadcast(machine(10), announcement)).packets {
+// Has Ann announce a match, and delivers it to me unless it's throttled.
+fn announce_unless_throttled(edit homes: Homes, title: Str, lifetime_seconds: u8) {
+  sent = homes.hear(1, broadcast(machine(10), announcement(title, lifetime_seconds)))
+  for packet in sent.packets {
     if packet.to == 0 { _ = homes.exchange(packet) }
   }
 }
 
-// Home 1 has read home 0's clock.
-fn in_step() -> Homes {
-  var homes = Homes.staggered()
-  expect publish(edit homes, "first") == Sent { outcome: :answered(1) }
-  homes
-}
-
-fn heard(title: Str) -> Sent {
-  delivered(broadcast(alias(200), game.announce(ip(200), title)))
-}
-
 test "the first announcement fetches the peer's clock, and the next one crosses" {
   var homes = Homes.staggered()
-  sent = homes.hear(1, broadcast(machine(10), game.announce(ip(10), "Io")))
+  sent = homes.hear(1, broadcast(machine(10), announcement("Io")))
   expect sent.outcome == :dropped(:unknown_clock)
   _ = homes.exchange(sent.packets[0])
   homes.now += 1s
-  expect publish(edit homes, "Io") == heard("Io")
+  expect homes.say(ann, announcement("Io")) == announcement_from(200, "Io")
 }
 
 test "time in the tunnel counts against an announcement" {
-  var homes = in_step()
-  packet = announce(edit homes, "Io")
+  var homes = Homes.staggered().in_step()
+  packet = homes.post(ann, announcement("Io"))
   homes.now += 8999ms
-  expect homes.exchange(packet) == heard("Io")
+  expect homes.exchange(packet) == announcement_from(200, "Io")
   homes.now += 1ms
   expect homes.exchange(packet) == Sent { outcome: :noted }
 }
@@ -66,69 +45,67 @@ test "a match never outlives its announcement, even by a slow clock" {
   homes.now = arrived
   expect homes.receive(reading) == Sent { outcome: :noted }
   homes.now = arrived + passed
-  packet = announce(edit homes, "Io")
+  packet = homes.post(ann, announcement("Io"))
 
   homes.now = start() + passed - passed / 1000
   expect homes.receive(packet).outcome is :delivered
   homes.now += 9s
-  expect search(edit homes) == answered([])
+  expect homes.search() == answered([])
 }
 
 test "a home that isn't a peer can't list a match, set a clock or read one" {
-  var homes = in_step()
+  var homes = Homes.staggered().in_step()
   stranger = each(u8(0), u8(7), u8(255))
-  stamped = announce(edit homes, "Io").bytes
+  stamped = homes.post(ann, announcement("Io")).bytes
   for bytes in [stamped, first_reading(1000), clock_request()] {
-    expect homes.receive(Packet { from: stranger, to: 0, bytes })
-      == Sent { outcome: :dropped(:not_a_peer(stranger)) }
+    expect homes.receive(Packet { from: stranger, to: 0, bytes }) == dropped(:not_a_peer(stranger))
   }
 
-  expect homes.bridges[0].remote_players().is_empty() and search(edit homes) == answered([])
+  expect homes.bridges[0].remote_players().is_empty() and homes.search() == answered([])
 }
 
 test "a damaged announcement lists nothing" {
-  var homes = in_step()
-  packet = announce(edit homes, "Io")
-  expect homes.receive(Packet { ..packet, bytes: packet.bytes + [0] })
-    == Sent { outcome: :dropped(:damaged) }
-  expect search(edit homes) == answered([])
+  var homes = Homes.staggered().in_step()
+  packet = homes.post(ann, announcement("Io"))
+  expect homes.receive(Packet { ..packet, bytes: packet.bytes + [0] }) == dropped(:damaged)
+  expect homes.search() == answered([])
 }
 
 test "a late announcement can't undo a withdrawal, even one from the same instant" {
-  var homes = in_step()
-  late = announce(edit homes, "Io")
+  var homes = Homes.staggered().in_step()
+  late = homes.post(ann, announcement("Io"))
   homes.now += each(0s, 1s)
-  expect publish(edit homes, "Io", 0) == withdrawn("Io")
-  expect homes.exchange(late) == Sent { outcome: :dropped(:outdated) }
+  expect homes.say(ann, announcement("Io", 0)) == announcement_from(200, "Io", 0)
+  expect homes.exchange(late) == dropped(:outdated)
 }
 
 test "a reading that comes late doesn't make a withdrawal look old" {
-  var homes = in_step()
+  var homes = Homes.staggered().in_step()
   late = homes.receive(Packet { from: 1, to: 0, bytes: clock_request() }).packets[0]
   homes.now += 5s
-  expect publish(edit homes, "Io") == heard("Io")
+  expect homes.say(ann, announcement("Io")) == announcement_from(200, "Io")
   expect homes.receive(late) == Sent { outcome: :noted }
-  expect publish(edit homes, "Io", 0) == withdrawn("Io")
-  expect search(edit homes) == answered([])
+  expect homes.say(ann, announcement("Io", 0)) == announcement_from(200, "Io", 0)
+  expect homes.search() == answered([])
 }
 
 test "stamps keep up with the receiver's clock for a whole day" {
-  var homes = in_step()
+  var homes = Homes.staggered().in_step()
   for _ in 0..24 * 60 {
     homes.now += 1m
-    expect publish(edit homes, "Io") == heard("Io")
+    expect homes.say(ann, announcement("Io")) == announcement_from(200, "Io")
   }
 
   homes.now += 8900ms
-  expect search(edit homes) == answered([answer(200, "Io")])
+  expect homes.search() == answered([answer(200, "Io")])
 }
 
 test "after hours with no match, a new one is listed by its second announcement, and stays listed" {
-  var homes = in_step()
+  var homes = Homes.staggered().in_step()
   homes.now += each(2h, 24h)
   for tick in 0..50 {
-    if tick % 10 == 0 { broadcast_announcement(edit homes, "Io", 9) }
-    if tick >= 10 { expect search(edit homes) == answered([answer(200, "Io")]) }
+    if tick % 10 == 0 { announce_unless_throttled(edit homes, "Io", 9) }
+    if tick >= 10 { expect homes.search() == answered([answer(200, "Io")]) }
     homes.now += 100ms
   }
 }
@@ -143,10 +120,10 @@ test "with no loss, a match stays listed from its second announcement on" (seed:
     // The silence before each match costs its first stamp up to twice the lifetime.
     homes.now += 1m + 1s * rng.below(2000 * Int(lifetime))
     for second in 0..2 * Int(lifetime) {
-      broadcast_announcement(edit homes, "Io", lifetime)
+      announce_unless_throttled(edit homes, "Io", lifetime)
       homes.now += 999ms
       if second > 0 {
-        expect search(edit homes) == answered([answer(200, "Io", lifetime)])
+        expect homes.search() == answered([answer(200, "Io", lifetime)])
       }
 
       homes.now += 1ms
@@ -155,138 +132,121 @@ test "with no loss, a match stays listed from its second announcement on" (seed:
 }
 
 test "a bridge that restarts refuses old stamps, and is soon back in step" {
-  var homes = in_step()
+  var homes = Homes.staggered().in_step()
   homes.now += 1m
   homes.restart(Settings { ..staggered_settings(0), run_id: each(1000, 77) })
-  expect publish(edit homes, "Io") == Sent { outcome: :dropped(:unknown_clock) }
+  expect homes.say(ann, announcement("Io")) == dropped(:unknown_clock)
   homes.now += 1s
-  expect publish(edit homes, "Io") == heard("Io")
+  expect homes.say(ann, announcement("Io")) == announcement_from(200, "Io")
 }
 
 test "an announcement from before a restart isn't taken for a new one" {
-  var homes = in_step()
-  packet = announce(edit homes, "Io")
+  var homes = Homes.staggered().in_step()
+  packet = homes.post(ann, announcement("Io"))
   homes.now += 1h
   homes.restart(Settings { ..staggered_settings(0), run_id: 77 })
-  expect homes.exchange(packet) == Sent { outcome: :dropped(:unknown_clock) }
+  expect homes.exchange(packet) == dropped(:unknown_clock)
 }
 
 test "an announcement only crosses with a stamp, and nothing else does" {
-  var homes = in_step()
-  misrouted = Sent { outcome: :dropped(:misrouted) }
-  stamped = announce(edit homes, "Io")
+  var homes = Homes.staggered().in_step()
+  misrouted = dropped(:misrouted)
+  stamped = homes.post(ann, announcement("Io"))
   _ = homes.exchange(stamped)
   expect homes.hear(0, frame(machine(5), alias(200), game.announce(ip(5), "Io"))) == misrouted
-  for bytes in [
-    concat([[10, 0], stamped.bytes[11..]]),
-    concat([stamped.bytes[..11], game.message(:chat, "hi")]),
-  ] {
+  for bytes in [concat([[10, 0], stamped.bytes[11..]]), concat([stamped.bytes[..11], chat()])] {
     expect homes.receive(Packet { ..stamped, bytes }) == misrouted
   }
 }
 
-fn search(edit homes: Homes) -> Sent { homes.hear(0, broadcast(machine(5), game.search())) }
-
-fn answer(host: u8, title: Str, lifetime_seconds: u8 = 9) -> List<u8> {
-  frame(alias(host), machine(5), game.announce(ip(host), title, lifetime_seconds))
-}
-
-fn answered(answers: List<List<u8>>) -> Sent {
-  Sent { outcome: :answered(answers.size), frames: answers }
-}
-
 test "a search is answered in the same call, until the moment that the announcement expires" {
-  var homes = in_step()
+  var homes = Homes.staggered().in_step()
   lifetime = u8(each(1..=255))
-  expect search(edit homes) == answered([])
-  _ = publish(edit homes, "Io", lifetime)
+  expect homes.search() == answered([])
+  _ = homes.say(ann, announcement("Io", lifetime))
   homes.now += 1s * Int(lifetime) - 1us
-  expect search(edit homes) == answered([answer(200, "Io", lifetime)])
+  expect homes.search() == answered([answer(200, "Io", lifetime)])
   homes.now += 1us
-  expect search(edit homes) == answered([])
+  expect homes.search() == answered([])
 }
 
 test "an expired match stays expired, whatever time the caller brings" {
-  var homes = in_step()
-  _ = publish(edit homes, "Io")
+  var homes = Homes.staggered().in_step()
+  _ = homes.say(ann, announcement("Io"))
   fresh = homes.now
   for time in [fresh + 9s, fresh, MonotonicTime.distant_past(), MonotonicTime.distant_future()] {
     homes.now = time
-    expect search(edit homes) == answered([])
+    expect homes.search() == answered([])
   }
 }
 
 test "neither a repeated packet nor an echoed answer prolongs a match" {
-  var homes = in_step()
-  packet = announce(edit homes, "Io")
+  var homes = Homes.staggered().in_step()
+  packet = homes.post(ann, announcement("Io"))
   _ = homes.exchange(packet)
   homes.now += 8s
   _ = homes.exchange(packet)
-  echo = search(edit homes).frames[0]
+  echo = homes.search().frames[0]
   expect homes.hear(0, echo) == Sent { outcome: :ignored }
   homes.now += 1s
-  expect search(edit homes) == answered([])
+  expect homes.search() == answered([])
 }
 
 test "a host's latest announcement is the answer, and a withdrawal ends it" {
-  var homes = in_step()
-  _ = publish(edit homes, "Io")
+  var homes = Homes.staggered().in_step()
+  _ = homes.say(ann, announcement("Io"))
   homes.now += 1s
-  _ = publish(edit homes, "Titan", 20)
-  expect search(edit homes) == answered([answer(200, "Titan", 20)])
-  _ = publish(edit homes, "Titan", 0)
-  expect search(edit homes) == answered([])
-}
-
-fn withdrawn(title: Str) -> Sent {
-  delivered(broadcast(alias(200), game.announce(ip(200), title, 0)))
+  _ = homes.say(ann, announcement("Titan", 20))
+  expect homes.search() == answered([answer(200, "Titan", 20)])
+  _ = homes.say(ann, announcement("Titan", 0))
+  expect homes.search() == answered([])
 }
 
 test "guests hear a withdrawal, and it goes no further" {
-  var homes = in_step()
+  var homes = Homes.staggered().in_step()
   homes.now += 1s
-  _ = publish(edit homes, "Io", 60)
+  _ = homes.say(ann, announcement("Io", 60))
   homes.now += 4s
-  sent = publish(edit homes, "Io", 0)
-  expect sent == withdrawn("Io")
+  sent = homes.say(ann, announcement("Io", 0))
+  expect sent == announcement_from(200, "Io", 0)
   expect homes.hear(0, sent.frames[0]) == Sent { outcome: :ignored }
-  expect search(edit homes) == answered([])
+  expect homes.search() == answered([])
 }
 
 test "guests hear a withdrawal of a match that was never listed, however late it comes" {
-  var homes = in_step()
-  withdrawal = announce(edit homes, "Io", 0)
+  var homes = Homes.staggered().in_step()
+  withdrawal = homes.post(ann, announcement("Io", 0))
   homes.now += each(0s, 1h)
-  expect homes.exchange(withdrawal) == withdrawn("Io")
-  expect search(edit homes) == answered([])
+  expect homes.exchange(withdrawal) == announcement_from(200, "Io", 0)
+  expect homes.search() == answered([])
 }
 
 test "guests don't hear a withdrawal that a new announcement has overtaken" {
-  var homes = in_step()
+  var homes = Homes.staggered().in_step()
   homes.now += 1s
-  _ = publish(edit homes, "Io", 60)
+  _ = homes.say(ann, announcement("Io", 60))
   homes.now += 4s
-  late = announce(edit homes, "Io", 0)
+  late = homes.post(ann, announcement("Io", 0))
   homes.now += 2s
-  _ = publish(edit homes, "Io", 60)
+  _ = homes.say(ann, announcement("Io", 60))
   homes.now += 1s
-  expect homes.exchange(late) == Sent { outcome: :dropped(:outdated) }
-  expect search(edit homes) == answered([answer(200, "Io", 60)])
+  expect homes.exchange(late) == dropped(:outdated)
+  expect homes.search() == answered([answer(200, "Io", 60)])
 }
 
 test "guests don't hear a withdrawal that can't be dated" {
-  var homes = in_step()
+  var homes = Homes.staggered().in_step()
   homes.now += 1m
   homes.restart(Settings { ..staggered_settings(0), run_id: each(1000, 77) })
-  expect publish(edit homes, "Io", 0) == Sent { outcome: :dropped(:unknown_clock) }
+  expect homes.say(ann, announcement("Io", 0)) == dropped(:unknown_clock)
 }
 
 test "guests don't hear an announcement that expired in the tunnel" {
-  var homes = in_step()
-  late = announce(edit homes, "Io", 2)
+  var homes = Homes.staggered().in_step()
+  late = homes.post(ann, announcement("Io", 2))
   homes.now += 3s
   expect homes.exchange(late) == Sent { outcome: :noted }
-  expect search(edit homes) == answered([])
+  expect homes.search() == answered([])
 }
 
 test "a withdrawal ends a match, even if its host has no allowance left" {
@@ -294,13 +254,13 @@ test "a withdrawal ends a match, even if its host has no allowance left" {
   homes.restart(Settings { ..staggered_settings(1), broadcasts_per_second: 1 })
   for _ in 0..2 {
     homes.now += 1s
-    _ = publish(edit homes, "Io", 255)
+    _ = homes.say(ann, announcement("Io", 255))
   }
 
   homes.now += 500ms
-  expect search(edit homes) == answered([answer(200, "Io", 255)])
-  _ = homes.carry(1, broadcast(machine(10), game.announce(ip(10), "Io", 0)))
-  expect search(edit homes) == answered([])
+  expect homes.search() == answered([answer(200, "Io", 255)])
+  _ = homes.carry(1, broadcast(machine(10), announcement("Io", 0)))
+  expect homes.search() == answered([])
 }
 
 test "with no loss, a match that's withdrawn is gone, whatever came before" (seed: u64) {
@@ -314,8 +274,8 @@ test "with no loss, a match that's withdrawn is gone, whatever came before" (see
   for _ in 0..200 {
     homes.now += [0s, 1ms, 10ms, 300ms][rng.below(4)]
     lifetime = [u8(0), 1, 9, 255][rng.below(4)]
-    broadcast_announcement(edit homes, "{rng.below(2)}", lifetime)
-    if lifetime == 0 { expect search(edit homes) == answered([]) }
+    announce_unless_throttled(edit homes, "{rng.below(2)}", lifetime)
+    if lifetime == 0 { expect homes.search() == answered([]) }
 
     // This looks like a restart of home 2, so home 1 forgets what it has announced.
     if rng.below(10) == 0 {
@@ -326,12 +286,12 @@ test "with no loss, a match that's withdrawn is gone, whatever came before" (see
 }
 
 test "a search finds each match of its own version, or just that of the host it's sent to" {
-  var homes = in_step()
+  var homes = Homes.staggered().in_step()
   for (host, version) in [(u8(10), u8(1)), (u8(11), u8(2)), (u8(12), u8(1))] {
     _ = homes.carry(1, broadcast(machine(host), game.announce(ip(host), "Io", version: version)))
   }
 
-  expect search(edit homes) == answered([answer(200, "Io"), answer(202, "Io")])
+  expect homes.search() == answered([answer(200, "Io"), answer(202, "Io")])
   expect homes.hear(0, frame(machine(5), alias(202), game.search()))
     == answered([answer(202, "Io")])
 }
@@ -339,20 +299,20 @@ test "a search finds each match of its own version, or just that of the host it'
 test "a search that comes through a tunnel is dropped" {
   var homes = Homes.staggered()
   expect homes.receive(Packet { from: 1, to: 0, bytes: concat([[10, 0], game.search()]) })
-    == Sent { outcome: :dropped(:misrouted) }
+    == dropped(:misrouted)
 }
 
 test "a live match stays listed for an hour, though every other packet is lost" {
-  var homes = in_step(), tunneled = 0
-  announcement = broadcast(machine(10), game.announce(ip(10), "Io"))
+  var homes = Homes.staggered().in_step(), tunneled = 0
+  repeated = broadcast(machine(10), announcement("Io"))
   for _ in 0..3600 {
-    if homes.hear(1, announcement).packets.first() is some(packet) {
+    if homes.hear(1, repeated).packets.first() is some(packet) {
       if tunneled % 2 == 0 { _ = homes.exchange(packet) }
       tunneled += 1
     }
 
     homes.now += 1s
-    expect search(edit homes) == answered([answer(200, "Io")])
+    expect homes.search() == answered([answer(200, "Io")])
   }
 
   expect tunneled == 1800
@@ -360,11 +320,11 @@ test "a live match stays listed for an hour, though every other packet is lost" 
 
 // Home 2's clock gains 3%, as one can while it's being corrected.
 test "one home's fast clock doesn't hide another home's match" {
-  var homes = in_step()
+  var homes = Homes.staggered().in_step()
   for second in 0..60 {
     now = start() + 1s * second
     homes.now = now + 30ms * second
-    for packet in homes.hear(2, broadcast(machine(10), game.announce(ip(10), "Titan"))).packets {
+    for packet in homes.hear(2, broadcast(machine(10), announcement("Titan"))).packets {
       if packet.to != 0 { continue }
       homes.now = now
       reply = homes.receive(packet).packets[0]
@@ -373,8 +333,8 @@ test "one home's fast clock doesn't hide another home's match" {
     }
 
     homes.now = now + 500ms
-    broadcast_announcement(edit homes, "Io", 9)
-    expect search(edit homes).frames.has(answer(200, "Io"))
+    announce_unless_throttled(edit homes, "Io", 9)
+    expect homes.search().frames.has(answer(200, "Io"))
   }
 }
 
@@ -382,9 +342,9 @@ test "the largest announcement crosses from the largest network" {
   var homes = Homes.staggered()
   homes.restart(Settings { ..staggered_settings(1), network: "192.0.0.0/8" })
   title = "x".repeat(1461)
-  _ = publish(edit homes, title)
-  packet = announce(edit homes, title)
+  _ = homes.say(ann, announcement(title))
+  packet = homes.post(ann, announcement(title))
   expect packet.bytes.size == lanbridge.max_packet_size
   _ = homes.exchange(packet)
-  expect search(edit homes) == answered([answer(200, title)])
+  expect homes.search() == answered([answer(200, title)])
 }

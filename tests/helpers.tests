@@ -29,6 +29,11 @@ pub fn presence(host: u8) -> List<u8> { game.presence(ip(host), "hello") }
 pub fn chat(text: Str = "hi") -> List<u8> { game.message(:chat, text) }
 pub fn state() -> List<u8> { game.message(:state, "full speed") }
 
+// A match whose host is at .10 unless it's given, as Ann and Dee are in their own homes.
+pub fn announcement(title: Str, lifetime_seconds: u8 = 9, host: u8 = 10) -> List<u8> {
+  game.announce(ip(host), title, lifetime_seconds)
+}
+
 pub fn frame(from: Station, to: Station, message: [u8]) -> List<u8> {
   frames.udp_frame(from, to, game.udp_port, message)
 }
@@ -106,6 +111,20 @@ pub fn dropped(problem: Problem) -> Sent { Sent { outcome: :dropped(problem) } }
 // What `greet` returns if the speaker has the alias `host`.
 pub fn greeting_from(host: u8) -> Sent { delivered(broadcast(alias(host), presence(host))) }
 
+// What `say` returns for an announcement, if its host has the alias `host`.
+pub fn announcement_from(host: u8, title: Str, lifetime_seconds: u8 = 9) -> Sent {
+  delivered(broadcast(alias(host), announcement(title, lifetime_seconds, host)))
+}
+
+// The frame that tells a searcher of the match at the alias `host`.
+pub fn answer(host: u8, title: Str, lifetime_seconds: u8 = 9, searcher: u8 = 5) -> List<u8> {
+  frame(alias(host), machine(searcher), announcement(title, lifetime_seconds, host))
+}
+
+pub fn answered(answers: List<List<u8>>) -> Sent {
+  Sent { outcome: :answered(answers.size), frames: answers }
+}
+
 pub fn start() -> MonotonicTime { MonotonicTime.distant_past() + 24h }
 
 pub data Homes { bridges: List<Bridge>, now: MonotonicTime, my_home: HomeId = 2 }
@@ -147,6 +166,11 @@ pub fn Homes.with_save(self, home: HomeId, changed: Settings) -> Settings {
 
 pub fn Homes.save_and_restart(edit self, changed: Settings) {
   @restart(@with_save(changed.home, changed))
+}
+
+// Restarts one of a pair from its save, with its usual settings and this run id.
+pub fn Homes.start_new_run(edit self, home: HomeId, run_id: u16) {
+  @save_and_restart(Settings { ..pair_settings(home), run_id })
 }
 
 // Returns the reason if it's refused.
@@ -212,3 +236,14 @@ pub fn Homes.say(edit self, speaker: Player, message: [u8]) -> Sent {
 }
 
 pub fn Homes.greet(edit self, speaker: Player) -> Sent { @say(speaker, presence(u8(speaker.host))) }
+
+// Has a machine in my home search for matches.
+pub fn Homes.search(edit self, searcher: u8 = 5) -> Sent {
+  @hear(@my_home, broadcast(machine(searcher), game.search()))
+}
+
+// Returns the homes once Ann's bridge has read my clock, which costs her first announcement.
+pub fn Homes.in_step(take self) -> Homes {
+  expect @say(ann, announcement("first")) == Sent { outcome: :answered(1) }
+  self
+}

@@ -124,7 +124,7 @@ test "with a share of 0, nobody new gets in, even by an announcement" {
   expect forge_greeting(edit homes, dee) == dropped(:over_share(dee))
   packet = forged_announcement(edit homes, each(ann, bob), bob)
   expect homes.receive(packet).outcome == :dropped(:over_share(bob))
-  expect homes.hear(2, broadcast(machine(10), game.search())).outcome == :answered(0)
+  expect homes.search(searcher: 10).outcome == :answered(0)
 }
 
 test "a newcomer who fits neither the pool nor the share is told of the pool" {

@@ -66,8 +66,7 @@ test "an address isn't occupied by a question about it, a damaged header or a br
     expect homes.hear(2, heard) == Sent { outcome: :ignored }
   }
 
-  expect homes.hear(2, with_flipped_bit(mdns(machine(200)), 24))
-    == Sent { outcome: :dropped(:damaged) }
+  expect homes.hear(2, with_flipped_bit(mdns(machine(200)), 24)) == dropped(:damaged)
   expect homes.greet(ann) == greeting_from(200)
 }
 
@@ -177,7 +176,7 @@ test "a machine that the pool has been extended over can't start playing" {
 
   expect homes.hear(2, frame(machine(201), alias(200), state())) == clash(201)
   expect homes.receive(Packet { from: 1, to: 2, bytes: concat([[10, 201], state()]) })
-    == Sent { outcome: :dropped(:unknown_player(Player { home: 2, host: 201 })) }
+    == dropped(:unknown_player(Player { home: 2, host: 201 }))
 }
 
 // A frame that shows that a machine is using its address.
@@ -243,7 +242,7 @@ fn Pool.admit(edit self, player: Player) -> u8? {
 }
 
 // What becomes of a player's roster, which names one player. If it's dropped, nothing changes.
-fn Pool.roster(edit self, speaker: Player, named: Player) -> Sent {
+fn Pool.hear_roster(edit self, speaker: Player, named: Player) -> Sent {
   var trial = copy self
   from = trial.admit(speaker) else return turned_away(speaker)
   seat = trial.admit(named) else return turned_away(named)
@@ -277,7 +276,7 @@ test "aliases agree with a plain model, through clashes, extensions and restarts
         speaker = Player { home: 1, host: u32(10 + rng.below(3)) }
         named = Player { home: 1, host: u32(10 + rng.below(8)) }
         expect homes.say(speaker, game.roster(3, [(ip(u8(named.host)), "racer")]))
-          == pool.roster(speaker, named)
+          == pool.hear_roster(speaker, named)
       }
       4 => {
         homes.restart(saved)

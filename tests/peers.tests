@@ -4,8 +4,9 @@
 import lanbridge { BadPeer, HomeId, Outcome, Settings }
 import ../game
 import ./helpers {
-  Homes, Packet, Sent, alias, ann, arp_request, broadcast, chat, clock_request, dee, delivered,
-  frame, ip, machine, presence, start, state, trio_settings,
+  Homes, Packet, Sent, alias, ann, announcement, announcement_from, answer, answered, arp_request,
+  broadcast, chat, clock_request, dee, delivered, dropped, frame, ip, machine, presence, start,
+  state, trio_settings,
 }
 
 fn with_my_peers(peers: List<HomeId>) -> Homes {
@@ -21,15 +22,10 @@ fn reach(edit homes: Homes, message: [u8], host: u8 = 10) -> List<HomeId> {
   sent.packets.map(packet => packet.to)
 }
 
-fn search(edit homes: Homes) -> Sent { homes.hear(2, broadcast(machine(10), game.search())) }
-
-fn announcement(host: u8 = 10) -> List<u8> { game.announce(ip(host), "Io", 60) }
-fn stranger(home: HomeId) -> Sent { Sent { outcome: :dropped(:not_a_peer(home)) } }
-
 test "a friend who turns up late is heard once her home is added" {
   var homes = with_my_peers([1])
   expect homes.say(ann, chat()) == delivered(broadcast(alias(200), chat()))
-  expect homes.say(dee, presence(10)) == stranger(3)
+  expect homes.say(dee, presence(10)) == dropped(:not_a_peer(3))
 
   homes.now += 258ms
   [reading, request] = homes.add_peer(2, 3) else panic("two packets")
@@ -60,16 +56,17 @@ test "two homes that have added each other spend no announcement on comparing cl
   var homes = with_my_peers([])
   homes.restart(Settings { ..trio_settings(3), peers: [] })
   first = each(u8(2), u8(3))
+  refusal = Outcome.dropped(:not_a_peer(first))
   homes.now = start() + 1s
-  expect homes.join(first, 5 - first) == [stranger(first).outcome, stranger(first).outcome]
+  expect homes.join(first, 5 - first) == [refusal, refusal]
   homes.now = start() + 2s
   expect homes.join(5 - first, first) == [:noted, :answered(1)]
 
   homes.now = start() + each(2s, 3s)
-  arrival = delivered(broadcast(alias(200), announcement(200)))
-  expect homes.say(dee, announcement()) == arrival
-  expect search(edit homes).outcome == :answered(1)
-  expect homes.carry(2, broadcast(machine(10), announcement()))[0].frames == arrival.frames
+  arrival = announcement_from(200, "Io", 60)
+  expect homes.say(dee, announcement("Io", 60)) == arrival
+  expect homes.search(searcher: 10).outcome == :answered(1)
+  expect homes.carry(2, broadcast(machine(10), announcement("Io", 60)))[0].frames == arrival.frames
 }
 
 test "a newcomer needn't wait for a repeat that was being held back" {
@@ -91,32 +88,33 @@ test "a newcomer needn't wait for a repeat that was being held back" {
 fn without_ann() -> (Homes, Packet) {
   var homes = Homes.trio()
   for speaker in [ann, dee] {
-    expect homes.say(speaker, announcement()).outcome == :answered(1)
+    expect homes.say(speaker, announcement("Io", 60)).outcome == :answered(1)
   }
 
   homes.now = start() + 1s
-  earlier = homes.post(ann, announcement())
+  earlier = homes.post(ann, announcement("Io", 60))
   expect homes.exchange(earlier).outcome == :delivered
-  expect homes.say(dee, announcement()).outcome == :delivered
+  expect homes.say(dee, announcement("Io", 60)).outcome == :delivered
   homes.now = start() + 5s
   homes.bridges[2].remove_peer(1)
   (homes, earlier)
 }
 
+// What my search finds if the hosts with these aliases each have a match.
 fn matches_at(hosts: [u8]) -> Sent {
-  frames = hosts.map(host => frame(alias(host), machine(10), announcement(host)))
-  Sent { outcome: :answered(hosts.size), frames }
+  answered(hosts.map(host => answer(host, "Io", 60, searcher: 10)))
 }
 
 test "nothing passes between me and a home that I've removed" {
   var (homes, earlier) = without_ann()
   expect homes.bridges[2].peers() == [3]
-  expect search(edit homes) == matches_at([201])
+  expect homes.search(searcher: 10) == matches_at([201])
   expect homes.hear(2, frame(machine(10), alias(200), game.search())) == matches_at([])
-  expect homes.receive(Packet { from: 1, to: 2, bytes: concat([[10, 10], state()]) }) == stranger(1)
-  expect homes.receive(Packet { from: 1, to: 2, bytes: clock_request() }) == stranger(1)
-  expect homes.receive(earlier) == stranger(1)
-  expect homes.hear(2, frame(machine(10), alias(200), state())) == stranger(1)
+  expect homes.receive(Packet { from: 1, to: 2, bytes: concat([[10, 10], state()]) })
+    == dropped(:not_a_peer(1))
+  expect homes.receive(Packet { from: 1, to: 2, bytes: clock_request() }) == dropped(:not_a_peer(1))
+  expect homes.receive(earlier) == dropped(:not_a_peer(1))
+  expect homes.hear(2, frame(machine(10), alias(200), state())) == dropped(:not_a_peer(1))
   expect reach(edit homes, chat()) == [3]
 }
 
@@ -129,22 +127,23 @@ test "a removed home's player keeps her alias, and others can still name her" {
     == delivered(broadcast(alias(201), game.roster(3, [(ip(201), "Dee"), (ip(200), "Ann")])))
 }
 
-fn undated() -> Sent { Sent { outcome: :dropped(:unknown_clock) } }
-
 test "a home can come back, but its earlier announcements can't" {
   var (homes, earlier) = without_ann()
   homes.now = start() + 5500ms
-  while_away = homes.post(ann, game.announce(ip(10), "Titan", each(60, 0)))
+  while_away = homes.post(ann, announcement("Titan", each(60, 0)))
   homes.now = start() + 6s
   _ = homes.join(2, 1)
   expect homes.bridges[2].peers() == [3, 1]
-  for packet in [earlier, while_away, earlier] { expect homes.exchange(packet) == undated() }
-  expect search(edit homes) == matches_at([201])
+  for packet in [earlier, while_away, earlier] {
+    expect homes.exchange(packet) == dropped(:unknown_clock)
+  }
+
+  expect homes.search(searcher: 10) == matches_at([201])
 
   homes.now = start() + 7s
-  expect homes.say(ann, announcement()) == delivered(broadcast(alias(200), announcement(200)))
-  expect homes.exchange(earlier) == undated()
-  expect search(edit homes) == matches_at([201, 200])
+  expect homes.say(ann, announcement("Io", 60)) == announcement_from(200, "Io", 60)
+  expect homes.exchange(earlier) == dropped(:unknown_clock)
+  expect homes.search(searcher: 10) == matches_at([201, 200])
 }
 
 // There are 65,536 epochs. A stamp from the future starts a new one, and so does being added.
@@ -152,7 +151,7 @@ test "an earlier announcement stays refused when its epoch comes round again" {
   var homes = with_my_peers([])
   homes.now += 1s
   _ = homes.join(2, 1)
-  earlier = homes.post(ann, announcement())
+  earlier = homes.post(ann, announcement("Io", 60))
   homes.now += each(0s, 5s)
   is_hostile = each(true, false)
   var epoch = u16(0)
@@ -167,9 +166,9 @@ test "an earlier announcement stays refused when its epoch comes round again" {
   }
 
   expect epoch == earlier.bytes.load_be16(2)
-  expect homes.exchange(earlier) == undated()
+  expect homes.exchange(earlier) == dropped(:unknown_clock)
   homes.now += 2s
-  expect homes.say(ann, announcement()).outcome == :delivered
+  expect homes.say(ann, announcement("Io", 60)).outcome == :delivered
 }
 
 test "a home that has restarted while it was away spends no announcement on comparing clocks" {
@@ -180,26 +179,26 @@ test "a home that has restarted while it was away spends no announcement on comp
   homes.bridges[2].remove_peer(1)
   homes.restart(Settings { ..trio_settings(1), run_id: each(1000, 77) })
   _ = homes.join(2, 1)
-  expect homes.say(ann, announcement()).outcome == :delivered
-  expect homes.carry(2, broadcast(machine(10), announcement()))[1].outcome == :delivered
+  expect homes.say(ann, announcement("Io", 60)).outcome == :delivered
+  expect homes.carry(2, broadcast(machine(10), announcement("Io", 60)))[1].outcome == :delivered
 }
 
 test "a guest who comes back is told of a match that was being held back as a repeat" {
   var (homes, _) = without_ann()
   _ = homes.join(2, 1)
-  expect homes.say(ann, announcement()).outcome == :delivered
+  expect homes.say(ann, announcement("Io", 60)).outcome == :delivered
   homes.bridges[2].remove_peer(1)
   _ = homes.join(2, 1)
   homes.now += 100ms
-  expect homes.say(ann, announcement()).outcome == :delivered
+  expect homes.say(ann, announcement("Io", 60)).outcome == :delivered
 }
 
 test "another home's match and its packets on their way outlast a coming and going" {
   var (homes, _) = without_ann()
-  on_the_way = [homes.post(dee, announcement()), homes.post(dee, chat())]
+  on_the_way = [homes.post(dee, announcement("Io", 60)), homes.post(dee, chat())]
   homes.now += 1s
   _ = homes.join(2, 1)
   homes.bridges[2].remove_peer(1)
-  expect search(edit homes) == matches_at([201])
+  expect homes.search(searcher: 10) == matches_at([201])
   expect on_the_way.map(packet => homes.exchange(packet).outcome) == [:delivered, :delivered]
 }

@@ -5,8 +5,8 @@ import lanbridge { BadLastAlias, Player, Settings }
 import ../frames { Ip, Station }
 import ../game
 import ./helpers {
-  Homes, Sent, alias, ann, arp_request, bob, broadcast, chat, cy, dee, delivered, dropped, frame,
-  greeting_from, ip, machine, presence, start, state, trio_settings,
+  Homes, Sent, alias, ann, announcement, answer, answered, arp_request, bob, broadcast, chat, cy,
+  dee, delivered, dropped, frame, greeting_from, ip, machine, presence, start, state, trio_settings,
 }
 
 fn pool_up_to(last: u8) -> Settings {
@@ -126,12 +126,12 @@ test "a damaged message, a local game or a player below the pool stops no extens
 
 test "matches, clocks and throttling go on as they were" {
   var homes = homes_with()
-  announcement = game.announce(ip(10), "Io", 60)
+  anns_match = announcement("Io", 60)
   my_presence = broadcast(machine(10), presence(10))
   local_state = frame(machine(10), machine(102), state())
-  expect homes.say(ann, announcement).outcome == :answered(1)  // This compares the clocks.
+  expect homes.say(ann, anns_match).outcome == :answered(1)  // This compares the clocks.
   homes.now = start() + 1s
-  expect homes.say(ann, announcement).outcome == :delivered
+  expect homes.say(ann, anns_match).outcome == :delivered
   homes.now = start() + 4900ms
   expect homes.hear(2, my_presence).outcome == :tunneled
   expect homes.hear(2, local_state) == Sent { outcome: :ignored }
@@ -139,15 +139,13 @@ test "matches, clocks and throttling go on as they were" {
   homes.now = start() + 5s
   expect homes.extend_pool(2, ip(103)) is none
   homes.now = start() + 5100ms
-  answer = frame(alias(100), machine(10), game.announce(ip(100), "Io", 60))
   expect homes.hear(2, my_presence) == Sent { outcome: :throttled }
   expect homes.hear(2, local_state) == dropped(:unknown_address(ip(102)))
-  expect homes.hear(2, broadcast(machine(10), game.search()))
-    == Sent { outcome: :answered(1), frames: [answer] }
+  expect homes.search(searcher: 10) == answered([answer(100, "Io", 60, searcher: 10)])
   expect homes.hear(2, arp_request(machine(10), 100)).outcome == :answered(1)
   expect homes.hear(2, arp_request(machine(10), 102)) == Sent { outcome: :ignored }
   homes.now = start() + 6s
-  expect homes.say(ann, announcement).outcome == :delivered
+  expect homes.say(ann, anns_match).outcome == :delivered
 }
 
 test "a larger pool doesn't raise the share" {

@@ -3,7 +3,7 @@ import lanbridge { Bridge, Player, Problem, Settings }
 import ../frames { Ip, Station }
 import ../game
 import ./helpers {
-  Homes, Packet, Sent, alias, broadcast, chat, delivered, frame, ip, machine, presence,
+  Homes, Packet, Sent, alias, broadcast, chat, delivered, dropped, frame, ip, machine, presence,
   staggered_settings, start, state,
 }
 
@@ -108,7 +108,7 @@ test "a frame with an address that makes no sense here is dropped, with the reas
     (broadcast(machine(10), "tiny"), Problem.damaged),
     (copy broadcast(machine(10), state())[..50], Problem.damaged),
   ] {
-    expect homes.hear(0, heard) == Sent { outcome: :dropped(problem) }
+    expect homes.hear(0, heard) == dropped(problem)
   }
 }
 
@@ -122,8 +122,7 @@ test "a bad packet is dropped, with the reason, and its sender gets no alias" {
     (1, List<u8>(), Problem.damaged),
     (1, concat([[10, 10], game.message(:state, [u8(7); 1468])]), Problem.damaged),
   ] {
-    expect homes.receive(Packet { from: u8(from), to: 0, bytes })
-      == Sent { outcome: :dropped(problem) }
+    expect homes.receive(Packet { from: u8(from), to: 0, bytes }) == dropped(problem)
   }
 
   expect homes.bridges[0].remote_players().is_empty()
@@ -133,7 +132,7 @@ test "when the pool is full, a newcomer is dropped and the others play on" {
   var homes = Homes.staggered()
   for host in 1..=10 { _ = homes.carry(1, broadcast(machine(u8(host)), state())) }
   expect homes.carry(1, broadcast(machine(11), state()))[0]
-    == Sent { outcome: :dropped(:pool_full(Player { home: 1, host: 11 })) }
+    == dropped(:pool_full(Player { home: 1, host: 11 }))
   expect homes.carry(0, frame(machine(5), alias(209), state()))
     == [delivered(frame(alias(210), machine(10), state()))]
 }
@@ -158,8 +157,7 @@ test "nothing is sent to a home that isn't a peer" {
     remote_players: [Player { home: 2, host: 9 }],
   })
 
-  expect homes.hear(0, frame(machine(10), alias(200), state()))
-    == Sent { outcome: :dropped(:not_a_peer(2)) }
+  expect homes.hear(0, frame(machine(10), alias(200), state())) == dropped(:not_a_peer(2))
   expect homes.hear(0, broadcast(machine(10), state())) == Sent { outcome: :ignored }
 }
 
@@ -223,7 +221,7 @@ test "a message that names an impossible player is dropped whole" {
     (Ip(0x0000_0100), Problem.unknown_player(Player { home: 0, host: 256 })),
   ] {
     bytes = concat([[10, 10], game.join(Ip(0x0100_000a), field, "Bo")])
-    expect homes.receive(Packet { from: 1, to: 0, bytes }) == Sent { outcome: :dropped(problem) }
+    expect homes.receive(Packet { from: 1, to: 0, bytes }) == dropped(problem)
   }
 }
 

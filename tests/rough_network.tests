@@ -6,7 +6,7 @@ import lanbridge { HomeId, Player, Settings }
 import random { Rng }
 import ../frames { Ip, Station }
 import ../game { Kind }
-import ./helpers { Homes, Packet, Sent, broadcast, frame, ip, machine, staggered_settings }
+import ./helpers { Homes, Packet, Sent, broadcast, dropped, frame, ip, machine, staggered_settings }
 
 // What a player said. Its message ends with its position in `World.said`.
 data Said { from: Player, to: Player?, names: List<Player>, message: List<u8>, time: MonotonicTime }
@@ -120,7 +120,7 @@ fn World.speak(edit self, home: HomeId) {
 
   sent = @homes.hear(home, frame(machine(u8(from.host)), to, message))
   if is_direct and @removed[home].has(listener.home) {
-    expect sent == Sent { outcome: :dropped(:not_a_peer(listener.home)) }
+    expect sent == dropped(:not_a_peer(listener.home))
     return
   }
 
@@ -131,7 +131,7 @@ fn World.speak(edit self, home: HomeId) {
   @follow(home, sent)
 }
 
-fn World.search(edit self, home: HomeId) {
+fn World.check_search(edit self, home: HomeId) {
   sent = @homes.hear(home, broadcast(machine(5), game.search()))
   expect sent.packets.is_empty()
   @answers += sent.frames.size
@@ -151,7 +151,7 @@ fn World.move_packet(edit self) {
 
   sent = @homes.receive(packet)
   if @removed[packet.to].has(packet.from) {
-    expect sent == Sent { outcome: :dropped(:not_a_peer(packet.from)) }
+    expect sent == dropped(:not_a_peer(packet.from))
     return
   }
 
@@ -175,7 +175,7 @@ fn World.change_peers(edit self, home: HomeId) {
   @added_after[home][peer] = @said.size
 }
 
-fn World.restart(edit self, home: HomeId, run_id: u16) {
+fn World.start_new_run(edit self, home: HomeId, run_id: u16) {
   peers = copy @homes.bridges[home].peers()
   @homes.save_and_restart(Settings { ..staggered_settings(home), peers, run_id })
 }
@@ -186,9 +186,9 @@ test "the rules hold on a rough network" {
   for step in 0..5000 {
     home = u8(world.rng.below(3))
     match world.rng.below(300) {
-      0 => world.restart(home, u16(2000 + step))
+      0 => world.start_new_run(home, u16(2000 + step))
       1..=30 => world.homes.now += 1us * world.rng.below(300_000)
-      31..=60 => world.search(home)
+      31..=60 => world.check_search(home)
       61..=100 => world.speak(home)
       101..=103 if do_peers_change => world.change_peers(home)
       else => world.move_packet()
