@@ -116,9 +116,10 @@ fn Bridge.receive_announcement(
   }
 
   // A reading in reply to each announcement keeps the peer's estimate close, with no timer.
-  stamped = @clock.check_stamp(home, announcement.stamp)
+  @clock.start_epoch_if_ahead(home, announcement.stamp)
   send_clock(@clock, home, :stamp(announcement.stamp), send)
-  announced = stamped else fail Problem.unknown_clock
+  if not @clock.accepts(home, announcement.stamp) { fail Problem.unknown_clock }
+  announced = announcement.stamp.time
 
   sender = Player { home, host: announcement.from }
   newcomers = find_newcomers(@book, @share, sender, message)
@@ -174,7 +175,7 @@ fn ask_for_clock(clock: clocks.OwnClock, home: HomeId, send: fn(Route, [u8])) {
 }
 
 fn send_clock(clock: clocks.OwnClock, home: HomeId, answers: Question, send: fn(Route, [u8])) {
-  report = Report { reading: clock.reading_for(home), run_id: clock.first_epoch, answers }
+  report = Report { reading: clock.reading_for(home), run_id: clock.run_id, answers }
   send_packet(home, tunnel.clock_packet(report), send)
 }
 

@@ -20,6 +20,7 @@ pub data Reading { epoch: u16, time: Millis }
 
 // Each peer has an epoch of its own, so that one with a wrong clock can't spoil the others' stamps.
 pub type OwnClock {
+  pub readonly run_id: u16,  // Each peer's epochs count up from this.
   pub readonly started: MonotonicTime,
   pub readonly time: Millis = 0,
   pub readonly epochs: [u16; 256],
@@ -27,7 +28,6 @@ pub type OwnClock {
   // When each peer's epoch began. A peer can make its epochs come round again, so their numbers
   // alone wouldn't keep an old stamp out.
   pub readonly earliest: [Int; 256] = [0; 256],
-  pub readonly first_epoch: u16,  // This is the run's id.
 }
   claim every peer: HomeId { @earliest[peer] <= @time + 1 }
 
@@ -40,8 +40,8 @@ pub type OwnClock {
     }
   }
 
-pub fn OwnClock.new(epoch: u16, started: MonotonicTime) -> OwnClock {
-  OwnClock { started, epochs: [epoch; 256], first_epoch: epoch }
+pub fn OwnClock.new(run_id: u16, started: MonotonicTime) -> OwnClock {
+  OwnClock { run_id, started, epochs: [run_id; 256] }
 }
 
 pub fn OwnClock.reading_for(self, peer: HomeId) -> Reading {
@@ -66,20 +66,21 @@ pub fn OwnClock.advance(edit self, now: MonotonicTime) {
   @time = (now - @started).ms().clamp(@time, last_millisecond)
 }
 
-// Returns the time on a peer's stamp, unless it came from some other clock.
-pub fn OwnClock.check_stamp(edit self, peer: HomeId, stamp: Reading) -> Millis? {
-  claim (result is not none)
-    == (stamp.epoch == old @epochs[peer] and old @earliest[peer] <= stamp.time <= @time)
-  claim if (old self).has_retired(peer, stamp) { result is none }
+// Whether a peer's stamp is a time by this clock, and not by some other.
+pub fn OwnClock.accepts(self, peer: HomeId, stamp: Reading) -> Bool {
+  claim result == (stamp.epoch == @epochs[peer] and @earliest[peer] <= stamp.time <= @time)
+  claim if @has_retired(peer, stamp) { not result }
+
+  stamp.epoch == @epochs[peer] and @earliest[peer] <= stamp.time <= @time
+}
+
+// If a peer's stamp is ahead, its clock is too fast, or this bridge has restarted with the same
+// epoch. Only a new epoch will make the peer go back.
+pub fn OwnClock.start_epoch_if_ahead(edit self, peer: HomeId, stamp: Reading) {
   claim @time == old @time
+  claim @accepts(peer, stamp) == (old self).accepts(peer, stamp)
 
-  if stamp.epoch != @epochs[peer] or stamp.time < @earliest[peer] { return none }
-  if stamp.time <= @time { return stamp.time }
-
-  // The peer is ahead, so its clock is too fast, or this bridge has restarted with the same epoch.
-  // Only a new epoch will make the peer go back.
-  @start_epoch(peer)
-  none
+  if stamp.epoch == @epochs[peer] and stamp.time > @time { @start_epoch(peer) }
 }
 
 // Retires the stamps that a peer has made so far.
@@ -92,12 +93,12 @@ pub fn OwnClock.start_epoch(edit self, peer: HomeId) {
 
   // Only their epochs tell this millisecond's old stamps from its new ones. So if the numbers are
   // starting again, they all have to go.
-  has_come_round = @epochs[peer] == @first_epoch
+  has_come_round = @epochs[peer] == @run_id
   @earliest[peer] = max(@earliest[peer], if has_come_round { @time + 1 } else { @time })
 }
 
 pub spec fn OwnClock.has_retired(self, peer: HomeId, stamp: Reading) -> Bool {
-  is_from_an_earlier_epoch = stamp.epoch -% @first_epoch < @epochs[peer] -% @first_epoch
+  is_from_an_earlier_epoch = stamp.epoch -% @run_id < @epochs[peer] -% @run_id
   stamp.time < @earliest[peer]
     or (stamp.time == @earliest[peer] <= @time and is_from_an_earlier_epoch)
 }

@@ -14,18 +14,21 @@ test "a clock counts milliseconds, and never goes back" {
 
 test "a stamp counts only if it's from this epoch" {
   var clock = clock_at(5s)
-  expect clock.check_stamp(1, Reading { epoch: 6, time: 4000 }) is none
-  expect clock.check_stamp(1, reading(4000)) == 4000
-  expect clock.check_stamp(1, reading(5000)) == 5000
+  foreign = Reading { epoch: 6, time: each(4000, 6000) }
+  for stamp in [foreign, reading(4000), reading(5000)] {
+    clock.start_epoch_if_ahead(1, stamp)
+    expect clock.accepts(1, stamp) == (stamp != foreign)
+  }
 }
 
 test "a stamp from the future starts a new epoch, which sets only its sender back" {
   var clock = clock_at(5s)
   ahead = PeerClock { reading: reading(5001), arrived: 0 }
-  expect clock.check_stamp(1, ahead.stamp(0)) is none
+  clock.start_epoch_if_ahead(1, ahead.stamp(0))
+  expect not clock.accepts(1, ahead.stamp(0))
   mended = better_clock(ahead, PeerClock { reading: clock.reading_for(1), arrived: 0 })
-  expect clock.check_stamp(1, mended.stamp(0)) == 5000
-  expect clock.check_stamp(2, reading(5000)) == 5000
+  expect clock.accepts(1, mended.stamp(0)) and mended.stamp(0).time == 5000
+  expect clock.accepts(2, reading(5000))
 }
 
 test "a stamp loses a millisecond each second, and one for rounding" {
