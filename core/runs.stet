@@ -40,35 +40,76 @@ pub fn History.note_stamp(edit self, time: Millis) {
 // Says whether a report is of the peer's present clock, as far as can be known. `own` is what this
 // bridge's clock reads for the peer, and `is_waiting` says that it has nothing to make stamps from.
 pub fn History.believes(self, report: Report, own: Reading, is_waiting: Bool) -> Bool {
-  if report.run_id == @run_id and is_as_new(report.reading, @first) { return true }
+  @continues_the_run(report)
+    or @is_awaited(report.answers, own, is_waiting)
+    or @begins_a_run(report, own)
+}
 
-  // An answer to what's being asked now is believed from any run. Otherwise one wrong guess, or a
-  // run id that's used again, would leave the bridge on a dead clock for good.
-  is_new_run = report.run_id != @run_id and not @earlier_runs.has(report.run_id)
+// This keeps out a reading from an epoch that the present run has left, such as one from before the
+// peer added this home again.
+fn History.continues_the_run(self, report: Report) -> Bool {
+  report.run_id == @run_id and is_as_new(report.reading, @first)
+}
+
+// An answer to what's being asked now is believed from any run. Otherwise one wrong guess, or a run
+// id that's used again, would leave the bridge on a dead clock for good. A second copy isn't
+// awaited, since the first has answered the question.
+fn History.is_awaited(self, answers: Question, own: Reading, is_waiting: Bool) -> Bool {
+  match answers {
+    :nothing => false
+    :request(asked) => is_waiting and is_own(asked, own)
+    :stamp(stamp) => @is_open(stamp)
+  }
+}
+
+// Whether the peer seems to have restarted.
+fn History.begins_a_run(self, report: Report, own: Reading) -> Bool {
+  // This keeps out a reading from before a restart that's already known.
+  if report.run_id == @run_id or @earlier_runs.has(report.run_id) { return false }
+
+  // A run that has never been heard may be over too, and only the question can show that.
   match report.answers {
-    :nothing => is_new_run
-    :request(asked) => {
-      is_own(asked, own) and (is_waiting or (is_new_run and asked.time >= @requests_open_since))
-    }
-    :stamp(stamp) => @is_open(stamp) or (is_new_run and stamp.epoch == @first.epoch)
+    // There's no telling a late one from a new one, which is the limit that README.md gives.
+    :nothing => true
+
+    // This keeps out the answer to a request that another answer has overtaken.
+    :request(asked) => is_own(asked, own) and asked.time >= @requests_open_since
+
+    // This keeps out the reply to an announcement that was stamped by a clock since given up.
+    :stamp(stamp) => stamp.epoch == @first.epoch
   }
 }
 
 // Moves on to a report that's believed.
 pub fn History.follow(edit self, report: Report, own: Reading) {
-  if report.answers is :request(asked) and is_own(asked, own) {
-    @requests_open_since = max(@requests_open_since, asked.time + 1)
+  @close_questions(report.answers, own)
+  if report.run_id != @run_id {
+    @earlier_runs.add(@run_id)
+    @run_id = report.run_id
+    @enter_epoch(report.reading)
+  } else if report.reading.epoch != @first.epoch {
+    @enter_epoch(report.reading)
   }
+}
 
-  if report.answers is :stamp(stamp) and @is_open(stamp) and @open_stamps is some(open) {
-    @requests_open_since = own.time + 1
-    @open_stamps = if stamp.time < open.to { Span { ..open, from: stamp.time + 1 } } else { none }
+// Closes a question and those before it, so that late answers to them can be told from new ones.
+fn History.close_questions(edit self, answered: Question, own: Reading) {
+  match answered {
+    :request(asked) if is_own(asked, own) => {
+      @requests_open_since = max(@requests_open_since, asked.time + 1)
+    }
+    :stamp(stamp) if @is_open(stamp) and @open_stamps is some(open) => {
+      // An announcement has had its reply, so an answer to any request so far would be old news.
+      @requests_open_since = own.time + 1
+      @open_stamps = if stamp.time < open.to { Span { ..open, from: stamp.time + 1 } } else { none }
+    }
+    :request(_) | :stamp(_) | :nothing => {}
   }
+}
 
-  if report.run_id == @run_id and report.reading.epoch == @first.epoch { return }
-  if report.run_id != @run_id { @earlier_runs.add(@run_id) }
-  @run_id = report.run_id
-  @first = report.reading
+// Replies to the last epoch's stamps may still come, and mustn't pass for answers to this one's.
+fn History.enter_epoch(edit self, first: Reading) {
+  @first = first
   @open_stamps = none
 }
 
@@ -76,8 +117,8 @@ fn History.is_open(self, stamp: Reading) -> Bool {
   stamp.epoch == @first.epoch and @open_stamps is some(open) and open.from <= stamp.time <= open.to
 }
 
-// Whether a request is from the epoch that this bridge's own clock is in, and so not from before it
-// restarted or added the peer again.
+// Whether a request is from the epoch that this bridge's own clock is in. That keeps out the answer
+// to one from before this bridge restarted, or added the peer again.
 fn is_own(asked: Reading, own: Reading) -> Bool {
   asked.epoch == own.epoch and asked.time <= own.time
 }
