@@ -5,9 +5,6 @@
 
 part of lanbridge
 
-import ./core/clocks { Millis, PeerClock }
-import ./core/runs { History, Question, Report }
-
 // A remote host's latest announcement, with its addresses already rewritten for this home.
 type Listing { announced: Millis, lifetime_seconds: u8, version: u8, message: List<u8> }
   where message.size <= frames.max_payload_size
@@ -85,9 +82,7 @@ fn Bridge.tunnel_announcement(
       and written.from == from
       and is_translation(@book, message.bytes, written.message)
 
-    if @peer_clocks.get(peer) is some(clock) {
-      stamp = clock.stamp(@clock.time)
-      if edit @histories.get(peer) is some(history) { history.note_stamp(stamp.time) }
+    if @peer_clocks.issue_stamp(peer, @clock.time) is some(stamp) {
       tunnel.stamp_announcement(edit @buffer, stamp)
       send_packet(peer, @buffer[..end], send)
       outcome = :tunneled
@@ -115,12 +110,7 @@ fn Bridge.receive_announcement(
     fail Problem.misrouted
   }
 
-  // A reading in reply to each announcement keeps the peer's estimate close, with no timer.
-  @clock.start_epoch_if_ahead(home, announcement.stamp)
-  send_clock(@clock, home, :stamp(announcement.stamp), send)
-  if not @clock.accepts(home, announcement.stamp) { fail Problem.unknown_clock }
-  announced = announcement.stamp.time
-
+  announced = reply_to_stamp(edit @clock, home, announcement.stamp, send)
   sender = Player { home, host: announcement.from }
   newcomers = find_newcomers(@book, @share, sender, message)
   if @book.address_of(sender) is some(alias)
@@ -155,28 +145,6 @@ fn Bridge.receive_announcement(
     or @clock.time < announcement.stamp.time + 1000 * game.lifetime_in(announcement.message)
   advertise(edit @buffer, host, frames.everyone, listing, send)
   :delivered
-}
-
-fn Bridge.note_clock(edit self, home: HomeId, report: Report) -> Outcome {
-  own = @clock.reading_for(home)
-  known = @peer_clocks.get(home)
-  edit history = @histories.get_or_insert_by(home, () => History(report))
-  if not history.believes(report, own, is_waiting: known is none) { return :noted }
-  history.follow(report, own)
-
-  heard = PeerClock { reading: report.reading, arrived: @clock.time }
-  if clocks.was_out_of_step(known, heard) { @throttle.forget_announcements() }
-  @peer_clocks[home] = clocks.better_clock(known, heard)
-  :noted
-}
-
-fn ask_for_clock(clock: clocks.OwnClock, home: HomeId, send: fn(Route, [u8])) {
-  send_packet(home, tunnel.clock_request(clock.reading_for(home)), send)
-}
-
-fn send_clock(clock: clocks.OwnClock, home: HomeId, answers: Question, send: fn(Route, [u8])) {
-  report = Report { reading: clock.reading_for(home), run_id: clock.run_id, answers }
-  send_packet(home, tunnel.clock_packet(report), send)
 }
 
 fn advertise(

@@ -8,11 +8,12 @@
 
 pub module
 
-part settings, peers, pool, newcomers, discovery, rules
+part settings, peers, pool, newcomers, discovery, clock_packets, rules
 
 must not panic
 
 import ./core/addresses { AddressBook, Network }
+import ./core/clocks { Estimate, Millis, OwnClock, PeerClocks, Question, Reading, Report }
 import ./core/throttle { Throttle }
 import ./core/tunnel
 import ./frames { ArpRequest, Datagram, Ip, Mac, Station }
@@ -56,9 +57,8 @@ pub type Bridge {
   share: Size?,
   local_macs: Map<HostNumber, Mac> = Map(),  // The keys are the players who've been heard playing.
   throttle: Throttle,
-  clock: clocks.OwnClock,
-  peer_clocks: Map<HomeId, PeerClock> = Map(),
-  histories: Map<HomeId, History> = Map(),  // These outlast a removal, as a late reading can.
+  clock: OwnClock,
+  peer_clocks: PeerClocks = PeerClocks(),
   listings: Map<Ip, Listing> = Map(),  // The key is the host's alias, so the pool limits the size.
 
   // Every outgoing frame and packet is built here.
@@ -87,10 +87,13 @@ pub type Bridge {
 
   // What these methods' own claims say of these fields is all that happens to them.
   claim every pub method except [from_tunnel, remove_peer] {
-    identical(@listings, old @listings) and identical(@peer_clocks, old @peer_clocks)
+    identical(@listings, old @listings) and @peer_clocks.has_same_estimates(old @peer_clocks)
   }
 
-  claim every pub method except [from_lan, from_tunnel] { identical(@histories, old @histories) }
+  claim every pub method except [from_lan, from_tunnel] {
+    @peer_clocks.has_same_histories(old @peer_clocks)
+  }
+
   claim every pub method except [from_lan] {
     identical(@local_macs, old @local_macs) and identical(@book.occupied, old @book.occupied)
   }
@@ -98,7 +101,7 @@ pub type Bridge {
   // A stamp that's been retired, as a home's are when it's added, never comes back into use.
   claim every pub method {
     every home: HomeId {
-      every stamp: clocks.Reading {
+      every stamp: Reading {
         if (old @clock).has_retired(home, stamp) { @clock.has_retired(home, stamp) }
       }
     }
@@ -153,10 +156,13 @@ pub fn Bridge.new(settings: Settings, now: MonotonicTime) -> Bridge fails BadSet
   }
 
   claim if succeeds and settings.layout is some(saved) { result.layout() == saved }
-  claim if succeeds { result.listings.is_empty() and result.peer_clocks.is_empty() }
+  claim if succeeds {
+    result.listings.is_empty() and identical(result.peer_clocks, PeerClocks())
+  }
+
   claim if succeeds {
     result.clock.started == now and every peer: HomeId {
-      result.clock.reading_for(peer) == clocks.Reading { epoch: settings.run_id, time: 0 }
+      result.clock.reading_for(peer) == Reading { epoch: settings.run_id, time: 0 }
     }
   }
 
@@ -168,7 +174,7 @@ pub fn Bridge.new(settings: Settings, now: MonotonicTime) -> Bridge fails BadSet
     book: settings.address_book(),
     share: settings.share,
     throttle: Throttle(settings.repeat_interval, settings.broadcasts_per_second),
-    clock: clocks.OwnClock(settings.run_id, now),
+    clock: OwnClock(settings.run_id, now),
   }
 }
 
@@ -408,7 +414,7 @@ pub fn Bridge.from_tunnel(
   } except [send]
 
   claim every peer: HomeId {
-    @peer_clocks.get(peer) == (old @peer_clocks).get(peer)
+    @peer_clocks.estimate_for(peer) == (old @peer_clocks).estimate_for(peer)
       or (peer == home and has_noted(self, home, packet))
   }
 

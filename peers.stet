@@ -29,7 +29,7 @@ pub fn Bridge.add_peer(edit self, home: HomeId, now: MonotonicTime, send: fn(Rou
   }
 
   // The stamps that it has made so far are retired, and other homes' are as good as they were.
-  claim every stamp: clocks.Reading {
+  claim every stamp: Reading {
     is_from_this_instant = stamp.time == @clock.time and stamp.epoch == (old @clock).epochs[home]
     if succeeds and (stamp.time < @clock.time or is_from_this_instant) {
       @clock.has_retired(home, stamp)
@@ -54,9 +54,7 @@ pub fn Bridge.add_peer(edit self, home: HomeId, now: MonotonicTime, send: fn(Rou
   @is_peer[home] = true
   @throttle.forget_repeats()
   @clock.advance(now)
-  @clock.start_epoch(home)
-  send_clock(@clock, home, :nothing, send)
-  ask_for_clock(@clock, home, send)
+  start_comparing_clocks(edit @clock, home, send)
 }
 
 // Sends a home away, without telling it or making up withdrawals. Its players keep their aliases.
@@ -71,9 +69,9 @@ pub fn Bridge.remove_peer(edit self, home: HomeId) fails BadPeer {
     @listings.get(host) == if has_left { none } else { (old @listings).get(host) }
   }
 
-  claim if succeeds { not @peer_clocks.has(home) }
+  claim if succeeds { @peer_clocks.estimate_for(home) is none }
   claim every other: HomeId {
-    other == home or @peer_clocks.get(other) == (old @peer_clocks).get(other)
+    other == home or @peer_clocks.estimate_for(other) == (old @peer_clocks).estimate_for(other)
   }
 
   claim identical(@book, old @book) and identical(@throttle, old @throttle)
@@ -83,5 +81,5 @@ pub fn Bridge.remove_peer(edit self, home: HomeId) fails BadPeer {
   @peers.retain(peer => peer != home)
   @is_peer[home] = false
   @listings.retain((host, _) => @book.remote_player_at(host)?.home != home)
-  _ = @peer_clocks.swap_remove(home)
+  @peer_clocks.forget_estimate(home)
 }

@@ -325,7 +325,7 @@ spec fn names_known_players(book: AddressBook, message: [u8]) -> Bool {
 // Whether this call has sent a peer a packet. A request for the time only counts if the message is
 // an announcement, and can't be stamped yet.
 spec fn has_offered(bridge: Bridge, message: [u8], peer: HomeId) -> Bool {
-  needs_clock = game.is_announcement(message) and not bridge.peer_clocks.has(peer)
+  needs_clock = game.is_announcement(message) and bridge.peer_clocks.estimate_for(peer) is none
   any send_packet(to, packet, _) returned _ {
     to == peer and (needs_clock or not asks_the_time(packet))
   }
@@ -435,13 +435,13 @@ spec fn has_answered(host: Ip, searcher: Station) -> Bool {
 // Expiry
 
 // Whether an announcement's lifetime is still running, at the exact time that the caller gave.
-spec fn is_alive(message: [u8], stamp: Millis, clock: clocks.OwnClock, now: MonotonicTime) -> Bool {
+spec fn is_alive(message: [u8], stamp: Millis, clock: OwnClock, now: MonotonicTime) -> Bool {
   (now - clock.started).micros() < 1000 * stamp + 1_000_000 * game.lifetime_in(message)
 }
 
 // Whether a packet from `home` is an announcement that's stamped by this clock, and is still alive.
 spec fn is_live_announcement(
-  clock: clocks.OwnClock,
+  clock: OwnClock,
   home: HomeId,
   packet: [u8],
   now: MonotonicTime,
@@ -477,7 +477,7 @@ spec fn shows_live_match(bridge: Bridge, frame: [u8], now: MonotonicTime) -> Boo
 }
 
 // Whether a clock has moved on to `now`, and no further unless it was there already.
-spec fn keeps_time(clock: clocks.OwnClock, before: clocks.OwnClock, now: MonotonicTime) -> Bool {
+spec fn keeps_time(clock: OwnClock, before: OwnClock, now: MonotonicTime) -> Bool {
   clock.has_reached(now)
     and clock.time >= before.time
     and (clock.time == before.time or clock.has_not_passed(now))
@@ -485,21 +485,21 @@ spec fn keeps_time(clock: clocks.OwnClock, before: clocks.OwnClock, now: Monoton
 
 spec fn asks_the_time(packet: [u8]) -> Bool { tunnel.parse(packet) is :clock_wanted(_) }
 
-spec fn tells_the_time(packet: [u8], reading: clocks.Reading) -> Bool {
+spec fn tells_the_time(packet: [u8], reading: Reading) -> Bool {
   tunnel.parse(packet) is :clock(report) and report.reading == reading
 }
 
 // Whether a bridge knows a peer's clock by the reading in a packet, which has just arrived.
 spec fn has_noted(bridge: Bridge, peer: HomeId, packet: [u8]) -> Bool {
   tunnel.parse(packet) is :clock(Report { reading, .. })
-    and bridge.peer_clocks.get(peer) == PeerClock { reading, arrived: bridge.clock.time }
+    and bridge.peer_clocks.estimate_for(peer) == Estimate { reading, arrived: bridge.clock.time }
 }
 
 // Whether a packet is an announcement that's stamped from what a bridge knows of a peer's clock.
 spec fn is_stamped(bridge: Bridge, peer: HomeId, packet: [u8]) -> Bool {
   tunnel.parse(packet) is :announcement(announcement)
-    and bridge.peer_clocks.get(peer) is some(clock)
-    and announcement.stamp == clock.stamp(bridge.clock.time)
+    and bridge.peer_clocks.estimate_for(peer) is some(estimate)
+    and announcement.stamp == estimate.stamp(bridge.clock.time)
 }
 
 // A bridge as it was after a call, and the time that the call was given.
@@ -533,7 +533,8 @@ pub proof fn no_match_is_shown_late(
   // Later, the host's bridge hears the announcement, and stamps it from that reading.
   require noting.now <= stamping.now and stamping.bridge.clock.has_not_passed(stamping.now)
   require stamping.bridge.clock.started == noting.bridge.clock.started
-  require stamping.bridge.peer_clocks.get(guest_home) == noting.bridge.peer_clocks.get(guest_home)
+  require stamping.bridge.peer_clocks.estimate_for(guest_home)
+    == noting.bridge.peer_clocks.estimate_for(guest_home)
   require game.is_announcement(frames.payload_of(heard))
   require carries(stamping.bridge.book, heard, guest_home, packet)
   require is_stamped(stamping.bridge, guest_home, packet)

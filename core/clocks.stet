@@ -1,9 +1,17 @@
-// Dates an announcement by its receiver's clock, so that homes needn't agree on the time.
+// How homes compare clocks, so that an announcement can be dated by its receiver's, and they
+// needn't agree on the time. Every decision about that is made here, and clock_packets.stet does
+// the sending.
 //
 // If a lifetime started when a packet arrived, a late or repeated packet would bring a dead match
 // back. So each bridge sends its peers readings of its clock. A peer adds the time that has passed
 // since one arrived, and stamps its announcements with the sum. The reading took time to get there,
 // so a stamp can be early but never late, and so can the expiry that's counted from it.
+//
+// A bridge asks for a reading when it adds a peer, and when it has an announcement but can't stamp
+// it. It sends one when it adds a peer, and in reply to each request and each announcement.
+//
+// A *run* is a bridge's life from one start, and has a random id. An *epoch* is a stretch of a run
+// whose stamps are good. A new one begins for a peer when it's added, or when its stamps get ahead.
 
 must not panic
 
@@ -17,6 +25,14 @@ pub const last_millisecond = (1 << 48) - 1
 // Times can only be compared if they have the same epoch, which changes when a bridge restarts or a
 // peer is added.
 pub data Reading { epoch: u16, time: Millis }
+
+// What a reading answers: nothing if a peer was just added, or else a request, which was dated by
+// the asker's own clock, or an announcement, which had a stamp.
+pub type Question = nothing | request(Reading) | stamp(Reading)
+
+pub data Report { reading: Reading, run_id: u16, answers: Question }
+
+// This bridge's clock
 
 // Each peer has an epoch of its own, so that one with a wrong clock can't spoil the others' stamps.
 pub type OwnClock {
@@ -46,6 +62,10 @@ pub fn OwnClock.new(run_id: u16, started: MonotonicTime) -> OwnClock {
 
 pub fn OwnClock.reading_for(self, peer: HomeId) -> Reading {
   Reading { epoch: @epochs[peer], time: @time }
+}
+
+pub fn OwnClock.report_for(self, peer: HomeId, answers: Question) -> Report {
+  Report { reading: @reading_for(peer), run_id: @run_id, answers }
 }
 
 // Whether the clock shows at least the whole milliseconds up to a time, or has run out.
@@ -108,19 +128,90 @@ pub spec fn OwnClock.has_same_epoch(self, other: OwnClock, peer: HomeId) -> Bool
   @epochs[peer] == other.epochs[peer] and @earliest[peer] == other.earliest[peer]
 }
 
-// What a bridge knows of a peer's clock: a reading, and when it arrived by the bridge's own.
-pub data PeerClock { reading: Reading, arrived: Millis }
+// The peers' clocks
+
+// All that a bridge knows of the clock of each home that has sent it a reading.
+pub type PeerClocks { by_home: Map<HomeId, PeerClock> = Map() }
+
+// Removing a peer drops the estimate. The history outlasts that, as a late reading can.
+type PeerClock { estimate: Estimate?, history: History }
+
+pub fn PeerClocks.new() -> PeerClocks { PeerClocks {} }
+
+pub spec fn PeerClocks.estimate_for(self, peer: HomeId) -> Estimate? {
+  (try @by_home.get(peer)).estimate
+}
+
+pub spec fn PeerClocks.has_same_estimates(self, other: PeerClocks) -> Bool {
+  every peer: HomeId { @estimate_for(peer) == other.estimate_for(peer) }
+}
+
+pub spec fn PeerClocks.has_same_histories(self, other: PeerClocks) -> Bool {
+  every peer: HomeId {
+    identical(@by_home.get(peer)?.history, other.by_home.get(peer)?.history)
+  }
+}
+
+// Makes the stamp for an announcement that's about to be sent, and starts to await the reply.
+// Returns none if the peer's clock isn't known.
+pub fn PeerClocks.issue_stamp(edit self, peer: HomeId, now: Millis) -> Reading? {
+  claim result == @estimate_for(peer).map(estimate => estimate.stamp(now))
+  claim @has_same_estimates(old self)
+
+  edit clock = @by_home.get(peer) else return none
+  stamp = (try clock.estimate).stamp(now)
+  clock.history.note_stamp(stamp.time)
+  stamp
+}
+
+// What a report showed. `out_of_step` means that the peer can't have listed what it's been sent.
+pub type Finding = late | in_step | out_of_step
+
+// Takes in a report that has just arrived. `own` is what this bridge's clock reads for the peer.
+pub fn PeerClocks.note(edit self, peer: HomeId, report: Report, own: Reading) -> Finding {
+  claim every home: HomeId {
+    @estimate_for(home) == (old self).estimate_for(home)
+      or (home == peer
+        and @estimate_for(home) == Estimate { reading: report.reading, arrived: own.time })
+  }
+
+  edit clock = @by_home.get_or_insert_by(peer, () => {
+    PeerClock { estimate: none, history: History(report) }
+  })
+
+  known = clock.estimate
+  if not clock.history.believes(report, own, is_waiting: known is none) { return :late }
+  clock.history.follow(report, own)
+
+  heard = Estimate { reading: report.reading, arrived: own.time }
+  clock.estimate = better_estimate(known, heard)
+  if was_out_of_step(known, heard) { :out_of_step } else { :in_step }
+}
+
+pub fn PeerClocks.forget_estimate(edit self, peer: HomeId) {
+  claim @has_same_histories(old self)
+  claim every home: HomeId {
+    @estimate_for(home) == if home == peer { none } else { (old self).estimate_for(home) }
+  }
+
+  if edit @by_home.get(peer) is some(clock) { clock.estimate = none }
+}
+
+// Estimating a peer's time
+
+// A reading of a peer's clock, and when it arrived by this bridge's own.
+pub data Estimate { reading: Reading, arrived: Millis }
 
 // The least that the peer's clock can be showing. It allows for that clock to be 0.1% slower, and
 // for the millisecond that rounding may have added here.
-pub fn PeerClock.stamp(self, now: Millis) -> Reading {
+pub fn Estimate.stamp(self, now: Millis) -> Reading {
   passed = max(now - @arrived - 1, 0) * 999 / 1000
   Reading { ..@reading, time: min(@reading.time + passed, last_millisecond) }
 }
 
 // Keeps whichever reading was delayed less. So within an epoch, stamps never go back, and a
 // receiver can tell which of two announcements is the newer.
-pub fn better_clock(known: PeerClock?, heard: PeerClock) -> PeerClock {
+fn better_estimate(known: Estimate?, heard: Estimate) -> Estimate {
   kept = known else return heard
   expected = kept.stamp(heard.arrived)
   is_late = expected.epoch == heard.reading.epoch and expected.time >= heard.reading.time
@@ -133,7 +224,7 @@ const tolerated_lag = 250
 
 // Whether a reading shows that the peer will have refused the stamps so far, or found them old.
 // That's so after a restart, and after a long silence, since a stamp loses a millisecond a second.
-pub fn was_out_of_step(known: PeerClock?, heard: PeerClock) -> Bool {
+fn was_out_of_step(known: Estimate?, heard: Estimate) -> Bool {
   expected = (known else return true).stamp(heard.arrived)
   expected.epoch != heard.reading.epoch or heard.reading.time - expected.time > tolerated_lag
 }
@@ -151,5 +242,127 @@ pub proof fn a_stamp_is_never_late(
   require arrived <= now
   require 1000 * (peer_now - 1000 * reading.time) >= 999 * (now - arrived)
 
-  claim 1000 * PeerClock { reading, arrived: arrived / 1000 }.stamp(now / 1000).time <= peer_now
+  claim 1000 * Estimate { reading, arrived: arrived / 1000 }.stamp(now / 1000).time <= peer_now
+}
+
+// Telling a peer's present clock from its earlier ones, whose readings may still be in the tunnel
+//
+// A run's epochs can be put in order, but runs can't, since their ids are random. So a bridge
+// remembers the runs that it has moved on from, and each reply quotes the packet that it answers,
+// which shows how new it is.
+
+// What a bridge has believed of one peer's clocks since it started.
+type History {
+  run_id: u16,
+  first: Reading,  // The first that was heard of the present epoch.
+  earlier_runs: Set<u16> = Set(),
+
+  // A question is open until it, or a later one, has been answered.
+  requests_open_since: Int = 0,
+  open_stamps: Span? = none,
+}
+
+data Span { from: Millis, to: Millis }
+
+fn History.new(report: Report) -> History {
+  History { run_id: report.run_id, first: report.reading }
+}
+
+// Remembers that an announcement has been sent, with this time in the present epoch.
+fn History.note_stamp(edit self, time: Millis) {
+  open = @open_stamps else Span { from: time, to: time }
+  @open_stamps = Span { from: min(open.from, time), to: max(open.to, time) }
+}
+
+// Says whether a report is of the peer's present clock, as far as can be known. `own` is what this
+// bridge's clock reads for the peer, and `is_waiting` says that it has nothing to make stamps from.
+fn History.believes(self, report: Report, own: Reading, is_waiting: Bool) -> Bool {
+  @continues_the_run(report)
+    or @is_awaited(report.answers, own, is_waiting)
+    or @begins_a_run(report, own)
+}
+
+// This keeps out a reading from an epoch that the present run has left, such as one from before the
+// peer added this home again.
+fn History.continues_the_run(self, report: Report) -> Bool {
+  report.run_id == @run_id and is_as_new(report.reading, @first)
+}
+
+// An answer to what's being asked now is believed from any run. Otherwise one wrong guess, or a run
+// id that's used again, would leave the bridge on a dead clock for good. A second copy isn't
+// awaited, since the first has answered the question.
+fn History.is_awaited(self, answers: Question, own: Reading, is_waiting: Bool) -> Bool {
+  match answers {
+    :nothing => false
+    :request(asked) => is_waiting and is_own(asked, own)
+    :stamp(stamp) => @is_open(stamp)
+  }
+}
+
+// Whether the peer seems to have restarted.
+fn History.begins_a_run(self, report: Report, own: Reading) -> Bool {
+  // This keeps out a reading from before a restart that's already known.
+  if report.run_id == @run_id or @earlier_runs.has(report.run_id) { return false }
+
+  // A run that has never been heard may be over too, and only the question can show that.
+  match report.answers {
+    // There's no telling a late one from a new one, which is the limit that README.md gives.
+    :nothing => true
+
+    // This keeps out the answer to a request that another answer has overtaken.
+    :request(asked) => is_own(asked, own) and asked.time >= @requests_open_since
+
+    // This keeps out the reply to an announcement that was stamped by a clock since given up.
+    :stamp(stamp) => stamp.epoch == @first.epoch
+  }
+}
+
+// Moves on to a report that's believed.
+fn History.follow(edit self, report: Report, own: Reading) {
+  @close_questions(report.answers, own)
+  if report.run_id != @run_id {
+    @earlier_runs.add(@run_id)
+    @run_id = report.run_id
+    @enter_epoch(report.reading)
+  } else if report.reading.epoch != @first.epoch {
+    @enter_epoch(report.reading)
+  }
+}
+
+// Closes a question and those before it, so that late answers to them can be told from new ones.
+fn History.close_questions(edit self, answered: Question, own: Reading) {
+  match answered {
+    :request(asked) if is_own(asked, own) => {
+      @requests_open_since = max(@requests_open_since, asked.time + 1)
+    }
+    :stamp(stamp) if @is_open(stamp) and @open_stamps is some(open) => {
+      // An announcement has had its reply, so an answer to any request so far would be old news.
+      @requests_open_since = own.time + 1
+      @open_stamps = if stamp.time < open.to { Span { ..open, from: stamp.time + 1 } } else { none }
+    }
+    :request(_) | :stamp(_) | :nothing => {}
+  }
+}
+
+// Replies to the last epoch's stamps may still come, and mustn't pass for answers to this one's.
+fn History.enter_epoch(edit self, first: Reading) {
+  @first = first
+  @open_stamps = none
+}
+
+fn History.is_open(self, stamp: Reading) -> Bool {
+  stamp.epoch == @first.epoch and @open_stamps is some(open) and open.from <= stamp.time <= open.to
+}
+
+// Whether a request is from the epoch that this bridge's own clock is in. That keeps out the answer
+// to one from before this bridge restarted, or added the peer again.
+fn is_own(asked: Reading, own: Reading) -> Bool {
+  asked.epoch == own.epoch and asked.time <= own.time
+}
+
+// Whether a reading is of the same epoch as another from its run, or a later one. Several epochs
+// can begin in one millisecond, and their numbers wrap.
+fn is_as_new(reading: Reading, known: Reading) -> Bool {
+  steps = reading.epoch -% known.epoch
+  steps == 0 or (steps < 1 << 15 and reading.time >= known.time)
 }

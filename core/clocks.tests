@@ -23,21 +23,21 @@ test "a stamp counts only if it's from this epoch" {
 
 test "a stamp from the future starts a new epoch, which sets only its sender back" {
   var clock = clock_at(5s)
-  ahead = PeerClock { reading: reading(5001), arrived: 0 }
+  ahead = Estimate { reading: reading(5001), arrived: 0 }
   clock.start_epoch_if_ahead(1, ahead.stamp(0))
   expect not clock.accepts(1, ahead.stamp(0))
-  mended = better_clock(ahead, PeerClock { reading: clock.reading_for(1), arrived: 0 })
+  mended = better_estimate(ahead, Estimate { reading: clock.reading_for(1), arrived: 0 })
   expect clock.accepts(1, mended.stamp(0)) and mended.stamp(0).time == 5000
   expect clock.accepts(2, reading(5000))
 }
 
 test "a stamp loses a millisecond each second, and one for rounding" {
-  expect PeerClock { reading: reading(500), arrived: 30 }.stamp(10_031) == reading(10_490)
+  expect Estimate { reading: reading(500), arrived: 30 }.stamp(10_031) == reading(10_490)
 }
 
 test "a reading that was held up doesn't replace a better one" {
-  known = PeerClock { reading: reading(500), arrived: 0 }
-  prompt = PeerClock { reading: reading(2500), arrived: 2000 }
-  expect better_clock(none, known) == known and better_clock(known, prompt) == prompt
-  expect better_clock(known, PeerClock { reading: reading(1500), arrived: 2000 }) == known
+  known = Estimate { reading: reading(500), arrived: 0 }
+  prompt = Estimate { reading: reading(2500), arrived: 2000 }
+  expect better_estimate(none, known) == known and better_estimate(known, prompt) == prompt
+  expect better_estimate(known, Estimate { reading: reading(1500), arrived: 2000 }) == known
 }

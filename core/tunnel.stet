@@ -21,8 +21,7 @@ must not panic
 
 import ../frames { Buffer }
 import ./addresses { HostNumber, Player }
-import ./clocks { Reading }
-import ./runs { Question, Report }
+import ./clocks { Question, Reading, Report }
 
 const long_host: u8 = 255
 
