@@ -8,7 +8,7 @@
 
 pub module
 
-part settings, peers, pool, newcomers, discovery, clock_packets, rules
+part settings, restarts, peers, pool, newcomers, discovery, clock_packets, rules
 
 must not panic
 
@@ -136,70 +136,8 @@ pub type Bridge {
     }
   }
 
-pub fn Bridge.new(settings: Settings, now: MonotonicTime) -> Bridge fails BadSettings {
-  claim if succeeds {
-    result.peers == settings.peers
-      and result.book.home == settings.home
-      and result.share == settings.share
-  }
-
-  claim if succeeds { result.book.network == settings.parsed_network() }
-  claim if succeeds { result.remote_players() == settings.remote_players }
-  claim if succeeds {
-    every ip: Ip { result.book.occupied.has(ip) == settings.passed_over.has(ip) }
-  }
-
-  claim every at, player in settings.remote_players {
-    if succeeds {
-      result.charged_to().get(at) == (settings.charged_to.get(at) else player.home)
-    }
-  }
-
-  claim if succeeds and settings.layout is some(saved) { result.layout() == saved }
-  claim if succeeds {
-    result.listings.is_empty() and identical(result.peer_clocks, PeerClocks())
-  }
-
-  claim if succeeds {
-    result.clock.started == now and every peer: HomeId {
-      result.clock.reading_for(peer) == Reading { epoch: settings.run_id, time: 0 }
-    }
-  }
-
-  // This comes first, since a change can make other settings look wrong too.
-  if settings.layout is some(saved) { settings.check_unchanged(saved) }
-  Bridge {
-    peers: settings.peers,
-    is_peer: settings.peer_table(),
-    book: settings.address_book(),
-    share: settings.share,
-    throttle: Throttle(settings.repeat_interval, settings.broadcasts_per_second),
-    clock: OwnClock(settings.run_id, now),
-  }
-}
-
 // The address that a player has in this home, which is an alias if they're remote.
 pub fn Bridge.address_of(self, player: Player) -> Ip? { @book.address_of(player) }
-
-// Everyone who has an alias, in the order of their aliases. The list only ever grows.
-pub fn Bridge.remote_players(self) -> [Player] { @book.remote_players }
-
-// The addresses that were skipped when aliases were given out, since real machines had them. This
-// only changes when `remote_players` grows, so save them together.
-pub fn Bridge.passed_over(self) -> List<Ip> { @book.passed_over() }
-
-// The home that's charged for each of `remote_players`. Save this with them too.
-pub fn Bridge.charged_to(self) -> [HomeId] { @book.charged_to }
-
-// What the next start is checked against. Save this with them too, even if there's no player yet.
-pub fn Bridge.layout(self) -> Layout {
-  Layout {
-    home: @book.home,
-    network: Ip(@book.network.base),
-    first_alias: Ip(@book.network.first_alias),
-    aliases: @book.aliases(),
-  }
-}
 
 // How many aliases a home's packets have taken, whether or not it's still a peer.
 pub fn Bridge.charge_of(self, home: HomeId) -> Size {

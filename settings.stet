@@ -25,17 +25,11 @@ pub data Settings {
   // by its clock before a restart.
   run_id: u16,
 
-  // What `Bridge.remote_players` and `Bridge.passed_over` returned before a restart. It takes both
-  // for everyone to keep their alias.
+  // A save is what the four methods of `Bridge` with these names returned before a restart. They
+  // belong together, and restarts.stet says what each is for, and what happens if one is missing.
   remote_players: List<Player> = [],
   passed_over: List<Ip> = [],
-
-  // What `Bridge.charged_to` returned with them. If it's empty, as in what older versions saved,
-  // each player is charged to their own home.
   charged_to: List<HomeId> = [],
-
-  // What `Bridge.layout` returned with them. Older versions saved none, and without it a start that
-  // would swap players can't be refused.
   layout: Layout? = none,
 
   // A broadcast that repeats its sender's last one of that kind crosses only this often.
@@ -45,10 +39,6 @@ pub data Settings {
   // A withdrawal that ends a match crosses even if there's no allowance left.
   broadcasts_per_second: u16 = 10,
 }
-
-// What a restart mustn't change. Other homes know a player by their home's id, and by how far their
-// address is from `network`, which is the network's first address.
-pub data Layout { home: HomeId, network: Ip, first_alias: Ip, aliases: List<(Player, Ip)> }
 
 pub type BadSettings =
   | network
@@ -83,13 +73,6 @@ fn Settings.network_ends(self) -> (u32, u32) {
   (base, broadcast)
 }
 
-fn Settings.check_unchanged(self, saved: Layout) {
-  if @home != saved.home { fail BadSettings.changed_home(saved.home) }
-  if Ip(@network_ends().0) != saved.network { fail BadSettings.changed_network(saved.network) }
-  first_alias = Ip.parse(@first_alias) else fail BadSettings.alias_pool
-  if first_alias != saved.first_alias { fail BadSettings.changed_first_alias(saved.first_alias) }
-}
-
 fn Settings.parsed_network(self) -> Network {
   (base, broadcast) = @network_ends()
   if Int(broadcast) - base >= 1 << 24 { fail BadSettings.network }
@@ -98,43 +81,6 @@ fn Settings.parsed_network(self) -> Network {
   last_alias = u32(Ip.parse(@last_alias) else fail BadSettings.alias_pool)
   if not base < first_alias <= last_alias < broadcast { fail BadSettings.alias_pool }
   Network { base, first_alias, last_alias, broadcast }
-}
-
-fn Settings.address_book(self) -> AddressBook {
-  claim if succeeds { result.network == @parsed_network() }
-  claim if succeeds {
-    result.home == @home and result.remote_players == @remote_players
-  }
-
-  claim if succeeds {
-    every ip: Ip { result.occupied.has(ip) == @passed_over.has(ip) }
-  }
-
-  claim if succeeds { result.charged_to == @payers() }
-  claim if succeeds and @layout is some(saved) { result.aliases() == saved.aliases }
-
-  payers = @payers()
-  var book = AddressBook(@home, @parsed_network())
-  for ip in @passed_over { book.occupy(ip) }
-  for at, player in @remote_players {
-    invariant book.charged_to == payers[..at]
-
-    // To skip a bad entry would move everyone after it to another alias.
-    is_new = player.home != @home and book.address_of(player) is none
-    if not is_new or book.admit(player, payers[at]) is none {
-      fail BadSettings.remote_player(player)
-    }
-  }
-
-  if @layout is some(saved) and book.aliases() != saved.aliases { fail BadSettings.changed_aliases }
-  book
-}
-
-// The home that's charged for each saved player.
-fn Settings.payers(self) -> List<HomeId> {
-  if @charged_to.is_empty() { return @remote_players.map(player => player.home) }
-  if @charged_to.size != @remote_players.size or @charged_to.has(@home) { fail BadSettings.charges }
-  @charged_to
 }
 
 // Says for each home id whether it's a peer's.
