@@ -8,7 +8,7 @@
 
 pub module
 
-part settings, restarts, peers, pool, newcomers, discovery, clock_packets, rules
+part settings, restarts, peers, pool, newcomers, discovery, clock_packets, machines, sending, rules
 
 must not panic
 
@@ -55,7 +55,11 @@ pub type Bridge {
   is_peer: [Bool; 256],
   book: AddressBook,
   share: Size?,
-  local_macs: Map<HostNumber, Mac> = Map(),  // The keys are the players who've been heard playing.
+
+  // The local players who've been heard playing since the start, and the machine that last spoke
+  // for each. Nobody may be forgotten, since `extend_pool` could then cover their address.
+  heard_players: Map<HostNumber, Mac> = Map(),
+
   throttle: Throttle,
   clock: OwnClock,
   peer_clocks: PeerClocks = PeerClocks(),
@@ -66,7 +70,7 @@ pub type Bridge {
 }
   claim every home: HomeId { @is_peer[home] == @peers.has(home) }
   claim not @peers.has(@book.home)
-  claim every host, _ in @local_macs { @book.network.address_of(host) is not none }
+  claim every host, _ in @heard_players { @book.network.address_of(host) is not none }
 
   // Only a peer's matches are listed, so no search finds those of a home that has left.
   claim every host, _ in @listings {
@@ -95,7 +99,7 @@ pub type Bridge {
   }
 
   claim every pub method except [from_lan] {
-    identical(@local_macs, old @local_macs) and identical(@book.occupied, old @book.occupied)
+    identical(@heard_players, old @heard_players) and identical(@book.occupied, old @book.occupied)
   }
 
   // A stamp that's been retired, as a home's are when it's added, never comes back into use.
@@ -120,9 +124,9 @@ pub type Bridge {
 
   // No call takes the address of a player who has been heard playing, or forgets that they were.
   claim every pub method {
-    every host, _ in old @local_macs {
+    every host, _ in old @heard_players {
       player = Player { home: @book.home, host }
-      @local_macs.has(host) and @address_of(player) == (old self).address_of(player)
+      @heard_players.has(host) and @address_of(player) == (old self).address_of(player)
     }
   }
 
@@ -229,7 +233,7 @@ pub fn Bridge.from_lan(
   // Messages for an address go to the machine that last spoke from it.
   claim every host: HostNumber {
     has_spoken = is_heard and @book.network.host_at(from.ip) == host
-    @local_macs.get(host) == if has_spoken { from.mac } else { (old @local_macs).get(host) }
+    @heard_players.get(host) == if has_spoken { from.mac } else { (old @heard_players).get(host) }
   }
 
   claim keeps_time(@clock, old @clock, now)
@@ -388,23 +392,6 @@ pub fn Bridge.from_tunnel(
 
 // From the home's network to the tunnels
 
-// The address that a real machine sent this frame from, if the pool has it or could be extended to
-// it. A repeater may put its own hardware address on a bridge's ARP reply, but the one inside still
-// shows who made it.
-inline fn sender_within_reach(network: Network, frame: [u8]) -> Ip? {
-  sender = try frames.sender_between(frame, network.first_alias, network.broadcast - 1)
-  if sender.mac >> 24 == bridge_mac_prefix { none } else { sender.ip }
-}
-
-fn Bridge.hear_from_pool(edit self, sender: Ip, frame: [u8], send: fn(Route, [u8])) -> Outcome {
-  if frames.parse(frame) is :arp_request(request)
-      and @answer_arp(request, send) is :answered(count) {
-    return :answered(count)
-  }
-
-  :dropped(:sender_in_pool(sender))
-}
-
 fn Bridge.hear_datagram(
   edit self,
   datagram: Datagram,
@@ -423,7 +410,7 @@ fn Bridge.hear_datagram(
 
   sender = network.host_at(from.ip) else fail Problem.unknown_address(from.ip)
   message = game.parse(payload) else fail Problem.damaged
-  @local_macs[sender] = from.mac
+  @heard_players[sender] = from.mac
 
   if message.kind is :search { return @answer_search(from, to.ip, message.version(), send) }
   match recipient {
@@ -497,13 +484,6 @@ fn write_for_tunnel(book: AddressBook, message: Message, edit out: [u8]) {
   })
 }
 
-fn Bridge.answer_arp(edit self, request: ArpRequest, send: fn(Route, [u8])) -> Outcome {
-  if @book.remote_player_at(request.wanted) is none { return :ignored }
-  size = frames.write_arp_reply(edit @buffer, alias_station(request.wanted), request.asker)
-  send_frame(@buffer[..size], send)
-  :answered(1)
-}
-
 // From a tunnel to the home's network
 
 fn Bridge.deliver(
@@ -539,7 +519,7 @@ fn Bridge.deliver(
 fn Bridge.local_station(self, host: HostNumber) -> Station {
   player = Player { home: @book.home, host }
   ip = @book.address_of(player) else fail Problem.unknown_player(player)
-  Station { mac: @local_macs.get(host) else frames.everyone.mac, ip }
+  Station { mac: @heard_players.get(host) else frames.everyone.mac, ip }
 }
 
 // Returns the sender's alias. It fails unless everyone in the message has an address already.
@@ -565,36 +545,3 @@ fn write_for_home(book: AddressBook, sender: Player, message: Message, edit out:
 
   alias
 }
-
-// Sending
-
-// Every frame that a bridge makes comes from a hardware address that starts with 02:43:52, which is
-// in the range that no manufacturer uses. So any bridge can tell such a frame when it hears one.
-const bridge_mac_prefix: u64 = 0x02_4352
-
-fn alias_station(ip: Ip) -> Station {
-  Station { mac: (bridge_mac_prefix << 24) + u64(u32(ip) & 0xff_ffff), ip }
-}
-
-fn is_from_a_bridge(frame: [u8]) -> Bool {
-  claim result == (frame.size >= 10 and frame[6] == 0x02 and frame[7] == 0x43 and frame[8] == 0x52)
-
-  frame.be32(6) is some(source) and source >> 8 == bridge_mac_prefix
-}
-
-// Sends the message that's at the buffer's `payload_at` on the home's network, from an alias.
-fn send_payload(
-  edit buffer: frames.Buffer,
-  alias: Ip,
-  to: Station,
-  size: frames.PayloadSize,
-  send: fn(Route, [u8]),
-) {
-  frame_size = frames.wrap_udp(edit buffer, alias_station(alias), to, game.udp_port, size)
-  send_frame(buffer[..frame_size], send)
-}
-
-// `send` is only called through these two, so that claims can name its calls. A call that went
-// round them would escape every claim, so test/send_calls.sh looks for one.
-fn send_frame(frame: [u8], send: fn(Route, [u8])) { send(:lan, frame) }
-fn send_packet(home: HomeId, packet: [u8], send: fn(Route, [u8])) { send(:home(home), packet) }

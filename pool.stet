@@ -31,7 +31,7 @@ pub fn Bridge.extend_pool(edit self, last_alias: Str) fails BadLastAlias {
         fails reason and reason == :not_a_host_address(ip)
       } else if u32(ip) <= before.last_alias {
         fails reason and reason == :not_above_the_pool(ip)
-      } else if any host, _ in old @local_macs { is_added(before, ip, host) } {
+      } else if any host, _ in old @heard_players { is_added(before, ip, host) } {
         fails reason and reason is :covers_a_player(named) and is_lowest_added(old self, ip, named)
       } else {
         succeeds and @book.is_widened(old @book, u32(ip))
@@ -63,5 +63,5 @@ pub fn Bridge.extend_pool(edit self, last_alias: Str) fails BadLastAlias {
 fn Bridge.lowest_player_above_the_pool(self) -> u32? {
   network = @book.network
   last_host = network.last_alias - network.base
-  network.base + try @local_macs.keys().filter(host => host > last_host).min()
+  network.base + try @heard_players.keys().filter(host => host > last_host).min()
 }

@@ -67,7 +67,7 @@ spec fn delivers(bridge: Bridge, home: HomeId, packet: [u8], frame: [u8]) -> Boo
         and is_translation(book, message, relayed.message)
         and if relayed.to is some(host) {
           book.player_at(to.ip) == Player { home: book.home, host }
-            and to.mac == (bridge.local_macs.get(host) else frames.everyone.mac)
+            and to.mac == (bridge.heard_players.get(host) else frames.everyone.mac)
         } else {
           to == frames.everyone
         }
@@ -148,9 +148,9 @@ spec fn is_added(network: Network, last_alias: Ip, host: HostNumber) -> Bool {
 spec fn is_lowest_added(bridge: Bridge, last_alias: Ip, ip: Ip) -> Bool {
   network = bridge.book.network
   network.host_at(ip) is some(lowest)
-    and bridge.local_macs.has(lowest)
+    and bridge.heard_players.has(lowest)
     and is_added(network, last_alias, lowest)
-    and every host, _ in bridge.local_macs {
+    and every host, _ in bridge.heard_players {
       if is_added(network, last_alias, host) { lowest <= host }
     }
 }
