@@ -5,10 +5,20 @@
 //
 // Take each `now` from a clock that runs while the machine sleeps, as README.md shows. With
 // `Clock.monotonic()`, a match that expired during a sleep would still be shown after it.
+//
+// This file has a bridge's state, and what holds of every call. The calls are in its parts:
+//
+//   restarts.stet     `Bridge.new`, from the `Settings` in settings.stet, and what to save
+//   from_lan.stet     `from_lan`, for a frame from the home's network
+//   from_tunnel.stet  `from_tunnel`, for a packet from another home
+//   peers.stet        `add_peer`, `remove_peer` and `peers`
+//   pool.stet         `extend_pool`
 
 pub module
 
-part settings, restarts, peers, pool, newcomers, discovery, clock_packets, machines, sending, rules
+part settings, restarts, peers, pool
+part from_lan, from_tunnel, newcomers, discovery, clock_packets, machines, sending
+part rules
 
 must not panic
 
@@ -148,400 +158,4 @@ pub fn Bridge.charge_of(self, home: HomeId) -> Size {
   claim result == @book.charged_to.count(payer => payer == home)
 
   @book.charges[home]
-}
-
-// Handles a frame from this home's network. The bytes that `send` gets are only lent to it.
-pub fn Bridge.from_lan(
-  edit self,
-  frame: [u8],
-  now: MonotonicTime,
-  send: fn(Route, [u8]),
-) -> Outcome {
-  spec message = frames.payload_of(frame)
-  spec from = frames.source_of(frame)
-  spec to = frames.destination_of(frame).ip
-  spec is_heard = is_from_a_player(old @book, frame)
-  spec is_search = is_heard and game.is_search(message)
-
-  // What a bridge has put on a network never goes any further.
-  claim before send_frame(made, _) { is_from_a_bridge(made) } except [send]
-  claim if is_from_a_bridge(frame) { send_packet never called and send_frame never called } except [
-    send,
-  ]
-
-  // A frame is an ARP reply, or a stored announcement that hasn't expired.
-  claim before send_frame(made, _) {
-    answers_arp(old @book, frame, made) or shows_live_match(old self, made, now)
-  } except [send]
-
-  // A packet is for a peer, and either asks for the time or holds this frame's message.
-  claim before send_packet(peer, _, _) { (old @peers).has(peer) } except [send]
-  claim before send_packet(peer, packet, _) {
-    asks_the_time(packet) or carries(old @book, frame, peer, packet)
-  } except [send]
-
-  // An announcement crosses with a stamp from its receiver's clock.
-  claim every send_packet(peer, packet, _) returned _ {
-    if game.is_announcement(message) { asks_the_time(packet) or is_stamped(self, peer, packet) }
-  } except [send]
-
-  // A sound message does cross, once, unless it's a broadcast that's throttled.
-  claim every peer in old @peers {
-    if should_cross(old @book, frame, peer) {
-      has_offered(self, message, peer) or (result is :throttled and @book.network.is_broadcast(to))
-    }
-  } except [send]
-
-  claim send_packet.calls.size
-    <= if @book.network.is_broadcast(to) { @peers.size } else { 1 } except [send]
-
-  // A search is answered in this call, with one frame for each match that it asks for.
-  claim if is_search {
-    result is :answered(count)
-      and count == search_for(self, to, game.version_in(message)).count_in(@listings)
-      and count == send_frame.calls.size
-      and send_packet never called
-  } except [send]
-
-  claim every host, listing in @listings {
-    if is_search and search_for(self, to, game.version_in(message)).finds(host, listing) {
-      has_answered(host, from)
-    }
-  } except [send]
-
-  // An address in the pool or above it is occupied once a real machine is heard there, unless it's
-  // already an alias.
-  claim every ip: Ip {
-    is_taken = shows_machine_at(frame, ip)
-      and @book.network.first_alias <= u32(ip) < @book.network.broadcast
-      and (old @book).remote_player_at(ip) is none
-    @book.occupied.has(ip) == (is_taken or (old @book).occupied.has(ip))
-  }
-
-  // The caller is told of one that's in the pool, unless it asked by ARP for an alias.
-  claim every ip: Ip {
-    if shows_machine_at(frame, ip)
-        and @book.network.first_alias <= u32(ip) <= @book.network.last_alias {
-      if asks_for_alias(old @book, frame) {
-        result == :answered(1)
-      } else {
-        result == :dropped(:sender_in_pool(ip))
-      }
-    }
-  }
-
-  // Messages for an address go to the machine that last spoke from it.
-  claim every host: HostNumber {
-    has_spoken = is_heard and @book.network.host_at(from.ip) == host
-    @heard_players.get(host) == if has_spoken { from.mac } else { (old @heard_players).get(host) }
-  }
-
-  claim keeps_time(@clock, old @clock, now)
-  claim every peer: HomeId { @clock.has_same_epoch(old @clock, peer) }
-
-  @clock.advance(now)
-  if is_from_a_bridge(frame) { return :ignored }
-  if sender_within_reach(@book.network, frame) is some(ip) {
-    @book.occupy(ip)
-    if @book.network.is_in_pool(ip) { return @hear_from_pool(ip, frame, send) }
-  }
-
-  proof the_same_addresses_translate_alike(old @book, @book)
-  match frames.parse(frame) {
-    :udp(datagram) => @hear_datagram(datagram, now, send) catch problem { :dropped(problem) }
-    :arp_request(request) => @answer_arp(request, send)
-    :unsupported => :ignored
-    :damaged => :dropped(:damaged)
-  }
-}
-
-// Handles a packet from another home's bridge. The caller vouches for which home sent it.
-pub fn Bridge.from_tunnel(
-  edit self,
-  home: HomeId,
-  packet: [u8],
-  now: MonotonicTime,
-  send: fn(Route, [u8]),
-) -> Outcome {
-  spec newcomers = newcomers_in_packet(old @book, home, packet)
-  spec refusal = first_misfit(old @book, old @share, home, newcomers)
-
-  // Nothing goes back into a tunnel but a reading of the clock, for the packet's sender.
-  claim before send_packet(to, reply, _) {
-    to == home and tunnel.parse(reply) is :clock(_)
-  } except [send]
-
-  claim before send_frame(made, _) { is_from_a_bridge(made) } except [send]
-
-  // A message gets an alias for each of its newcomers, or else it's dropped and gets none.
-  claim if result is :dropped(_) {
-    identical(@book, old @book)
-  } else {
-    @book.remote_players == (old @book).remote_players + newcomers
-  }
-
-  // They're all charged to the home that sent it.
-  claim @book.is_charged_since(old @book, home)
-
-  // A peer's sound message is delivered once, unless someone in it doesn't fit.
-  claim send_frame.calls.size == if result is :delivered { 1 } else { 0 } except [send]
-  claim if (old @peers).has(home) and should_arrive(old @book, packet) {
-    if refusal is some(problem) { result == :dropped(problem) } else { result is :delivered }
-  }
-
-  // An announcement is only passed on if it hasn't expired, or is a withdrawal.
-  claim before send_frame(made, _) {
-    message = frames.payload_of(made)
-    if game.is_announcement(message) and game.lifetime_in(message) != 0 {
-      is_live_announcement(old @clock, home, packet, now)
-    }
-  } except [send]
-
-  // Either way, its stamp is good, and it's now its host's listing.
-  claim every send_frame(made, _) returned _ {
-    if game.is_announcement(frames.payload_of(made)) {
-      has_listed(self, home, packet, frames.source_of(made).ip)
-    }
-  } except [send]
-
-  // My game never hears a home announce or withdraw another home's match.
-  claim every send_frame(made, _) returned _ {
-    message = frames.payload_of(made)
-    if game.is_announcement(message) { is_hosted_in(@book, home, message) }
-  } except [send]
-
-  claim if (old @peers).has(home)
-      and tunnel.parse(packet) is :announcement(announcement)
-      and game.is_sound(announcement.message)
-      and names_a_host_outside(home, announcement.message) {
-    result == :dropped(:misrouted) and identical(@listings, old @listings)
-  }
-
-  // All that's ever stored is the packet's own announcement and stamp, and never over a newer one.
-  claim every host: Ip {
-    @listings.get(host) == (old @listings).get(host) or has_listed(self, home, packet, host)
-  }
-
-  claim every host, known in old @listings {
-    @listings.get(host) is some(listing) and is_no_older(listing, known)
-  }
-
-  // A frame holds this packet's message.
-  claim every send_frame(made, _) returned _ { delivers(self, home, packet, made) } except [send]
-
-  // A peer's sound announcement is stored, unless it's overtaken or someone in it doesn't fit.
-  claim if (old @peers).has(home) and should_be_listed(old self, home, packet, @clock.time) {
-    if refusal is some(problem) {
-      result == :dropped(problem)
-    } else {
-      is_up_to_date(self, home, packet)
-    }
-  }
-
-  // Guests hear of it too, unless it's overtaken, or it's for a match that has since expired.
-  claim if (old @peers).has(home) and should_be_listed(old self, home, packet, @clock.time) {
-    (result is :delivered) == (refusal is none and is_news(self, old @listings, home, packet))
-  }
-
-  // An announcement from before its home was last added is never shown or stored.
-  claim if tunnel.parse(packet) is :announcement(announcement)
-      and (old @clock).has_retired(home, announcement.stamp) {
-    result is :dropped(:unknown_clock | :not_a_peer(_) | :damaged | :misrouted)
-      and identical(@listings, old @listings)
-  }
-
-  // A reading that's sent is the clock's own, and one that's kept is dated by its arrival.
-  claim every send_packet(_, reply, _) returned _ {
-    tells_the_time(reply, @clock.reading_for(home))
-  } except [send]
-
-  claim every peer: HomeId {
-    @peer_clocks.estimate_for(peer) == (old @peer_clocks).estimate_for(peer)
-      or (peer == home and has_noted(self, home, packet))
-  }
-
-  claim keeps_time(@clock, old @clock, now)
-
-  // Whatever one home sends, the other homes' stamps are as good as they were.
-  claim every other: HomeId { other == home or @clock.has_same_epoch(old @clock, other) }
-
-  // A home that isn't a peer gets no answer, and changes nothing. Only time passes.
-  claim if not (old @peers).has(home) {
-    result == :dropped(:not_a_peer(home))
-      and send_packet never called
-      and send_frame never called
-      and identical(self, Bridge { ..old self, clock: @clock })
-      and @clock.has_same_epoch(old @clock, home)
-  } except [send]
-
-  @clock.advance(now)
-  if not @is_peer[home] { return :dropped(:not_a_peer(home)) }
-  match tunnel.parse(packet) {
-    :relayed(relayed) => @deliver(home, relayed, send) catch problem { :dropped(problem) }
-    :announcement(announcement) => {
-      @receive_announcement(home, announcement, send) catch problem { :dropped(problem) }
-    }
-    :clock_wanted(asked) => {
-      send_clock(@clock, home, :request(asked), send)
-      :answered(1)
-    }
-    :clock(report) => @note_clock(home, report)
-    :damaged => :dropped(:damaged)
-  }
-}
-
-// From the home's network to the tunnels
-
-fn Bridge.hear_datagram(
-  edit self,
-  datagram: Datagram,
-  now: MonotonicTime,
-  send: fn(Route, [u8]),
-) -> Outcome {
-  Datagram { from, to, from_port, to_port, payload } = datagram
-  if from_port != game.udp_port or to_port != game.udp_port { return :ignored }
-
-  network = @book.network
-  recipient = @book.remote_player_at(to.ip)
-  if recipient is none {
-    if network.is_in_pool(to.ip) { fail Problem.unknown_address(to.ip) }
-    if not network.is_broadcast(to.ip) { return :ignored }
-  }
-
-  sender = network.host_at(from.ip) else fail Problem.unknown_address(from.ip)
-  message = game.parse(payload) else fail Problem.damaged
-  @heard_players[sender] = from.mac
-
-  if message.kind is :search { return @answer_search(from, to.ip, message.version(), send) }
-  match recipient {
-    some(player) => @tunnel_to_player(sender, player, message, send)
-    none => @tunnel_broadcast(sender, message, now, send)
-  }
-}
-
-fn Bridge.tunnel_to_player(
-  edit self,
-  from: HostNumber,
-  to: Player,
-  message: Message,
-  send: fn(Route, [u8]),
-) -> Outcome {
-  if message.kind is :announce { fail Problem.misrouted }
-  if not @is_peer[to.home] { fail Problem.not_a_peer(to.home) }
-  start = tunnel.write_relayed_header(edit @buffer, from, to.host)
-  end = start + message.bytes.size
-  write_for_tunnel(@book, message, edit @buffer[start..end])
-  prove tunnel.parse(@buffer[..end]) is :relayed(_)
-  send_packet(to.home, @buffer[..end], send)
-  :tunneled
-}
-
-fn Bridge.tunnel_broadcast(
-  edit self,
-  from: HostNumber,
-  message: Message,
-  now: MonotonicTime,
-  send: fn(Route, [u8]),
-) -> Outcome {
-  claim every send_packet(peer, packet, _) returned _ {
-    if game.is_announcement(message.bytes) {
-      asks_the_time(packet) or is_stamped(self, peer, packet)
-    }
-  } except [send]
-
-  claim send_packet.calls.size <= @peers.size except [send]
-  claim if names_known_players(old @book, message.bytes) { succeeds }
-  claim if succeeds {
-    result is :throttled or every peer in @peers { has_offered(self, message.bytes, peer) }
-  } except [send]
-
-  if @peers.is_empty() { return :ignored }
-  if message.kind is :announce { return @tunnel_announcement(from, message, now, send) }
-  start = tunnel.write_relayed_header(edit @buffer, from, none)
-  end = start + message.bytes.size
-  write_for_tunnel(@book, message, edit @buffer[start..end])
-  if not @throttle.lets_through(from, message, now) { return :throttled }
-  for peer in @peers { send_packet(peer, @buffer[..end], send) }
-  :tunneled
-}
-
-// An address that's nobody's here is refused, since it might be somebody's in another home.
-fn write_for_tunnel(book: AddressBook, message: Message, edit out: [u8]) {
-  require out.size == message.bytes.size
-
-  claim if succeeds { is_translation(book, at_home: message.bytes, in_tunnel: out) }
-  claim if names_known_players(book, message.bytes) { succeeds }
-
-  spec var done = 0  // This counts the addresses that have been rewritten.
-  message.rewrite(edit out, address => {
-    invariant every n in 0..done {
-      stands_for(book, game.address_in(out, n), game.address_in(message.bytes, n))
-    }
-
-    spec done += 1
-    if address == game.nobody { return game.nobody }
-    tunnel.field_of(book.player_at(Ip(address)) else fail Problem.unknown_address(Ip(address)))
-  })
-}
-
-// From a tunnel to the home's network
-
-fn Bridge.deliver(
-  edit self,
-  home: HomeId,
-  relayed: tunnel.Relayed,
-  send: fn(Route, [u8]),
-) -> Outcome {
-  proved require @is_peer[home]
-
-  message = game.parse(relayed.message) else fail Problem.damaged
-
-  // An announcement with no stamp could be of any age, and no bridge tunnels a search.
-  if message.kind is :announce | :search { fail Problem.misrouted }
-  to = if relayed.to is some(host) { @local_station(host) } else { frames.everyone }
-  sender = Player { home, host: relayed.from }
-  size = message.bytes.size
-  edit out = @buffer[frames.payload_at..frames.payload_at + size]
-
-  // Nearly every message is between known players, so newcomers are only sought if that fails.
-  alias = write_for_home(@book, sender, message, edit out) catch _ {
-    admit_all(edit @book, find_newcomers(@book, @share, sender, message), home)
-    proof newcomers_are_all_that_is_missing(old @book, @book, sender, message.bytes)
-    write_for_home(@book, sender, message, edit out)
-  }
-
-  prove not game.is_announcement(out)
-  send_payload(edit @buffer, alias, to, size, send)
-  :delivered
-}
-
-// Until a machine has spoken, as just after a restart, its frames go to every network card.
-fn Bridge.local_station(self, host: HostNumber) -> Station {
-  player = Player { home: @book.home, host }
-  ip = @book.address_of(player) else fail Problem.unknown_player(player)
-  Station { mac: @heard_players.get(host) else frames.everyone.mac, ip }
-}
-
-// Returns the sender's alias. It fails unless everyone in the message has an address already.
-fn write_for_home(book: AddressBook, sender: Player, message: Message, edit out: [u8]) -> Ip {
-  require out.size == message.bytes.size
-
-  claim if succeeds { book.address_of(sender) == result }
-  claim if succeeds { is_translation(book, at_home: out, in_tunnel: message.bytes) }
-  claim succeeds == knows_everyone(book, sender, message.bytes)
-
-  alias = book.address_of(sender) else fail Problem.unknown_player(sender)
-  spec var done = 0  // This counts the addresses that have been rewritten.
-  message.rewrite(edit out, field => {
-    invariant every n in 0..done {
-      stands_for(book, game.address_in(message.bytes, n), game.address_in(out, n))
-    }
-
-    spec done += 1
-    if field == game.nobody { return game.nobody }
-    player = tunnel.player_in(field) else fail Problem.damaged
-    u32(book.address_of(player) else fail Problem.unknown_player(player))
-  })
-
-  alias
 }
