@@ -51,49 +51,6 @@ fn Bridge.answer_search(
   :answered(answers)
 }
 
-fn Bridge.tunnel_announcement(
-  edit self,
-  from: HostNumber,
-  message: Message,
-  now: MonotonicTime,
-  send: fn(Route, [u8]),
-) -> Outcome {
-  proved require game.is_announcement(message.bytes)
-
-  claim every send_packet(peer, packet, _) returned _ {
-    asks_the_time(packet) or is_stamped(self, peer, packet)
-  } except [send]
-
-  claim send_packet.calls.size <= @peers.size except [send]
-  claim if names_known_players(old @book, message.bytes) { succeeds }
-  claim if succeeds {
-    result is :throttled or every peer in @peers { has_offered(self, message.bytes, peer) }
-  } except [send]
-
-  start = tunnel.write_announcement_header(edit @buffer, from)
-  end = start + message.bytes.size
-  write_for_tunnel(@book, message, edit @buffer[start..end])
-  if not @throttle.lets_through(from, message, now) { return :throttled }
-
-  var outcome = Outcome.dropped(:unknown_clock)
-  for at, peer in @peers {
-    invariant every earlier in @peers[..at] { has_offered(self, message.bytes, earlier) }
-    invariant tunnel.parse(@buffer[..end]) is :announcement(written)
-      and written.from == from
-      and is_translation(@book, message.bytes, written.message)
-
-    if @peer_clocks.issue_stamp(peer, @clock.time) is some(stamp) {
-      tunnel.stamp_announcement(edit @buffer, stamp)
-      send_packet(peer, @buffer[..end], send)
-      outcome = :tunneled
-    } else {
-      ask_for_clock(@clock, peer, send)
-    }
-  }
-
-  outcome
-}
-
 fn Bridge.receive_announcement(
   edit self,
   home: HomeId,

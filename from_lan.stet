@@ -151,6 +151,7 @@ fn Bridge.tunnel_to_player(
   :tunneled
 }
 
+// An announcement needs a stamp for each peer. One whose clock isn't known is asked for it instead.
 fn Bridge.tunnel_broadcast(
   edit self,
   from: HostNumber,
@@ -171,13 +172,51 @@ fn Bridge.tunnel_broadcast(
   } except [send]
 
   if @peers.is_empty() { return :ignored }
-  if message.kind is :announce { return @tunnel_announcement(from, message, now, send) }
-  start = tunnel.write_relayed_header(edit @buffer, from, none)
+  needs_stamp = message.kind is :announce
+  start = if needs_stamp {
+    tunnel.write_announcement_header(edit @buffer, from)
+  } else {
+    tunnel.write_relayed_header(edit @buffer, from, none)
+  }
+
   end = start + message.bytes.size
   write_for_tunnel(@book, message, edit @buffer[start..end])
   if not @throttle.lets_through(from, message, now) { return :throttled }
-  for peer in @peers { send_packet(peer, @buffer[..end], send) }
-  :tunneled
+
+  var outcome = Outcome.dropped(:unknown_clock)
+  for at, peer in @peers {
+    invariant @peer_clocks.has_same_estimates(old @peer_clocks)
+    invariant every earlier in @peers[..at] { has_offered(self, message.bytes, earlier) }
+    invariant holds_broadcast(@book, @buffer[..end], from, message.bytes)
+
+    if needs_stamp {
+      stamp = @peer_clocks.issue_stamp(peer, @clock.time) else {
+        ask_for_clock(@clock, peer, send)
+        continue
+      }
+
+      tunnel.stamp_announcement(edit @buffer, stamp)
+    }
+
+    send_packet(peer, @buffer[..end], send)
+    outcome = :tunneled
+  }
+
+  outcome
+}
+
+// Whether a packet is a local player's broadcast, with the header that its kind needs.
+spec fn holds_broadcast(book: AddressBook, packet: [u8], from: HostNumber, message: [u8]) -> Bool {
+  if game.is_announcement(message) {
+    tunnel.parse(packet) is :announcement(written)
+      and written.from == from
+      and is_translation(book, message, written.message)
+  } else {
+    tunnel.parse(packet) is :relayed(written)
+      and written.from == from
+      and written.to is none
+      and is_translation(book, message, written.message)
+  }
 }
 
 // An address that's nobody's here is refused, since it might be somebody's in another home.
