@@ -51,6 +51,8 @@ fn Bridge.answer_search(
   :answered(answers)
 }
 
+// The order of these steps decides which problem is reported. An announcement that's refused for
+// its message gets no reply, and one that's refused for any reason takes no alias.
 fn Bridge.receive_announcement(
   edit self,
   home: HomeId,
@@ -59,7 +61,26 @@ fn Bridge.receive_announcement(
 ) -> Outcome {
   proved require @is_peer[home]
 
-  message = game.parse(announcement.message) else fail Problem.damaged
+  message = parse_announcement(home, announcement.message)
+  announced = reply_to_stamp(edit @clock, home, announcement.stamp, send)
+  sender = Player { home, host: announcement.from }
+  newcomers = find_newcomers(@book, @share, sender, message)
+  if @is_outdated(sender, announced, message) { fail Problem.outdated }
+
+  admit_all(edit @book, newcomers, home)
+
+  // Everyone in the message now has an address, so nothing can fail once aliases have been taken.
+  proof newcomers_are_all_that_is_missing(old @book, @book, sender, message.bytes)
+  (host, listing) = make_listing(@book, sender, announced, message)
+
+  // An expired listing is kept too, or an older one that came late could undo a withdrawal.
+  @listings[host] = listing
+  @broadcast_listing(host, listing, send)
+}
+
+// Fails unless the bytes are an announcement that `home` may make.
+fn parse_announcement(home: HomeId, bytes: [u8]) -> Message {
+  message = game.parse(bytes) else fail Problem.damaged
   if message.kind is not :announce { fail Problem.misrouted }
 
   // The game goes by the host that's named, whoever the frame is from.
@@ -67,19 +88,41 @@ fn Bridge.receive_announcement(
     fail Problem.misrouted
   }
 
-  announced = reply_to_stamp(edit @clock, home, announcement.stamp, send)
-  sender = Player { home, host: announcement.from }
-  newcomers = find_newcomers(@book, @share, sender, message)
-  if @book.address_of(sender) is some(alias)
-      and @listings.get(alias) is some(known)
-      and known.overtakes(announced, message.lifetime_seconds()) {
-    fail Problem.outdated
+  message
+}
+
+fn Bridge.is_outdated(self, sender: Player, announced: Millis, message: Message) -> Bool {
+  require message.kind is :announce
+
+  @book.address_of(sender) is some(alias)
+    and @listings.get(alias) is some(known)
+    and known.overtakes(announced, message.lifetime_seconds())
+}
+
+// Rewrites an announcement for this home. Returns its sender's alias too.
+fn make_listing(
+  book: AddressBook,
+  sender: Player,
+  announced: Millis,
+  message: Message,
+) -> (Ip, Listing) {
+  require message.kind is :announce
+  proved require sender.home != book.home and not names_a_host_outside(sender.home, message.bytes)
+
+  claim succeeds == knows_everyone(book, sender, message.bytes)
+  claim if succeeds {
+    (host, listing) = result
+    book.address_of(sender) == host
+      and book.remote_player_at(host) == sender
+      and book.player_at(host) == sender
+      and listing.announced == announced
+      and listing.lifetime_seconds == game.lifetime_in(message.bytes)
+      and is_translation(book, listing.message, message.bytes)
+      and is_hosted_in(book, sender.home, listing.message)
   }
 
-  admit_all(edit @book, newcomers, home)
-  proof newcomers_are_all_that_is_missing(old @book, @book, sender, message.bytes)
   var rewritten = List.filled(message.bytes.size, u8(0))
-  host = write_for_home(@book, sender, message, edit rewritten)
+  host = write_for_home(book, sender, message, edit rewritten)
   listing = Listing {
     announced,
     lifetime_seconds: message.lifetime_seconds(),
@@ -87,19 +130,18 @@ fn Bridge.receive_announcement(
     message: rewritten,
   }
 
-  // An expired listing is kept too, or an older one that came late could undo a withdrawal.
-  prove @book.remote_player_at(host) == sender and @book.player_at(host) == sender
-  prove is_translation(@book, listing.message, announcement.message)
-  prove is_hosted_in(@book, home, listing.message)
-  prove announcement.stamp.epoch == @clock.epochs[home] and announced == announcement.stamp.time
-  @listings[host] = listing
+  (host, listing)
+}
 
-  // The game keeps a list of its own, so it has to hear a withdrawal, however late that comes.
+// The game keeps a list of its own, so it has to hear a withdrawal, however late that comes.
+fn Bridge.broadcast_listing(
+  edit self,
+  host: Ip,
+  listing: Listing,
+  send: fn(Route, [u8]),
+) -> Outcome {
   is_withdrawal = listing.lifetime_seconds == 0
   if not is_withdrawal and not listing.is_fresh(@clock.time) { return :noted }
-  prove listing.lifetime_seconds == game.lifetime_in(announcement.message)
-  prove is_withdrawal
-    or @clock.time < announcement.stamp.time + 1000 * game.lifetime_in(announcement.message)
   advertise(edit @buffer, host, frames.everyone, listing, send)
   :delivered
 }
