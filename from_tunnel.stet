@@ -70,7 +70,7 @@ pub fn Bridge.from_tunnel(
   }
 
   claim every host, known in old @listings {
-    @listings.get(host) is some(listing) and is_no_older(listing, known)
+    @listings.get(host) is some(listing) and not term_of(known).is_newer_than(term_of(listing))
   }
 
   // A frame holds this packet's message.

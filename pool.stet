@@ -31,8 +31,10 @@ pub fn Bridge.extend_pool(edit self, last_alias: Str) fails BadLastAlias {
         fails reason and reason == :not_a_host_address(ip)
       } else if u32(ip) <= before.last_alias {
         fails reason and reason == :not_above_the_pool(ip)
-      } else if any host, _ in old @heard_players { is_added(before, ip, host) } {
-        fails reason and reason is :covers_a_player(named) and is_lowest_added(old self, ip, named)
+      } else if any host, _ in old @heard_players { would_cover(before, ip, host) } {
+        fails reason
+          and reason is :covers_a_player(named)
+          and is_lowest_covered(old self, ip, named)
       } else {
         succeeds and @book.is_widened(old @book, u32(ip))
       }

@@ -139,19 +139,19 @@ spec fn asks_for_alias(book: AddressBook, frame: [u8]) -> Bool {
   frames.parse(frame) is :arp_request(request) and book.remote_player_at(request.wanted) is not none
 }
 
-// Whether extending the pool to `last_alias` would add a local host's address to it.
-spec fn is_added(network: Network, last_alias: Ip, host: HostNumber) -> Bool {
+// Whether extending the pool to `last_alias` would cover a local host's address for the first time.
+spec fn would_cover(network: Network, last_alias: Ip, host: HostNumber) -> Bool {
   network.last_alias < network.base + host <= u32(last_alias)
 }
 
-// Whether `ip` is the lowest address that would be added, of those where a player has been heard.
-spec fn is_lowest_added(bridge: Bridge, last_alias: Ip, ip: Ip) -> Bool {
+// Whether `ip` is the lowest address that would be covered, of those where a player has been heard.
+spec fn is_lowest_covered(bridge: Bridge, last_alias: Ip, ip: Ip) -> Bool {
   network = bridge.book.network
   network.host_at(ip) is some(lowest)
     and bridge.heard_players.has(lowest)
-    and is_added(network, last_alias, lowest)
+    and would_cover(network, last_alias, lowest)
     and every host, _ in bridge.heard_players {
-      if is_added(network, last_alias, host) { lowest <= host }
+      if would_cover(network, last_alias, host) { lowest <= host }
     }
 }
 
@@ -177,8 +177,9 @@ pub proof fn a_start_from_a_save_swaps_nobody(
   }
 }
 
-// Say that a bridge has restarted with the same home and first alias, from what README.md says to
-// save. The pool may have been extended, before that was saved or since.
+// Say that a bridge has restarted with the same home and first alias, from its saved players and
+// passed-over addresses. This doesn't need the rest of a save, so it covers an old one too. The
+// pool may have been extended, before they were saved or since.
 pub proof fn a_restart_keeps_every_alias(
   before: Bridge,
   settings: Settings,
@@ -371,28 +372,40 @@ spec fn should_be_listed(bridge: Bridge, home: HomeId, packet: [u8], time: Milli
     and bridge.clock.earliest[home] <= announcement.stamp.time <= time
 }
 
-// Whether an announcement's host is listed with that one, a later one, or one that has the same
-// stamp and ends sooner.
+// When an announcement was made, and for how many seconds.
+spec data Term { stamp: Millis, lifetime: u8 }
+
+spec fn term_of(listing: Listing) -> Term {
+  Term { stamp: listing.announced, lifetime: game.lifetime_in(listing.message) }
+}
+
+spec fn term_in(announcement: tunnel.Announcement) -> Term {
+  Term { stamp: announcement.stamp.time, lifetime: game.lifetime_in(announcement.message) }
+}
+
+// The newer of two announcements has the later stamp, or the same stamp and ends sooner.
+spec fn Term.is_newer_than(self, other: Term) -> Bool {
+  @stamp > other.stamp or (@stamp == other.stamp and @lifetime < other.lifetime)
+}
+
+// Whether an announcement's host is listed with that one, or a newer one.
 spec fn is_up_to_date(bridge: Bridge, home: HomeId, packet: [u8]) -> Bool {
   tunnel.parse(packet) is :announcement(announcement)
     and bridge.address_of(Player { home, host: announcement.from }) is some(host)
     and bridge.listings.get(host) is some(listing)
     and (has_listed(bridge, home, packet, host)
-      or listing.announced > announcement.stamp.time
-      or (listing.announced == announcement.stamp.time
-        and game.lifetime_in(listing.message) < game.lifetime_in(announcement.message)))
+      or term_of(listing).is_newer_than(term_in(announcement)))
 }
 
 // Whether an announcement withdraws a match or tells of one that's still open, and its host wasn't
-// `listed` with a later one, or one that has the same stamp and ends sooner.
+// `listed` with a newer one.
 spec fn is_news(bridge: Bridge, listed: Map<Ip, Listing>, home: HomeId, packet: [u8]) -> Bool {
   :announcement(announcement) = tunnel.parse(packet) else return false
   stamp = announcement.stamp.time
   lifetime = game.lifetime_in(announcement.message)
   is_overtaken = bridge.address_of(Player { home, host: announcement.from }) is some(host)
     and listed.get(host) is some(known)
-    and (known.announced > stamp
-      or (known.announced == stamp and game.lifetime_in(known.message) < lifetime))
+    and term_of(known).is_newer_than(term_in(announcement))
   not is_overtaken
     and (lifetime == 0 or bridge.clock.time < min(stamp + 1000 * lifetime, clocks.last_millisecond))
 }
@@ -460,13 +473,6 @@ spec fn has_listed(bridge: Bridge, home: HomeId, packet: [u8], host: Ip) -> Bool
     and listing.announced == announcement.stamp.time
     and announcement.stamp.epoch == bridge.clock.epochs[home]
     and announcement.stamp.time <= bridge.clock.time
-}
-
-// Whether a listing has a later stamp than another, or the same stamp and no more life.
-spec fn is_no_older(listing: Listing, other: Listing) -> Bool {
-  listing.announced > other.announced
-    or (listing.announced == other.announced
-      and game.lifetime_in(listing.message) <= game.lifetime_in(other.message))
 }
 
 // Whether a frame holds the listing of the alias that it's from, and that's still alive.
