@@ -122,7 +122,7 @@ These are only tested, and several of the rules above lean on them:
 
 tests/rough_network.tests checks the rules from end to end, with loss, delay, duplicates, echoes, restarts and homes that leave and come back.
 
-The claims are under `Bridge`, at the top of `from_lan` and `from_tunnel`, and in peers.stet and pool.stet, in words that rules.stet defines. They see what goes through `send_frame` and `send_packet`, and test/send_calls.sh checks that nothing else calls `send`.
+The claims are under `Bridge` in lanbridge.stet, and at the top of each of its public methods, in words that the files in rules/ define. They see what goes through `send_frame` and `send_packet`, and test/send_calls.sh checks that nothing else calls `send`.
 
 ## Speed
 On one core, a small frame takes about 60 ns in either direction, a full-sized one 165 ns, and each answer to a search 25 ns. A frame from a machine above the pool takes about 7 ns more, since its address has to be remembered. To measure the others with 16 players in each home:

@@ -13,12 +13,14 @@
 //   from_tunnel.stet  `from_tunnel`, for a packet from another home
 //   peers.stet        `add_peer`, `remove_peer` and `peers`
 //   pool.stet         `extend_pool`
+//
+// rules/ defines the words in which all of their claims are stated. None of it is ever run.
 
 pub module
 
 part settings, restarts, peers, pool
 part from_lan, from_tunnel, newcomers, discovery, clock_packets, machines, sending
-part rules
+part rules/messages, rules/aliases, rules/saves, rules/matches, rules/timing
 
 must not panic
 

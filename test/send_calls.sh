@@ -5,7 +5,9 @@
 expected='fn send_frame(frame: [u8], send: fn(Route, [u8])) { send(:lan, frame) }
 fn send_packet(home: HomeId, packet: [u8], send: fn(Route, [u8])) { send(:home(home), packet) }'
 
-found=$(grep -hE '(^|[^A-Za-z0-9_])send\(' ./*.stet core/*.stet)
+# This covers the top and each folder in it, apart from the programs that call the package.
+sources=$(ls ./*.stet ./*/*.stet | grep -vE '^\./(bench|demo|tmp)/')
+found=$(grep -hE '(^|[^A-Za-z0-9_])send\(' $sources)
 if [ "$found" != "$expected" ]; then
   printf 'Only send_frame and send_packet may call send, but these lines do:\n%s\n' "$found" >&2
   exit 1
