@@ -72,10 +72,11 @@ fn Bridge.receive_announcement(
   // Everyone in the message now has an address, so nothing can fail once aliases have been taken.
   proof newcomers_are_all_that_is_missing(old @book, @book, sender, message.bytes)
   (host, listing) = make_listing(@book, sender, announced, message)
+  outcome = @broadcast_listing(host, listing, send)
 
   // An expired listing is kept too, or an older one that came late could undo a withdrawal.
   @listings[host] = listing
-  @broadcast_listing(host, listing, send)
+  outcome
 }
 
 // Fails unless the bytes are an announcement that `home` may make.
