@@ -81,6 +81,8 @@ fn Bridge.receive_announcement(
 
 // Fails unless the bytes are an announcement that `home` may make.
 fn parse_announcement(home: HomeId, bytes: [u8]) -> Message {
+  claim if succeeds { result.kind is :announce }
+
   message = game.parse(bytes) else fail Problem.damaged
   if message.kind is not :announce { fail Problem.misrouted }
 
