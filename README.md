@@ -10,11 +10,13 @@ A Stet package that joins distant home networks into one apparent local network,
 
 `stet run demo/main.stet` plays an evening in three simulated homes.
 
-## Using it
-Add it with `stet add PATH fans/lanbridge`. Each home runs one `Bridge`, which does no input or output. You pass it what arrives, and it calls back with what to send.
+## Finding a match in another home
+Add the package to your program with `stet add PATH fans/lanbridge`, where PATH is this folder. Each home runs one `Bridge`, which does no input or output. You pass it what arrives, and it calls back with what to send.
+
+This program plays two homes at once, with a queue for their tunnel. Ann hosts a match in home 1, and a guest in home 2 finds it, although both of them are at 192.168.1.10.
 
 ```stet
-import fans/lanbridge { Bridge, HomeId, Settings }
+import fans/lanbridge { Bridge, HomeId, Route, Settings }
 import fans/lanbridge/frames { Ip, Station }
 import fans/lanbridge/game
 import unix { Process }
@@ -31,32 +33,76 @@ fn new_bridge(home: HomeId, peer: HomeId) -> Bridge {
     network: "192.168.1.0/24",
     first_alias: "192.168.1.200",  // No real machine should use .200 to .250.
     last_alias: "192.168.1.250",
-    run_id: u16(Random.below(1 << 16)),
+    run_id: u16(Random.below(1 << 16)),  // Draw a new one for each start.
   }
 
   Bridge(settings, now())
 }
 
-fn main() {
-  var here = new_bridge(1, 2), there = new_bridge(2, 1)
-  ann = Station { mac: 0x0010_5a00_000a, ip: Ip.parse("192.168.1.10") else panic("bad address") }
-  frame = frames.udp_frame(ann, frames.everyone, game.udp_port, game.presence(ann.ip, "Ann"))
+data Packet { from: HomeId, to: HomeId, bytes: List<u8> }
 
-  var tunnel = List<List<u8>>()
-  outcome = here.from_lan(frame, now(), (route, bytes) => {
-    if route is :home(2) { tunnel.push(bytes) }
+// A real program would write a packet to its tunnel, and a frame to its home's network.
+fn transmit(edit tunnel: Deque<Packet>, home: HomeId, route: Route, bytes: [u8]) {
+  match route {
+    :home(to) => tunnel.push_back(Packet { from: home, to, bytes })
+    :lan => {
+      if frames.parse(bytes) is :udp(datagram) {
+        Console.print("  home {home} hears of a match at {datagram.from.ip}")
+      }
+    }
+  }
+}
+
+// Gives a player's broadcast to their home's bridge, and then delivers what's in the tunnel.
+fn broadcast(edit bridges: Map<HomeId, Bridge>, home: HomeId, player: Station, message: [u8]) {
+  var tunnel = Deque<Packet>()
+  frame = frames.udp_frame(player, frames.everyone, game.udp_port, message)
+  outcome = bridges[home].from_lan(frame, now(), (route, bytes) => {
+    transmit(edit tunnel, home, route, bytes)
   })
 
-  Console.print("{outcome}")  // tunneled
-  for packet in tunnel {
-    _ = there.from_tunnel(1, packet, now(), (route, bytes) => {
-      if route is :lan and frames.parse(bytes) is :udp(datagram) {
-        Console.print("Ann is at {datagram.from.ip}")  // 192.168.1.200
-      }
+  Console.print("  bridge {home} reports {outcome}")
+  while tunnel.pop_front() is some(packet) {
+    _ = bridges[packet.to].from_tunnel(packet.from, packet.bytes, now(), (route, bytes) => {
+      transmit(edit tunnel, packet.to, route, bytes)
     })
   }
 }
+
+fn main() {
+  var bridges = Map<HomeId, Bridge>()
+  bridges[1] = new_bridge(1, peer: 2)
+  bridges[2] = new_bridge(2, peer: 1)
+
+  address = Ip.parse("192.168.1.10") else panic("that's an address")
+  ann = Station { mac: 0x0010_5a00_000a, ip: address }
+  guest = Station { mac: 0x0010_5a00_000b, ip: address }
+
+  // A host's game repeats its announcement each second.
+  for _ in 0..2 {
+    Console.print("Ann announces a match")
+    broadcast(edit bridges, 1, ann, game.announce(ann.ip, "Rings of Saturn", lifetime_seconds: 9))
+  }
+
+  Console.print("The guest searches")
+  broadcast(edit bridges, 2, guest, game.search())
+}
 ```
+
+It prints this:
+
+```text
+Ann announces a match
+  bridge 1 reports dropped(unknown_clock)
+Ann announces a match
+  bridge 1 reports tunneled
+  home 2 hears of a match at 192.168.1.200
+The guest searches
+  home 2 hears of a match at 192.168.1.200
+  bridge 2 reports answered(1)
+```
+
+The bridges spend Ann's first announcement on comparing their clocks, so that they can tell when her match expires. The second one crosses, and Ann gets the alias 192.168.1.200 in home 2. The guest's own bridge then answers the search, without using the tunnel.
 
 - Either call can send to `:lan` or to a `:home`, so a real callback handles both, as the demo's does. The `Outcome` says what was done, or why the input was dropped.
 - Homes that play together each need a tunnel to all the others. It may lose, repeat and reorder packets, but has to carry up to `max_packet_size` bytes intact and tell you which home sent them. The bridge neither encrypts nor authenticates, and a hostile peer could use up its aliases unless you set a share.

@@ -10,47 +10,34 @@ mkdir -p $folder
 sed -n '/^```stet$/,/^```$/p' README.md \
   | sed '1d; $d; s|fans/lanbridge/|../../|; s|fans/lanbridge|lanbridge|' > $folder/main.stet
 
+sed -n '/^```text$/,/^```$/p' README.md | sed '1d; $d' > $folder/printed.txt
+
 cat > $folder/main.tests << 'END'
-import lanbridge { Outcome }
 import system { FakeStdout }
 import unix { FakeProcess }
 
 with Process = FakeProcess.new(), Console = FakeStdout.new()
 
-test "the example prints what its comments say" {
+const printed: [u8] = embed "printed.txt"
+
+test "the example prints what the README says" {
   expect main() == 0
-  expect Console.out.utf8_lossy() == "tunneled\nAnn is at 192.168.1.200\n"
-}
-
-// Broadcasts a message in home 1, and passes any packet to home 2 and its reply back.
-fn say(edit here: Bridge, edit there: Bridge, message: [u8]) -> Outcome {
-  player = Station { mac: 1, ip: Ip(0xc0a8_010a) }
-  frame = frames.udp_frame(player, frames.everyone, game.udp_port, message)
-  var packet = List<u8>(), reply = List<u8>()
-  outcome = here.from_lan(frame, now(), (_, bytes) => packet.extend(bytes))
-  _ = there.from_tunnel(1, packet, now(), (route, bytes) => {
-    if route is :home(_) { reply.extend(bytes) }
-  })
-
-  _ = here.from_tunnel(2, reply, now(), (_, _) => {})
-  outcome
-}
-
-fn search(edit bridge: Bridge) -> Outcome {
-  player = Station { mac: 2, ip: Ip(0xc0a8_0105) }
-  frame = frames.udp_frame(player, frames.everyone, game.udp_port, game.search())
-  bridge.from_lan(frame, now(), (_, _) => {})
+  expect Console.out == printed
 }
 
 test "a match expires while the bridge's machine is asleep" {
-  var here = new_bridge(1, 2), there = new_bridge(2, 1)
-  announcement = game.announce(Ip(0xc0a8_010a), "Io", lifetime_seconds: 9)
-  for _ in 0..2 { _ = say(edit here, edit there, announcement) }
+  var bridges = Map<HomeId, Bridge>()
+  bridges[1] = new_bridge(1, peer: 2)
+  bridges[2] = new_bridge(2, peer: 1)
+  player = Station { mac: 1, ip: Ip(0xc0a8_010a) }
+  announcement = game.announce(player.ip, "Io", lifetime_seconds: 9)
+  for _ in 0..2 { broadcast(edit bridges, 1, player, announcement) }
 
-  Process.time_asleep += 8s
-  expect search(edit there) == :answered(1)
-  Process.time_asleep += 1s
-  expect search(edit there) == :answered(0)
+  for (sleep, matches) in [(8s, 1), (1s, 0)] {
+    Process.time_asleep += sleep
+    broadcast(edit bridges, 2, player, game.search())
+    expect Console.out.ends_with("reports answered({matches})\n")
+  }
 }
 END
 
