@@ -1,14 +1,12 @@
 # lanbridge
-A Stet package that joins distant home networks into one apparent local network, for fans of *Comet Rally*, an invented, abandoned game that finds its matches by broadcasting and waits 50 ms for answers.
+This Stet package joins distant home networks into one apparent local network. It's for fans of *Comet Rally*, an invented, abandoned game that only plays on a local network, where it finds matches by broadcasting and waits just 50 ms for answers.
 
-- **Aliases.** Each remote player appears at an address of their own, even if everyone is at 192.168.1.10. The addresses inside game messages are rewritten to match, and the bridge answers ARP for them. The pool of aliases can be extended while you play.
-- **Instant searches.** A search is answered at home, from announcements that haven't expired. Time in a tunnel counts against an announcement, and the homes' clocks needn't agree.
-- **Withdrawals.** When a host closes a match, the other homes' games hear it. A game keeps a match on its list until then, or until its lifetime passes. The bridge never rewrites a lifetime, however little of it is left, so a game's own list can outlast the bridge's.
-- **Joining and leaving.** Homes can be added and removed during the evening, and each can be held to a share of the aliases.
-- **Less chatter.** Repeated broadcasts and floods are throttled.
-- **Two-byte headers** stand for a frame's 42 between /24 networks, and at most 8 between larger ones. An announcement's header is 11 bytes, or at most 14.
+- **Each remote player gets an address of their own,** called an *alias*, even if everyone is at 192.168.1.10. The bridge rewrites the addresses inside game messages to match, and answers ARP for them.
+- **A search is answered at once,** from the announcements that hosts in other homes have sent, until those expire. Time in a tunnel counts against an announcement, and the homes' clocks needn't agree.
+- **When a host closes a match, the other homes' games hear it.** The host's game says so by a *withdrawal*, which is an announcement with a lifetime of 0.
+- **The tunnels carry little.** Repeated broadcasts and floods are throttled. Between /24 networks, a header of 2 bytes stands for a frame's 42, and between larger ones it takes at most 8. An announcement's header is 11 bytes, or at most 14.
 
-`stet run demo/main.stet` plays an evening in three simulated homes.
+To watch an evening in three simulated homes, run `stet run demo/main.stet`.
 
 ## Finding a match in another home
 Add the package to your program with `stet add PATH fans/lanbridge`, where PATH is this folder. Each home runs one `Bridge`, which does no input or output. You pass it what arrives, and it calls back with what to send.
@@ -104,38 +102,92 @@ The guest searches
 
 The bridges spend Ann's first announcement on comparing their clocks, so that they can tell when her match expires. The second one crosses, and Ann gets the alias 192.168.1.200 in home 2. The guest's own bridge then answers the search, without using the tunnel.
 
-- Either call can send to `:lan` or to a `:home`, so a real callback handles both, as the demo's does. The `Outcome` says what was done, or why the input was dropped.
-- Homes that play together each need a tunnel to all the others. It may lose, repeat and reorder packets, but has to carry up to `max_packet_size` bytes intact and tell you which home sent them. The bridge neither encrypts nor authenticates, and a hostile peer could use up its aliases unless you set a share.
-- `bridge.add_peer(home, now, send)` lets a home join, and sends it two packets to compare clocks. That home has to add yours too. `bridge.remove_peer(home)` sends one away, and `bridge.peers()` lists them in the order they were added. Adding your own home or a peer, or removing a home that isn't one, fails with a `BadPeer`, and changes and sends nothing.
-- Once two homes have compared clocks afresh, an earlier reading costs no announcement, however late or often it comes. **The limit** is a reading that a bridge can't know to be old. That can happen if it has believed nothing yet from that run of the other bridge, where a *run* lasts from one start to the next. So it can happen after its own restart, or if all of that run's readings were held up. It can also happen if two runs' random ids clash. Such a reading costs the announcements that are sent until the reply to one of them comes back, which is usually just one.
-- The packets that compare clocks have grown since the last version, and each version drops the other's as `damaged`. So update all your homes together, or no matches will be listed between them.
-- Removing sends nothing, not even a withdrawal. No search finds that home's matches any more, but a game's own list keeps such a match until its lifetime passes. Its players keep their aliases.
-- Set `share` in `Settings` before you invite a stranger. It's the most aliases that any one home can be charged for, and with 0 nobody new gets in. Each alias is charged for good to the home whose packet brought the player in, wherever they live, and `bridge.charge_of(home)` counts them. A message that needs more is `dropped(over_share(player))` and takes none, while the home's other messages still arrive.
-- Aliases are never given back, so a pool fills up. `bridge.extend_pool("192.168.1.254")` gives it a new last alias, and sends nothing. The other homes needn't do anything, and a player who was dropped as `pool_full` is considered afresh at their next message. Text that isn't a host address of your network, above the present last alias, fails with a `BadLastAlias` and changes nothing.
-- **After extending, put the new last alias in `Settings` for the next start.** It isn't in what you save, and a start with the old one is refused if the saved players don't fit.
-- An extension is also refused, as `covers_a_player(address)`, if it would cover an address from which a game message has been broadcast or sent to an alias since the bridge started. It names the lowest, and changes nothing. Extend to just below that address, if that leaves room. Otherwise move that machine outside the range that you want, and restart from your save with the new last alias, since a running bridge never forgets a player. A machine that moves gets a new alias in other homes.
-- Extend the pool only over addresses that no real machine uses. A machine that the bridge has heard there since it started, but not playing, is passed over. Like any machine in the pool, it can't play until it moves.
-- Give `from_lan` all the frames that you hear, and not only the game's. That's how a bridge finds real machines in its pool or above it, and passes over their addresses. A frame from one in the pool is `dropped(sender_in_pool(address))`, so that you can warn the user, unless it's an ARP request for an alias, which is answered as usual.
-- A machine that has been silent can't be known, so keep the pool out of the router's range all the same. If its address is an alias by the time it's heard, the player keeps it, and the bridge goes on answering ARP for it.
-- To keep aliases and charges through a restart, save `bridge.remote_players()`, `bridge.passed_over()`, `bridge.charged_to()` and `bridge.layout()` together, and pass all four back in `Settings`. Save as soon as the bridge has started, and again whenever a call makes the first grow, before you send that call's frames.
-- A start from a save is refused if the home id, the network's first address or the first alias has changed, since that would swap players here or in other homes. The `BadSettings` gives the first of those that differs, and its saved value. It's also refused, as `changed_aliases`, if the saved players or passed-over addresses aren't those that gave the saved aliases. The other settings may change, and so may the network's size.
-- **A start with no save, or from an older version's, which has no `layout`, can't be checked.** It's accepted even if it swaps players, so keep those three settings as they were, and save all four values from then on. An older save gives the same aliases, and if it has no `charged_to`, each player is charged to their own home. So without that, a home that names other homes' players gets its share back at each restart.
-- **If your network's first address really must change,** join as a new home. Close the games in your home, start with no save and a home id that your group has never used, and have the other homes remove your old id and add the new one. Your players get new aliases there, and their old ones stay taken. To change only the first alias, close your games and start with no save and the same id. Either way, your guests get new aliases, and every home's charge starts again at 0.
-- After a restart the peers are those in `Settings`. So save `bridge.peers()` after each change, or a home that you removed will be back.
+## Connecting real homes
+Give each home a different id, and a tunnel to each of the others, which are its *peers*. A tunnel may lose, repeat and reorder packets, but it has to carry up to `max_packet_size` bytes intact, and tell you which home sent them.
 
-settings.stet has the other settings. The game's format is at the top of game.stet, and the tunnel's at the top of core/tunnel.stet.
+Pass each packet from a tunnel to `from_tunnel`, and each frame from the home's network to `from_lan`. Either call can send to `:lan` or to a `:home`, so your callback has to handle both. The `Outcome` says what was done, or why the input was dropped.
+
+settings.stet describes every setting. The game's format is at the top of game.stet, and the tunnel's is at the top of core/tunnel.stet.
+
+## Choosing the pool of aliases
+The *pool* is the range from `first_alias` to `last_alias`. Keep it out of the range that your router hands out, since a real machine in the pool can't play until it moves.
+
+Give `from_lan` all the frames that you hear, and not only the game's. That's how a bridge finds real machines in its pool or above it, and *passes over* their addresses when it gives out aliases. A frame from a machine in the pool is `dropped(sender_in_pool(address))`, so that you can warn the user. The exception is an ARP request for an alias, which is answered as usual.
+
+## Adding and removing homes
+`bridge.add_peer(home, now, send)` lets a home join while you play, and sends it two packets to compare clocks. That home has to add yours too.
+
+`bridge.remove_peer(home)` sends a home away. It sends nothing, not even a withdrawal, but no search finds that home's matches any more, and its packets are dropped. Its players keep their aliases.
+
+`bridge.peers()` lists the peers in the order they were added. Adding your own home or a peer, or removing a home that isn't one, fails with a `BadPeer`, and changes and sends nothing.
+
+## Inviting a stranger
+Set `share` in `Settings` first, or one hostile packet could use up your pool. The share is the most aliases that any one home can be charged for, and with 0 nobody new gets in.
+
+Each alias is charged for good to the home whose packet brought the player in, wherever that player lives, and `bridge.charge_of(home)` counts them. A message that needs more is `dropped(over_share(player))` and takes none, while the home's other messages still arrive.
+
+## Extending a full pool
+Aliases are never given back, and a machine whose address changes takes another, so a pool fills up in time. Any message that's from a new player, or names one, is then `dropped(pool_full(player))`.
+
+`bridge.extend_pool("192.168.1.254")` gives the pool a new last alias, and sends nothing. The other homes needn't do anything, and a player who was dropped is considered afresh at their next message. Extend only over addresses that no real machine uses. **Then put the new last alias in `Settings` for the next start.** It isn't part of a save, and a start with the old one is refused if the saved players don't fit.
+
+An extension that's refused fails with a `BadLastAlias`, and changes nothing. That happens in two ways:
+
+- The text isn't a host address of your network that's above the present last alias.
+- The pool would cover somebody who has been heard playing since the bridge started. `covers_a_player(address)` names the lowest, so extend to just below that address, if that leaves room. Otherwise move that machine outside the range that you want, and restart from your save with the new last alias, since a running bridge never forgets a player.
+
+## Saving and restarting
+A *save* keeps aliases and charges through a restart. It's these four values, which you store together and pass back in the fields of `Settings` that have the same names:
+
+- `bridge.remote_players()`
+- `bridge.passed_over()`
+- `bridge.charged_to()`
+- `bridge.layout()`
+
+Save as soon as the bridge has started, and again whenever a call makes `remote_players()` grow, before you send that call's frames.
+
+After a restart the peers are those in `Settings`. So store `bridge.peers()` too after each change, or a home that you removed will be back.
+
+A start from a save is refused if the home id, the network's first address or the first alias has changed, since that would swap players here or in other homes. The `BadSettings` gives the first of those that differs, and its saved value. A start is also refused, as `changed_aliases`, if the saved players or passed-over addresses aren't those that gave the saved aliases. The other settings may change. So may the network's size, though a player who's left outside a smaller network is cut off.
+
+## Changing your network or your first alias
+If your network's first address has to change, join as a new home:
+
+1. Close the games in your home.
+2. Start with no save, and with a home id that your group has never used.
+3. Have the other homes remove your old id and add the new one. Your players get new aliases there, and their old ones stay taken.
+
+To change only the first alias, close your games, and start with no save and the same id. Either way, your guests get new aliases, and every home's charge starts again at 0.
+
+## Upgrading from an old save or an old bridge
+**An old save is one that has no `layout`.** It still gives the same aliases, but the start can't be checked, so keep the home id, the network's first address and the first alias as they were. If it has no `charged_to` either, each player is charged to their own home, so a home that named other homes' players gets that part of its share back. Save all four values from then on.
+
+**An old bridge is one that asks for your clock with a packet of just two zero bytes,** and sends its own in 10 bytes, where this one takes 10 and 21. Each kind drops the other's clock packets as `damaged`. So chat and races cross between them, but no match is ever listed. Update all your homes together.
 
 ## Limits
+These limits are about whom you can trust:
+
+- **The bridge neither encrypts nor authenticates.** That's up to your tunnel.
 - **What a peer sends isn't throttled on arrival.** Only the sender's bridge throttles, so a hostile peer can flood your network, whatever its share.
-- **A lost withdrawal leaves its match listed** until the last announcement expires, since a withdrawal isn't sent again. One is lost if it's the first that a host's bridge hears of the match after a restart, because it's spent on comparing clocks.
-- **An announcement that shortens a lifetime can be throttled,** unless it's a withdrawal. Other homes then list the match for its earlier, longer lifetime.
+
+These are about which matches a player sees:
+
+- **A game's own list can outlast the bridge's.** A game keeps a match until it hears a withdrawal or the lifetime passes, even if you've removed that home. The bridge never rewrites a lifetime, however little of it is left.
+- **A lost withdrawal leaves its match listed** until the last announcement expires, since it isn't sent again. That happens after the host's bridge restarts, if the withdrawal is the announcement that's spent on comparing clocks.
+- **An announcement that shortens a lifetime can be throttled,** unless it withdraws the match. Other homes then list the match for its earlier, longer lifetime.
 - **A short-lived match flickers over a very slow tunnel.** At 600 ms each way, some searches miss a match whose lifetime is 2 or 3 seconds.
+- **A late clock reading can cost an announcement.** Once two homes have compared clocks afresh, an earlier reading costs nothing, however late or often it comes, unless the bridge can't know it to be old. A *run* of a bridge lasts from one start to the next, and a bridge can't know if it has believed nothing yet from the run that sent the reading. That's so after its own restart, or if all of that run's readings were held up. Nor can it know if two runs' random ids clash. Such a reading costs the announcements that are sent until the reply to one of them comes back, which is usually just one.
 - **Two quick restarts can cost one more announcement.** That happens if a bridge restarts twice before its first reply has crossed the tunnel.
+
+These are about your own network:
+
+- **A machine that has been silent can't be passed over.** If its address is an alias by the time it's heard, the player keeps it, and the bridge goes on answering ARP for it.
+- **A start with no save, or with an old one, can't be checked.** It's accepted even if it swaps players.
 - **Behind a repeater that rewrites hardware addresses, a second bridge can tunnel a broadcast again.** A bridge knows another's frames only by their hardware address, so one with a different pool takes the alias for a local player. A lone bridge makes no echo there, but wrongly reports such a frame as `sender_in_pool`.
 - **Frames with an 802.1Q tag are `ignored`,** even if the tag only gives a priority. A machine that tags its frames can't play, and the bridge doesn't learn that its address is in use.
 
 ## What's proved
-These hold for any frame or packet, so long as each tunnel delivers its packets intact, from the home that it says.
+`stet prove` shows that these rules hold for any frame or packet, so long as each tunnel delivers its packets intact, from the home that it says.
 
 - **Aliases.** No call changes an alias, and no two players share an address. Every alias is in the pool, and no local player is. No call takes the address of a local player whom the bridge has heard playing. Any other local machine keeps its address unless the pool is extended over it.
 - **Restarts.** A start with a saved `layout` is refused unless every saved guest keeps their alias, and each of your players is the same player to other homes. That's checked on every such start. A restart from all that you saved keeps every alias and every charge, and so does one without `layout`, if the home and the first alias are the same. The last alias and the share may differ. That the restart is accepted, which reason a refusal gives, and that it's enough to save when the list of players grows, are only tested.
@@ -154,21 +206,22 @@ These hold for any frame or packet, so long as each tunnel delivers its packets 
   - the receiver's clock is at most 0.1% slower than the sender's, so it has to run while its machine sleeps, as the example's does;
   - `now` is read after the frame or packet has arrived. If callers bring times out of order, the latest one so far counts;
   - the receiver hasn't restarted since the clocks were compared. That a fresh `run_id` refuses older stamps is only tested, and about one restart in 65,536 accepts them by chance.
-- **No echoes.** Every frame that a bridge makes is marked as a bridge's by its hardware address, and a bridge that hears such a frame sends nothing. A packet from a tunnel causes no other packet but a clock reading for its sender. So a tunneled broadcast is never tunneled again.
+- **No echoes.** Every frame that a bridge makes is marked as a bridge's by its hardware address, and a bridge that hears such a frame sends nothing. A packet from a tunnel causes no other packet but a clock reading for its sender. So a tunneled broadcast is never tunneled again, unless something on the network rewrites that mark.
 - **ARP.** A request is answered only if it's for an alias that's in use.
 - **Strangers.** Nothing is sent to a home that isn't a peer, such as one that's been removed, and a packet from one changes nothing.
 - **No crashes.** No frame, packet or setting can make a bridge panic, short of running out of memory.
 
-These are only tested, and several of the rules above lean on them:
+The claims are under `Bridge` in lanbridge.stet, and at the top of each of its public methods, in words that the files in rules/ define. They see what goes through `send_frame` and `send_packet`, and test/send_calls.sh checks that nothing else calls `send`.
+
+## What's only tested
+`stet test --scripts` runs the tests. Several of the rules above lean on these, which aren't proved:
 
 - **Comparing clocks.** It isn't proved that a bridge learns its peers' clocks, or that an honest stamp is accepted. So it's only tested that matches and withdrawals reach other homes at all, and that a match stays listed for nearly all of its lifetime. That a late or repeated reading costs no announcement, and the limit on that, are tested on drawn evenings in tests/readings.tests.
 - **Throttling.** Which broadcasts are held back is tested against a plain model. That includes letting a withdrawal through, and repeats after a home joins.
 - **Frames and packets.** Tests cover the IP and UDP checksums, both read and written, that a good frame is recognized as UDP, that ARP is answered at all, and the tunnel's exact bytes.
 - **Addresses in text.** Tests cover which addresses the text in `Settings` and `extend_pool` stands for.
 
-tests/rough_network.tests checks the rules from end to end, with loss, delay, duplicates, echoes, restarts and homes that leave and come back.
-
-The claims are under `Bridge` in lanbridge.stet, and at the top of each of its public methods, in words that the files in rules/ define. They see what goes through `send_frame` and `send_packet`, and test/send_calls.sh checks that nothing else calls `send`.
+tests/rough_network.tests checks the rules from end to end, with loss, delay, duplicates, echoes, restarts and homes that leave and come back. tests/limits.tests shows several of the limits.
 
 ## Speed
 On one core, a small frame takes about 60 ns in either direction, a full-sized one 165 ns, and each answer to a search 25 ns. A frame from a machine above the pool takes about 7 ns more, since its address has to be remembered. To measure the others with 16 players in each home:
