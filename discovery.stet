@@ -61,6 +61,21 @@ fn Bridge.receive_announcement(
 ) -> Outcome {
   proved require @is_peer[home]
 
+  // It stores and broadcasts this announcement, and nothing else.
+  claim every host: Ip {
+    @listings.get(host) == (old @listings).get(host) or lists(self, home, announcement, host)
+  }
+
+  claim every send_frame(made, _) returned _ {
+    delivers_message(
+      self,
+      Player { home, host: announcement.from },
+      none,
+      announcement.message,
+      made,
+    )
+  } except [send]
+
   message = parse_announcement(home, announcement.message)
   announced = reply_to_stamp(edit @clock, home, announcement.stamp, send)
   sender = Player { home, host: announcement.from }

@@ -145,6 +145,10 @@ fn Bridge.deliver(
 ) -> Outcome {
   proved require @is_peer[home]
 
+  claim every send_frame(made, _) returned _ {
+    delivers_message(self, Player { home, host: relayed.from }, relayed.to, relayed.message, made)
+  } except [send]
+
   message = game.parse(relayed.message) else fail Problem.damaged
 
   // An announcement with no stamp could be of any age, and no bridge tunnels a search.

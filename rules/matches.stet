@@ -50,8 +50,11 @@ spec fn should_be_listed(bridge: Bridge, home: HomeId, packet: [u8], time: Milli
 
 // Whether the listing for the alias `host` is the announcement in a packet from `home`.
 spec fn has_listed(bridge: Bridge, home: HomeId, packet: [u8], host: Ip) -> Bool {
-  tunnel.parse(packet) is :announcement(announcement)
-    and bridge.book.player_at(host) == Player { home, host: announcement.from }
+  tunnel.parse(packet) is :announcement(announcement) and lists(bridge, home, announcement, host)
+}
+
+spec fn lists(bridge: Bridge, home: HomeId, announcement: tunnel.Announcement, host: Ip) -> Bool {
+  bridge.book.player_at(host) == Player { home, host: announcement.from }
     and bridge.listings.get(host) is some(listing)
     and is_translation(bridge.book, listing.message, announcement.message)
     and listing.announced == announcement.stamp.time

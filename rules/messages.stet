@@ -56,28 +56,44 @@ spec fn carries(book: AddressBook, frame: [u8], peer: HomeId, packet: [u8]) -> B
 // Whether a frame holds the message of a packet from `home`, with the addresses of its sender and
 // its recipient.
 spec fn delivers(bridge: Bridge, home: HomeId, packet: [u8], frame: [u8]) -> Bool {
-  book = bridge.book
-  sender = book.player_at(frames.source_of(frame).ip)
-  to = frames.destination_of(frame)
-  message = frames.payload_of(frame)
-  frames.is_on_port(frame, game.udp_port) and match tunnel.parse(packet) {
-    :relayed(relayed) => {
-      sender == Player { home, host: relayed.from }
-        and is_translation(book, message, relayed.message)
-        and if relayed.to is some(host) {
-          book.player_at(to.ip) == Player { home: book.home, host }
-            and to.mac == (bridge.heard_players.get(host) else frames.everyone.mac)
-        } else {
-          to == frames.everyone
-        }
-    }
-    :announcement(announcement) => {
-      sender == Player { home, host: announcement.from }
-        and is_translation(book, message, announcement.message)
-        and to == frames.everyone
-    }
+  match tunnel.parse(packet) {
+    :relayed(relayed) => delivers_message(
+      bridge,
+      Player { home, host: relayed.from },
+      relayed.to,
+      relayed.message,
+      frame,
+    )
+    :announcement(announcement) => delivers_message(
+      bridge,
+      Player { home, host: announcement.from },
+      none,
+      announcement.message,
+      frame,
+    )
     :clock_wanted(_) | :clock(_) | :damaged => false
   }
+}
+
+// `recipient` is none for a broadcast, and `message` is as it was in the tunnel.
+spec fn delivers_message(
+  bridge: Bridge,
+  sender: Player,
+  recipient: HostNumber?,
+  message: [u8],
+  frame: [u8],
+) -> Bool {
+  book = bridge.book
+  to = frames.destination_of(frame)
+  frames.is_on_port(frame, game.udp_port)
+    and book.player_at(frames.source_of(frame).ip) == sender
+    and is_translation(book, frames.payload_of(frame), message)
+    and if recipient is some(host) {
+      book.player_at(to.ip) == Player { home: book.home, host }
+        and to.mac == (bridge.heard_players.get(host) else frames.everyone.mac)
+    } else {
+      to == frames.everyone
+    }
 }
 
 // What has to get through
