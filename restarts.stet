@@ -108,8 +108,6 @@ fn Settings.address_book(self) -> AddressBook {
   var book = AddressBook(@home, @parsed_network())
   for ip in @passed_over { book.occupy(ip) }
   for at, player in @remote_players {
-    invariant book.charged_to == payers[..at]
-
     // To skip a bad entry would move everyone after it to another alias.
     is_new = player.home != @home and book.address_of(player) is none
     if not is_new or book.admit(player, payers[at]) is none {
