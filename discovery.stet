@@ -2,6 +2,7 @@
 //
 // The game gives up on a search long before a tunnel could bring an answer. So searches never
 // cross. Announcements do, and each bridge answers its own home's searches from those it has heard.
+// They leave a home as other broadcasts do, by `tunnel_broadcast`, and arrive here.
 
 part of lanbridge
 

@@ -164,7 +164,8 @@ pub fn PeerClocks.issue_stamp(edit self, peer: HomeId, now: Millis) -> Reading? 
   stamp
 }
 
-// What a report showed. `out_of_step` means that the peer can't have listed what it's been sent.
+// What a report showed. If it's `out_of_step`, the peer may have refused the announcements so far,
+// so they're worth sending again.
 pub type Finding = late | in_step | out_of_step
 
 // Takes in a report that has just arrived. `own` is what this bridge's clock reads for the peer.
